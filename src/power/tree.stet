@@ -1,0 +1,73 @@
+// The tree of parts that current flows through, from each supply down to the fixtures' own plugs.
+import ./phase { Phase, Phases }
+
+pub type Milliamps = Int
+
+// A part's position in its tree.
+pub type PartId = Size
+
+// One limit on a part's current. `source` says what sets it, as in "20 A breaker at 80%".
+pub data Rating { milliamps: Milliamps, source: Text }
+
+pub type PartRatings = List<Rating> where it.size > 0
+
+// A supply, a cable, a box, one of a box's outlets, or a fixture. Only a supply has no parent.
+pub data Part { name: Text, parent: PartId?, phases: Phases, ratings: PartRatings }
+
+pub fn Part.weakest(self) -> Rating {
+  claim @ratings.has(result)
+  claim every rating in @ratings { result.milliamps <= rating.milliamps }
+
+  @ratings.min_by(rating => rating.milliamps) else panic("a part has a rating")
+}
+
+pub type Tree { pub readonly parts: List<Part> = [] }
+  // A parent comes before its children, so there are no loops.
+  claim every id, part in @parts {
+    if part.parent is some(parent) { parent < id }
+  }
+
+pub fn Tree.new() -> Tree { Tree {} }
+
+pub fn Tree.add(edit self, take part: Part) -> PartId {
+  require if part.parent is some(parent) { parent < @parts.size }
+
+  @parts.push(part)
+  @parts.size - 1
+}
+
+// Whether `part` is `end` or is upstream of it.
+pub spec fn Tree.feeds(self, part: Int, end: Int) -> Bool {
+  decreases end
+  claim if result { 0 <= part <= end < @parts.size }
+
+  if not 0 <= end < @parts.size { return false }
+  part == end or (@parts[end].parent is some(parent) and @feeds(part, parent))
+}
+
+// Whether current that's drawn at `end` flows through this phase of `part`.
+pub spec fn Tree.carries(self, part: Int, phase: Phase, end: Int) -> Bool {
+  @feeds(part, end) and @parts[end].phases.has(phase)
+}
+
+// Lists the parts from `end` up to its supply, each once.
+pub fn Tree.route(self, end: PartId) -> List<PartId> {
+  require end < @parts.size
+  claim every part: PartId { result.has(part) == @feeds(part, end) }
+  claim every i in 0..result.size {
+    every j in 0..i { result[i] < result[j] }
+  }
+
+  var route: List<PartId> = [], at = end
+  loop {
+    invariant at < @parts.size
+    invariant every passed in route { passed > at }
+    invariant every part: PartId { @feeds(part, end) == (route.has(part) or @feeds(part, at)) }
+    invariant every i in 0..route.size {
+      every j in 0..i { route[i] < route[j] }
+    }
+
+    route.push(at)
+    at = @parts[at].parent else return route
+  }
+}
