@@ -1,0 +1,93 @@
+// How much current a fixture draws at each level. Every step rounds up.
+import json { Json }
+import ./phase { Phases }
+import ./tree { Milliamps }
+import ./units { Count, Percent, PowerFactor, Volts, Watts }
+
+// How far the current has risen from idle to full, at evenly spaced levels from just above 0
+// to 100.
+pub type Curve = List<Percent>
+  where it.size >= 2 and it.is_sorted() and it.last() == 100,
+    "must have two or more percentages that rise to 100"
+
+pub data FixtureType {
+  plug: Text,
+  watts: Watts,
+  idle_watts: Watts,  // This has no default, so that nobody can forget it.
+  power_factor: PowerFactor,
+  min_volts: Volts,
+  max_volts: Volts,
+  lamp_volts: Volts? = none,  // The voltage at which a filament takes `watts`.
+  curve: Curve = [0, 100],
+}
+  where idle_watts <= watts, "has more idle_watts than watts",
+    min_volts <= max_volts, "has min_volts above max_volts"
+
+pub FixtureType is Json
+
+// The power that reaches a socket. `phase_volts` is measured from a phase to neutral.
+pub data Feed { phases: Phases, phase_volts: Volts }
+
+// The voltage that a fixture sees. Between phases it's √3 times as high, to the nearest volt.
+pub fn Feed.volts(self) -> Int {
+  if @phases.count == 1 { @phase_volts } else { (@phase_volts * 1732 + 500) / 1000 }
+}
+
+pub fn FixtureType.current(self, feed: Feed, level: Percent) -> Milliamps {
+  // However it's dimmed, a fixture is given enough current for its idle power, and at full, enough
+  // for all of its power.
+  claim if @lamp_volts is none { delivers(result, feed, @power_factor, @idle_watts) }
+  claim if @lamp_volts is none and level == 100 { delivers(result, feed, @power_factor, @watts) }
+  claim if @idle_watts > 0 { result > 0 }
+  claim result >= @conversion(feed).apply(@idle_watts)
+
+  conversion = @conversion(feed)
+  idle = conversion.apply(@idle_watts)
+  if level == 0 { return idle }
+  full = conversion.apply(@watts)
+  proof more_watts_draw_more(conversion, @idle_watts, @watts)
+  idle + ((full - idle) * rise(@curve, level)).ceil_div(10_000)
+}
+
+// Whether amps × volts × power factor comes to `watts` or more. Both sides are in microwatts.
+spec fn delivers(milliamps: Int, feed: Feed, power_factor: PowerFactor, watts: Watts) -> Bool {
+  volts = if feed.phases is :abc { 3 * feed.phase_volts } else { feed.volts() }
+  milliamps * volts * power_factor.units >= watts.units * 100_000
+}
+
+// The milliamps that a tenth of a watt takes, as a fraction.
+data Conversion { numerator: Count, denominator: Count }
+
+fn Conversion.apply(self, watts: Watts) -> Milliamps {
+  claim if watts > 0 { result > 0 }
+
+  (watts.units * @numerator).ceil_div(@denominator)
+}
+
+proof fn more_watts_draw_more(conversion: Conversion, low: Watts, high: Watts) {
+  require low <= high
+  claim conversion.apply(low) <= conversion.apply(high)
+}
+
+fn FixtureType.conversion(self, feed: Feed) -> Conversion {
+  volts = feed.volts()
+  working_volts = if feed.phases.count == 3 { 3 * feed.phase_volts } else { volts }
+  plain = Conversion { numerator: 100_000, denominator: working_volts * @power_factor.units }
+  rated = @lamp_volts else return plain
+
+  // A filament draws its rated current, and more in proportion if it's run above its voltage.
+  Conversion {
+    numerator: plain.numerator * volts * max(volts, rated),
+    denominator: plain.denominator * rated * rated,
+  }
+}
+
+// Reads a curve between its points, in hundredths of a percent.
+fn rise(curve: Curve, level: Percent) -> Int {
+  claim 0 <= result <= 10_000
+  claim if level == 100 { result == 10_000 }
+
+  position = level * (curve.size - 1)
+  (point, past) = (position / 100, position % 100)
+  if past == 0 { curve[point] * 100 } else { curve[point] * (100 - past) + curve[point + 1] * past }
+}
