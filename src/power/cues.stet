@@ -1,0 +1,56 @@
+// Plays the cue list through, to find what each fixture draws in each cue.
+//
+// Cue 0 is always the dark state before the first cue, so even a show with no cues is checked.
+import json { Json }
+import ./fixtures { Feed, FixtureType }
+import ./loads { Currents }
+import ./units { Percent }
+
+pub const dark_state = "(dark)"
+
+// `levels` is keyed by channel.
+pub data Cue { name: Text, levels: Map<Text, Percent> }
+
+// With `tracking`, a channel that a cue leaves out stays where it was. Without, it goes to 0.
+// There's no default, since the wrong one would hide load.
+pub data Show { tracking: Bool, cues: List<Cue> }
+
+pub Show is Json
+
+pub fn Show.cue_count(self) -> Size { @cues.size + 1 }
+
+pub fn Show.cue_name(self, cue: Size) -> Text {
+  if cue == 0 { dark_state } else { @cues[cue - 1].name }
+}
+
+// Whether any cue brings this channel up.
+pub fn Show.lights(self, channel: Str) -> Bool {
+  @cues.any(cue => cue.levels.get(channel) is some(level) and level > 0)
+}
+
+// Nothing turns off a fixture that has no channel, so it's at full throughout.
+pub fn Show.currents(self, fixture: FixtureType, feed: Feed, channel: Text?) -> Currents {
+  claim result.size == @cues.size + 1
+  claim every current in result { current >= fixture.current(feed, 0) }
+
+  levels = if channel is some(name) {
+    @levels(name)
+  } else {
+    List.filled(@cue_count(), Percent(100))
+  }
+
+  levels.map(level => fixture.current(feed, level))
+}
+
+fn Show.levels(self, channel: Str) -> List<Percent> {
+  claim result.size == @cues.size + 1
+
+  var level: Percent = 0
+  var levels: List<Percent> = [level]
+  for cue in @cues {
+    level = cue.levels.get(channel) else if @tracking { level } else { 0 }
+    levels.push(level)
+  }
+
+  levels
+}
