@@ -7,6 +7,11 @@ pub type Problem =
   | not_in_tables(kind: Text, name: Text)
   | too_hot(celsius: Int)
   | bundle_too_large(cables: Int)
+  | repeated_name
+  | unknown_source(Text)
+  | source_has_no_sockets(Text)
+  | no_supply
+  | unknown_channel(Text)
 
 pub Mistake is Shown {
   fn text(self) -> Text {
@@ -14,6 +19,12 @@ pub Mistake is Shown {
       :not_in_tables(kind, name) => "the rating tables have no {kind} \"{name}\""
       :too_hot(celsius) => "its derating table doesn't reach {celsius} °C"
       :bundle_too_large(cables) => "its derating table doesn't reach a bundle of {cables}"
+      :repeated_name => "that name is used twice"
+      :unknown_source(name) => "it's fed from \"{name}\", which isn't in the rig or the venue"
+      :source_has_no_sockets(name) =>
+        "it's fed from \"{name}\", which isn't a supply, a cable or a BOX/OUTLET"
+      :no_supply => "its feed goes round in a loop, and never reaches a supply"
+      :unknown_channel(name) => "this cue sets channel \"{name}\", which no fixture has"
     }
 
     "\"{@item}\": {reason}"

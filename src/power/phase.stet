@@ -26,6 +26,23 @@ pub fn Phases.has(self, phase: Phase) -> Bool {
   }
 }
 
+pub Phases is Shown {
+  fn text(self) -> Text { @letters }
+}
+
+pub Phases is FromText {
+  misfit = "must be one or more of the letters A, B and C"
+
+  fn read(text: Str) -> Phases? {
+    Phases.all.first_where(phases => phases.letters.bytes.sorted() == text.bytes.sorted())
+  }
+}
+
+test "phases can be spelled in any order, but each only once" {
+  expect Phases.read(each("AC", "CA")) == :ca
+  expect Phases.read(each("", "AA", "D")) is none
+}
+
 test "a set of phases has the ones that it spells" {
   phases = each(Phases.all)
   phase = each(Phase.all)
