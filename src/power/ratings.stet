@@ -4,10 +4,9 @@ import json { Json }
 import ./fixtures { FixtureType }
 import ./mistake { Mistake }
 import ./tree { Rating }
-import ./units { OhmsPer1000, Percent, RatedAmps }
+import ./units { DropLimit, OhmsPer1000, Percent, RatedAmps }
 
 pub type PhaseCount = Int where 1 <= it <= 3
-pub type DropLimit = Decimal(2) where 0 <= it < 100
 
 // `phases` lists how many phases it can be wired with, such as [1, 2] for one that's used both to
 // neutral and between phases.

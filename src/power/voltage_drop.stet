@@ -5,14 +5,12 @@
 // any cue may be.
 import ./loads { Currents, PartLoad }
 import ./phase { Phase }
-import ./ratings { DropLimit }
+import ./units { DropLimit, DropPercent }
 import ./tree { PartId }
 import ./wiring { Wiring }
 
 // A milliamp through a microohm.
 pub type Nanovolts = i128
-
-pub type DropPercent = Decimal(2)
 
 // The most that a fixture loses during the show, and the first cue in which it does.
 pub data WorstDrop { cue: Size, percent: DropPercent }

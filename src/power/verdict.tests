@@ -1,0 +1,80 @@
+import ./sample_rig { cable, cue, lamp, led, sample_rig, sample_venue }
+
+test "the same rig fits one venue and not a smaller one" {
+  var rig = sample_rig([lamp("key", "pd/a1"), lamp("fill", "pd/a2")])
+  rig.show.cues = [cue("1", ["key"]), cue("2", ["key", "fill"]), cue("3", [])]
+  expect judge(rig, sample_venue(25)).fits
+
+  small = judge(rig, sample_venue(20))
+  expect not small.fits
+  expect small.overloads == [
+    Reading {
+      part: "main",
+      phase: :a,
+      cue: "2",
+      amps: 20,
+      limit: 16,
+      limited_by: "20 A breaker at 80%",
+    },
+  ]
+}
+
+test "dark fixtures alone can overload a supply, even with no cues" {
+  var rig = sample_rig([led("x", "pd/a1"), led("y", "pd/a2")])
+  rig.show.cues = []
+  found = judge(rig, sample_venue(1))
+  expect found.overloads is [Reading { part: "main", cue: "(dark)", .. }]
+  expect found.overloads[0].amps == 1
+  expect found.never_lit == ["x", "y"]
+}
+
+test "a connector limits a circuit whose breaker and cable would hold" {
+  var rig = sample_rig(
+    [lamp("key", "y1"), led("wash", "y2"), led("spare", "y2")],
+    [cable("run", "adapter", "pd/a1"), cable("y1", "twofer", "run"), cable("y2", "twofer", "y1")],
+  )
+  rig.boxes[0].outlets[0].socket = "edison"
+  rig.show.cues = [cue("1", ["key", "wash"])]
+  expect judge(rig, sample_venue()).overloads == [
+    Reading {
+      part: "run",
+      phase: :a,
+      cue: "1",
+      amps: 15.5,
+      limit: 15,
+      limited_by: "15 A edison connector",
+    },
+  ]
+}
+
+test "a fault alone fails a rig, and its load is still counted" {
+  found = judge(sample_rig([led("x", "pd/a1"), led("y", "pd/a1")]), sample_venue())
+  expect not found.fits and found.overloads.is_empty() and found.drops.is_empty()
+  expect found.readings[0].part == "main" and found.readings[0].amps == 10
+}
+
+test "a drop alone fails a rig, as soon as it's over the limit" {
+  expect judge(
+    sample_rig([lamp("key", "run")], [cable("run", "pin", "pd/a1", 149)]),
+    sample_venue(),
+  ).fits
+
+  found =
+    judge(sample_rig([lamp("key", "run")], [cable("run", "pin", "pd/a1", 149.01)]), sample_venue())
+  expect not found.fits
+  expect found.drops == [Drop { fixture: "key", cue: "full", percent: 5.01, limit: 5 }]
+}
+
+test "a second supply has its own voltage and its own loads" {
+  var venue = sample_venue()
+  venue.supplies.push(paperwork.Supply {
+    name: "wall",
+    volts_to_neutral: 240,
+    phases: :a,
+    breaker: 10,
+    socket: "pin",
+  })
+
+  found = judge(sample_rig([led("x", "wall")]), venue)
+  expect found.readings.map(reading => "{reading.part} {reading.amps}") == ["wall 2.500", "x 2.500"]
+}
