@@ -1,3 +1,5 @@
+import ./model { Model }
+import ./random_rig { random_rig }
 import ./sample_rig { cable, cue, lamp, led, sample_rig, sample_venue }
 
 test "the same rig fits one venue and not a smaller one" {
@@ -77,4 +79,32 @@ test "a second supply has its own voltage and its own loads" {
 
   found = judge(sample_rig([led("x", "wall")]), venue)
   expect found.readings.map(reading => "{reading.part} {reading.amps}") == ["wall 2.500", "x 2.500"]
+}
+
+fn summary(found: [Reading]) -> List<Text> {
+  found
+    .map(each => "{each.part} {each.phase.letter} {each.cue} {each.amps.units} {each.limit.units}")
+    .sorted()
+}
+
+test "readings, overloads and drops agree with the model" (seed: u32) {
+  (rig, venue) = random_rig(seed)
+  plain = Model { rig, venue }
+  var loaded = List<Text>(), overloaded = List<Text>()
+  for name in plain.names() {
+    for letter in ["A", "B", "C"] {
+      (load, worst_cue) = plain.worst(plain.loads(name, letter))
+      line = "{name} {letter} {worst_cue} {load} {plain.limit(name)}"
+      if load > 0 { loaded.push(line) }
+      if load > plain.limit(name) { overloaded.push(line) }
+    }
+  }
+
+  found = judge(rig, venue)
+  expect summary(found.readings) == loaded.sorted()
+  expect summary(found.overloads) == overloaded.sorted()
+
+  worst_drops = rig.fixtures.map(fixture => (fixture.name, plain.worst(plain.drops(fixture.name))))
+  expect found.drops.map(drop => (drop.fixture, (drop.percent.units, drop.cue)))
+    == worst_drops.filter(((_, (hundredths, _))) => hundredths > 500)
 }

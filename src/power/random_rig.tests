@@ -1,0 +1,86 @@
+// Makes up small rigs that are often overloaded, with boxes below boxes and chains of twofers.
+import random { Rng }
+import ./cues { Cue }
+import ./paperwork { Cable, DistributionBox, Rig, Supply, Venue }
+import ./phase { Phases }
+import ./sample_rig { cable, lamp, led, outlet, sample_rig, sample_venue }
+import ./units { Length, Percent, RatedAmps }
+
+const breakers: List<RatedAmps> = [20, 30, 40, 100]
+const lengths: List<Length> = [5, 20, 60, 130]
+const feeder_lengths: List<Length> = [10, 200, 500]
+const outlet_phases: List<Phases> = [:a, :a, :a, :b, :c, :ab, :bc, :ca]
+const cue_levels: List<Percent> = [0, 33, 100, 100]
+
+fn pick<T: Copy + Owned>(edit rng: Rng, choices: [T]) -> T { choices[rng.below(choices.size)] }
+
+pub fn random_rig(seed: u32) -> (Rig, Venue) {
+  var rng = random.new(seed), rig = sample_rig([]), venue = sample_venue(pick(edit rng, breakers))
+  venue.ambient_c = 25 + rng.below(10)
+  venue.supplies.push(Supply {
+    ..venue.supplies[0],
+    name: "dock",
+    volts_to_neutral: if rng.below(3) == 0 { 110 } else { 120 },
+  })
+
+  rig.cables[0].length = pick(edit rng, feeder_lengths)
+  for number in 0..rng.below(3) { add_box(edit rng, edit rig, "box{number}") }
+
+  var free = rig.boxes.flat_map(
+    box => box.outlets.filter(out => out.socket == "pin").map(out => "{box.name}/{out.name}")
+  )
+  for number in 0..2 + rng.below(12) {
+    if not free.is_empty() { add_fixture(edit rng, edit rig, edit free, "unit{number}") }
+  }
+
+  rng.shuffle(edit rig.cables)
+  rig.show.tracking = rng.below(2) == 0
+  rig.show.cues = []
+  for number in 0..rng.below(5) {
+    var levels = Map<Text, Percent>()
+    for fixture in rig.fixtures {
+      if fixture.channel is some(channel) and rng.below(4) > 0 {
+        levels[channel] = pick(edit rng, cue_levels)
+      }
+    }
+
+    rig.show.cues.push(Cue { name: "q{number}", levels })
+  }
+
+  (rig, venue)
+}
+
+fn add_box(edit rng: Rng, edit rig: Rig, name: Str) {
+  var from: Text = "dock"
+  if rng.below(2) == 0 {
+    edit upstream = rig.boxes[rng.below(rig.boxes.size)]
+    upstream.outlets.push(paperwork.Outlet { name, socket: "cam" })
+    from = "{upstream.name}/{name}"
+  }
+
+  rig.cables.push(cable("{name} feed", "feeder", from, pick(edit rng, feeder_lengths)))
+  outlets = List.filled_by(4, number => outlet("{number}", pick(edit rng, outlet_phases)))
+  rig.boxes.push(DistributionBox {
+    name,
+    from: "{name} feed",
+    plug: "cam",
+    amps: 30,
+    breaker: pick(edit rng, breakers),
+    outlets,
+  })
+}
+
+fn add_fixture(edit rng: Rng, edit rig: Rig, edit free: List<Text>, name: Str) {
+  var from = free.remove(rng.below(free.size))
+  for number in 0..rng.below(3) {
+    kind = if rng.below(3) == 0 { "twofer" } else { "pin" }
+    run = cable("{name} run{number}", kind, from, pick(edit rng, lengths))
+    rig.cables.push(Cable { ..run, bundle: 1 + rng.below(2) })
+    from = run.name
+    if kind == "twofer" { free.push(from) }
+  }
+
+  var fixture = if rng.below(2) == 0 { lamp(name, from) } else { led(name, from) }
+  if rng.below(10) == 0 { fixture.channel = none }
+  rig.fixtures.push(fixture)
+}
