@@ -1,4 +1,5 @@
 // Finds what can't be plugged in as the paperwork says, whatever the cue.
+import json { Json }
 import ./phase { Phase, Phases }
 import ./ratings { Tables }
 import ./tree { PartId }
@@ -12,6 +13,8 @@ pub type Flaw =
   | too_many_plugs(plugs: Int, sockets: Int)
   | missing_phase(Phase)
   | wrong_voltage(volts: Int, min_volts: Int, max_volts: Int)
+
+pub Flaw is Json
 
 pub Flaw is Shown {
   fn text(self) -> Text {

@@ -1,10 +1,13 @@
 // The three phases of a supply.
+import json { Json }
 
 pub table Phase | letter: Str {
   a             | "A"
   b             | "B"
   c             | "C"
 }
+
+pub Phase is Json { casing = :upper }
 
 // The phases that are live in a part. A fixture on one phase is wired from it to neutral, and a
 // fixture on two or three is wired between them.

@@ -1,4 +1,5 @@
 // The library's entry point: judges whether a rig fits a venue's power.
+import json { Json }
 import ./connections { Fault }
 import ./loads { PartLoad, add_upstream }
 import ./paperwork { Rig, Venue }
@@ -21,6 +22,8 @@ pub data Verdict {
   never_lit: List<Text>,    // Fixtures that no cue brings up, which may be a slip.
   readings: List<Reading>,  // Every part that carries current, overloaded or not.
 }
+
+pub Verdict is Json
 
 // Fails with a Mistake if the paperwork doesn't describe a rig that can be judged.
 pub fn judge(rig: Rig, venue: Venue) -> Verdict uses nothing {

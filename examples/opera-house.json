@@ -1,0 +1,7 @@
+{
+  "name": "Opera House",
+  "ambient_c": 25,
+  "supplies": [
+    {"name": "company switch", "volts_to_neutral": 120, "phases": "ABC", "breaker": 100, "socket": "camlock"}
+  ]
+}

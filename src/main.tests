@@ -1,0 +1,85 @@
+// These run the real command on a simulated machine that has the files in examples/.
+import server/scenarios { CommandResult, run_command, write_file }
+
+const example_rig: Str = embed "../examples/rig.json"
+const opera_house: Str = embed "../examples/opera-house.json"
+const town_hall: Str = embed "../examples/town-hall.json"
+
+fn with_examples(scene: fn()) {
+  files = [("rig", example_rig), ("opera", opera_house), ("hall", town_hall)]
+  scenarios.run(main, autostart: false, files: files.map(x => (x.0, x.1.bytes)), scene)
+}
+
+// Runs the example rig at the opera house, after one change to its text.
+fn run_changed(before: Str, after: Str) -> CommandResult {
+  write_file("changed", example_rig.replace(before, after))
+  run_command("changed opera")
+}
+
+fn refused(message: Str) -> CommandResult {
+  CommandResult { exit_code: 2, stderr: "rigcheck: {message}\n" }
+}
+
+test "a rig that fits exits with 0" with scenarios {
+  with_examples(() => {
+    expect run_command("rig opera")
+      == CommandResult { stdout: "The Tempest at Opera House: FITS\n" }
+    expect run_command("rig opera --all").stdout.contains(
+      "  back run        B      13.612   16.400  1 storm    25 A cable, 82% at 38 °C, 80% in a bundle of 3\n"
+    )
+  })
+}
+
+test "a rig that doesn't fit exits with 1" with scenarios {
+  expected = """
+    The Tempest at Town Hall: DOES NOT FIT
+
+    Overloads
+      Part            Phase    Amps   Limit  Worst cue  Limited by
+      company switch  A      33.602  32.000  3 masque   40 A breaker at 80%
+
+    """
+  with_examples(() => {
+    expect run_command("rig hall") == CommandResult { exit_code: 1, stdout: expected }
+  })
+}
+
+test "faults, drops and unlit fixtures each have a section" with scenarios {
+  with_examples(() => {
+    expect run_changed(`"distro/8"`, `"distro/6"`).stdout.ends_with(
+      "\nConnections\n  hazer: its edison plug doesn't fit the stage pin socket of distro/6\n"
+    )
+    expect run_changed(`"length": 100`, `"length": 400`).stdout
+      .ends_with("\nVoltage drop\n  mover: loses 5.80% in cue 1 storm, and the limit is 5.00%\n")
+    expect run_changed(`"5": 100`, `"5": 0`).stdout
+      == "The Tempest at Opera House: FITS\n\nNever lit, so counted only at idle\n  mover\n"
+  })
+}
+
+test "--json prints the verdict as data" with scenarios {
+  with_examples(() => {
+    printed = json.parse(run_command("rig hall --json").stdout)
+    expect not printed.at("fits").bool()
+    overload = printed.at("overloads").item(0)
+    expect overload.at("phase").text() == "A" and overload.at("amps").float() == 33.602
+  })
+}
+
+test "paperwork that can't be judged exits with 2" with scenarios {
+  with_examples(() => {
+    expect run_command("rig nowhere") == refused(`"nowhere": no such file or folder`)
+    expect run_changed(`"length": 75`, `"length": -1`)
+      == refused(`in the rig: "cables[1].length": must be more than 0 and at most 100000`)
+    expect run_changed(`"bundle": 3`, `"bundel": 3`) == refused(
+      `in the rig: "cables[1]": line 45: bundel isn't allowed here. Did you mean bundle?`
+    )
+    expect run_changed("distro/3", "distro/33")
+      == refused(`"cyc": it's fed from "distro/33", which isn't in the rig or the venue`)
+  })
+}
+
+test "a name can't add a line to the report" with scenarios {
+  with_examples(() => {
+    expect run_changed("The Tempest", `The\nTempest`).stdout.lines().size == 1
+  })
+}
