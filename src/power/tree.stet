@@ -71,3 +71,17 @@ pub fn Tree.route(self, end: PartId) -> List<PartId> {
     at = @parts[at].parent else return route
   }
 }
+
+pub fn Tree.conducts(self, part: PartId, phase: Phase, end: PartId) -> Bool {
+  require end < @parts.size
+  claim result == @carries(part, phase, end)
+
+  var at = end
+  while at > part {
+    invariant at < @parts.size and @feeds(part, at) == @feeds(part, end)
+
+    at = @parts[at].parent else return false
+  }
+
+  at == part and @parts[end].phases.has(phase)
+}
