@@ -29,6 +29,10 @@ pub fn Phases.has(self, phase: Phase) -> Bool {
   }
 }
 
+pub fn Phases.has_all(self, others: Phases) -> Bool {
+  Phase.all.all(phase => @has(phase) or not others.has(phase))
+}
+
 pub Phases is Shown {
   fn text(self) -> Text { @letters }
 }
