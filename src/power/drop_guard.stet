@@ -1,0 +1,86 @@
+// Keeps moves from taking a fixture past its limit for voltage drop. Drops are worked out from a
+// plan's ceilings, so this too holds whichever of the moves are made.
+import ./circuits { Circuit }
+import ./loads { PartLoad }
+import ./moves { Move }
+import ./plan { Plan }
+import ./tree { PartId }
+import ./units { DropLimit }
+import ./voltage_drop { Nanovolts, share_of_voltage, under_loads }
+import ./wiring { Wiring }
+
+// Somewhere that a circuit may be plugged in. One that a plan moves has two, since the crew may
+// leave it where it is.
+data Position { circuit: Size, outlet: PartId }
+
+pub type DropGuard {
+  // How much each circuit can afford to lose before its outlet, in each cue.
+  allowances: List<List<Nanovolts>>,
+  positions: List<Position>,
+}
+
+pub fn DropGuard.new(
+  wiring: Wiring,
+  loads: [PartLoad],
+  circuits: [Circuit],
+  limit: DropLimit,
+) -> DropGuard {
+  DropGuard {
+    allowances: circuits.map(circuit => allowance(wiring, loads, circuit, limit)),
+    positions: List.filled_by(circuits.size, circuit => Position {
+      circuit,
+      outlet: circuits[circuit].draw.at,
+    }),
+  }
+}
+
+// A fixture that's already past the limit doesn't count, or it could block the cure for an
+// overload.
+fn allowance(
+  wiring: Wiring,
+  loads: [PartLoad],
+  circuit: Circuit,
+  limit: DropLimit,
+) -> List<Nanovolts> {
+  most = share_of_voltage(wiring, circuit.head, limit)
+  at_outlet = under_loads(wiring, circuit.draw.at, loads)
+  var allowed = List.filled(wiring.cue_count, i128.max_value())
+  for fixture in circuit.fixtures {
+    drops = under_loads(wiring, fixture, loads)
+    if drops.any(drop => drop > most) { continue }
+    for cue, drop in drops {
+      allowed[cue] = min(allowed[cue], at_outlet[cue] + most - drop)
+    }
+  }
+
+  allowed
+}
+
+// Returns whether the move can join the plan, and if so, watches its circuits' new positions too.
+pub fn DropGuard.admit(edit self, wiring: Wiring, plan: Plan, move: Move) -> Bool {
+  var arrivals: List<Position> = [Position { circuit: move.circuit, outlet: move.to }]
+  if move.partner is some(circuit) { arrivals.push(Position { circuit, outlet: move.from }) }
+  if arrivals.any(position => @sags(position, wiring, plan, move)) { return false }
+
+  if @positions.find_where(position => @sags(position, wiring, plan, move)) is some(tight) {
+    // A circuit that rules out one move tends to rule out many, so it's asked first next time.
+    @positions.insert(0, @positions.remove(tight))
+    return false
+  }
+
+  @positions.append(arrivals)
+  true
+}
+
+fn DropGuard.sags(self, position: Position, wiring: Wiring, plan: Plan, move: Move) -> Bool {
+  drops = voltage_drop.in_each_cue(
+    wiring,
+    position.outlet,
+    (part, phase) => plan.ceiling_with(move, part, phase),
+  )
+  for cue, allowed in @allowances[position.circuit] {
+    if drops[cue] > allowed { return true }
+  }
+
+  false
+}
