@@ -47,6 +47,21 @@ pub fn Move.parts(self, tree: Tree) -> List<PartId> {
   left + tree.route(@to).filter(part => not left.has(part))
 }
 
+// A phase of a part whose load a move changes.
+pub data Effect { part: PartId, phase: Phase, direction: Int }
+
+pub fn Move.effects(self, tree: Tree) -> List<Effect> {
+  var effects = List<Effect>()
+  for part in @parts(tree) {
+    for phase in Phase.all {
+      direction = @direction(tree, part, phase)
+      if direction != 0 { effects.push(Effect { part, phase, direction }) }
+    }
+  }
+
+  effects
+}
+
 spec fn drawn(circuits: [Draw], circuit: Int, cue: Int) -> Int {
   if circuits.get(circuit) is some(draw) { draw.in_cue(cue) } else { 0 }
 }

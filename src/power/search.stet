@@ -1,0 +1,150 @@
+// Looks for moves that ease overloads. It's greedy, so it may miss a cure that exists, and it's the
+// Plan that decides what's safe.
+import ./circuits { Patch }
+import ./connections { plug_counts }
+import ./drop_guard { DropGuard }
+import ./loads { PartLoad }
+import ./moves { Move }
+import ./phase { Phase }
+import ./plan { Plan }
+import ./tree { Milliamps, PartId }
+import ./units { DropLimit }
+import ./wiring { Wiring }
+
+// The plan's circuits are the patch's. `relief` is the overload that it removes, added up over
+// every part, phase and cue.
+pub data Found { patch: Patch, plan: Plan, relief: i128 }
+
+// Runs are split into branches only if that does more good than moving them whole.
+pub fn best_plan(wiring: Wiring, loads: [PartLoad], drop_limit: DropLimit) -> Found {
+  whole = fill_plan(wiring, loads, circuits.divide(wiring, loads, :whole_runs), drop_limit)
+  branches = circuits.divide(wiring, loads, :branches)
+  if branches.outlets == whole.patch.outlets { return whole }
+  split = fill_plan(wiring, loads, branches, drop_limit)
+  if split.relief > whole.relief { split } else { whole }
+}
+
+// How far a move takes a plug, nearest first. `same_kind` is from one box's outlet to another's, or
+// from the end of one cable to the end of another.
+pub type Reach = same_box | same_kind | elsewhere
+
+pub fn reach(wiring: Wiring, move: Move) -> Reach {
+  kind = wiring.hardware[move.from].kind
+  if kind != wiring.hardware[move.to].kind { return :elsewhere }
+  is_one_box =
+    kind is :outlet and wiring.tree.parts[move.from].parent == wiring.tree.parts[move.to].parent
+  if is_one_box { :same_box } else { :same_kind }
+}
+
+data Candidate { move: Move, reach: Reach, relief: i128 }
+
+fn Candidate.rank(self) -> (Int, i128, Bool, Int, Int) {
+  (Int(@reach), -@relief, @move.partner is not none, @move.circuit, @move.to)
+}
+
+fn is_better(a: Candidate, b: Candidate) -> Bool { a.rank() < b.rank() }
+
+fn fill_plan(wiring: Wiring, loads: [PartLoad], take patch: Patch, drop_limit: DropLimit) -> Found {
+  var plan = Plan.new(wiring.tree, patch.circuits.map(circuit => circuit.draw), wiring.cue_count)
+  var guard = DropGuard.new(wiring, loads, patch.circuits, drop_limit)
+  var excess = Excess.new(wiring, loads), plugs = plug_counts(wiring), total = i128(0)
+  var queue = Heap<Candidate>()
+  for move in possible_moves(wiring, patch) {
+    relief = excess.relief(plan, move)
+    if relief > 0 {
+      queue.push(Candidate { move, reach: reach(wiring, move), relief }, is_better)
+    }
+  }
+
+  // As the plan grows, a refused move never becomes safe, and no move's relief grows. So a relief
+  // is worked out again only when its move comes to the front.
+  while queue.pop(is_better) is some(best) {
+    move = best.move
+    if move.partner is none and not has_free_socket(wiring, plugs, move.to) { continue }
+    if not plan.allows(move) { continue }
+
+    relief = excess.relief(plan, move)
+    if relief < best.relief {
+      if relief > 0 { queue.push(Candidate { ..best, relief }, is_better) }
+    } else if guard.admit(wiring, plan, move) {
+      plan.add(move)
+      excess.relieve(plan, move)
+      total += relief
+
+      // The socket that it leaves stays taken, since the crew may skip this move.
+      if move.partner is none { plugs[move.to] += 1 }
+    }
+  }
+
+  Found { patch, plan, relief: total }
+}
+
+fn has_free_socket(wiring: Wiring, plugs: [Int], outlet: PartId) -> Bool {
+  wiring.hardware[outlet].sockets is some(sockets) and plugs[outlet] < sockets.count
+}
+
+// Lists each move to an outlet that suits the circuit, and each swap that suits both.
+fn possible_moves(wiring: Wiring, patch: Patch) -> List<Move> {
+  var plugged_into = List.filled(wiring.tree.parts.size, List<Size>()), possible = List<Move>()
+  for number, circuit in patch.circuits {
+    from = circuit.draw.at
+    for to in patch.outlets {
+      if to == from or not circuit.suits(wiring, to) { continue }
+      possible.push(Move { circuit: number, from, to })
+      for partner in plugged_into[to] {
+        if patch.circuits[partner].suits(wiring, from) {
+          possible.push(Move { circuit: partner, from: to, to: from, partner: number })
+        }
+      }
+    }
+
+    plugged_into[from].push(number)
+  }
+
+  possible
+}
+
+// How far a part is over its limit in one cue.
+data Overrun { cue: Size, milliamps: Milliamps }
+
+// The overloads that are left once all of a plan's moves are made.
+type Excess { overruns: Map<(PartId, Phase), List<Overrun>> }
+
+fn Excess.new(wiring: Wiring, loads: [PartLoad]) -> Excess {
+  var excess = Excess { overruns: Map() }
+  for id, part in wiring.tree.parts {
+    limit = part.weakest().milliamps
+    for phase in Phase.all {
+      for cue, current in loads[id].on(phase) {
+        if current <= limit { continue }
+        excess.overruns.get_or_insert((id, phase), [])
+          .push(Overrun { cue, milliamps: current - limit })
+      }
+    }
+  }
+
+  excess
+}
+
+fn Overrun.relief(self, plan: Plan, move: Move, direction: Int) -> Milliamps {
+  min(@milliamps, max(-direction * move.current(plan.circuits, @cue), 0))
+}
+
+fn Excess.relief(self, plan: Plan, move: Move) -> i128 {
+  var total = i128(0)
+  for effect in move.effects(plan.tree) {
+    overruns = @overruns.get((effect.part, effect.phase)) else continue
+    for overrun in overruns { total += overrun.relief(plan, move, effect.direction) }
+  }
+
+  total
+}
+
+fn Excess.relieve(edit self, plan: Plan, move: Move) {
+  for effect in move.effects(plan.tree) {
+    edit overruns = @overruns.get((effect.part, effect.phase)) else continue
+    for edit overrun in overruns {
+      overrun.milliamps -= overrun.relief(plan, move, effect.direction)
+    }
+  }
+}

@@ -1,0 +1,50 @@
+import ./paperwork { Rig }
+import ./sample_rig { cable, cue, lamp, led, outlet, sample_rig, sample_venue }
+import ./units { RatedAmps }
+
+fn moves_for(rig: Rig, breaker: RatedAmps) -> List<Text> {
+  wired = wiring.connect(rig, sample_venue(breaker))
+  found = best_plan(wired, loads.add_upstream(wired.tree, wired.draws, wired.cue_count), 5)
+  found.plan.moves.map(move => {
+    verb = if move.partner is none { "to" } else { "swaps to" }
+    "{wired.name(found.patch.circuits[move.circuit].head)} {verb} {wired.name(move.to)}"
+  })
+}
+
+test "a rig that fits needs no moves, and one that's a little over needs one" {
+  rig = sample_rig([lamp("x", "pd/a1"), lamp("y", "pd/a2")])
+  expect moves_for(rig, 25).is_empty()
+  expect moves_for(rig, 20) == ["x to pd/b1"]
+}
+
+test "a phase that's free in the worst cue is passed over if it's busy in another" {
+  var rig = sample_rig([lamp("x", "pd/a1"), lamp("y", "pd/a2"), lamp("z", "pd/b1")])
+  rig.show.cues = [cue("1", ["x", "y"]), cue("2", ["x", "z"]), cue("3", ["y", "z"])]
+  expect moves_for(rig, 20) == ["x to pd/c1"]
+
+  rig.boxes[0].outlets.retain(each => each.name != "c1")
+  expect moves_for(rig, 20).is_empty()
+}
+
+test "when every socket is taken, two circuits swap" {
+  var rig = sample_rig([lamp("x", "pd/a1"), lamp("y", "pd/a2"), led("z", "pd/b1")])
+  rig.boxes[0].outlets.truncate(3)
+  expect moves_for(rig, 20) == ["x swaps to pd/b1"]
+}
+
+test "a free socket is given out once" {
+  var rig = sample_rig([led("w", "pd/a1"), led("x", "pd/a1"), led("y", "pd/a1"), led("z", "pd/a1")])
+  rig.boxes[0].outlets = [paperwork.Outlet { ..outlet("a1", :a), sockets: 4 }, outlet("b1", :b)]
+  expect moves_for(rig, 15) == ["w to pd/b1"]
+}
+
+test "an overloaded twofer sheds a lamp to a spare run, unless it can move whole" {
+  var rig = sample_rig(
+    [lamp("x", "twofer"), lamp("y", "twofer")],
+    [cable("twofer", "twofer", "pd/a1"), cable("spare", "pin", "pd/c1")],
+  )
+  expect moves_for(rig, 100) == ["x to spare"]
+
+  rig.boxes[0].outlets[2].breaker = 25
+  expect moves_for(rig, 100) == ["twofer to pd/b1"]
+}
