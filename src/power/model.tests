@@ -33,7 +33,7 @@ fn Model.supply(self, name: Str) -> Supply {
   @venue.supplies.first_where(supply => @chain(name).has(supply.name)) else panic("no supply")
 }
 
-fn Model.letters(self, name: Str) -> Text {
+pub fn Model.letters(self, name: Str) -> Text {
   for part in @chain(name) {
     if @outlet(part) is some((_, outlet)) and outlet.phases is some(phases) {
       return phases.letters

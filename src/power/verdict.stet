@@ -5,12 +5,16 @@ import ./loads { PartLoad, add_upstream }
 import ./paperwork { Rig, Venue }
 import ./phase { Phase }
 import ./readings { Reading, is_within_ratings }
+import ./suggestions { Suggestion }
 import ./units { DropLimit, DropPercent }
 import ./voltage_drop
 import ./wiring { Wiring, connect }
 
 // A fixture that loses too much voltage, in its worst cue.
 pub data Drop { fixture: Text, cue: Text, percent: DropPercent, limit: DropLimit }
+
+// Moves that would help, and how things would stand after all of them. It's safe to make only some.
+pub data Advice { moves: List<Suggestion>, then_fits: Bool, overloads_left: List<Reading> }
 
 pub data Verdict {
   rig: Text,
@@ -19,6 +23,7 @@ pub data Verdict {
   overloads: List<Reading>,
   faults: List<Fault>,
   drops: List<Drop>,
+  advice: Advice? = none,
   never_lit: List<Text>,    // Fixtures that no cue brings up, which may be a slip.
   readings: List<Reading>,  // Every part that carries current, overloaded or not.
 }
@@ -27,7 +32,19 @@ pub Verdict is Json
 
 // Fails with a Mistake if the paperwork doesn't describe a rig that can be judged.
 pub fn judge(rig: Rig, venue: Venue) -> Verdict uses nothing {
-  judge_wiring(connect(rig, venue), rig, venue.name)
+  wiring = connect(rig, venue)
+  var verdict = judge_wiring(wiring, rig, venue.name)
+  if not verdict.overloads.is_empty() { verdict.advice = advise(wiring, rig, venue) }
+
+  verdict
+}
+
+fn advise(wiring: Wiring, rig: Rig, venue: Venue) -> Advice? {
+  moves = suggestions.suggest(wiring, rig.tables.max_drop_percent)
+  if moves.is_empty() { return none }
+  moved = suggestions.apply(rig, moves)
+  after = judge_wiring(connect(moved, venue), moved, venue.name)
+  Advice { moves, then_fits: after.fits, overloads_left: after.overloads }
 }
 
 fn judge_wiring(wiring: Wiring, rig: Rig, venue: Str) -> Verdict {

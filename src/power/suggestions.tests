@@ -1,0 +1,80 @@
+import ./model { Model }
+import ./random_rig { random_rig }
+import ./sample_rig { lamp, led, sample_rig, sample_venue }
+import ./verdict { judge }
+
+test "a swap names both plugs, and the overload that it eases" {
+  var rig = sample_rig([lamp("x", "pd/a1"), lamp("y", "pd/a2"), led("z", "pd/b1")])
+  rig.boxes[0].outlets.truncate(3)
+  advice = judge(rig, sample_venue(20)).advice else panic("no advice")
+  swapped = Suggestion {
+    replugs: [
+      Replug { part: "x", from: "pd/a1", to: "pd/b1" },
+      Replug { part: "z", from: "pd/b1", to: "pd/a1" },
+    ],
+    stays_at_box: true,
+    eases: [Eased { part: "main", phase: :a }],
+  }
+
+  expect advice.moves == [swapped] and advice.then_fits
+}
+
+fn expect_no_harm(before: Model, chosen: [Suggestion]) {
+  after = Model { ..before, rig: apply(before.rig, chosen) }
+  eased = chosen.flat_map(move => move.eases)
+  for part in before.names() {
+    limit = before.limit(part)
+    for phase in Phase.all {
+      was = before.loads(part, phase.letter)
+      var is_eased = false
+      for cue, load in after.loads(part, phase.letter) {
+        // A cable that moves takes its own load with it to its new phase.
+        carried = if before.letters(part) == after.letters(part) {
+          was[cue]
+        } else {
+          before.loads(part, before.letters(part).first_bytes(1))[cue]
+        }
+
+        expect load <= max(limit, carried)
+        is_eased = is_eased or was[cue] > max(limit, load)
+      }
+
+      expect is_eased or not eased.has(Eased { part, phase })
+    }
+  }
+
+  for fixture in before.rig.fixtures {
+    expect before.drops(fixture.name).any(drop => drop > 500)
+      or after.drops(fixture.name).all(drop => drop <= 500)
+  }
+
+  old_faults = judge(before.rig, before.venue).faults
+  expect judge(after.rig, after.venue).faults.all(fault => old_faults.has(fault))
+}
+
+// Tries every choice among a made-up rig's moves, and returns the moves.
+fn try_every_choice(seed: u32) -> List<Suggestion> {
+  (rig, venue) = random_rig(seed)
+  advice = judge(rig, venue).advice else return []
+  var choices: List<List<Suggestion>> = [[]]
+  for move in advice.moves {
+    expect not move.eases.is_empty()
+    choices += choices.map(choice => choice + [move])
+  }
+
+  for chosen in choices[1..] { expect_no_harm(Model { rig, venue }, chosen) }
+
+  advice.moves
+}
+
+test "any choice of moves helps, and adds no overload, drop or fault" (seed: u32) {
+  _ = try_every_choice(seed)
+}
+
+test "the made-up rigs call for swaps, distant moves and several moves at once" {
+  set_time_limit(120s)
+  plans = List.filled_by(300, seed => try_every_choice(u32(seed)))
+  expect plans.count(plan => plan.size > 1) >= 10
+  expect plans.count(plan => plan.any(move => move.replugs.size == 2)) >= 10
+  expect plans.count(plan => plan.any(move => not move.stays_at_box)) >= 10
+}
