@@ -38,9 +38,27 @@ test "a rig that doesn't fit exits with 1" with scenarios {
       Part            Phase    Amps   Limit  Worst cue  Limited by
       company switch  A      33.602  32.000  3 masque   40 A breaker at 80%
 
+    Moves that would help, singly or together
+      Move front run from distro/1 to distro/5
+        Eases company switch phase A
+
+    With every move made, the rig fits.
+
     """
   with_examples(() => {
     expect run_command("rig hall") == CommandResult { exit_code: 1, stdout: expected }
+  })
+}
+
+test "the report says when moves aren't enough" with scenarios {
+  with_examples(() => {
+    write_file("tiny", town_hall.replace("40", "10"))
+    expect run_command("rig tiny").stdout.ends_with("\nNo safe move was found that would help.\n")
+    write_file("small", town_hall.replace("40", "26"))
+    write_file("no-haze", example_rig.replace("900", "0"))
+    expect run_command("no-haze small").stdout.contains("\nOverloads left with every move made\n")
+    write_file("long", example_rig.replace(`"length": 100`, `"length": 400`))
+    expect run_command("long hall").stdout.ends_with("but other problems remain.\n")
   })
 }
 

@@ -2,7 +2,8 @@
 import printf
 import unicode
 import ./power/readings { Reading }
-import ./power/verdict { Verdict }
+import ./power/suggestions { Suggestion }
+import ./power/verdict { Advice, Verdict }
 
 pub fn text(verdict: Verdict, lists_every_load: Bool) -> Text {
   outcome = if verdict.fits { "FITS" } else { "DOES NOT FIT" }
@@ -16,9 +17,33 @@ pub fn text(verdict: Verdict, lists_every_load: Bool) -> Text {
   report += section("Connections", faults)
   report += section("Voltage drop", drops)
   report += section("Never lit, so counted only at idle", verdict.never_lit)
+  if not verdict.overloads.is_empty() { report += advice_sections(verdict.advice) }
   if lists_every_load { report += section("All loads", load_table(verdict.readings)) }
 
   report
+}
+
+fn advice_sections(found: Advice?) -> Text {
+  advice = found else return "\nNo safe move was found that would help.\n"
+  moves = section("Moves that would help, singly or together", advice.moves.flat_map(move_lines))
+  if advice.then_fits { return moves + "\nWith every move made, the rig fits.\n" }
+  if advice.overloads_left.is_empty() {
+    return moves + "\nWith every move made, nothing is overloaded, but other problems remain.\n"
+  }
+
+  moves + section("Overloads left with every move made", load_table(advice.overloads_left))
+}
+
+fn move_lines(move: Suggestion) -> List<Text> {
+  verb = if move.replugs.size == 1 { "Move" } else { "Swap" }
+  plugs = move.replugs.map(replug => "{replug.part} from {replug.from} to {replug.to}")
+  eased = move.eases.map(overload => "{overload.part} phase {overload.phase.letter}")
+  var lines: List<Text> = ["{verb} {plugs.join(", and ")}", "  Eases {eased.join(", ")}"]
+  if not move.stays_at_box {
+    lines.push("  See that it reaches, and check again if you add cable")
+  }
+
+  lines
 }
 
 fn section(title: Str, lines: [Text]) -> Text {
