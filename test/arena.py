@@ -1,0 +1,98 @@
+#!/usr/bin/env python3
+"""Runs the built command on an arena-sized rig, and checks its verdict with sums of its own."""
+import json
+import os
+import random
+import subprocess
+import sys
+
+BOXES = int(sys.argv[1]) if len(sys.argv) > 1 else 20
+CUES = int(sys.argv[2]) if len(sys.argv) > 2 else 500
+FULL_AMPS, IDLE_AMPS = 5, 0.5
+
+# Of each box's 30 outlets, the first 25 have a twofer with two fixtures, and most are on phase A.
+PHASES = "A" * 12 + "B" * 7 + "C" * 6 + "BBCCC"
+USED = 25
+
+TABLES = {
+    "breaker_percent": 80,
+    "max_drop_percent": 5,
+    "connectors": {"cam": {"amps": 400, "phases": [3]}, "pin": {"amps": 20, "phases": [1]}},
+    "deratings": {
+        "none": {"ambient_c": [{"up_to": 30, "percent": 100}], "bundle": [{"up_to": 1, "percent": 100}]}
+    },
+    "cable_types": {
+        "feeder": {"amps": 400, "ohms_per_1000": 0.06, "derating": "none", "plug": "cam", "socket": "cam"},
+        "twofer": {"amps": 25, "ohms_per_1000": 2, "derating": "none", "plug": "pin", "socket": "pin",
+                   "sockets": 2},
+    },
+    "fixture_types": {
+        "led": {"plug": "pin", "watts": 600, "idle_watts": 60, "power_factor": 1,
+                "min_volts": 100, "max_volts": 240}
+    },
+}
+
+
+def make_rig():
+    rng = random.Random(1)
+    boxes, cables, fixtures = [], [], []
+    for number in range(BOXES):
+        box = f"pd{number}"
+        cables.append({"name": f"{box} feed", "type": "feeder", "from": "main", "length": 100})
+        outlets = [{"name": str(n), "phases": phase, "breaker": 20, "socket": "pin"}
+                   for n, phase in enumerate(PHASES)]
+        boxes.append({"name": box, "from": f"{box} feed", "plug": "cam", "amps": 200, "breaker": 120,
+                      "outlets": outlets})
+        for n in range(USED):
+            run = f"{box} run {n}"
+            cables.append({"name": run, "type": "twofer", "from": f"{box}/{n}",
+                           "length": rng.randint(20, 110)})
+            for name in (f"{run}a", f"{run}b"):
+                fixtures.append({"name": name, "type": "led", "from": run, "channel": name})
+
+    cues = [{"name": str(n), "levels": {f["channel"]: 100 for f in fixtures if rng.random() < 0.8}}
+            for n in range(CUES)]
+    return {"name": "Arena tour", "tables": TABLES, "boxes": boxes, "cables": cables,
+            "fixtures": fixtures, "show": {"tracking": False, "cues": cues}}
+
+
+def judge(rig):
+    supply = {"name": "main", "volts_to_neutral": 120, "phases": "ABC", "breaker": 110 * BOXES,
+              "socket": "cam", "sockets": BOXES}
+    venue = {"name": "Arena", "ambient_c": 25, "supplies": [supply]}
+    for name, contents in (("rig.json", rig), ("venue.json", venue)):
+        with open(name, "w") as file:
+            json.dump(contents, file)
+
+    run = subprocess.run([os.environ["PROGRAM"], "rig.json", "venue.json", "--json"],
+                         stdout=subprocess.PIPE)
+    return run.returncode, json.loads(run.stdout)
+
+
+def worst_at_supply(rig, phase):
+    runs = {cable["name"] for cable in rig["cables"]
+            if cable["type"] == "twofer" and PHASES[int(cable["from"].split("/")[1])] == phase}
+    channels = [f["channel"] for f in rig["fixtures"] if f["from"] in runs]
+    totals = [(sum(FULL_AMPS if c in cue["levels"] else IDLE_AMPS for c in channels), cue["name"])
+              for cue in rig["show"]["cues"]]
+    return max(totals, key=lambda total: total[0])
+
+
+def check_supply(rig, verdict):
+    found = [(r["amps"], r["cue"]) for r in verdict["readings"] if r["part"] == "main"]
+    assert found == [worst_at_supply(rig, phase) for phase in "ABC"], found
+
+
+rig = make_rig()
+code, verdict = judge(rig)
+assert code == 1 and verdict["advice"]["then_fits"]
+check_supply(rig, verdict)
+
+moved = {plug["part"]: plug["to"] for move in verdict["advice"]["moves"] for plug in move["replugs"]}
+for cable in rig["cables"]:
+    cable["from"] = moved.get(cable["name"], cable["from"])
+
+code, verdict = judge(rig)
+assert code == 0 and verdict["fits"]
+check_supply(rig, verdict)
+print(f"{len(rig['fixtures'])} fixtures fit after moving {len(moved)} plugs")
