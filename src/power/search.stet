@@ -49,7 +49,7 @@ fn fill_plan(wiring: Wiring, loads: [PartLoad], take patch: Patch, drop_limit: D
   var guard = DropGuard.new(wiring, loads, patch.circuits, drop_limit)
   var excess = Excess.new(wiring, loads), plugs = plug_counts(wiring), total = i128(0)
   var queue = Heap<Candidate>()
-  for move in possible_moves(wiring, patch) {
+  for move in possible_moves(wiring, patch, plugs) {
     relief = excess.relief(plan, move)
     if relief > 0 {
       queue.push(Candidate { move, reach: reach(wiring, move), relief }, is_better)
@@ -83,14 +83,14 @@ fn has_free_socket(wiring: Wiring, plugs: [Int], outlet: PartId) -> Bool {
   wiring.hardware[outlet].sockets is some(sockets) and plugs[outlet] < sockets.count
 }
 
-// Lists each move to an outlet that suits the circuit, and each swap that suits both.
-fn possible_moves(wiring: Wiring, patch: Patch) -> List<Move> {
+// Lists each move to a free socket that suits the circuit, and each swap that suits both.
+fn possible_moves(wiring: Wiring, patch: Patch, plugs: [Int]) -> List<Move> {
   var plugged_into = List.filled(wiring.tree.parts.size, List<Size>()), possible = List<Move>()
   for number, circuit in patch.circuits {
     from = circuit.draw.at
     for to in patch.outlets {
       if to == from or not circuit.suits(wiring, to) { continue }
-      possible.push(Move { circuit: number, from, to })
+      if has_free_socket(wiring, plugs, to) { possible.push(Move { circuit: number, from, to }) }
       for partner in plugged_into[to] {
         if patch.circuits[partner].suits(wiring, from) {
           possible.push(Move { circuit: partner, from: to, to: from, partner: number })
