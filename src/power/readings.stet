@@ -19,7 +19,8 @@ pub spec fn is_within_ratings(wiring: Wiring, part: Int, phase: Phase) -> Bool {
   }
 }
 
-// Whether the reading gives this part's load in this cue, and no cue is worse.
+// Whether the reading gives this part's weakest rating and its load in this cue, and no cue is
+// worse.
 pub spec fn Reading.is_worst(self, wiring: Wiring, show: Show, part: Size, cue: Size) -> Bool {
   part < wiring.tree.parts.size
     and cue < wiring.cue_count
@@ -29,6 +30,8 @@ pub spec fn Reading.is_worst(self, wiring: Wiring, show: Show, part: Size, cue: 
     } else {
       show.cues.get(cue - 1) is some(named) and @cue == named.name
     })
+    and wiring.tree.parts[part].ratings.any(rating => rating.milliamps == @limit.units)
+    and wiring.tree.parts[part].ratings.all(rating => rating.milliamps >= @limit.units)
     and @amps.units == load(wiring.tree, wiring.draws, part, @phase, cue)
     and every other in 0..wiring.cue_count {
       load(wiring.tree, wiring.draws, part, @phase, other) <= @amps.units
