@@ -101,3 +101,15 @@ test "a name can't add a line to the report" with scenarios {
     expect run_changed("The Tempest", `The\nTempest`).stdout.lines().size == 1
   })
 }
+
+test "a rig with one character changed is refused or judged, and never crashes" (
+  position: u16,
+  byte: u8,
+) {
+  var damaged = copy example_rig.bytes
+  damaged[Int(position) % damaged.size] = byte
+  rig = json.decode_strict<Rig>(damaged) catch _ { return }
+  venue = json.decode_strict<Venue>(town_hall)
+  found = judge(rig, venue) catch _ { return }
+  expect report.text(found, true).contains("DOES NOT FIT") == not found.fits
+}
