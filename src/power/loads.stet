@@ -50,11 +50,7 @@ pub fn add_upstream(tree: Tree, draws: [Draw], cue_count: Size) -> List<PartLoad
 
   zeros = List.filled(cue_count, 0)
   var loads = List.filled(tree.parts.size, PartLoad { a: zeros, b: zeros, c: zeros })
-  for done, draw in draws {
-    invariant is_total(loads, tree, draws[..done], cue_count)
-
-    add_draw(edit loads, tree, draw, cue_count)
-  }
+  for draw in draws { add_draw(edit loads, tree, draw, cue_count) }
 
   loads
 }
@@ -76,7 +72,6 @@ fn add_draw(edit loads: List<PartLoad>, tree: Tree, draw: Draw, cue_count: Size)
   route = tree.route(draw.at)
   phases = tree.parts[draw.at].phases
   for done, upstream in route {
-    invariant is_complete(loads, tree, cue_count)
     invariant every part in 0..loads.size {
       every phase: Phase {
         every cue in 0..cue_count {

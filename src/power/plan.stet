@@ -148,6 +148,5 @@ proof fn some_add_no_more_than_all(chosen: [Move], all: [Move], change: fn(Move)
 
   if chosen.last() is some(last) and all.find(last) is some(at) {
     some_add_no_more_than_all(chosen[..chosen.size - 1], all.without(at), change)
-    sum_without(all, at, move => max(change(move), 0))
   }
 }

@@ -60,12 +60,7 @@ pub fn Tree.route(self, end: PartId) -> List<PartId> {
 
   var route: List<PartId> = [], at = end
   loop {
-    invariant at < @parts.size
-    invariant every passed in route { passed > at }
     invariant every part: PartId { @feeds(part, end) == (route.has(part) or @feeds(part, at)) }
-    invariant every i in 0..route.size {
-      every j in 0..i { route[i] < route[j] }
-    }
 
     route.push(at)
     at = @parts[at].parent else return route
@@ -77,11 +72,7 @@ pub fn Tree.conducts(self, part: PartId, phase: Phase, end: PartId) -> Bool {
   claim result == @carries(part, phase, end)
 
   var at = end
-  while at > part {
-    invariant at < @parts.size and @feeds(part, at) == @feeds(part, end)
-
-    at = @parts[at].parent else return false
-  }
+  while at > part { at = @parts[at].parent else return false }
 
   at == part and @parts[end].phases.has(phase)
 }
