@@ -72,4 +72,14 @@ pub fn Circuit.suits(self, wiring: Wiring, outlet: PartId) -> Bool {
     and now.phase_volts == there.phase_volts
     and wiring.hardware[@head].plug == wiring.hardware[outlet].sockets?.connector
     and wiring.tree.route(outlet).all(part => wiring.feed(part).phases.has_all(there.phases))
+    and @keeps_its_levels(wiring, outlet)
+}
+
+// A dimmed lamp would burn at full on plain power, and follow another's cues on a shared dimmer. So
+// it needs a dimmer with one socket all the way down, and nothing else may go on a dimmer.
+fn Circuit.keeps_its_levels(self, wiring: Wiring, outlet: PartId) -> Bool {
+  is_dimmed = wiring.tree.route(@head).any(part => wiring.hardware[part].is_dimmer)
+  route = wiring.tree.route(outlet)
+  dimmer = route.find_where(part => wiring.hardware[part].is_dimmer) else return not is_dimmed
+  is_dimmed and route[..dimmer + 1].all(part => wiring.hardware[part].sockets?.count == 1)
 }

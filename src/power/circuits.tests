@@ -57,3 +57,13 @@ test "the circuits hold each fixture once, and load the rest of the rig just as 
     expect is_in_circuit or by_circuit[part] == by_fixture[part]
   }
 }
+
+test "a dimmed circuit suits only a dimmer of its own, and others suit no dimmer" {
+  var rig = sample_rig([lamp("dimmed", "pd/a1"), led("plain", "pd/a2")])
+  for number in [0, 2, 3] { rig.boxes[0].outlets[number].dimmer = true }
+  rig.boxes[0].outlets[3].sockets = 2
+  (wired, patch) = divided(rig, sample_venue(), :whole_runs)
+  (circuit, expected) = each((0, "pd/a1 pd/b1"), (1, "pd/a2 pd/c1"))
+  suited = patch.outlets.filter(outlet => patch.circuits[circuit].suits(wired, outlet))
+  expect suited.map(outlet => wired.name(outlet)).join(" ") == expected
+}

@@ -11,7 +11,13 @@ pub type Kind = supply | cable | box | outlet | fixture(min_volts: Volts, max_vo
 pub data Sockets { connector: Text, count: Size }
 
 // `microohms` is the resistance of one conductor.
-pub data Hardware { kind: Kind, plug: Text? = none, sockets: Sockets? = none, microohms: Int = 0 }
+pub data Hardware {
+  kind: Kind,
+  plug: Text? = none,
+  sockets: Sockets? = none,
+  microohms: Int = 0,
+  is_dimmer: Bool = false,
+}
 
 // Where a part gets its power. One that names no phases has all of its source's.
 pub type Source = mains(Feed) | part(name: Text, phases: Phases?)
@@ -88,6 +94,7 @@ fn outlet_item(tables: Tables, box: DistributionBox, outlet: Outlet) -> Item {
     hardware: Hardware {
       kind: :outlet,
       sockets: Sockets { connector: outlet.socket, count: outlet.sockets },
+      is_dimmer: outlet.dimmer,
     },
   }
 }

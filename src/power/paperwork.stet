@@ -34,6 +34,7 @@ pub data Outlet {
   breaker: RatedAmps? = none,
   socket: Text,
   sockets: Size = 1,
+  dimmer: Bool = false,
 }
 
 pub data DistributionBox {
