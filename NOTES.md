@@ -6,6 +6,9 @@
   a cue of its own.
 - **Should the neutral be checked?** The spec names the three phases, so only they are. Dimmers can
   load a neutral more than any phase, and the crew's tables say nothing about harmonics.
+- **Are other kinds of supply needed?** Each is taken to be some or all of a three-phase wye, with
+  √3 times the voltage between phases, and to be independent of the venue's other supplies. Split
+  phase, delta and transformers can't be described.
 
 ## Rules that must always hold
 1. Every connected load is counted exactly once at each point upstream, on each phase that it uses,
@@ -18,4 +21,29 @@
    the other suggested moves are made.
 6. No rig passes with a plug that can't be plugged in, or a fixture that gets the wrong voltage or
    loses too much of it on the way.
-7. A slip in the paperwork is refused, and never makes a load vanish.
+7. No load vanishes because a name or a field is unknown or repeated, or because its feed goes round
+   in a loop. Such paperwork is refused.
+
+## Other rules
+- The state before the first cue is checked too, as the cue `(dark)`. Of cues that tie, the first is
+  named.
+- A load that equals its limit passes. Each fixture's current rounds up to a milliamp, and each limit
+  rounds down.
+- Currents on a phase add by size, not as phasors, which can only overstate them.
+- Currents are worked out at the supply's stated voltage, not at the lower one that reaches a fixture.
+- Each cable's drop is twice its resistance times its phase's current. That overstates it for a
+  balanced feeder. A fixture is judged by its worst phase, and no drop is shown as more than 100%.
+- A cable is derated by the nearest step at or above its heat or bundle. If there's none, the
+  paperwork is refused.
+- A plug fits only a socket of the same name. A load behind a wrong connection is still counted.
+- An outlet on a phase that doesn't reach its box is a fault only if something is plugged into it.
+- A fixture that no cue brings up is listed, but doesn't fail the rig.
+- Moves are suggested only for overloads. Each takes a cable or a fixture to a free socket, or swaps
+  two, keeping the connector, the voltage and the number of phases. Boxes and their feeds stay put.
+- A dimmed circuit moves only to a dimmer of its own, and no other circuit moves to a dimmer.
+- Moves within a box come first. A run is split up only if that does more good than moving runs whole.
+- A move takes no fixture past the drop limit, but may add to the drop of one that's already past it.
+- No move uses a socket or current that another frees, and the search is greedy. So it can miss a
+  cure, and checking again after the moves may find more.
+- Numbers outside these ranges are refused: 10 to 1,000 V, up to 100,000 A, 1,000,000 W, a length of
+  100,000 and 1,000 ohms per 1,000, and a power factor of 0.1 to 1.
