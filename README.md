@@ -91,7 +91,7 @@ Proved, for any tree of parts, with the ratings and the fixtures' currents that 
 - Each load is counted exactly once at each part upstream of it, on each of its phases, and nowhere
   else.
 - A rig doesn't pass if any part carries more than any of its ratings in any cue. Each such part and
-  phase is reported, with its weakest rating and a cue than which none is worse, and no other is.
+  phase is reported, with its weakest rating and its worst cue, and nothing else is called an overload.
 - In no cue is a fixture counted for less than it draws while dark, which isn't 0 if it has idle watts.
 - Whichever of a plan's moves are made, in any order, each part outside the movable circuits is within
   its ratings or carries no more than it did, in every cue.
