@@ -1,5 +1,7 @@
 // These run the real command on a simulated machine that has the files in examples/.
 import server/scenarios { CommandResult, run_command, write_file }
+import ./power/cues { Cue }
+import ./power/paperwork { Fixture }
 
 const example_rig: Str = embed "../examples/rig.json"
 const opera_house: Str = embed "../examples/opera-house.json"
@@ -112,4 +114,41 @@ test "a rig with one character changed is refused or judged, and never crashes" 
   venue = json.decode_strict<Venue>(town_hall)
   found = judge(rig, venue) catch _ { return }
   expect report.text(found, true).contains("DOES NOT FIT") == not found.fits
+}
+
+fn tempest_with_dimmer() -> Rig {
+  var rig = json.decode_strict<Rig>(example_rig)
+  rig.boxes[0].outlets[0].dimmer = true
+  rig
+}
+
+test "no swap is suggested onto a dimmer that has too many plugs" with scenarios {
+  var rig = tempest_with_dimmer()
+  rig.cables.truncate(1)
+  rig.boxes[0].outlets.truncate(2)
+  rig.boxes[0].outlets[1].dimmer = true
+  rig.fixtures = [
+    Fixture { name: "x", kind: "750 W profile", from: "distro/1", channel: "1" },
+    Fixture { name: "y", kind: "750 W profile", from: "distro/1", channel: "1" },
+    Fixture { name: "z", kind: "750 W profile", from: "distro/2", channel: "2" },
+  ]
+  rig.show.cues = [Cue { name: "look", levels: Map.of_pairs([("1", 100), ("2", 10)]) }]
+  expected = """
+    The Tempest at Opera House: DOES NOT FIT
+
+    Overloads
+      Part            Phase    Amps   Limit  Worst cue  Limited by
+      company switch  A      13.612  12.000  look       15 A breaker at 80%
+
+    Connections
+      distro/1: it has 1 socket, and needs 2
+
+    No safe move was found that would help.
+
+    """
+  with_examples(() => {
+    write_file("dimmed", json.encode(rig))
+    write_file("small", opera_house.replace("100", "15"))
+    expect run_command("dimmed small") == CommandResult { exit_code: 1, stdout: expected }
+  })
 }
