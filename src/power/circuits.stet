@@ -78,8 +78,8 @@ pub fn Circuit.suits(self, wiring: Wiring, outlet: PartId) -> Bool {
 // A dimmed lamp would burn at full on plain power, and follow another's cues on a shared dimmer. So
 // it needs a dimmer with one socket all the way down, and nothing else may go on a dimmer.
 fn Circuit.keeps_its_levels(self, wiring: Wiring, outlet: PartId) -> Bool {
-  is_dimmed = wiring.tree.route(@head).any(part => wiring.hardware[part].is_dimmer)
+  is_dimmed = wiring.tree.route(@head).any(part => wiring.tree.parts[part].is_dimmer)
   route = wiring.tree.route(outlet)
-  dimmer = route.find_where(part => wiring.hardware[part].is_dimmer) else return not is_dimmed
+  dimmer = route.find_where(part => wiring.tree.parts[part].is_dimmer) else return not is_dimmed
   is_dimmed and route[..dimmer + 1].all(part => wiring.hardware[part].sockets?.count == 1)
 }

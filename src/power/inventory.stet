@@ -11,18 +11,18 @@ pub type Kind = supply | cable | box | outlet | fixture(min_volts: Volts, max_vo
 pub data Sockets { connector: Text, count: Size }
 
 // `microohms` is the resistance of one conductor.
-pub data Hardware {
-  kind: Kind,
-  plug: Text? = none,
-  sockets: Sockets? = none,
-  microohms: Int = 0,
-  is_dimmer: Bool = false,
-}
+pub data Hardware { kind: Kind, plug: Text? = none, sockets: Sockets? = none, microohms: Int = 0 }
 
 // Where a part gets its power. One that names no phases has all of its source's.
 pub type Source = mains(Feed) | part(name: Text, phases: Phases?)
 
-pub data Item { name: Text, source: Source, ratings: PartRatings, hardware: Hardware }
+pub data Item {
+  name: Text,
+  source: Source,
+  ratings: PartRatings,
+  hardware: Hardware,
+  is_dimmer: Bool = false,
+}
 
 pub fn list(rig: Rig, venue: Venue) -> List<Item> {
   var items = venue.supplies.map(supply => supply_item(rig.tables, supply))
@@ -94,8 +94,8 @@ fn outlet_item(tables: Tables, box: DistributionBox, outlet: Outlet) -> Item {
     hardware: Hardware {
       kind: :outlet,
       sockets: Sockets { connector: outlet.socket, count: outlet.sockets },
-      is_dimmer: outlet.dimmer,
     },
+    is_dimmer: outlet.dimmer,
   }
 }
 

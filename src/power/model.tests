@@ -19,7 +19,7 @@ fn Model.outlet(self, name: Str) -> (DistributionBox, Outlet)? {
 }
 
 // The part itself, and then everything upstream of it.
-fn Model.chain(self, name: Str) -> List<Text> {
+pub fn Model.chain(self, name: Str) -> List<Text> {
   source = @rig.cables.first_where(cable => cable.name == name)?.from
     else @rig.boxes.first_where(box => box.name == name)?.from
     else @rig.fixtures.first_where(fixture => fixture.name == name)?.from
@@ -27,6 +27,11 @@ fn Model.chain(self, name: Str) -> List<Text> {
   if source is some(next) { chain += @chain(next) }
   if name.cut('/') is (box, some(_)) { chain += @chain(box) }
   chain
+}
+
+// The dimmers that a part is fed through, nearest first.
+pub fn Model.dimmers(self, name: Str) -> List<Text> {
+  @chain(name).filter(part => @outlet(part) is some((_, outlet)) and outlet.dimmer)
 }
 
 fn Model.supply(self, name: Str) -> Supply {

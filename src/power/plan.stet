@@ -136,6 +136,15 @@ pub proof fn any_choice_is_safe(plan: Plan, chosen: [Move], part: PartId, phase:
   )
 }
 
+// Make any of a plan's moves, in any order. Then no circuit that moved shares a dimmer.
+pub proof fn any_choice_keeps_dimmers_apart(plan: Plan, chosen: [Move], moved: Size, other: Size) {
+  require every move in chosen { plan.moves.has(move) }, has_no_repeats(chosen)
+  require any move in chosen { move.touches(moved) }, other != moved, other < plan.circuits.size
+
+  spec circuits = after(plan.circuits, chosen)
+  claim not plan.tree.are_on_one_dimmer(circuits[moved].at, circuits[other].at)
+}
+
 pub spec fn has_no_repeats(moves: [Move]) -> Bool {
   every i in 0..moves.size {
     every j in 0..i { moves[i] != moves[j] }

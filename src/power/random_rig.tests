@@ -1,15 +1,18 @@
 // Makes up small rigs that are often overloaded, with boxes below boxes and chains of twofers.
 import random { Rng }
 import ./cues { Cue }
-import ./paperwork { Cable, DistributionBox, Rig, Supply, Venue }
+import ./model { Model }
+import ./paperwork { Cable, DistributionBox, Outlet, Rig, Supply, Venue }
 import ./phase { Phases }
 import ./sample_rig { cable, lamp, led, outlet, sample_rig, sample_venue }
 import ./units { Length, Percent, RatedAmps }
 
 const breakers: List<RatedAmps> = [20, 30, 40, 100]
+const small_breakers: List<RatedAmps> = [10, 15]
 const lengths: List<Length> = [5, 20, 60, 130]
 const feeder_lengths: List<Length> = [10, 200, 500]
 const outlet_phases: List<Phases> = [:a, :a, :a, :b, :c, :ab, :bc, :ca]
+const dimmer_phases: List<Phases> = [:a, :a, :a, :b, :c]
 const cue_levels: List<Percent> = [0, 33, 100, 100]
 
 fn pick<T: Copy + Owned>(edit rng: Rng, choices: [T]) -> T { choices[rng.below(choices.size)] }
@@ -34,6 +37,11 @@ pub fn random_rig(seed: u32) -> (Rig, Venue) {
   }
 
   rng.shuffle(edit rig.cables)
+  write_show(edit rng, edit rig)
+  (rig, venue)
+}
+
+fn write_show(edit rng: Rng, edit rig: Rig) {
   rig.show.tracking = rng.below(2) == 0
   rig.show.cues = []
   for number in 0..rng.below(5) {
@@ -46,15 +54,13 @@ pub fn random_rig(seed: u32) -> (Rig, Venue) {
 
     rig.show.cues.push(Cue { name: "q{number}", levels })
   }
-
-  (rig, venue)
 }
 
 fn add_box(edit rng: Rng, edit rig: Rig, name: Str) {
   var from: Text = "dock"
   if rng.below(2) == 0 {
     edit upstream = rig.boxes[rng.below(rig.boxes.size)]
-    upstream.outlets.push(paperwork.Outlet { name, socket: "cam" })
+    upstream.outlets.push(Outlet { name, socket: "cam" })
     from = "{upstream.name}/{name}"
   }
 
@@ -83,4 +89,46 @@ fn add_fixture(edit rng: Rng, edit rig: Rig, edit free: List<Text>, name: Str) {
   var fixture = if rng.below(2) == 0 { lamp(name, from) } else { led(name, from) }
   if rng.below(10) == 0 { fixture.channel = none }
   rig.fixtures.push(fixture)
+}
+
+// A rig that's mostly on dimmers, with dimmers behind dimmers, empty cables and more plugs than
+// sockets. The fixtures on each dimmer have one channel.
+pub fn random_dimmed_rig(seed: u32) -> (Rig, Venue) {
+  var rng = random.new(seed), rig = sample_rig([]), free = List<Text>()
+  venue = sample_venue(pick(edit rng, small_breakers))
+  rig.boxes[0].outlets = []
+  for phases in dimmer_phases { add_outlet(edit rng, edit rig.boxes[0], edit free, phases) }
+  for number in 0..rng.below(5) {
+    from = pick_socket(edit rng, edit free)
+    if rng.below(2) == 0 {
+      rig.cables.push(cable("run{number}", "pin", from))
+      free.push("run{number}")
+    } else {
+      var pack = DistributionBox { name: "pack{number}", from, plug: "pin", amps: 20, outlets: [] }
+      for _ in 0..1 + rng.below(3) { add_outlet(edit rng, edit pack, edit free, none) }
+      rig.boxes.push(pack)
+    }
+  }
+
+  for number in 0..2 + rng.below(4) {
+    (name, from) = ("unit{number}", pick_socket(edit rng, edit free))
+    var fixture = if rng.below(3) == 0 { lamp(name, from) } else { led(name, from) }
+    dimmers = Model { rig, venue }.dimmers(from)
+    if dimmers.last() is some(dimmer) { fixture.channel = dimmer }
+    rig.fixtures.push(fixture)
+  }
+
+  write_show(edit rng, edit rig)
+  (rig, venue)
+}
+
+fn add_outlet(edit rng: Rng, edit box: DistributionBox, edit free: List<Text>, phases: Phases?) {
+  name = "{box.outlets.size}"
+  box.outlets.push(Outlet { ..outlet(name, phases), dimmer: rng.below(5) > 0 })
+  free.push("{box.name}/{name}")
+}
+
+// Sometimes the socket stays on the list, to be given out again.
+fn pick_socket(edit rng: Rng, edit free: List<Text>) -> Text {
+  if rng.below(3) == 0 { pick(edit rng, free) } else { free.remove(rng.below(free.size)) }
 }

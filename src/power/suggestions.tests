@@ -1,5 +1,5 @@
 import ./model { Model }
-import ./random_rig { random_rig }
+import ./random_rig { random_dimmed_rig, random_rig }
 import ./sample_rig { lamp, led, sample_rig, sample_venue }
 import ./verdict { judge }
 
@@ -52,17 +52,19 @@ fn expect_no_harm(before: Model, chosen: [Suggestion]) {
   expect judge(after.rig, after.venue).faults.all(fault => old_faults.has(fault))
 }
 
+fn choices_among(moves: [Suggestion]) -> List<List<Suggestion>> {
+  var choices: List<List<Suggestion>> = [[]]
+  for move in moves { choices += choices.map(choice => choice + [move]) }
+
+  choices[1..]
+}
+
 // Tries every choice among a made-up rig's moves, and returns the moves.
 fn try_every_choice(seed: u32) -> List<Suggestion> {
   (rig, venue) = random_rig(seed)
   advice = judge(rig, venue).advice else return []
-  var choices: List<List<Suggestion>> = [[]]
-  for move in advice.moves {
-    expect not move.eases.is_empty()
-    choices += choices.map(choice => choice + [move])
-  }
-
-  for chosen in choices[1..] { expect_no_harm(Model { rig, venue }, chosen) }
+  for move in advice.moves { expect not move.eases.is_empty() }
+  for chosen in choices_among(advice.moves) { expect_no_harm(Model { rig, venue }, chosen) }
 
   advice.moves
 }
@@ -77,4 +79,43 @@ test "the made-up rigs call for swaps, distant moves and several moves at once" 
   expect plans.count(plan => plan.size > 1) >= 10
   expect plans.count(plan => plan.any(move => move.replugs.size == 2)) >= 10
   expect plans.count(plan => plan.any(move => not move.stays_at_box)) >= 10
+}
+
+// Besides the part and what it feeds, its dimmers may have only the cables that lead to it, that it
+// came from, or that feed a box.
+fn expect_dimmer_of_its_own(after: Model, replug: Replug) {
+  dimmers = after.dimmers(replug.part)
+  expect dimmers.is_empty() == after.dimmers(replug.from).is_empty()
+
+  feeds = after.chain(replug.to)
+    + after.chain(replug.from)
+    + after.rig.boxes.flat_map(box => after.chain(box.name))
+  for other in after.rig.cables.map(each => each.name) + after.rig.fixtures.map(each => each.name) {
+    if feeds.has(other) or after.chain(other).has(replug.part) { continue }
+    expect not after.dimmers(other).any(dimmer => dimmers.has(dimmer))
+  }
+}
+
+fn try_every_choice_on_dimmers(seed: u32) -> List<Suggestion> {
+  (rig, venue) = random_dimmed_rig(seed)
+  advice = judge(rig, venue).advice else return []
+  for chosen in choices_among(advice.moves) {
+    after = Model { rig: apply(rig, chosen), venue }
+    for replug in chosen.flat_map(move => move.replugs) { expect_dimmer_of_its_own(after, replug) }
+    expect judge(after.rig, venue) succeeds
+  }
+
+  advice.moves
+}
+
+test "any choice of moves can be judged, and gives each dimmed circuit its own dimmer" (seed: u32) {
+  _ = try_every_choice_on_dimmers(seed)
+}
+
+test "the made-up dimmed rigs call for swaps, moves to packs and several moves at once" {
+  set_time_limit(120s)
+  plans = List.filled_by(2000, seed => try_every_choice_on_dimmers(u32(seed)))
+  expect plans.count(plan => plan.size > 1) >= 10
+  expect plans.count(plan => plan.any(move => move.replugs.size == 2)) >= 10
+  expect plans.count(plan => plan.any(move => move.replugs[0].to.starts_with("pack"))) >= 10
 }

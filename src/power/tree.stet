@@ -12,7 +12,13 @@ pub data Rating { milliamps: Milliamps, source: Text }
 pub type PartRatings = List<Rating> where it.size > 0
 
 // A supply, a cable, a box, one of a box's outlets, or a fixture. Only a supply has no parent.
-pub data Part { name: Text, parent: PartId?, phases: Phases, ratings: PartRatings }
+pub data Part {
+  name: Text,
+  parent: PartId?,
+  phases: Phases,
+  ratings: PartRatings,
+  is_dimmer: Bool = false,
+}
 
 pub fn Part.weakest(self) -> Rating {
   claim @ratings.has(result)
@@ -48,6 +54,11 @@ pub spec fn Tree.feeds(self, part: Int, end: Int) -> Bool {
 // Whether current that's drawn at `end` flows through this phase of `part`.
 pub spec fn Tree.carries(self, part: Int, phase: Phase, end: Int) -> Bool {
   @feeds(part, end) and @parts[end].phases.has(phase)
+}
+
+// Whether one dimmer feeds both of these parts, however far upstream it is.
+pub spec fn Tree.are_on_one_dimmer(self, one: Int, other: Int) -> Bool {
+  any id, part in @parts { part.is_dimmer and @feeds(id, one) and @feeds(id, other) }
 }
 
 // Lists the parts from `end` up to its supply, each once.

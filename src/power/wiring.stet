@@ -58,7 +58,13 @@ fn Wiring.add(edit self, item: Item, ids: Map<Text, PartId>) -> PartId {
 
   @hardware.push(item.hardware)
   @phase_volts.push(feed.phase_volts)
-  @tree.add(Part { name: item.name, parent, phases: feed.phases, ratings: item.ratings })
+  @tree.add(Part {
+    name: item.name,
+    parent,
+    phases: feed.phases,
+    ratings: item.ratings,
+    is_dimmer: item.is_dimmer,
+  })
 }
 
 fn Wiring.draw_of(self, rig: Rig, fixture: Fixture, ids: Map<Text, PartId>) -> Draw {
