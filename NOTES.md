@@ -23,6 +23,8 @@
    loses too much of it on the way.
 7. No load vanishes because a name or a field is unknown or repeated, or because its feed goes round
    in a loop. Such paperwork is refused.
+8. Whichever of the suggested moves are made, the rig can still be judged, and each dimmed circuit
+   that moved has a dimmer of its own.
 
 ## Other rules
 - The state before the first cue is checked too, as the cue `(dark)`. Of cues that tie, the first is
@@ -40,7 +42,10 @@
 - A fixture that no cue brings up is listed, but doesn't fail the rig.
 - Moves are suggested only for overloads. Each takes a cable or a fixture to a free socket, or swaps
   two, keeping the connector, the voltage and the number of phases. Boxes and their feeds stay put.
-- A dimmed circuit moves only to a dimmer of its own, and no other circuit moves to a dimmer.
+- A dimmed circuit moves only to a dimmer with one socket all the way down, and no other circuit
+  moves to a dimmer.
+- A dimmer isn't a circuit's own if it, or a dimmer upstream of it, feeds another circuit, even an
+  empty cable or one on the same channel.
 - Moves within a box come first. A run is split up only if that does more good than moving runs whole.
 - A move takes no fixture past the drop limit, but may add to the drop of one that's already past it.
 - No move uses a socket or current that another frees, and the search is greedy. So it can miss a

@@ -94,14 +94,17 @@ Proved, for any tree of parts, with the ratings and the fixtures' currents that 
   phase is reported, with its weakest rating and its worst cue, and nothing else is called an overload.
 - In no cue is a fixture counted for less than it draws while dark, which isn't 0 if it has idle watts.
 - Whichever of a plan's moves are made, in any order, each part outside the movable circuits is within
-  its ratings or carries no more than it did, in every cue.
+  its ratings or carries no more than it did, in every cue. And no circuit that moved shares a dimmer
+  with another of the plan's circuits.
 
 Only tested:
 
 - Reading the paperwork, joining it into that tree, and refusing its mistakes.
 - Tracking, dimming curves, filaments, derating, connectors and voltage drop.
 - Grouping fixtures into circuits for a plan, and naming its moves. That the moves help, can be plugged
-  in, and take no fixture past the limit for voltage drop.
+  in, and take no fixture past the limit for voltage drop. That they keep dimmed circuits on dimmers
+  and others off them, pass over a dimmer that also has an empty cable, and leave a rig that can be
+  judged.
 - The report.
 
 The tests compare verdicts, and every choice of suggested moves, with a plain model on made-up rigs.

@@ -76,7 +76,8 @@ pub fn Circuit.suits(self, wiring: Wiring, outlet: PartId) -> Bool {
 }
 
 // A dimmed lamp would burn at full on plain power, and follow another's cues on a shared dimmer. So
-// it needs a dimmer with one socket all the way down, and nothing else may go on a dimmer.
+// it needs a dimmer with one socket all the way down, and nothing else may go on a dimmer. It's the
+// Plan that sees whether another circuit is on that dimmer.
 fn Circuit.keeps_its_levels(self, wiring: Wiring, outlet: PartId) -> Bool {
   is_dimmed = wiring.tree.route(@head).any(part => wiring.tree.parts[part].is_dimmer)
   route = wiring.tree.route(outlet)

@@ -85,6 +85,17 @@ pub spec fn Move.change(
     - (if tree.carries(part, phase, @from) { current } else { 0 })
 }
 
+// Whether the move, if it's the only one made, leaves neither of its circuits sharing a dimmer.
+pub spec fn Move.keeps_dimmers_apart(self, tree: Tree, circuits: [Draw]) -> Bool {
+  is_swap = @partner is not none
+  not (is_swap and tree.are_on_one_dimmer(@to, @from)) and every number, other in circuits {
+    if not @touches(number) {
+      not tree.are_on_one_dimmer(@to, other.at)
+        and not (is_swap and tree.are_on_one_dimmer(@from, other.at))
+    }
+  }
+}
+
 spec fn plugged(circuits: [Draw], circuit: Int, at: PartId) -> [Draw] {
   draw = circuits.get(circuit) else return circuits
   circuits.with_item_at(circuit, Draw { ..draw, at })
@@ -125,4 +136,22 @@ pub proof fn changes_add_up(
   if moves.size > 0 {
     changes_add_up(tree, circuits, moves[..moves.size - 1], part, phase, cue)
   }
+}
+
+pub proof fn circuits_go_where_sent(circuits: List<Draw>, moves: [Move]) {
+  require are_independent(moves), every move in moves { move.starts_from(circuits) }
+
+  spec moved = after(circuits, moves)
+
+  claim moved.size == circuits.size
+  claim every i, draw in circuits {
+    moved[i] == draw or any move in moves { move.touches(i) }
+  }
+
+  claim every move in moves {
+    moved[move.circuit].at == move.to
+      and if move.partner is some(partner) { moved[partner].at == move.from }
+  }
+
+  if moves.size > 0 { circuits_go_where_sent(circuits, moves[..moves.size - 1]) }
 }

@@ -3,7 +3,7 @@
 // The plan counts all the current that its moves add, and none that they take away, so no move
 // relies on another.
 import ./loads { Currents, Draw, PartLoad, add_upstream, is_complete, load }
-import ./moves { Move, after, are_independent, changes_add_up }
+import ./moves { Move, after, are_independent, changes_add_up, circuits_go_where_sent }
 import ./phase { Phase }
 import ./tree { PartId, Tree }
 
@@ -16,6 +16,11 @@ pub type Plan {
   ceilings: List<PartLoad>,
 }
   claim are_independent(@moves) and every move in @moves { move.starts_from(@circuits) }
+  // No move takes a circuit to a dimmer that has another, or that another move could give one.
+  claim every move in @moves { move.keeps_dimmers_apart(@tree, @circuits) }
+  claim every i in 0..@moves.size {
+    every j in 0..i { not @tree.are_on_one_dimmer(@moves[i].to, @moves[j].to) }
+  }
   claim is_complete(@ceilings, @tree, @cue_count) and every part in 0..@tree.parts.size {
     every phase: Phase {
       every cue in 0..@cue_count {
@@ -68,8 +73,10 @@ pub fn Plan.ceiling_with(self, move: Move, part: PartId, phase: Phase) -> Curren
   List.filled_by(@cue_count, cue => ceiling[cue] + max(direction * move.current(@circuits, cue), 0))
 }
 
-// Whether the move's circuits are still unmoved, and every part has room for what it adds.
+// Whether the move's circuits are still unmoved, every part has room for what it adds, and no
+// dimmer would be shared.
 pub fn Plan.allows(self, move: Move) -> Bool {
+  claim if result { move.keeps_dimmers_apart(@tree, @circuits) }
   claim if result {
     every part in 0..@tree.parts.size {
       every phase: Phase { @is_room_for(move, part, phase) }
@@ -79,6 +86,35 @@ pub fn Plan.allows(self, move: Move) -> Bool {
   move.starts_from(@circuits)
     and not @moves.any(earlier => move.clashes_with(earlier))
     and move.parts(@tree).all(part => Phase.all.all(phase => @has_room(move, part, phase)))
+    and @tree.dimmers(move.to).all(dimmer => @is_vacant_for(move, dimmer))
+    and (move.partner is none
+      or @tree.dimmers(move.from).all(dimmer => @is_vacant_for(move, dimmer)))
+}
+
+// Whether a circuit that this move takes to the dimmer would be alone on it. A circuit that an
+// earlier move takes counts in both places, since the crew may skip that move.
+fn Plan.is_vacant_for(self, move: Move, dimmer: PartId) -> Bool {
+  claim if result {
+    every number, circuit in @circuits {
+      move.touches(number) or not @tree.feeds(dimmer, circuit.at)
+    }
+  }
+
+  claim if result and move.partner is not none {
+    not (@tree.feeds(dimmer, move.to) and @tree.feeds(dimmer, move.from))
+  }
+
+  claim if result {
+    every earlier in @moves { not @tree.feeds(dimmer, earlier.to) }
+  }
+
+  for number, circuit in @circuits {
+    if @tree.reaches(dimmer, circuit.at) and not move.touches(number) { return false }
+  }
+
+  is_swap_within =
+    move.partner is not none and @tree.reaches(dimmer, move.to) and @tree.reaches(dimmer, move.from)
+  not is_swap_within and not @moves.any(earlier => @tree.reaches(dimmer, earlier.to))
 }
 
 spec fn Plan.is_room_for(self, move: Move, part: Int, phase: Phase) -> Bool {
@@ -143,6 +179,8 @@ pub proof fn any_choice_keeps_dimmers_apart(plan: Plan, chosen: [Move], moved: S
 
   spec circuits = after(plan.circuits, chosen)
   claim not plan.tree.are_on_one_dimmer(circuits[moved].at, circuits[other].at)
+
+  circuits_go_where_sent(plan.circuits, chosen)
 }
 
 pub spec fn has_no_repeats(moves: [Move]) -> Bool {

@@ -86,13 +86,15 @@ fn has_free_socket(wiring: Wiring, plugs: [Int], outlet: PartId) -> Bool {
 // Lists each move to a free socket that suits the circuit, and each swap that suits both.
 fn possible_moves(wiring: Wiring, patch: Patch, plugs: [Int]) -> List<Move> {
   var plugged_into = List.filled(wiring.tree.parts.size, List<Size>()), possible = List<Move>()
+  outlets = usable_outlets(wiring, patch, plugs)
   for number, circuit in patch.circuits {
     from = circuit.draw.at
-    for to in patch.outlets {
+    can_swap = outlets.has(from)
+    for to in outlets {
       if to == from or not circuit.suits(wiring, to) { continue }
       if has_free_socket(wiring, plugs, to) { possible.push(Move { circuit: number, from, to }) }
       for partner in plugged_into[to] {
-        if patch.circuits[partner].suits(wiring, from) {
+        if can_swap and patch.circuits[partner].suits(wiring, from) {
           possible.push(Move { circuit: partner, from: to, to: from, partner: number })
         }
       }
@@ -102,6 +104,16 @@ fn possible_moves(wiring: Wiring, patch: Patch, plugs: [Int]) -> List<Move> {
   }
 
   possible
+}
+
+// An empty cable takes up its dimmer like any other circuit. The plan can't see one that stays put,
+// so this leaves out the other outlets on its dimmer.
+fn usable_outlets(wiring: Wiring, patch: Patch, plugs: [Int]) -> List<PartId> {
+  empty = patch.outlets.filter(part => wiring.hardware[part].kind is :cable and plugs[part] == 0)
+  patch.outlets.filter(
+    outlet => wiring.tree.dimmers(outlet)
+      .all(dimmer => empty.all(cable => cable == outlet or not wiring.tree.reaches(dimmer, cable)))
+  )
 }
 
 // How far a part is over its limit in one cue.

@@ -1,4 +1,4 @@
-import ./paperwork { Rig }
+import ./paperwork { DistributionBox, Rig }
 import ./sample_rig { cable, cue, lamp, led, outlet, sample_rig, sample_venue }
 import ./units { RatedAmps }
 
@@ -47,4 +47,57 @@ test "an overloaded twofer sheds a lamp to a spare run, unless it can move whole
 
   rig.boxes[0].outlets[2].breaker = 25
   expect moves_for(rig, 100) == ["twofer to pd/b1"]
+}
+
+fn all_on_dimmers(take rig: Rig) -> Rig {
+  for edit box in rig.boxes {
+    for edit each in box.outlets { each.dimmer = true }
+  }
+
+  rig
+}
+
+test "nothing moves to a spare run whose dimmer has another plug, even an empty cable" {
+  var rig = all_on_dimmers(
+    sample_rig(
+      [lamp("x", "twofer"), lamp("y", "twofer")],
+      [
+        cable("twofer", "twofer", "pd/a1"),
+        cable("run", "pin", "pd/b1"),
+        cable("spare", "pin", "run"),
+      ],
+    )
+  )
+  rig.boxes[0].outlets.retain(each => each.name is "a1" | "b1")
+  rig.fixtures[1].channel = "x"
+  rig.show.cues = [cue("1", ["x"])]
+  expect moves_for(rig, 100) == ["x to spare"]
+
+  from = each("pd/b1", "run")
+  if each(true, false) {
+    rig.fixtures.push(lamp("z", from))
+  } else {
+    rig.cables.push(cable("empty", "pin", from))
+  }
+
+  expect moves_for(rig, 100).is_empty()
+}
+
+test "a pack of dimmers takes only one circuit if it's fed by a dimmer" {
+  var rig = sample_rig([led("x", "pd/a1"), led("y", "pd/a2"), lamp("z", "pd/a3")])
+  rig.boxes[0].outlets = [outlet("a1", :a), outlet("a2", :a), outlet("a3", :a), outlet("b1", :b)]
+  rig.boxes.push(DistributionBox {
+    name: "pack",
+    from: "pd/b1",
+    plug: "pin",
+    amps: 20,
+    outlets: [outlet("1", none), outlet("2", none)],
+  })
+
+  rig = all_on_dimmers(rig)
+  rig.boxes[0].outlets[2].dimmer = false
+  expect moves_for(rig, 15) == ["x to pack/1"]
+
+  rig.boxes[0].outlets[3].dimmer = false
+  expect moves_for(rig, 15) == ["x to pack/1", "y to pack/2"]
 }

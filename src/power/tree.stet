@@ -82,8 +82,29 @@ pub fn Tree.conducts(self, part: PartId, phase: Phase, end: PartId) -> Bool {
   require end < @parts.size
   claim result == @carries(part, phase, end)
 
+  @reaches(part, end) and @parts[end].phases.has(phase)
+}
+
+pub fn Tree.reaches(self, part: PartId, end: PartId) -> Bool {
+  require end < @parts.size
+  claim result == @feeds(part, end)
+
   var at = end
   while at > part { at = @parts[at].parent else return false }
 
-  at == part and @parts[end].phases.has(phase)
+  at == part
+}
+
+// Lists the dimmers that `end` is fed through. One dimmer may feed a box of others.
+pub fn Tree.dimmers(self, end: PartId) -> List<PartId> {
+  require end < @parts.size
+  claim every part: PartId {
+    result.has(part) == (@feeds(part, end) and @parts[part].is_dimmer)
+  }
+
+  claim every other: Int {
+    @are_on_one_dimmer(end, other) == any dimmer in result { @feeds(dimmer, other) }
+  }
+
+  @route(end).filter(part => @parts[part].is_dimmer)
 }
