@@ -2,6 +2,7 @@
 import server/scenarios { CommandResult, run_command, write_file }
 import ./power/cues { Cue }
 import ./power/paperwork { Fixture }
+import ./power/sample_rig { cue }
 
 const example_rig: Str = embed "../examples/rig.json"
 const opera_house: Str = embed "../examples/opera-house.json"
@@ -150,5 +151,65 @@ test "no swap is suggested onto a dimmer that has too many plugs" with scenarios
     write_file("dimmed", json.encode(rig))
     write_file("small", opera_house.replace("100", "15"))
     expect run_command("dimmed small") == CommandResult { exit_code: 1, stdout: expected }
+  })
+}
+
+// The side lights are plugged into the front lights' dimmer, and each pair has a cue of its own.
+fn tempest_with_shared_dimmer() -> Rig {
+  var rig = tempest_with_dimmer()
+  rig.boxes[0].outlets[0].sockets = 2
+  rig.cables[3].from = "distro/1"
+  rig.show.cues = [cue("front", ["1"]), cue("side", ["2"])]
+  rig
+}
+
+fn run_at_opera(rig: Rig) -> CommandResult {
+  write_file("dimmed", json.encode(rig))
+  run_command("dimmed opera --all")
+}
+
+// The exit code, and the phase, amps, limit and worst cue of distro/1.
+fn first_outlet_at_opera(rig: Rig) -> Text {
+  ran = run_at_opera(rig)
+  row = ran.stdout.lines().first_where(line => line.starts_with("  distro/1 ")) else panic("no row")
+  "exit {ran.exit_code}: {row.words().list()[1..5].join(" ")}"
+}
+
+test "two channels on one dimmer are refused" with scenarios {
+  with_examples(() => {
+    expect run_at_opera(tempest_with_shared_dimmer()) == refused(
+      `"distro/1": this dimmer has one output, but "front 1" has channel "1" and "side 1" has channel "2"`
+    )
+  })
+}
+
+test "one channel on a shared dimmer shows its overload" with scenarios {
+  var rig = tempest_with_shared_dimmer()
+  for side in [2, 3] { rig.fixtures[side].channel = "1" }
+  rig.show.cues.truncate(1)
+  with_examples(() => {
+    expect first_outlet_at_opera(rig) == "exit 1: A 27.224 16.000 front"
+  })
+}
+
+test "two channels may share plain power" with scenarios {
+  var rig = tempest_with_shared_dimmer()
+  rig.boxes[0].outlets[0].dimmer = false
+  with_examples(() => {
+    expect first_outlet_at_opera(rig) == "exit 0: A 13.612 16.000 front"
+  })
+}
+
+test "a dimmer's fixtures may lack a channel only if they all do" with scenarios {
+  with_examples(() => {
+    var rig = tempest_with_dimmer()
+    rig.fixtures[1].channel = none
+    expect run_at_opera(rig) == refused(
+      `"distro/1": this dimmer has one output, but "front 1" has channel "1" and "front 2" has no channel`
+    )
+
+    rig.fixtures[0].channel = none
+    rig.show.cues = []
+    expect first_outlet_at_opera(rig) == "exit 0: A 13.612 16.000 (dark)"
   })
 }
