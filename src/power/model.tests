@@ -34,6 +34,20 @@ pub fn Model.dimmers(self, name: Str) -> List<Text> {
   @chain(name).filter(part => @outlet(part) is some((_, outlet)) and outlet.dimmer)
 }
 
+// Each dimmer, with each pair of the fixtures that it feeds.
+pub fn Model.dimmed_pairs(self) -> List<(Text, Fixture, Fixture)> {
+  var pairs = List<(Text, Fixture, Fixture)>()
+  for one in @rig.fixtures {
+    for other in @rig.fixtures.filter(each => each.name != one.name) {
+      for dimmer in @dimmers(one.name) {
+        if @chain(other.name).has(dimmer) { pairs.push((dimmer, one, other)) }
+      }
+    }
+  }
+
+  pairs
+}
+
 fn Model.supply(self, name: Str) -> Supply {
   @venue.supplies.first_where(supply => @chain(name).has(supply.name)) else panic("no supply")
 }
@@ -54,7 +68,7 @@ fn Model.volts(self, name: Str) -> Int {
   volts.round().to_int() else panic("not a voltage")
 }
 
-fn Model.level(self, fixture: Fixture, cue: Int) -> Int {
+pub fn Model.level(self, fixture: Fixture, cue: Int) -> Int {
   channel = fixture.channel else return 100
   if cue == 0 { return 0 }
   if @rig.show.cues[cue - 1].levels.get(channel) is some(level) { return level }

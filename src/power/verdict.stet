@@ -48,6 +48,8 @@ fn advise(wiring: Wiring, rig: Rig, venue: Venue) -> Advice? {
 }
 
 fn judge_wiring(wiring: Wiring, rig: Rig, venue: Str) -> Verdict {
+  proved require wiring.has_one_channel_per_dimmer(rig.fixtures)
+
   // A rig that passes never asks any part for more than any of its ratings.
   claim if succeeds and result.fits {
     every part in 0..wiring.tree.parts.size {

@@ -1,5 +1,6 @@
 import ./model { Model }
-import ./random_rig { random_rig }
+import ./paperwork { Fixture }
+import ./random_rig { random_dimmed_rig, random_rig }
 import ./sample_rig { cable, cue, lamp, led, sample_rig, sample_venue }
 
 test "the same rig fits one venue and not a smaller one" {
@@ -107,4 +108,45 @@ test "readings, overloads and drops agree with the model" (seed: u32) {
   worst_drops = rig.fixtures.map(fixture => (fixture.name, plain.worst(plain.drops(fixture.name))))
   expect found.drops.map(drop => (drop.fixture, (drop.percent.units, drop.cue)))
     == worst_drops.filter(((_, (hundredths, _))) => hundredths > 500)
+}
+
+fn channel_of(fixture: Fixture) -> Text {
+  channel = fixture.channel else return "\"{fixture.name}\" has no channel"
+  "\"{fixture.name}\" has channel \"{channel}\""
+}
+
+// Gives a fixture of a made-up rig another's channel or none, and returns whether that's refused.
+fn try_repatching(seed: u32) -> Bool {
+  (dimmed, venue) = random_dimmed_rig(seed)
+  var rig = dimmed
+  rig.fixtures[0].channel = rig.fixtures.get(Int(seed) % (rig.fixtures.size + 1))?.channel
+  channels = rig.fixtures.filter_map(fixture => fixture.channel)
+  for edit look in rig.show.cues { look.levels.retain((channel, _) => channels.has(channel)) }
+
+  plain = Model { rig, venue }
+  pairs = plain.dimmed_pairs()
+  _ = judge(rig, venue) catch e {
+    expect pairs.any(
+      ((dimmer, one, other)) => e.item == dimmer
+        and one.channel != other.channel
+        and "{e}".ends_with("{channel_of(one)} and {channel_of(other)}")
+    )
+    return true
+  }
+
+  for (_, one, other) in pairs {
+    for look in 0..=rig.show.cues.size { expect plain.level(one, look) == plain.level(other, look) }
+    expect one.channel == other.channel
+  }
+
+  false
+}
+
+test "a rig is refused just when two fixtures on a dimmer disagree, and they're named" (seed: u32) {
+  _ = try_repatching(seed)
+}
+
+test "some repatched rigs are refused, and some are judged" {
+  refusals = List.filled_by(300, seed => try_repatching(u32(seed))).count(is_refused => is_refused)
+  expect 30 <= refusals <= 270
 }

@@ -23,11 +23,21 @@ pub fn Wiring.feed(self, part: PartId) -> Feed {
   Feed { phases: @tree.parts[part].phases, phase_volts: @phase_volts[part] }
 }
 
+// A dimmer has one output, so this has to hold for its fixtures to be counted at the same levels.
+pub spec fn Wiring.has_one_channel_per_dimmer(self, fixtures: [Fixture]) -> Bool {
+  @draws.size == fixtures.size and every i, one in @draws {
+    every j, other in @draws {
+      if @tree.are_on_one_dimmer(one.at, other.at) { fixtures[i].channel == fixtures[j].channel }
+    }
+  }
+}
+
 // The paperwork may list its parts in any order. In the tree, each is followed by all that it
 // feeds.
 pub fn connect(rig: Rig, venue: Venue) -> Wiring {
   claim if succeeds { result.draws.size == rig.fixtures.size }
   claim if succeeds { result.cue_count == rig.show.cues.size + 1 }
+  claim if succeeds { result.has_one_channel_per_dimmer(rig.fixtures) }
 
   check_cues(rig)
   items = inventory.list(rig, venue)
