@@ -25,6 +25,7 @@
    in a loop. Such paperwork is refused.
 8. Whichever of the suggested moves are made, the rig can still be judged, and each dimmed circuit
    that moved has a dimmer of its own.
+9. No rig gets a verdict while fixtures on one dimmer are counted at different levels.
 
 ## Other rules
 - The state before the first cue is checked too, as the cue `(dark)`. Of cues that tie, the first is

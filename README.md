@@ -82,7 +82,14 @@ own, and each `from` names a supply, a cable, or an outlet as `BOX/OUTLET`.
 - `curve` says how far the current has risen from idle to full, in percent, at evenly spaced levels.
   It's `[0, 100]` if left out, which is too low for a dimmed filament. `[100, 100]` is a switch.
 - `lamp_volts` is a filament's rated voltage. Above that, it draws more current, not less.
-- Mark dimmers, so that moves respect them. After a move, patch the channel to the new dimmer.
+- Mark each outlet that dims as a `dimmer`. An outlet that's set to constant power shouldn't be marked
+  as a dimmer.
+- A dimmer has one output, so all fixtures fed through it must have the same channel, or must all have
+  none. That holds however many cables, twofers or boxes lie between, and whatever levels the cues give.
+  Otherwise the paperwork is refused, and the message names the dimmer and two fixtures that disagree.
+- One channel may drive several dimmers, and fixtures on plain power may share an outlet under different
+  channels.
+- A dimmed circuit moves only to a dimmer of its own. After a move, patch the channel to the new dimmer.
 
 ## What's proved, and what's only tested
 
@@ -93,14 +100,18 @@ Proved, for any tree of parts, with the ratings and the fixtures' currents that 
 - A rig doesn't pass if any part carries more than any of its ratings in any cue. Each such part and
   phase is reported, with its weakest rating and its worst cue, and nothing else is called an overload.
 - In no cue is a fixture counted for less than it draws while dark, which isn't 0 if it has idle watts.
+- No rig gets a verdict if two fixtures on one dimmer have different channels, or only one of them has
+  a channel. That check refuses no other rig.
 - Whichever of a plan's moves are made, in any order, each part outside the movable circuits is within
   its ratings or carries no more than it did, in every cue. And no circuit that moved shares a dimmer
   with another of the plan's circuits.
 
 Only tested:
 
-- Reading the paperwork, joining it into that tree, and refusing its mistakes.
-- Tracking, dimming curves, filaments, derating, connectors and voltage drop.
+- Reading the paperwork, joining it into that tree, refusing its other mistakes, and what a refusal
+  names.
+- That each fixture follows its channel's levels. Tracking, dimming curves, filaments, derating,
+  connectors and voltage drop.
 - Grouping fixtures into circuits for a plan, and naming its moves. That the moves help, can be plugged
   in, and take no fixture past the limit for voltage drop. That they keep dimmed circuits on dimmers
   and others off them, pass over a dimmer that also has an empty cable, and leave a rig that can be

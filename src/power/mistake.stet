@@ -12,6 +12,14 @@ pub type Problem =
   | source_has_no_sockets(Text)
   | no_supply
   | unknown_channel(Text)
+  | mixed_channels(Patched, Patched)
+
+pub data Patched { fixture: Text, channel: Text? }
+
+fn Patched.text(self) -> Text {
+  channel = @channel else return "\"{@fixture}\" has no channel"
+  "\"{@fixture}\" has channel \"{channel}\""
+}
 
 pub Mistake is Shown {
   fn text(self) -> Text {
@@ -25,6 +33,8 @@ pub Mistake is Shown {
         "it's fed from \"{name}\", which isn't a supply, a cable or a BOX/OUTLET"
       :no_supply => "its feed goes round in a loop, and never reaches a supply"
       :unknown_channel(name) => "this cue sets channel \"{name}\", which no fixture has"
+      :mixed_channels(one, other) =>
+        "this dimmer has one output, but {one.text()} and {other.text()}"
     }
 
     "\"{@item}\": {reason}"

@@ -3,7 +3,7 @@
 import ./fixtures { Feed }
 import ./inventory { Hardware, Item }
 import ./loads { Draw }
-import ./mistake { Mistake, Problem }
+import ./mistake { Mistake, Patched, Problem }
 import ./paperwork { Fixture, Rig, Venue }
 import ./tree { Part, PartId, Tree }
 import ./units { Volts }
@@ -52,6 +52,7 @@ pub fn connect(rig: Rig, venue: Venue) -> Wiring {
   }
 
   wiring.draws = rig.fixtures.map(fixture => wiring.draw_of(rig, fixture, ids))
+  wiring.check_dimmers(rig.fixtures)
   wiring
 }
 
@@ -81,6 +82,46 @@ fn Wiring.draw_of(self, rig: Rig, fixture: Fixture, ids: Map<Text, PartId>) -> D
   at = ids.get(fixture.name) else panic("every part has been added")
   kind = rig.tables.fixture_type(fixture.name, fixture.kind)
   Draw { at, currents: rig.show.currents(kind, @feed(at), fixture.channel) }
+}
+
+// Paperwork with two channels on a dimmer doesn't say which of them drives it.
+fn Wiring.check_dimmers(self, fixtures: [Fixture]) {
+  require @draws.size == fixtures.size
+  claim succeeds == @has_one_channel_per_dimmer(fixtures)
+
+  var first_on = Map<PartId, Size>()
+  for number, draw in @draws {
+    invariant every dimmer, first in first_on {
+      first < fixtures.size and @tree.feeds(dimmer, @draws[first].at)
+    }
+
+    invariant every done in 0..number {
+      every id, part in @tree.parts {
+        if part.is_dimmer and @tree.feeds(id, @draws[done].at) {
+          first_on.get(id) is some(first) and fixtures[first].channel == fixtures[done].channel
+        }
+      }
+    }
+
+    dimmers = @tree.dimmers(draw.at)
+    for checked, dimmer in dimmers {
+      invariant every id in dimmers[..checked] {
+        first_on.get(id) is some(first) and fixtures[first].channel == fixtures[number].channel
+      }
+
+      first = fixtures[first_on.get_or_insert(dimmer, number)]
+      if first.channel != fixtures[number].channel {
+        fail Mistake {
+          item: @name(dimmer),
+          problem: :mixed_channels(patched(first), patched(fixtures[number])),
+        }
+      }
+    }
+  }
+}
+
+fn patched(fixture: Fixture) -> Patched {
+  Patched { fixture: fixture.name, channel: fixture.channel }
 }
 
 // A misspelled channel would leave its fixture dark, and two cues of one name would make the
