@@ -1,14 +1,8 @@
 # Notes
 
 ## Open questions
-- **Should fades be checked?** The spec says "each cue", so only finished looks are. A fade in which
-  one look is up before the last is down can draw more than either. A crew can list such a moment as
-  a cue of its own.
-- **Should the neutral be checked?** The spec names the three phases, so only they are. Dimmers can
-  load a neutral more than any phase, and the crew's tables say nothing about harmonics.
-- **Are other kinds of supply needed?** Each is taken to be some or all of a three-phase wye, with
-  √3 times the voltage between phases, and to be independent of the venue's other supplies. Split
-  phase, delta and transformers can't be described.
+- **Does an empty cable count as a circuit on a dimmer?** It's taken to, so no move is suggested onto
+  a dimmer beside one, though it draws nothing.
 
 ## Rules that must always hold
 1. Every connected load is counted exactly once at each point upstream, on each phase that it uses,

@@ -5,8 +5,16 @@ breaker and phase in each cue, and checks connectors, reduced ratings and voltag
 names the worst cue at each overload, and circuit moves that would help.
 
 The verdict is for the head electrician to review, and is only as good as the crew's tables. Those in
-examples/ are illustrations. It doesn't cover neutrals, fades, inrush, grounding, fault current, or
-whether a breaker is small enough to protect its cable.
+examples/ are illustrations. The check has these limits:
+
+- **Fades aren't checked,** only finished looks. A fade in which one look is up before the last is down
+  can draw more than either, so list such a moment as a cue of its own.
+- **Neutrals aren't checked,** only the three phases. Dimmers can load a neutral more than any phase.
+- **Other kinds of supply aren't checked.** Each supply is taken to be some or all of a three-phase wye,
+  with √3 times the voltage between phases, and to be independent of the venue's other supplies. Split
+  phase, delta and transformers can't be described.
+- It doesn't cover inrush, grounding, fault current, or whether a breaker is small enough to protect its
+  cable.
 
 ## Run it
 
