@@ -1,6 +1,9 @@
 // A slow, plain model, which answers each question by following names through the paperwork. It
-// calls none of the library, and covers fixtures with the default curve and no lamp voltage.
-import ./paperwork { DistributionBox, Fixture, Outlet, Rig, Supply, Venue }
+// calls none of the library.
+import ./fixtures { FixtureType }
+import ./paperwork { Cable, DistributionBox, Fixture, Outlet, Rig, Supply, Venue }
+import ./ratings { CableType, Step }
+import ./units { RatedAmps, Watts }
 
 pub data Model { rig: Rig, venue: Venue }
 
@@ -75,13 +78,44 @@ pub fn Model.level(self, fixture: Fixture, cue: Int) -> Int {
   if @rig.show.tracking { @level(fixture, cue - 1) } else { 0 }
 }
 
+fn Model.fixture_type(self, fixture: Fixture) -> FixtureType {
+  @rig.tables.fixture_types.get(fixture.kind) else panic("no such type")
+}
+
+fn Model.cable_type(self, cable: Cable) -> CableType {
+  @rig.tables.cable_types.get(cable.kind) else panic("no such type")
+}
+
+// The milliamps on each of a fixture's phases, when its nameplate says this many watts.
+fn Model.current(self, fixture: Fixture, watts: Watts) -> Int {
+  (kind, volts) = (@fixture_type(fixture), @volts(fixture.name))
+  is_three_phase = @letters(fixture.name).size == 3
+  var microwatts = watts.units * 100_000, divisor = Int(kind.power_factor.units)
+  divisor *= if is_three_phase { 3 * @supply(fixture.name).volts_to_neutral } else { volts }
+
+  // A filament's power goes with the voltage below its rating, and with the square above it.
+  if kind.lamp_volts is some(rated) {
+    for _ in 0..if volts > rated { 2 } else { 1 } {
+      microwatts *= volts
+      divisor *= rated
+    }
+  }
+
+  microwatts.ceil_div(divisor)
+}
+
 fn Model.draw(self, fixture: Fixture, cue: Int) -> Int {
-  kind = @rig.tables.fixture_types.get(fixture.kind) else panic("no such type")
-  divisor = @volts(fixture.name) * kind.power_factor.units
-  idle = (kind.idle_watts.units * 100_000).ceil_div(divisor)
-  full = (kind.watts.units * 100_000).ceil_div(divisor)
-  level = @level(fixture, cue)
-  (idle * (100 - level) + full * level).ceil_div(100)
+  (kind, level) = (@fixture_type(fixture), @level(fixture, cue))
+  (idle, full) = (@current(fixture, kind.idle_watts), @current(fixture, kind.watts))
+  if level == 0 { return idle }
+
+  // Each point of the curve counts for less the further the level is from it.
+  var risen = 0
+  for point, percent in kind.curve {
+    risen += percent * max(100 - (level * (kind.curve.size - 1) - point * 100).abs(), 0)
+  }
+
+  (idle * (10_000 - risen) + full * risen).ceil_div(10_000)
 }
 
 // In milliamps, for the dark state and then each cue.
@@ -96,30 +130,43 @@ fn Model.plug_limit(self, plug: Str) -> Int {
   (@rig.tables.connectors.get(plug) else panic("no such connector")).amps.units
 }
 
-// In milliamps. The deratings are those of the sample tables.
+fn Model.breaker_limit(self, amps: RatedAmps) -> Int {
+  amps.units * @rig.tables.breaker_percent / 100
+}
+
+fn derated_percent(steps: [Step], value: Int) -> Int {
+  for step in steps.sorted_by(each => (each.up_to, each.percent)) {
+    if value <= step.up_to { return step.percent }
+  }
+
+  panic("off the end of the table")
+}
+
+// In milliamps.
 pub fn Model.limit(self, name: Str) -> Int {
   if @venue.supplies.first_where(each => each.name == name) is some(supply) {
-    return supply.breaker.units * 4 / 5
+    return @breaker_limit(supply.breaker)
   }
 
   if @outlet(name) is some((box, outlet)) {
-    return if outlet.breaker is some(amps) { amps.units * 4 / 5 } else { box.amps.units }
+    return if outlet.breaker is some(amps) { @breaker_limit(amps) } else { box.amps.units }
   }
 
   if @rig.boxes.first_where(each => each.name == name) is some(box) {
     limit = min(box.amps.units, @plug_limit(box.plug))
-    return if box.breaker is some(amps) { min(limit, amps.units * 4 / 5) } else { limit }
+    return if box.breaker is some(amps) { min(limit, @breaker_limit(amps)) } else { limit }
   }
 
   if @rig.cables.first_where(each => each.name == name) is some(cable) {
-    kind = @rig.tables.cable_types.get(cable.kind) else panic("no such type")
-    var limit = kind.amps.units
-    if @venue.ambient_c > 30 { limit = limit * 9 / 10 }
-    if cable.bundle > 1 { limit /= 2 }
-    return min(limit, @plug_limit(kind.plug))
+    kind = @cable_type(cable)
+    derating = @rig.tables.deratings.get(kind.derating) else panic("no such derating")
+    for_heat = derated_percent(derating.ambient_c, max(@venue.ambient_c, cable.ambient_c else -273))
+    for_bundle = derated_percent(derating.bundle, cable.bundle)
+    return min(kind.amps.units * for_heat * for_bundle / 10_000, @plug_limit(kind.plug))
   }
 
-  @plug_limit("pin")
+  fixture = @rig.fixtures.first_where(each => each.name == name) else panic("no such part")
+  @plug_limit(@fixture_type(fixture).plug)
 }
 
 // In hundredths of a percent, for the dark state and then each cue.
@@ -128,7 +175,7 @@ pub fn Model.drops(self, fixture: Str) -> List<Int> {
   for letter in @letters(fixture).chars {
     var nanovolts = List.filled(worst.size, 0)
     for cable in @rig.cables.filter(each => @chain(fixture).has(each.name)) {
-      kind = @rig.tables.cable_types.get(cable.kind) else panic("no such type")
+      kind = @cable_type(cable)
       for cue, load in @loads(cable.name, "{letter}") {
         nanovolts[cue] += 2 * load * kind.ohms_per_1000.units * cable.length.units / 1000
       }

@@ -15,7 +15,7 @@ const outlet_phases: List<Phases> = [:a, :a, :a, :b, :c, :ab, :bc, :ca]
 const dimmer_phases: List<Phases> = [:a, :a, :a, :b, :c]
 const cue_levels: List<Percent> = [0, 33, 100, 100]
 
-fn pick<T: Copy + Owned>(edit rng: Rng, choices: [T]) -> T { choices[rng.below(choices.size)] }
+pub fn pick<T: Copy + Owned>(edit rng: Rng, choices: [T]) -> T { choices[rng.below(choices.size)] }
 
 pub fn random_rig(seed: u32) -> (Rig, Venue) {
   var rng = random.new(seed), rig = sample_rig([]), venue = sample_venue(pick(edit rng, breakers))
@@ -41,7 +41,7 @@ pub fn random_rig(seed: u32) -> (Rig, Venue) {
   (rig, venue)
 }
 
-fn write_show(edit rng: Rng, edit rig: Rig) {
+pub fn write_show(edit rng: Rng, edit rig: Rig) {
   rig.show.tracking = rng.below(2) == 0
   rig.show.cues = []
   for number in 0..rng.below(5) {

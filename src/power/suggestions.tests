@@ -1,6 +1,8 @@
 import ./model { Model }
+import ./paperwork { Venue }
 import ./random_rig { random_dimmed_rig, random_rig }
 import ./sample_rig { lamp, led, sample_rig, sample_venue }
+import ./varied_rig { random_varied_rig }
 import ./verdict { judge }
 
 test "a swap names both plugs, and the overload that it eases" {
@@ -43,9 +45,10 @@ fn expect_no_harm(before: Model, chosen: [Suggestion]) {
     }
   }
 
+  most = before.rig.tables.max_drop_percent.units
   for fixture in before.rig.fixtures {
-    expect before.drops(fixture.name).any(drop => drop > 500)
-      or after.drops(fixture.name).all(drop => drop <= 500)
+    expect before.drops(fixture.name).any(drop => drop > most)
+      or after.drops(fixture.name).all(drop => drop <= most)
   }
 
   old_faults = judge(before.rig, before.venue).faults
@@ -60,8 +63,8 @@ fn choices_among(moves: [Suggestion]) -> List<List<Suggestion>> {
 }
 
 // Tries every choice among a made-up rig's moves, and returns the moves.
-fn try_every_choice(seed: u32) -> List<Suggestion> {
-  (rig, venue) = random_rig(seed)
+fn try_every_choice(made_up: (Rig, Venue)) -> List<Suggestion> {
+  (rig, venue) = made_up
   advice = judge(rig, venue).advice else return []
   for move in advice.moves { expect not move.eases.is_empty() }
   for chosen in choices_among(advice.moves) { expect_no_harm(Model { rig, venue }, chosen) }
@@ -70,15 +73,26 @@ fn try_every_choice(seed: u32) -> List<Suggestion> {
 }
 
 test "any choice of moves helps, and adds no overload, drop or fault" (seed: u32) {
-  _ = try_every_choice(seed)
+  _ = try_every_choice(random_rig(seed))
 }
 
 test "the made-up rigs call for swaps, distant moves and several moves at once" {
   set_time_limit(120s)
-  plans = List.filled_by(300, seed => try_every_choice(u32(seed)))
+  plans = List.filled_by(300, seed => try_every_choice(random_rig(u32(seed))))
   expect plans.count(plan => plan.size > 1) >= 10
   expect plans.count(plan => plan.any(move => move.replugs.size == 2)) >= 10
   expect plans.count(plan => plan.any(move => not move.stays_at_box)) >= 10
+}
+
+test "moves are as safe with curves, filaments and three-phase fixtures" (seed: u32) {
+  _ = try_every_choice(random_varied_rig(seed))
+}
+
+test "the varied rigs call for moves of three-phase circuits, and several moves at once" {
+  set_time_limit(120s)
+  plans = List.filled_by(100, seed => try_every_choice(random_varied_rig(u32(seed))))
+  expect plans.count(plan => plan.size > 1) >= 10
+  expect plans.count(plan => plan.any(move => move.replugs[0].to.contains("/m"))) >= 10
 }
 
 // Besides the part and what it feeds, its dimmers may have only the cables that lead to it, that it

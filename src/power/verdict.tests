@@ -2,6 +2,7 @@ import ./model { Model }
 import ./paperwork { Fixture }
 import ./random_rig { random_dimmed_rig, random_rig }
 import ./sample_rig { cable, cue, lamp, led, sample_rig, sample_venue }
+import ./varied_rig { random_varied_rig }
 
 test "the same rig fits one venue and not a smaller one" {
   var rig = sample_rig([lamp("key", "pd/a1"), lamp("fill", "pd/a2")])
@@ -88,8 +89,8 @@ fn summary(found: [Reading]) -> List<Text> {
     .sorted()
 }
 
-test "readings, overloads and drops agree with the model" (seed: u32) {
-  (rig, venue) = random_rig(seed)
+fn expect_agrees_with_model(made_up: (Rig, Venue)) {
+  (rig, venue) = made_up
   plain = Model { rig, venue }
   var loaded = List<Text>(), overloaded = List<Text>()
   for name in plain.names() {
@@ -107,7 +108,15 @@ test "readings, overloads and drops agree with the model" (seed: u32) {
 
   worst_drops = rig.fixtures.map(fixture => (fixture.name, plain.worst(plain.drops(fixture.name))))
   expect found.drops.map(drop => (drop.fixture, (drop.percent.units, drop.cue)))
-    == worst_drops.filter(((_, (hundredths, _))) => hundredths > 500)
+    == worst_drops.filter(((_, (hundredths, _))) => hundredths > rig.tables.max_drop_percent.units)
+}
+
+test "readings, overloads and drops agree with the model" (seed: u32) {
+  expect_agrees_with_model(random_rig(seed))
+}
+
+test "they agree with curves, filaments, three-phase fixtures and other tables" (seed: u32) {
+  expect_agrees_with_model(random_varied_rig(seed))
 }
 
 fn channel_of(fixture: Fixture) -> Text {
