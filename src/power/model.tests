@@ -1,7 +1,9 @@
 // A slow, plain model, which answers each question by following names through the paperwork. It
 // calls none of the library.
+import ./connections { Flaw }
 import ./fixtures { FixtureType }
 import ./paperwork { Cable, DistributionBox, Fixture, Outlet, Rig, Supply, Venue }
+import ./phase { Phase, Phases }
 import ./ratings { CableType, Step }
 import ./units { RatedAmps, Watts }
 
@@ -197,4 +199,58 @@ pub fn Model.worst(self, values: [Int]) -> (Int, Text) {
   }
 
   worst
+}
+
+fn Model.plug(self, name: Str) -> Text? {
+  @rig.cables.first_where(cable => cable.name == name).map(cable => @cable_type(cable).plug)
+    else @rig.boxes.first_where(box => box.name == name)?.plug
+    else @rig.fixtures.first_where(each => each.name == name).map(each => @fixture_type(each).plug)
+}
+
+// What kind of sockets a part has, and how many.
+pub fn Model.sockets(self, name: Str) -> (Text, Int)? {
+  if @venue.supplies.first_where(each => each.name == name) is some(supply) {
+    return (supply.socket, supply.sockets)
+  }
+
+  if @outlet(name) is some((_, outlet)) { return (outlet.socket, outlet.sockets) }
+  kind = @cable_type(try @rig.cables.first_where(cable => cable.name == name))
+  (kind.socket, kind.sockets)
+}
+
+pub fn Model.flaws(self, name: Str) -> List<Flaw> {
+  var flaws = List<Flaw>()
+  (letters, chain) = (@letters(name), @chain(name))
+  if @plug(name) is some(plug) {
+    (socket, _) = @sockets(chain[1]) else panic("nothing to plug into")
+    if plug != socket { flaws.push(:wrong_plug(plug, socket, chain[1])) }
+    phases = Phases.all.first_where(each => each.letters == letters) else panic("no such phases")
+    if @rig.tables.connectors[plug].phases.all(count => count != letters.size) {
+      flaws.push(:wrong_phase_count(plug, phases))
+    }
+  }
+
+  sources = @rig.cables.map(cable => cable.from)
+    + @rig.boxes.map(box => box.from)
+    + @rig.fixtures.map(fixture => fixture.from)
+  plugs = sources.count(source => source == name)
+  if @sockets(name) is some((_, count)) and plugs > count {
+    flaws.push(:too_many_plugs(plugs, count))
+  }
+
+  if plugs > 0 and @outlet(name) is some((box, _)) {
+    dead = Phase.all.filter(phase => not @letters(box.name).contains(phase.letter))
+    if dead.first_where(phase => letters.contains(phase.letter)) is some(missing) {
+      flaws.push(:missing_phase(missing))
+    }
+  }
+
+  if @rig.fixtures.first_where(each => each.name == name) is some(fixture) {
+    (kind, volts) = (@fixture_type(fixture), @volts(name))
+    if volts < kind.min_volts or volts > kind.max_volts {
+      flaws.push(:wrong_voltage(volts, kind.min_volts, kind.max_volts))
+    }
+  }
+
+  flaws
 }

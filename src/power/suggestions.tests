@@ -1,8 +1,9 @@
+import ./connections { Fault }
 import ./model { Model }
 import ./paperwork { Venue }
 import ./random_rig { random_dimmed_rig, random_rig }
 import ./sample_rig { lamp, led, sample_rig, sample_venue }
-import ./varied_rig { random_varied_rig }
+import ./varied_rig { random_miswired_rig, random_varied_rig }
 import ./verdict { judge }
 
 test "a swap names both plugs, and the overload that it eases" {
@@ -52,7 +53,17 @@ fn expect_no_harm(before: Model, chosen: [Suggestion]) {
   }
 
   old_faults = judge(before.rig, before.venue).faults
-  expect judge(after.rig, after.venue).faults.all(fault => old_faults.has(fault))
+  expect judge(after.rig, after.venue).faults
+    .all(fault => old_faults.any(earlier => is_left_from(fault, earlier)))
+}
+
+// A fault may go with its circuit to other phases, and a crowded outlet may lose a plug.
+fn is_left_from(fault: Fault, earlier: Fault) -> Bool {
+  fault.part == earlier.part and match (fault.flaw, earlier.flaw) {
+    (:wrong_phase_count(_, now), :wrong_phase_count(_, was)) => now.count == was.count
+    (:too_many_plugs(now, _), :too_many_plugs(was, _)) => now <= was
+    else => fault.flaw == earlier.flaw
+  }
 }
 
 fn choices_among(moves: [Suggestion]) -> List<List<Suggestion>> {
@@ -86,6 +97,14 @@ test "the made-up rigs call for swaps, distant moves and several moves at once" 
 
 test "moves are as safe with curves, filaments and three-phase fixtures" (seed: u32) {
   _ = try_every_choice(random_varied_rig(seed))
+}
+
+test "moves are as safe on a rig that's miswired" (seed: u32) {
+  _ = try_every_choice(random_miswired_rig(seed))
+}
+
+test "a circuit that has the wrong number of phases takes that fault with it" {
+  expect not try_every_choice(random_miswired_rig(4_294_967_295)).is_empty()
 }
 
 test "the varied rigs call for moves of three-phase circuits, and several moves at once" {

@@ -1,7 +1,9 @@
 // Makes up the tables too, for rigs with dimming curves, filaments and three-phase fixtures.
 import random { Rng }
 import ./fixtures { Curve, FixtureType }
+import ./model { Model }
 import ./paperwork { Fixture, Outlet, Rig, Venue }
+import ./phase { Phases }
 import ./random_rig { pick, random_rig, write_show }
 import ./ratings { CableType, Connector, Step, Tables }
 import ./sample_rig { cable }
@@ -13,6 +15,8 @@ const power_factors: List<PowerFactor> = [1, 0.95, 0.613]
 const idle_powers: List<Watts> = [0, 0.1, 37.5, 600]
 const breaker_percents: List<Percent> = [67, 80, 100]
 const drop_limits: List<DropLimit> = [2.5, 5, 8]
+const connectors: List<Text> = ["cam", "pin", "edison", "twist"]
+const borderline_voltages: List<Volts> = [99, 100, 109, 110, 125, 126, 138, 139]
 const motor_breakers: List<RatedAmps> = [5, 12.5, 30]
 
 pub fn random_varied_rig(seed: u32) -> (Rig, Venue) {
@@ -88,4 +92,39 @@ fn vary_tables(edit rng: Rng, edit tables: Tables) {
   edit derating = tables.deratings["rubber"]
   derating.ambient_c.push(Step { up_to: 28 + rng.below(5), percent: 93 })
   derating.bundle.push(Step { up_to: 1 + rng.below(3), percent: 77 })
+}
+
+type Slip =
+  | outlet_socket
+  | outlet_phases
+  | socket_count
+  | supply_phases
+  | voltage
+  | box_plug
+  | adapter
+  | replug
+
+// A varied rig with a few slips, none of which stops it from being judged.
+pub fn random_miswired_rig(seed: u32) -> (Rig, Venue) {
+  made_up = random_varied_rig(seed)
+  var rng = random.new(seed +% 1), rig = made_up.0, venue = made_up.1
+  plain = Model { rig, venue }
+  sockets = plain.names().filter(name => plain.sockets(name) is not none)
+  for _ in 0..1 + rng.below(4) {
+    edit supply = venue.supplies[rng.below(2)]
+    edit box = rig.boxes[rng.below(rig.boxes.size)]
+    outlet = rng.below(box.outlets.size)
+    match pick(edit rng, Slip.all) {
+      :outlet_socket => box.outlets[outlet].socket = pick(edit rng, connectors)
+      :outlet_phases => box.outlets[outlet].phases = Phases.all.get(rng.below(8))
+      :socket_count => box.outlets[outlet].sockets = rng.below(3)
+      :supply_phases => supply.phases = pick(edit rng, Phases.all)
+      :voltage => supply.volts_to_neutral = pick(edit rng, borderline_voltages)
+      :box_plug => box.plug = pick(edit rng, connectors)
+      :adapter => rig.cables[rng.below(rig.cables.size)].kind = "adapter"
+      :replug => rig.fixtures[rng.below(rig.fixtures.size)].from = pick(edit rng, sockets)
+    }
+  }
+
+  (rig, venue)
 }

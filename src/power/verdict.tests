@@ -2,7 +2,7 @@ import ./model { Model }
 import ./paperwork { Fixture }
 import ./random_rig { random_dimmed_rig, random_rig }
 import ./sample_rig { cable, cue, lamp, led, sample_rig, sample_venue }
-import ./varied_rig { random_varied_rig }
+import ./varied_rig { random_miswired_rig, random_varied_rig }
 
 test "the same rig fits one venue and not a smaller one" {
   var rig = sample_rig([lamp("key", "pd/a1"), lamp("fill", "pd/a2")])
@@ -89,7 +89,7 @@ fn summary(found: [Reading]) -> List<Text> {
     .sorted()
 }
 
-fn expect_agrees_with_model(made_up: (Rig, Venue)) {
+fn expect_agrees_with_model(made_up: (Rig, Venue)) -> Verdict {
   (rig, venue) = made_up
   plain = Model { rig, venue }
   var loaded = List<Text>(), overloaded = List<Text>()
@@ -109,14 +109,41 @@ fn expect_agrees_with_model(made_up: (Rig, Venue)) {
   worst_drops = rig.fixtures.map(fixture => (fixture.name, plain.worst(plain.drops(fixture.name))))
   expect found.drops.map(drop => (drop.fixture, (drop.percent.units, drop.cue)))
     == worst_drops.filter(((_, (hundredths, _))) => hundredths > rig.tables.max_drop_percent.units)
+  expect found.drops.all(drop => drop.limit == rig.tables.max_drop_percent)
+
+  faults = plain.names().flat_map(part => plain.flaws(part).map(flaw => Fault { part, flaw }))
+  expect found.faults.sorted_by(fault => fault.part) == faults.sorted_by(fault => fault.part)
+  expect found.fits == (overloaded.is_empty() and faults.is_empty() and found.drops.is_empty())
+
+  looks = List.filled_by(rig.show.cues.size + 1, look => look)
+  unlit = rig.fixtures.filter(fixture => looks.all(look => plain.level(fixture, look) == 0))
+  expect found.never_lit == unlit.map(fixture => fixture.name)
+  found
 }
 
-test "readings, overloads and drops agree with the model" (seed: u32) {
-  expect_agrees_with_model(random_rig(seed))
-}
+test "verdicts agree with the model" (seed: u32) { _ = expect_agrees_with_model(random_rig(seed)) }
 
 test "they agree with curves, filaments, three-phase fixtures and other tables" (seed: u32) {
-  expect_agrees_with_model(random_varied_rig(seed))
+  _ = expect_agrees_with_model(random_varied_rig(seed))
+}
+
+test "they agree on miswired rigs, and so does what the advice foresees" (seed: u32) {
+  (rig, venue) = random_miswired_rig(seed)
+  advice = expect_agrees_with_model((rig, venue)).advice else return
+  after = expect_agrees_with_model((suggestions.apply(rig, advice.moves), venue))
+  expect advice.then_fits == after.fits and advice.overloads_left == after.overloads
+}
+
+test "the miswired rigs have every kind of fault" {
+  set_time_limit(120s)
+  flaws = List
+    .filled_by(100, seed => expect_agrees_with_model(random_miswired_rig(u32(seed))))
+    .flat_map(found => found.faults.map(fault => fault.flaw))
+  expect flaws.count(flaw => flaw is :wrong_plug(_, _, _)) >= 10
+  expect flaws.count(flaw => flaw is :wrong_phase_count(_, _)) >= 10
+  expect flaws.count(flaw => flaw is :too_many_plugs(_, _)) >= 10
+  expect flaws.count(flaw => flaw is :missing_phase(_)) >= 10
+  expect flaws.count(flaw => flaw is :wrong_voltage(_, _, _)) >= 10
 }
 
 fn channel_of(fixture: Fixture) -> Text {
