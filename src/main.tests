@@ -99,6 +99,18 @@ test "paperwork that can't be judged exits with 2" with scenarios {
   })
 }
 
+test "a field, a channel or a table's entry that's given twice is refused" with scenarios {
+  (once, twice) = each(
+    (`"length": 75`, `"length": 75, "length": 1`),
+    (`"5": 100`, `"5": 100, "5": 0`),
+    (`"connectors": {`, `"connectors": {"edison": {"amps": 1, "phases": [1]},`),
+  )
+  with_examples(() => {
+    ran = run_changed(once, twice)
+    expect ran.exit_code == 2 and ran.stderr.ends_with("appears twice\n")
+  })
+}
+
 test "a name can't add a line to the report" with scenarios {
   with_examples(() => {
     expect run_changed("The Tempest", `The\nTempest`).stdout.lines().size == 1
