@@ -29,9 +29,24 @@ pub fn Show.lights(self, channel: Str) -> Bool {
 }
 
 // Nothing turns off a fixture that has no channel, so it's at full throughout.
+pub spec fn Show.level(self, channel: Text?, cue: Int) -> Int {
+  if channel is some(name) { @channel_level(name, cue) } else { 100 }
+}
+
+spec fn Show.channel_level(self, channel: Str, cue: Int) -> Int {
+  decreases cue
+
+  look = @cues.get(cue - 1) else return 0
+  if look.levels.get(channel) is some(level) { return level }
+  if @tracking { @channel_level(channel, cue - 1) } else { 0 }
+}
+
 pub fn Show.currents(self, fixture: FixtureType, feed: Feed, channel: Text?) -> Currents {
   claim result.size == @cues.size + 1
   claim every current in result { current >= fixture.current(feed, 0) }
+  claim every cue, current in result {
+    current == fixture.exact_current(feed.phases.count, feed.phase_volts, @level(channel, cue))
+  }
 
   levels = if channel is some(name) {
     @levels(name)
@@ -44,6 +59,7 @@ pub fn Show.currents(self, fixture: FixtureType, feed: Feed, channel: Text?) -> 
 
 fn Show.levels(self, channel: Str) -> List<Percent> {
   claim result.size == @cues.size + 1
+  claim every cue, level in result { level == @channel_level(channel, cue) }
 
   var level: Percent = 0
   var levels: List<Percent> = [level]

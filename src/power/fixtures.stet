@@ -40,13 +40,59 @@ pub fn FixtureType.current(self, feed: Feed, level: Percent) -> Milliamps {
   claim if @lamp_volts is none and level == 100 { delivers(result, feed, @power_factor, @watts) }
   claim if @idle_watts > 0 { result > 0 }
   claim result >= @conversion(feed).apply(@idle_watts)
+  claim result == @exact_current(feed.phases.count, feed.phase_volts, level)
 
   conversion = @conversion(feed)
   idle = conversion.apply(@idle_watts)
+  prove idle == @current_for(@idle_watts, feed.phases.count, feed.phase_volts)
   if level == 0 { return idle }
   full = conversion.apply(@watts)
+  prove full == @current_for(@watts, feed.phases.count, feed.phase_volts)
   proof more_watts_draw_more(conversion, @idle_watts, @watts)
   idle + ((full - idle) * rise(@curve, level)).ceil_div(10_000)
+}
+
+// The voltage that a fixture sees on this many phases.
+pub spec fn volts_across(phase_count: Int, phase_volts: Volts) -> Int {
+  claim result >= phase_volts
+
+  if phase_count == 1 { phase_volts } else { (phase_volts * 1732 + 500) / 1000 }
+}
+
+// What a fixture draws on each of its phases. It doesn't matter which phases those are.
+pub spec fn FixtureType.exact_current(
+  self,
+  phase_count: Int,
+  phase_volts: Volts,
+  level: Int,
+) -> Int {
+  opaque
+
+  idle = @current_for(@idle_watts, phase_count, phase_volts)
+  full = @current_for(@watts, phase_count, phase_volts)
+  if level == 0 {
+    idle
+  } else {
+    idle + ((full - idle) * exact_rise(@curve, level)).ceil_div(10_000)
+  }
+}
+
+spec fn FixtureType.current_for(self, watts: Watts, phase_count: Int, phase_volts: Volts) -> Int {
+  opaque
+
+  volts = volts_across(phase_count, phase_volts)
+  microwatts_per_milliamp =
+    (if phase_count == 3 { 3 * phase_volts } else { volts }) * @power_factor.units
+  rated = @lamp_volts else return (watts.units * 100_000).ceil_div(microwatts_per_milliamp)
+  (watts.units * (100_000 * volts * max(volts, rated))).ceil_div(
+    microwatts_per_milliamp * rated * rated
+  )
+}
+
+spec fn exact_rise(curve: Curve, level: Int) -> Int {
+  position = level * (curve.size - 1)
+  (below, above) = (curve.get(position / 100) else 100, curve.get(position / 100 + 1) else 100)
+  below * (100 - position % 100) + above * (position % 100)
 }
 
 // Whether amps × volts × power factor comes to `watts` or more. Both sides are in microwatts.
@@ -70,6 +116,11 @@ proof fn more_watts_draw_more(conversion: Conversion, low: Watts, high: Watts) {
 }
 
 fn FixtureType.conversion(self, feed: Feed) -> Conversion {
+  claim every watts: Watts {
+    (watts.units * result.numerator).ceil_div(result.denominator)
+      == @current_for(watts, feed.phases.count, feed.phase_volts)
+  }
+
   volts = feed.volts()
   working_volts = if feed.phases.count == 3 { 3 * feed.phase_volts } else { volts }
   plain = Conversion { numerator: 100_000, denominator: working_volts * @power_factor.units }
@@ -84,6 +135,7 @@ fn FixtureType.conversion(self, feed: Feed) -> Conversion {
 
 // Reads a curve between its points, in hundredths of a percent.
 fn rise(curve: Curve, level: Percent) -> Int {
+  claim result == exact_rise(curve, level)
   claim 0 <= result <= 10_000
   claim if level == 100 { result == 10_000 }
 

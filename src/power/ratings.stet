@@ -57,7 +57,42 @@ pub fn box_rating(amps: RatedAmps) -> Rating {
   Rating { milliamps: amps.units, source: "{nameplate(amps)} box" }
 }
 
+pub spec fn Tables.plug_limit(self, plug: Str) -> Int {
+  if @connectors.get(plug) is some(connector) { connector.amps.units } else { 0 }
+}
+
+pub spec fn Tables.breaker_limit(self, amps: RatedAmps) -> Int {
+  amps.units * @breaker_percent / 100
+}
+
+pub spec fn Tables.cable_limit(self, cable: CableType, celsius: Int, bundle: Int) -> Int {
+  opaque
+
+  derating = @deratings.get(cable.derating) else return 0
+  cable.amps.units * share_at(derating.ambient_c, celsius) * share_at(derating.bundle, bundle)
+    / 10_000
+}
+
+// The percentage of a step that covers `value`, where no other is nearer, or as near and stricter.
+spec fn share_at(steps: [Step], value: Int) -> Int {
+  if steps.find_where(step => applies(step, steps, value)) is some(at) {
+    steps[at].percent
+  } else {
+    0
+  }
+}
+
+spec fn applies(step: Step, steps: [Step], value: Int) -> Bool {
+  value <= step.up_to and every other in steps {
+    other.up_to < value
+      or other.up_to > step.up_to
+      or (other.up_to == step.up_to and other.percent >= step.percent)
+  }
+}
+
 pub fn Tables.plug_rating(self, item: Str, plug: Str) -> Rating {
+  claim if succeeds { result.milliamps == @plug_limit(plug) }
+
   amps = @connector(item, plug).amps
   Rating { milliamps: amps.units, source: "{nameplate(amps)} {plug} connector" }
 }
@@ -74,6 +109,7 @@ pub fn Tables.breaker_rating(self, amps: RatedAmps) -> Rating {
 // Reduces a cable's rating for the heat around it, and again for the size of its bundle.
 pub fn Tables.cable_rating(self, item: Str, cable: CableType, celsius: Int, bundle: Int) -> Rating {
   claim if succeeds { 0 <= result.milliamps <= cable.amps.units }
+  claim if succeeds { result.milliamps == @cable_limit(cable, celsius, bundle) }
 
   derating =
     @deratings.get(cable.derating) else fail not_in_tables(item, "derating", cable.derating)
@@ -92,6 +128,7 @@ pub fn Tables.cable_rating(self, item: Str, cable: CableType, celsius: Int, bund
 // table there's no answer, since any guess could be too generous.
 fn percent_at(steps: [Step], value: Int) -> Percent? {
   claim (result is none) == every step in steps { step.up_to < value }
+  claim if result is some(percent) { percent == share_at(steps, value) }
 
   covering = steps.filter(step => step.up_to >= value)
   covering.min_by(step => (step.up_to, step.percent))?.percent
