@@ -1,4 +1,5 @@
 // Lists every part in the paperwork in one form, with its ratings at this venue.
+import ./entries { Entry, entries_in, entries_of }
 import ./paperwork { Cable, DistributionBox, Fixture, Outlet, Rig, Supply, Venue }
 import ./phase { Phases }
 import ./ratings { Tables, box_rating }
@@ -22,23 +23,116 @@ pub data Item {
   ratings: PartRatings,
   hardware: Hardware,
   is_dimmer: Bool = false,
+  entry: ProofOnly<Entry>,
+}
+
+// Whether the item says just what its entry does.
+pub spec fn Item.is_faithful(self, tables: Tables, venue_celsius: Int) -> Bool {
+  opaque
+
+  @name.bytes == @entry.name()
+    and @is_dimmer == @entry.is_dimmer()
+    and @entry.has_ratings(@ratings, tables, venue_celsius)
+    and @entry.has_hardware(@hardware, tables)
+    and match @source {
+      :mains(feed) => @entry.supplies(feed)
+      :part(name, phases) => @entry.source() == name and @entry.phases() == phases
+    }
+}
+
+// Whether there's a faithful item for each of these entries, in order.
+pub spec fn are_items_for(
+  items: [Item],
+  listed: [Entry],
+  tables: Tables,
+  venue_celsius: Int,
+) -> Bool {
+  items.size == listed.size and every i, item in items {
+    item.entry == listed[i] and item.is_faithful(tables, venue_celsius)
+  }
 }
 
 pub fn list(rig: Rig, venue: Venue) -> List<Item> {
-  var items = venue.supplies.map(supply => supply_item(rig.tables, supply))
-  for cable in rig.cables { items.push(cable_item(rig.tables, cable, venue.ambient_c)) }
-  for box in rig.boxes {
-    items.push(box_item(rig.tables, box))
-    for outlet in box.outlets { items.push(outlet_item(rig.tables, box, outlet)) }
+  claim if succeeds {
+    are_items_for(result, entries_in(rig, venue), rig.tables, venue.ambient_c)
   }
 
-  for fixture in rig.fixtures { items.push(fixture_item(rig.tables, fixture)) }
+  (tables, celsius) = (rig.tables, venue.ambient_c)
+  supplies = venue.supplies.map(supply => supply_item(tables, supply))
+  cables = rig.cables.map(cable => cable_item(tables, cable, celsius))
+  boxes = box_and_outlet_items(tables, rig.boxes)
+  lights = rig.fixtures.map(fixture => fixture_item(tables, fixture))
+
+  spec listed_supplies = venue.supplies.map(supply => Entry.supply(supply))
+  spec listed_cables = rig.cables.map(cable => Entry.cable(cable))
+  spec listed_boxes = rig.boxes.flat_map(box => entries_of(box))
+  spec listed_lights = rig.fixtures.map(fixture => Entry.fixture(fixture))
+  proof items_join(supplies, listed_supplies, cables, listed_cables, tables, celsius)
+  proof items_join(
+    supplies + cables,
+    listed_supplies + listed_cables,
+    boxes,
+    listed_boxes,
+    tables,
+    celsius,
+  )
+  proof items_join(
+    supplies + cables + boxes,
+    listed_supplies + listed_cables + listed_boxes,
+    lights,
+    listed_lights,
+    tables,
+    celsius,
+  )
+  supplies + cables + boxes + lights
+}
+
+proof fn items_join(
+  first: [Item],
+  first_listed: [Entry],
+  rest: [Item],
+  rest_listed: [Entry],
+  tables: Tables,
+  celsius: Int,
+) {
+  require are_items_for(first, first_listed, tables, celsius)
+  require are_items_for(rest, rest_listed, tables, celsius)
+  claim are_items_for(first + rest, first_listed + rest_listed, tables, celsius)
+}
+
+fn box_and_outlet_items(tables: Tables, boxes: [DistributionBox]) -> List<Item> {
+  claim if succeeds {
+    every celsius: Celsius {
+      are_items_for(result, boxes.flat_map(box => entries_of(box)), tables, celsius)
+    }
+  }
+
+  var items = List<Item>()
+  for done, box in boxes {
+    invariant every celsius: Celsius {
+      are_items_for(items, boxes[..done].flat_map(each => entries_of(each)), tables, celsius)
+    }
+
+    more = [box_item(tables, box)] + box.outlets.map(outlet => outlet_item(tables, box, outlet))
+    spec listed = boxes[..done].flat_map(each => entries_of(each))
+    prove every celsius: Celsius {
+      are_items_for(items + more, listed + entries_of(box), tables, celsius)
+    } by {
+      items_join(items, listed, more, entries_of(box), tables, celsius)
+    }
+
+    items.append(more)
+  }
 
   items
 }
 
 fn supply_item(tables: Tables, supply: Supply) -> Item {
+  claim result.entry == :supply(supply)
+    and every celsius: Celsius { result.is_faithful(tables, celsius) }
+
   Item {
+    entry: proof_only(:supply(supply)),
     name: supply.name,
     source: :mains(Feed { phases: supply.phases, phase_volts: supply.volts_to_neutral }),
     ratings: [tables.breaker_rating(supply.breaker)],
@@ -51,9 +145,14 @@ fn supply_item(tables: Tables, supply: Supply) -> Item {
 
 // A socket needs no rating of its own. It carries just what its plug does, and has to match it.
 fn cable_item(tables: Tables, cable: Cable, venue_celsius: Celsius) -> Item {
+  claim if succeeds {
+    result.entry == :cable(cable) and result.is_faithful(tables, venue_celsius)
+  }
+
   kind = tables.cable_type(cable.name, cable.kind)
   celsius = max(venue_celsius, cable.ambient_c else venue_celsius)
   Item {
+    entry: proof_only(:cable(cable)),
     name: cable.name,
     source: :part(cable.from, none),
     ratings: [
@@ -70,9 +169,14 @@ fn cable_item(tables: Tables, cable: Cable, venue_celsius: Celsius) -> Item {
 }
 
 fn box_item(tables: Tables, box: DistributionBox) -> Item {
+  claim if succeeds {
+    result.entry == :box(box) and every celsius: Celsius { result.is_faithful(tables, celsius) }
+  }
+
   var limits: PartRatings = [box_rating(box.amps), tables.plug_rating(box.name, box.plug)]
   if box.breaker is some(amps) { limits.push(tables.breaker_rating(amps)) }
   Item {
+    entry: proof_only(:box(box)),
     name: box.name,
     source: :part(box.from, none),
     ratings: limits,
@@ -81,6 +185,9 @@ fn box_item(tables: Tables, box: DistributionBox) -> Item {
 }
 
 fn outlet_item(tables: Tables, box: DistributionBox, outlet: Outlet) -> Item {
+  claim result.entry == :outlet(box, outlet)
+    and every celsius: Celsius { result.is_faithful(tables, celsius) }
+
   limit = if outlet.breaker is some(amps) {
     tables.breaker_rating(amps)
   } else {
@@ -88,6 +195,7 @@ fn outlet_item(tables: Tables, box: DistributionBox, outlet: Outlet) -> Item {
   }
 
   Item {
+    entry: proof_only(:outlet(box, outlet)),
     name: "{box.name}/{outlet.name}",
     source: :part(box.name, outlet.phases),
     ratings: [limit],
@@ -100,8 +208,14 @@ fn outlet_item(tables: Tables, box: DistributionBox, outlet: Outlet) -> Item {
 }
 
 fn fixture_item(tables: Tables, fixture: Fixture) -> Item {
+  claim if succeeds {
+    result.entry == :fixture(fixture)
+      and every celsius: Celsius { result.is_faithful(tables, celsius) }
+  }
+
   kind = tables.fixture_type(fixture.name, fixture.kind)
   Item {
+    entry: proof_only(:fixture(fixture)),
     name: fixture.name,
     source: :part(fixture.from, none),
     ratings: [tables.plug_rating(fixture.name, kind.plug)],
