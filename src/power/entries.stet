@@ -4,7 +4,7 @@ import ./inventory { Hardware }
 import ./paperwork { Cable, DistributionBox, Fixture, Outlet, Rig, Supply, Venue }
 import ./phase { Phases }
 import ./ratings { Tables }
-import ./tree { Rating }
+import ./tree { Part, Rating }
 
 pub type Entry =
   | supply(Supply)
@@ -25,6 +25,8 @@ pub spec fn entries_of(box: DistributionBox) -> [Entry] {
 }
 
 pub spec fn Entry.name(self) -> [u8] {
+  opaque
+
   match self {
     :supply(supply) => supply.name.bytes
     :cable(cable) => cable.name.bytes
@@ -32,6 +34,26 @@ pub spec fn Entry.name(self) -> [u8] {
     :outlet(box, outlet) => box.name.bytes + ['/'] + outlet.name.bytes
     :fixture(fixture) => fixture.name.bytes
   }
+}
+
+pub spec fn have_distinct_names(listed: [Entry]) -> Bool {
+  every i in 0..listed.size {
+    every j in 0..i { listed[i].name() != listed[j].name() }
+  }
+}
+
+// Whether the part has this entry's name, ratings, dimmer mark and hardware.
+pub spec fn Entry.describes(
+  self,
+  part: Part,
+  hardware: Hardware,
+  tables: Tables,
+  venue_celsius: Int,
+) -> Bool {
+  part.name.bytes == @name()
+    and part.is_dimmer == @is_dimmer()
+    and @has_ratings(part.ratings, tables, venue_celsius)
+    and @has_hardware(hardware, tables)
 }
 
 // The name of the part that feeds this one.

@@ -1,26 +1,88 @@
 // Plugs a rig into a venue: joins the parts by their names into a tree, and hangs the fixtures on
 // it.
+import ./entries { Entry, entries_in, have_distinct_names }
 import ./fixtures { Feed }
 import ./inventory { Hardware, Item }
 import ./loads { Draw }
 import ./mistake { Mistake, Patched, Problem }
 import ./paperwork { Fixture, Rig, Venue }
+import ./ratings { Tables }
 import ./tree { Part, PartId, Tree }
 import ./units { Volts }
 
-// `hardware` and `phase_volts` have an entry for each part. `draws` has one for each fixture.
+// `draws` has one for each fixture.
 pub type Wiring {
   pub readonly tree: Tree,
   pub readonly hardware: List<Hardware> = [],
-  phase_volts: List<Volts> = [],
+  pub readonly phase_volts: List<Volts> = [],
+  pub readonly entries: ProofOnly<List<Entry>> = proof_only([]),
   pub readonly draws: List<Draw> = [],
   pub readonly cue_count: Size,
 }
+  claim @tree.parts.size == @hardware.size
+    and @tree.parts.size == @phase_volts.size
+    and @tree.parts.size == @entries.size
 
 pub fn Wiring.name(self, part: PartId) -> Text { @tree.parts[part].name }
 
 pub fn Wiring.feed(self, part: PartId) -> Feed {
   Feed { phases: @tree.parts[part].phases, phase_volts: @phase_volts[part] }
+}
+
+// Whether this is the crew's rig: each part in the paperwork is here once and as it's listed,
+// nothing else is, and each fixture draws its own current.
+pub spec fn Wiring.is_of(self, rig: Rig, venue: Venue) -> Bool {
+  @has_each_once(entries_in(rig, venue))
+    and @has_parts_as_listed(rig.tables, venue.ambient_c)
+    and @has_draws_of(rig)
+}
+
+pub spec fn Wiring.has_each_once(self, listed: [Entry]) -> Bool {
+  opaque
+
+  have_distinct_names(listed)
+    and have_distinct_names(@entries)
+    and every entry in listed { @entries.has(entry) }
+    and every entry in @entries { listed.has(entry) }
+}
+
+pub spec fn Wiring.has_parts_as_listed(self, tables: Tables, celsius: Int) -> Bool {
+  every id, part in @tree.parts {
+    @entries[id].describes(part, @hardware[id], tables, celsius) and @is_fed_as_listed(id)
+  }
+}
+
+// A part hangs on the one that its `from` names, and has that one's voltage, and its phases unless
+// it names its own.
+pub spec fn Wiring.is_fed_as_listed(self, id: Int) -> Bool {
+  part = @tree.parts.get(id) else return false
+  entry = @entries[id]
+  parent = part.parent
+    else return entry.supplies(Feed { phases: part.phases, phase_volts: @phase_volts[id] })
+  entry.source() == @tree.parts[parent].name
+    and part.phases == (entry.phases() else @tree.parts[parent].phases)
+    and @phase_volts[id] == @phase_volts[parent]
+}
+
+pub spec fn Wiring.has_draws_of(self, rig: Rig) -> Bool {
+  @cue_count == rig.show.cues.size + 1
+    and @draws.size == rig.fixtures.size
+    and every number, draw in @draws { @is_draw_of(draw, rig.fixtures[number], rig) }
+}
+
+// Whether the draw sits at the fixture's own part, and follows its channel through the cues.
+pub spec fn Wiring.is_draw_of(self, draw: Draw, fixture: Fixture, rig: Rig) -> Bool {
+  part = @tree.parts.get(draw.at) else return false
+  kind = rig.tables.fixture_types.get(fixture.kind) else return false
+  @entries[draw.at] == :fixture(fixture)
+    and draw.currents.size == rig.show.cues.size + 1
+    and every cue, current in draw.currents {
+      current == kind.exact_current(
+        part.phases.count,
+        @phase_volts[draw.at],
+        rig.show.level(fixture.channel, cue),
+      )
+    }
 }
 
 // A dimmer has one output, so this has to hold for its fixtures to be counted at the same levels.
@@ -38,12 +100,55 @@ pub fn connect(rig: Rig, venue: Venue) -> Wiring {
   claim if succeeds { result.draws.size == rig.fixtures.size }
   claim if succeeds { result.cue_count == rig.show.cues.size + 1 }
   claim if succeeds { result.has_one_channel_per_dimmer(rig.fixtures) }
+  claim if succeeds { result.is_of(rig, venue) }
 
   check_cues(rig)
   items = inventory.list(rig, venue)
+  joined = join(items, rig, venue)
+  var wiring = take joined.0
+  ids = joined.1
+  prove wiring.has_each_once(entries_in(rig, venue))
+  prove every fixture in rig.fixtures { entries_in(rig, venue).has(:fixture(fixture)) }
+  prove every fixture in rig.fixtures { wiring.entries.has(:fixture(fixture)) }
+  wiring.draws = rig.fixtures.map(fixture => wiring.draw_of(rig, fixture, ids))
+  wiring.check_dimmers(rig.fixtures)
+  wiring
+}
+
+// Returns the tree of these items, with no draws yet, and the id for each name.
+fn join(items: [Item], rig: Rig, venue: Venue) -> (Wiring, Map<Text, PartId>) {
+  proved require every item in items { item.is_faithful(rig.tables, venue.ambient_c) }
+  claim if succeeds { result.0.has_parts_as_listed(rig.tables, venue.ambient_c) }
+  claim if succeeds {
+    result.0.is_indexed_by(result.1) and result.0.cue_count == rig.show.cues.size + 1
+  }
+
+  claim if succeeds { are_named_apart(items) }
+  claim if succeeds {
+    every item in items { result.0.entries.has(item.entry) }
+  }
+
+  claim if succeeds {
+    every entry in result.0.entries {
+      any item in items { item.entry == entry }
+    }
+  }
+
+  claim if succeeds { have_distinct_names(result.0.entries) }
+
   var wiring = Wiring { tree: Tree.new(), cue_count: rig.show.cue_count() }
   var ids = Map<Text, PartId>()
-  for position in supply_first_order(items) {
+  order = supply_first_order(items)
+  for done, position in order {
+    invariant wiring.entries.size == done and wiring.cue_count == rig.show.cues.size + 1
+    invariant every id in 0..done {
+      wiring.entries[id] == items[order[id]].entry
+        and wiring.tree.parts[id].name == items[order[id]].name
+    }
+
+    invariant wiring.is_indexed_by(ids)
+    invariant wiring.has_parts_as_listed(rig.tables, venue.ambient_c)
+
     ids[items[position].name] = wiring.add(items[position], ids)
   }
 
@@ -51,9 +156,17 @@ pub fn connect(rig: Rig, venue: Venue) -> Wiring {
     fail Mistake { item: stranded.name, problem: :no_supply }
   }
 
-  wiring.draws = rig.fixtures.map(fixture => wiring.draw_of(rig, fixture, ids))
-  wiring.check_dimmers(rig.fixtures)
-  wiring
+  (wiring, ids)
+}
+
+spec fn Wiring.is_indexed_by(self, ids: Map<Text, PartId>) -> Bool {
+  every name, id in ids { id < @tree.parts.size and @tree.parts[id].name == name }
+}
+
+spec fn are_named_apart(items: [Item]) -> Bool {
+  every i in 0..items.size {
+    every j in 0..i { items[i].name != items[j].name }
+  }
 }
 
 fn Wiring.add(edit self, item: Item, ids: Map<Text, PartId>) -> PartId {
@@ -69,6 +182,7 @@ fn Wiring.add(edit self, item: Item, ids: Map<Text, PartId>) -> PartId {
 
   @hardware.push(item.hardware)
   @phase_volts.push(feed.phase_volts)
+  @entries = proof_only(@entries + [item.entry])
   @tree.add(Part {
     name: item.name,
     parent,
@@ -79,6 +193,15 @@ fn Wiring.add(edit self, item: Item, ids: Map<Text, PartId>) -> PartId {
 }
 
 fn Wiring.draw_of(self, rig: Rig, fixture: Fixture, ids: Map<Text, PartId>) -> Draw {
+  claim if succeeds {
+    if @is_indexed_by(ids)
+        and have_distinct_names(@entries)
+        and @entries.has(:fixture(fixture))
+        and every id, part in @tree.parts { part.name.bytes == @entries[id].name() } {
+      @is_draw_of(result, fixture, rig)
+    }
+  }
+
   at = ids.get(fixture.name) else panic("every part has been added")
   kind = rig.tables.fixture_type(fixture.name, fixture.kind)
   Draw { at, currents: rig.show.currents(kind, @feed(at), fixture.channel) }
@@ -142,13 +265,48 @@ fn check_cues(rig: Rig) {
 
 // Returns the positions of the items that a supply reaches, depth first.
 fn supply_first_order(items: [Item]) -> List<Size> {
-  var fed_by = List.filled(items.size, List<Size>()), waiting = List<Size>()
-  for position, source in reverse find_sources(items) {
+  claim if succeeds {
+    are_named_apart(items)
+      and are_distinct(result)
+      and every position in result { position < items.size }
+  }
+
+  depth_first(find_sources(items))
+}
+
+spec fn are_distinct(positions: [Size]) -> Bool {
+  every i in 0..positions.size {
+    every j in 0..i { positions[i] != positions[j] }
+  }
+}
+
+fn depth_first(sources: [Size?]) -> List<Size> {
+  claim are_distinct(result) and every position in result { position < sources.size }
+
+  var fed_by = List.filled(sources.size, List<Size>()), waiting = List<Size>()
+  for position, source in reverse sources {
+    invariant are_distinct(waiting)
+      and every each in waiting { position <= each < sources.size and sources[each] is none }
+    invariant every parent, fed in fed_by {
+      are_distinct(fed)
+        and every each in fed { position <= each < sources.size and sources[each] == parent }
+    }
+
     if source is some(parent) { fed_by[parent].push(position) } else { waiting.push(position) }
   }
 
   var order = List<Size>()
   while waiting.pop() is some(position) {
+    invariant are_distinct(order) and are_distinct(waiting)
+    invariant every each in waiting { not order.has(each) }
+    invariant every each in waiting {
+      each < sources.size and if sources[each] is some(parent) { order.has(parent) }
+    }
+
+    invariant every each in order {
+      each < sources.size and if sources[each] is some(parent) { order.has(parent) }
+    }
+
     order.push(position)
     waiting.extend(fed_by[position])
   }
@@ -158,6 +316,8 @@ fn supply_first_order(items: [Item]) -> List<Size> {
 
 // Returns the position of each item's source, or none for a supply.
 fn find_sources(items: [Item]) -> List<Size?> {
+  claim if succeeds { are_named_apart(items) and result.size == items.size }
+
   var positions = Map<Text, Size>()
   for position, item in items {
     if positions.has(item.name) { fail mistake_in(item, :repeated_name) }
