@@ -1,5 +1,6 @@
 // Finds what can't be plugged in as the paperwork says, whatever the cue.
 import json { Json }
+import ./fixtures { volts_across }
 import ./phase { Phase, Phases }
 import ./ratings { Tables }
 import ./tree { PartId }
@@ -31,26 +32,130 @@ pub Flaw is Shown {
   }
 }
 
+spec fn plugs_in(wiring: Wiring, part: Int) -> Int {
+  wiring.tree.parts.count(each => each.parent is some(source) and source == part)
+}
+
+// Whether the part can be plugged in as it's listed, and then gets power that it's made for.
+pub spec fn is_well_connected(wiring: Wiring, tables: Tables, id: Int) -> Bool {
+  opaque
+
+  part = wiring.tree.parts.get(id) else return false
+  (hardware, plugs) = (wiring.hardware[id], plugs_in(wiring, id))
+  if hardware.sockets is some(sockets) and plugs > sockets.count { return false }
+  if hardware.plug is some(plug) and not takes_phases(tables, plug, part.phases) { return false }
+  if part.parent is some(source) {
+    if hardware.plug is some(plug) and wiring.hardware[source].sockets?.connector != plug {
+      return false
+    }
+
+    if plugs > 0 and any phase: Phase { lacks_phase(wiring, id, phase) } { return false }
+  }
+
+  :fixture(low, high) = hardware.kind else return true
+  low <= volts_across(part.phases.count, wiring.phase_volts[id]) <= high
+}
+
+spec fn takes_phases(tables: Tables, plug: Str, phases: Phases) -> Bool {
+  tables.connectors.get(plug) is some(connector)
+    and any count in connector.phases { count == phases.count }
+}
+
+spec fn lacks_phase(wiring: Wiring, id: Int, phase: Phase) -> Bool {
+  part = wiring.tree.parts.get(id) else return false
+  part.parent is some(source)
+    and part.phases.has(phase)
+    and not wiring.tree.parts[source].phases.has(phase)
+}
+
+// Whether all that the flaw says is true of this part.
+spec fn Flaw.is_true_of(self, wiring: Wiring, tables: Tables, id: Int) -> Bool {
+  opaque
+
+  part = wiring.tree.parts.get(id) else return false
+  hardware = wiring.hardware[id]
+  match self {
+    :wrong_plug(plug, socket, name) => part.parent is some(source)
+      and wiring.tree.parts[source].name == name
+      and hardware.plug == plug
+      and wiring.hardware[source].sockets?.connector == socket
+      and plug != socket
+    :wrong_phase_count(plug, phases) =>
+      hardware.plug == plug and part.phases == phases and not takes_phases(tables, plug, phases)
+    :too_many_plugs(plugs, count) => hardware.sockets is some(sockets)
+      and sockets.count == count
+      and plugs == plugs_in(wiring, id)
+      and plugs > count
+    :missing_phase(phase) => plugs_in(wiring, id) > 0 and lacks_phase(wiring, id, phase)
+    :wrong_voltage(volts, low, high) => hardware.kind is :fixture(least, most)
+      and least == low
+      and most == high
+      and volts == volts_across(part.phases.count, wiring.phase_volts[id])
+      and not low <= volts <= high
+  }
+}
+
+// Whether these faults name each part that isn't well connected, and every one of them is real.
+pub spec fn are_the_faults(listed: [Fault], wiring: Wiring, tables: Tables) -> Bool {
+  every id, part in wiring.tree.parts {
+    is_well_connected(wiring, tables, id) or any fault in listed { fault.part == part.name }
+  }
+    and every fault in listed {
+      any id, part in wiring.tree.parts {
+        fault.part == part.name
+          and fault.flaw.is_true_of(wiring, tables, id)
+          and not is_well_connected(wiring, tables, id)
+      }
+    }
+}
+
 pub fn faults(wiring: Wiring, tables: Tables) -> List<Fault> {
+  claim if succeeds { are_the_faults(result, wiring, tables) }
+
   var found = List<Fault>()
   for part, plugs in plug_counts(wiring) {
-    flaws = [
-      wrong_plug(wiring, part),
-      wrong_phase_count(wiring, part, tables),
-      too_many_plugs(wiring, part, plugs),
-      if plugs > 0 { missing_phase(wiring, part) } else { none },
-      wrong_voltage(wiring, part),
-    ]
-    for candidate in flaws {
-      if candidate is some(flaw) { found.push(Fault { part: wiring.name(part), flaw }) }
+    invariant every id in 0..part {
+      is_well_connected(wiring, tables, id)
+        or any fault in found { fault.part == wiring.tree.parts[id].name }
     }
+
+    invariant every fault in found {
+      any id, each in wiring.tree.parts {
+        fault.part == each.name
+          and fault.flaw.is_true_of(wiring, tables, id)
+          and not is_well_connected(wiring, tables, id)
+      }
+    }
+
+    found.append(flaws_of(wiring, tables, part, plugs)
+      .map(flaw => Fault { part: wiring.name(part), flaw }))
   }
 
   found
 }
 
+fn flaws_of(wiring: Wiring, tables: Tables, part: PartId, plugs: Int) -> List<Flaw> {
+  proved require plugs == plugs_in(wiring, part)
+  claim if succeeds { result.is_empty() == is_well_connected(wiring, tables, part) }
+  claim if succeeds {
+    every flaw in result { flaw.is_true_of(wiring, tables, part) }
+  }
+
+  flaws = [
+    wrong_plug(wiring, part),
+    wrong_phase_count(wiring, part, tables),
+    too_many_plugs(wiring, part, plugs),
+    if plugs > 0 { missing_phase(wiring, part) } else { none },
+    wrong_voltage(wiring, part),
+  ]
+  flaws.filter_map(flaw => flaw)
+}
+
 // Returns how many parts each part feeds directly.
 pub fn plug_counts(wiring: Wiring) -> List<Int> {
+  claim result.size == wiring.tree.parts.size
+  claim every part, count in result { count == plugs_in(wiring, part) }
+
   var counts = List.filled(wiring.tree.parts.size, 0)
   for part in wiring.tree.parts {
     if part.parent is some(source) { counts[source] += 1 }
