@@ -19,6 +19,10 @@ pub Show is Json
 
 pub fn Show.cue_count(self) -> Size { @cues.size + 1 }
 
+pub spec fn Show.is_named(self, cue: Int, name: Str) -> Bool {
+  if cue == 0 { name == dark_state } else { @cues.get(cue - 1) is some(look) and name == look.name }
+}
+
 pub fn Show.cue_name(self, cue: Size) -> Text {
   if cue == 0 { dark_state } else { @cues[cue - 1].name }
 }

@@ -25,11 +25,7 @@ pub spec fn Reading.is_worst(self, wiring: Wiring, show: Show, part: Size, cue: 
   part < wiring.tree.parts.size
     and cue < wiring.cue_count
     and @part == wiring.tree.parts[part].name
-    and (if cue == 0 {
-      @cue == cues.dark_state
-    } else {
-      show.cues.get(cue - 1) is some(named) and @cue == named.name
-    })
+    and show.is_named(cue, @cue)
     and wiring.tree.parts[part].ratings.any(rating => rating.milliamps == @limit.units)
     and wiring.tree.parts[part].ratings.all(rating => rating.milliamps >= @limit.units)
     and @amps.units == load(wiring.tree, wiring.draws, part, @phase, cue)

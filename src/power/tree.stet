@@ -61,9 +61,19 @@ pub spec fn Tree.are_on_one_dimmer(self, one: Int, other: Int) -> Bool {
   any id, part in @parts { part.is_dimmer and @feeds(id, one) and @feeds(id, other) }
 }
 
+// The parts from `end` up to its supply.
+pub spec fn Tree.path(self, end: PartId) -> [PartId] {
+  decreases end
+  claim every part in result { part < @parts.size }
+
+  part = @parts.get(end) else return []
+  if part.parent is some(parent) { [end] + @path(parent) } else { [end] }
+}
+
 // Lists the parts from `end` up to its supply, each once.
 pub fn Tree.route(self, end: PartId) -> List<PartId> {
   require end < @parts.size
+  claim result == @path(end)
   claim every part: PartId { result.has(part) == @feeds(part, end) }
   claim every i in 0..result.size {
     every j in 0..i { result[i] < result[j] }
@@ -71,6 +81,7 @@ pub fn Tree.route(self, end: PartId) -> List<PartId> {
 
   var route: List<PartId> = [], at = end
   loop {
+    invariant at < @parts.size and route + @path(at) == @path(end)
     invariant every part: PartId { @feeds(part, end) == (route.has(part) or @feeds(part, at)) }
 
     route.push(at)

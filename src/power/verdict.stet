@@ -1,13 +1,14 @@
 // The library's entry point: judges whether a rig fits a venue's power.
 import json { Json }
 import ./connections { Fault }
-import ./loads { PartLoad, add_upstream }
+import ./loads { PartLoad, add_upstream, is_total }
 import ./paperwork { Rig, Venue }
 import ./phase { Phase }
 import ./readings { Reading, is_within_ratings }
 import ./suggestions { Suggestion }
+import ./tree { PartId }
 import ./units { DropLimit, DropPercent }
-import ./voltage_drop
+import ./voltage_drop { WorstDrop, loses_at_most }
 import ./wiring { Wiring, connect }
 
 // A fixture that loses too much voltage, in its worst cue.
@@ -73,18 +74,53 @@ fn judge_wiring(wiring: Wiring, rig: Rig, venue: Str) -> Verdict {
   }
 }
 
-fn excessive_drops(wiring: Wiring, rig: Rig, loads: [PartLoad]) -> List<Drop> {
-  limit = rig.tables.max_drop_percent
-  wiring.draws.filter_map(draw => {
-    worst = voltage_drop.worst_at(wiring, draw.at, loads)
-    if worst.percent <= limit { return none }
-    Drop {
-      fixture: wiring.name(draw.at),
-      cue: rig.show.cue_name(worst.cue),
-      percent: worst.percent,
-      limit,
+// Whether these drops name each fixture that loses too much, with its worst cue, and no other.
+spec fn are_the_drops(listed: [Drop], wiring: Wiring, rig: Rig) -> Bool {
+  every draw in wiring.draws {
+    loses_at_most(wiring, draw.at, rig.tables.max_drop_percent.units)
+      or any drop in listed { drop.is_true_of(draw.at, wiring, rig) }
+  }
+    and every drop in listed {
+      any draw in wiring.draws { drop.is_true_of(draw.at, wiring, rig) }
     }
-  })
+}
+
+spec fn Drop.is_true_of(self, fixture: PartId, wiring: Wiring, rig: Rig) -> Bool {
+  part = wiring.tree.parts.get(fixture) else return false
+  @fixture == part.name
+    and @limit == rig.tables.max_drop_percent
+    and not loses_at_most(wiring, fixture, @limit.units)
+    and any worst: WorstDrop {
+      worst.is_accurate(wiring, fixture)
+        and @percent == worst.percent
+        and rig.show.is_named(worst.cue, @cue)
+    }
+}
+
+fn excessive_drops(wiring: Wiring, rig: Rig, loads: [PartLoad]) -> List<Drop> {
+  proved require is_total(loads, wiring.tree, wiring.draws, wiring.cue_count)
+  claim are_the_drops(result, wiring, rig)
+
+  wiring.draws.filter_map(draw => excessive_drop(wiring, rig, loads, draw.at))
+}
+
+fn excessive_drop(wiring: Wiring, rig: Rig, loads: [PartLoad], fixture: PartId) -> Drop? {
+  proved require is_total(loads, wiring.tree, wiring.draws, wiring.cue_count)
+  claim if result is some(drop) {
+    drop.is_true_of(fixture, wiring, rig)
+  } else {
+    loses_at_most(wiring, fixture, rig.tables.max_drop_percent.units)
+  }
+
+  limit = rig.tables.max_drop_percent
+  worst = voltage_drop.worst_at(wiring, fixture, loads)
+  if worst.percent <= limit { return none }
+  Drop {
+    fixture: wiring.name(fixture),
+    cue: rig.show.cue_name(worst.cue),
+    percent: worst.percent,
+    limit,
+  }
 }
 
 fn never_lit(rig: Rig) -> List<Text> {
