@@ -56,6 +56,10 @@ pub spec fn is_well_connected(wiring: Wiring, tables: Tables, id: Int) -> Bool {
   low <= volts_across(part.phases.count, wiring.phase_volts[id]) <= high
 }
 
+pub spec fn has_no_faults(wiring: Wiring, tables: Tables) -> Bool {
+  every part in 0..wiring.tree.parts.size { is_well_connected(wiring, tables, part) }
+}
+
 spec fn takes_phases(tables: Tables, plug: Str, phases: Phases) -> Bool {
   tables.connectors.get(plug) is some(connector)
     and any count in connector.phases { count == phases.count }
@@ -111,6 +115,7 @@ pub spec fn are_the_faults(listed: [Fault], wiring: Wiring, tables: Tables) -> B
 
 pub fn faults(wiring: Wiring, tables: Tables) -> List<Fault> {
   claim if succeeds { are_the_faults(result, wiring, tables) }
+  claim if succeeds { result.is_empty() == has_no_faults(wiring, tables) }
 
   var found = List<Fault>()
   for part, plugs in plug_counts(wiring) {

@@ -19,6 +19,12 @@ pub spec fn is_within_ratings(wiring: Wiring, part: Int, phase: Phase) -> Bool {
   }
 }
 
+pub spec fn has_no_overloads(wiring: Wiring) -> Bool {
+  every part in 0..wiring.tree.parts.size {
+    every phase: Phase { is_within_ratings(wiring, part, phase) }
+  }
+}
+
 // Whether the reading gives this part's weakest rating and its load in this cue, and no cue is
 // worse.
 pub spec fn Reading.is_worst(self, wiring: Wiring, show: Show, part: Size, cue: Size) -> Bool {
@@ -34,23 +40,43 @@ pub spec fn Reading.is_worst(self, wiring: Wiring, show: Show, part: Size, cue: 
     }
 }
 
-pub fn overloads(wiring: Wiring, show: Show, loads: [PartLoad]) -> List<Reading> {
-  proved require is_total(loads, wiring.tree, wiring.draws, wiring.cue_count)
+pub spec fn Reading.is_accurate(self, wiring: Wiring, show: Show) -> Bool {
+  any part: Size {
+    any cue: Size { @is_worst(wiring, show, part, cue) }
+  }
+}
 
-  // No overload is missed.
-  claim every id, part in wiring.tree.parts {
+// Whether no overload is missed, and each reading is of a real one in its worst cue.
+pub spec fn are_the_overloads(listed: [Reading], wiring: Wiring, show: Show) -> Bool {
+  opaque
+
+  every id, part in wiring.tree.parts {
     every phase: Phase {
       is_within_ratings(wiring, id, phase)
-        or any reading in result { reading.part == part.name and reading.phase == phase }
+        or any reading in listed { reading.part == part.name and reading.phase == phase }
     }
   }
+    and every reading in listed {
+      reading.amps > reading.limit and reading.is_accurate(wiring, show)
+    }
+}
 
-  claim every reading in result { reading.amps > reading.limit }
-  claim every reading in result {
-    any part: Size {
-      any cue: Size { reading.is_worst(wiring, show, part, cue) }
+// Whether each phase of each part that ever carries current is listed, in its worst cue.
+pub spec fn are_the_loads(listed: [Reading], wiring: Wiring, show: Show) -> Bool {
+  opaque
+
+  every id, part in wiring.tree.parts {
+    every phase: Phase {
+      every cue in 0..wiring.cue_count { load(wiring.tree, wiring.draws, id, phase, cue) <= 0 }
+        or any reading in listed { reading.part == part.name and reading.phase == phase }
     }
-  }
+  } and every reading in listed { reading.amps > 0 and reading.is_accurate(wiring, show) }
+}
+
+pub fn overloads(wiring: Wiring, show: Show, loads: [PartLoad]) -> List<Reading> {
+  proved require is_total(loads, wiring.tree, wiring.draws, wiring.cue_count)
+  claim are_the_overloads(result, wiring, show)
+  claim result.is_empty() == has_no_overloads(wiring)
 
   peaks.find(wiring.tree, loads)
     .filter(peak => peak.is_overload())
@@ -59,6 +85,9 @@ pub fn overloads(wiring: Wiring, show: Show, loads: [PartLoad]) -> List<Reading>
 
 // Returns a reading for each phase of each part that ever carries current.
 pub fn all(wiring: Wiring, show: Show, loads: [PartLoad]) -> List<Reading> {
+  proved require is_total(loads, wiring.tree, wiring.draws, wiring.cue_count)
+  claim are_the_loads(result, wiring, show)
+
   peaks.find(wiring.tree, loads)
     .filter(peak => peak.milliamps > 0)
     .map(peak => reading_of(wiring, show, peak))

@@ -1,10 +1,10 @@
 // The library's entry point: judges whether a rig fits a venue's power.
 import json { Json }
-import ./connections { Fault }
+import ./connections { Fault, are_the_faults, has_no_faults }
 import ./loads { PartLoad, add_upstream, is_total }
 import ./paperwork { Rig, Venue }
 import ./phase { Phase }
-import ./readings { Reading, is_within_ratings }
+import ./readings { Reading, are_the_loads, are_the_overloads, has_no_overloads, is_within_ratings }
 import ./suggestions { Suggestion }
 import ./tree { PartId }
 import ./units { DropLimit, DropPercent }
@@ -31,8 +31,44 @@ pub data Verdict {
 
 pub Verdict is Json
 
+// Whether every part is well connected and within all of its ratings, and no fixture loses too much
+// voltage, in every cue.
+pub spec fn does_fit(wiring: Wiring, rig: Rig) -> Bool {
+  has_no_overloads(wiring) and has_no_faults(wiring, rig.tables) and has_no_drops(wiring, rig)
+}
+
+spec fn has_no_drops(wiring: Wiring, rig: Rig) -> Bool {
+  every draw in wiring.draws {
+    loses_at_most(wiring, draw.at, rig.tables.max_drop_percent.units)
+  }
+}
+
+pub spec fn Verdict.is_right(self, wiring: Wiring, rig: Rig) -> Bool {
+  @fits == does_fit(wiring, rig)
+    and are_the_overloads(@overloads, wiring, rig.show)
+    and are_the_faults(@faults, wiring, rig.tables)
+    and are_the_drops(@drops, wiring, rig)
+    and are_the_loads(@readings, wiring, rig.show)
+}
+
+// Whether the advice is right about the rig with every move made.
+spec fn foresees(advice: Advice, after: Wiring, moved: Rig) -> Bool {
+  advice.then_fits == does_fit(after, moved)
+    and are_the_overloads(advice.overloads_left, after, moved.show)
+}
+
 // Fails with a Mistake if the paperwork doesn't describe a rig that can be judged.
 pub fn judge(rig: Rig, venue: Venue) -> Verdict uses nothing {
+  claim if succeeds { connect(rig, venue).is_of(rig, venue) }
+  claim if succeeds { result.is_right(connect(rig, venue), rig) }
+  claim if succeeds and result.advice is some(advice) {
+    foresees(
+      advice,
+      connect(suggestions.apply(rig, advice.moves), venue),
+      suggestions.apply(rig, advice.moves),
+    )
+  }
+
   wiring = connect(rig, venue)
   var verdict = judge_wiring(wiring, rig, venue.name)
   if not verdict.overloads.is_empty() { verdict.advice = advise(wiring, rig, venue) }
@@ -41,6 +77,14 @@ pub fn judge(rig: Rig, venue: Venue) -> Verdict uses nothing {
 }
 
 fn advise(wiring: Wiring, rig: Rig, venue: Venue) -> Advice? {
+  claim if succeeds and result is some(advice) {
+    foresees(
+      advice,
+      connect(suggestions.apply(rig, advice.moves), venue),
+      suggestions.apply(rig, advice.moves),
+    )
+  }
+
   moves = suggestions.suggest(wiring, rig.tables.max_drop_percent)
   if moves.is_empty() { return none }
   moved = suggestions.apply(rig, moves)
@@ -50,6 +94,7 @@ fn advise(wiring: Wiring, rig: Rig, venue: Venue) -> Advice? {
 
 fn judge_wiring(wiring: Wiring, rig: Rig, venue: Str) -> Verdict {
   proved require wiring.has_one_channel_per_dimmer(rig.fixtures)
+  claim if succeeds { result.is_right(wiring, rig) and result.advice is none }
 
   // A rig that passes never asks any part for more than any of its ratings.
   claim if succeeds and result.fits {
@@ -100,6 +145,7 @@ spec fn Drop.is_true_of(self, fixture: PartId, wiring: Wiring, rig: Rig) -> Bool
 fn excessive_drops(wiring: Wiring, rig: Rig, loads: [PartLoad]) -> List<Drop> {
   proved require is_total(loads, wiring.tree, wiring.draws, wiring.cue_count)
   claim are_the_drops(result, wiring, rig)
+  claim result.is_empty() == has_no_drops(wiring, rig)
 
   wiring.draws.filter_map(draw => excessive_drop(wiring, rig, loads, draw.at))
 }

@@ -73,7 +73,9 @@ pub fn in_each_cue(
   currents_in: fn(PartId, Phase) -> Currents,
 ) -> List<Nanovolts> {
   spec are_real_loads = every part in 0..wiring.tree.parts.size {
-    every phase: Phase { is_load_on(currents_in(part, phase), wiring, part, phase) }
+    every phase: Phase {
+      currents_in(part, phase) returns currents and is_load_on(currents, wiring, part, phase)
+    }
   }
 
   claim result.size == wiring.cue_count
