@@ -1,5 +1,5 @@
 // Divides a rig into the parts that stay where they are, and the circuits that plug into those.
-import ./loads { Draw, PartLoad }
+import ./loads { Draw, PartLoad, is_total, load }
 import ./phase { Phase }
 import ./tree { PartId }
 import ./wiring { Wiring }
@@ -7,42 +7,105 @@ import ./wiring { Wiring }
 // A cable or a fixture that can be plugged in elsewhere, along with everything that it feeds.
 pub data Circuit { head: PartId, fixtures: List<PartId>, draw: Draw }
 
-// `outlets` are the parts that stay put and have sockets.
-pub data Patch { circuits: List<Circuit>, outlets: List<PartId> }
+// `outlets` are the parts that stay put and have sockets. `circuit_of` has the circuit that each
+// part is in, or none if it stays put.
+pub data Patch { circuits: List<Circuit>, outlets: List<PartId>, circuit_of: List<Size?> }
+
+pub spec fn Patch.stays(self, part: Int) -> Bool {
+  0 <= part < @circuit_of.size and @circuit_of[part] is none
+}
+
+// Whether each circuit is a whole branch of cables and fixtures, which hangs on a part that stays
+// put, and draws what its head carries.
+pub spec fn Patch.divides(self, wiring: Wiring) -> Bool {
+  @circuit_of.size == wiring.tree.parts.size and @is_right_so_far(wiring)
+}
+
+spec fn Patch.is_right_so_far(self, wiring: Wiring) -> Bool {
+  every part in 0..@circuit_of.size { @places(part, wiring) }
+    and every outlet in @outlets { @stays(outlet) }
+    and every number, circuit in @circuits {
+      circuit.head < @circuit_of.size
+        and @circuit_of[circuit.head] == number
+        and is_load_at(circuit.draw, wiring, circuit.head)
+    }
+}
+
+pub spec fn Patch.places(self, id: Int, wiring: Wiring) -> Bool {
+  part = wiring.tree.parts.get(id) else return false
+  if id >= @circuit_of.size { return false }
+  source = part.parent else return @stays(id)
+  number = @circuit_of[id] else return @stays(source)
+  circuit = @circuits.get(number) else return false
+  wiring.hardware[id].kind is :cable | :fixture(_, _)
+    and if id == circuit.head {
+      @stays(source) and circuit.draw.at == source
+    } else {
+      @circuit_of[source] == number
+    }
+}
+
+pub spec fn is_load_at(draw: Draw, wiring: Wiring, head: PartId) -> Bool {
+  opaque
+
+  part = wiring.tree.parts.get(head) else return false
+  any phase: Phase {
+    part.phases.has(phase) and every cue in 0..wiring.cue_count {
+      draw.in_cue(cue) == load(wiring.tree, wiring.draws, head, phase, cue)
+    }
+  }
+}
 
 // Boxes and their feeds always stay put. With `branches`, so does a cable that's unused or that has
 // too much on it, so that what hangs on the one can be moved to the other.
 pub type Scope = whole_runs | branches
 
 pub fn divide(wiring: Wiring, loads: [PartLoad], scope: Scope) -> Patch {
+  proved require is_total(loads, wiring.tree, wiring.draws, wiring.cue_count)
+  claim result.divides(wiring)
+
   stays = staying_parts(wiring, loads, scope)
-  var patch = Patch { circuits: [], outlets: [] }, circuit_of = Map<PartId, Size>()
+  var patch = Patch { circuits: [], outlets: [], circuit_of: [] }
   for id, part in wiring.tree.parts {
+    invariant patch.circuit_of.size == id and patch.is_right_so_far(wiring)
+    invariant every done in 0..id { stays[done] == (patch.circuit_of[done] is none) }
+
     if stays[id] {
+      patch.circuit_of.push(none)
       if wiring.hardware[id].sockets is not none { patch.outlets.push(id) }
       continue
     }
 
     source = part.parent else panic("a supply stays put")
-    circuit = circuit_of.get(source) else patch.circuits.size
-    circuit_of[id] = circuit
-    if stays[source] {
-      // A circuit has no box in it, so each of its phases carries the same current.
-      phase = Phase.all.first_where(each => part.phases.has(each)) else panic("a part has a phase")
-      patch.circuits.push(Circuit {
-        head: id,
-        fixtures: [],
-        draw: Draw { at: source, currents: loads[id].on(phase) },
-      })
-    }
-
+    circuit = patch.circuit_of[source] else patch.circuits.size
+    patch.circuit_of.push(circuit)
+    if stays[source] { patch.circuits.push(circuit_at(wiring, loads, id, source)) }
     if wiring.hardware[id].kind is :fixture(_, _) { patch.circuits[circuit].fixtures.push(id) }
   }
 
   patch
 }
 
+fn circuit_at(wiring: Wiring, loads: [PartLoad], head: PartId, source: PartId) -> Circuit {
+  proved require is_total(loads, wiring.tree, wiring.draws, wiring.cue_count)
+  claim result.head == head and result.draw.at == source and is_load_at(result.draw, wiring, head)
+
+  // A circuit has no box in it, so each of its phases carries the same current.
+  phases = wiring.tree.parts[head].phases
+  phase = Phase.all.first_where(each => phases.has(each)) else panic("a part has a phase")
+  Circuit { head, fixtures: [], draw: Draw { at: source, currents: loads[head].on(phase) } }
+}
+
 fn staying_parts(wiring: Wiring, loads: [PartLoad], scope: Scope) -> List<Bool> {
+  claim result.size == wiring.tree.parts.size
+  claim every id, part in wiring.tree.parts {
+    if result[id] {
+      if part.parent is some(source) { result[source] }
+    } else {
+      wiring.hardware[id].kind is :cable | :fixture(_, _)
+    }
+  }
+
   var stays = List.filled(wiring.tree.parts.size, false)
   for id, part in reverse wiring.tree.parts {
     stays[id] = stays[id] or match wiring.hardware[id].kind {
@@ -64,9 +127,20 @@ fn is_unused_or_overfull(wiring: Wiring, cable: PartId, load: PartLoad) -> Bool 
     or wiring.tree.route(cable).any(part => peak > wiring.tree.parts[part].weakest().milliamps)
 }
 
+// Whether the outlet has this circuit's connector, voltage and number of phases.
+pub spec fn Circuit.matches(self, wiring: Wiring, outlet: PartId) -> Bool {
+  head = wiring.tree.parts.get(@head) else return false
+  there = wiring.tree.parts.get(outlet) else return false
+  head.phases.count == there.phases.count
+    and wiring.phase_volts[@head] == wiring.phase_volts[outlet]
+    and wiring.hardware[@head].plug == wiring.hardware[outlet].sockets?.connector
+}
+
 // Whether a circuit's plug fits this outlet, and it would get the same kind of power there, so that
 // it would draw the same current.
 pub fn Circuit.suits(self, wiring: Wiring, outlet: PartId) -> Bool {
+  claim if result { @matches(wiring, outlet) }
+
   (now, there) = (wiring.feed(@head), wiring.feed(outlet))
   now.phases.count == there.phases.count
     and now.phase_volts == there.phase_volts

@@ -144,6 +144,7 @@ fn Plan.has_room(self, move: Move, part: PartId, phase: Phase) -> Bool {
 pub fn Plan.add(edit self, move: Move) {
   require @allows(move)
   claim @moves == old @moves + [move]
+  claim @tree == old @tree and @circuits == old @circuits and @cue_count == old @cue_count
 
   @ceilings = List.filled_by(@tree.parts.size, part => PartLoad {
     a: @ceiling_with(move, part, :a),

@@ -3,7 +3,7 @@
 import ./circuits { Patch }
 import ./connections { plug_counts }
 import ./drop_guard { DropGuard }
-import ./loads { PartLoad }
+import ./loads { PartLoad, is_total }
 import ./moves { Move }
 import ./phase { Phase }
 import ./plan { Plan }
@@ -15,8 +15,35 @@ import ./wiring { Wiring }
 // every part, phase and cue.
 pub data Found { patch: Patch, plan: Plan, relief: i128 }
 
+// Whether the plan is about this rig's own circuits, and sends each to an outlet that matches it.
+pub spec fn Found.is_for(self, wiring: Wiring) -> Bool {
+  @patch.divides(wiring) and is_plan_for(@plan, wiring, @patch)
+}
+
+pub spec fn is_plan_for(plan: Plan, wiring: Wiring, patch: Patch) -> Bool {
+  plan.tree == wiring.tree
+    and plan.cue_count == wiring.cue_count
+    and plan.circuits == patch.circuits.map(circuit => circuit.draw)
+    and every move in plan.moves { is_possible(move, wiring, patch) }
+}
+
+pub spec fn is_possible(move: Move, wiring: Wiring, patch: Patch) -> Bool {
+  opaque
+
+  patch.stays(move.to)
+    and patch.stays(move.from)
+    and patch.circuits.get(move.circuit) is some(circuit)
+    and circuit.matches(wiring, move.to)
+    and if move.partner is some(number) {
+      patch.circuits.get(number) is some(partner) and partner.matches(wiring, move.from)
+    }
+}
+
 // Runs are split into branches only if that does more good than moving them whole.
 pub fn best_plan(wiring: Wiring, loads: [PartLoad], drop_limit: DropLimit) -> Found {
+  proved require is_total(loads, wiring.tree, wiring.draws, wiring.cue_count)
+  claim result.is_for(wiring)
+
   whole = fill_plan(wiring, loads, circuits.divide(wiring, loads, :whole_runs), drop_limit)
   branches = circuits.divide(wiring, loads, :branches)
   if branches.outlets == whole.patch.outlets { return whole }
@@ -45,11 +72,16 @@ fn Candidate.rank(self) -> (Int, i128, Bool, Int, Int) {
 fn is_better(a: Candidate, b: Candidate) -> Bool { a.rank() < b.rank() }
 
 fn fill_plan(wiring: Wiring, loads: [PartLoad], take patch: Patch, drop_limit: DropLimit) -> Found {
+  proved require patch.divides(wiring)
+  claim result.is_for(wiring)
+
   var plan = Plan.new(wiring.tree, patch.circuits.map(circuit => circuit.draw), wiring.cue_count)
   var guard = DropGuard.new(wiring, loads, patch.circuits, drop_limit)
   var excess = Excess.new(wiring, loads), plugs = plug_counts(wiring), total = i128(0)
   var queue = Heap<Candidate>()
   for move in possible_moves(wiring, patch, plugs) {
+    invariant every each in queue.items() { is_possible(each.move, wiring, patch) }
+
     relief = excess.relief(plan, move)
     if relief > 0 {
       queue.push(Candidate { move, reach: reach(wiring, move), relief }, is_better)
@@ -59,6 +91,9 @@ fn fill_plan(wiring: Wiring, loads: [PartLoad], take patch: Patch, drop_limit: D
   // As the plan grows, a refused move never becomes safe, and no move's relief grows. So a relief
   // is worked out again only when its move comes to the front.
   while queue.pop(is_better) is some(best) {
+    invariant every each in queue.items() { is_possible(each.move, wiring, patch) }
+    invariant is_plan_for(plan, wiring, patch)
+
     move = best.move
     if move.partner is none and not has_free_socket(wiring, plugs, move.to) { continue }
     if not plan.allows(move) { continue }
@@ -85,15 +120,29 @@ fn has_free_socket(wiring: Wiring, plugs: [Int], outlet: PartId) -> Bool {
 
 // Lists each move to a free socket that suits the circuit, and each swap that suits both.
 fn possible_moves(wiring: Wiring, patch: Patch, plugs: [Int]) -> List<Move> {
+  proved require patch.divides(wiring)
+  claim every move in result { is_possible(move, wiring, patch) }
+
+  prove every circuit in patch.circuits { patch.stays(circuit.draw.at) }
   var plugged_into = List.filled(wiring.tree.parts.size, List<Size>()), possible = List<Move>()
   outlets = usable_outlets(wiring, patch, plugs)
   for number, circuit in patch.circuits {
+    invariant every move in possible { is_possible(move, wiring, patch) }
+    invariant every outlet, numbers in plugged_into {
+      every each in numbers { each < patch.circuits.size }
+    }
+
     from = circuit.draw.at
     can_swap = outlets.has(from)
     for to in outlets {
+      invariant every move in possible { is_possible(move, wiring, patch) }
+
+      prove patch.stays(to) and patch.stays(from)
       if to == from or not circuit.suits(wiring, to) { continue }
       if has_free_socket(wiring, plugs, to) { possible.push(Move { circuit: number, from, to }) }
       for partner in plugged_into[to] {
+        invariant every move in possible { is_possible(move, wiring, patch) }
+
         if can_swap and patch.circuits[partner].suits(wiring, from) {
           possible.push(Move { circuit: partner, from: to, to: from, partner: number })
         }
@@ -109,6 +158,8 @@ fn possible_moves(wiring: Wiring, patch: Patch, plugs: [Int]) -> List<Move> {
 // An empty cable takes up its dimmer like any other circuit. The plan can't see one that stays put,
 // so this leaves out the other outlets on its dimmer.
 fn usable_outlets(wiring: Wiring, patch: Patch, plugs: [Int]) -> List<PartId> {
+  claim every outlet in result { patch.outlets.has(outlet) }
+
   empty = patch.outlets.filter(part => wiring.hardware[part].kind is :cable and plugs[part] == 0)
   patch.outlets.filter(
     outlet => wiring.tree.dimmers(outlet)
