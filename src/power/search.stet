@@ -128,7 +128,7 @@ fn possible_moves(wiring: Wiring, patch: Patch, plugs: [Int]) -> List<Move> {
   outlets = usable_outlets(wiring, patch, plugs)
   for number, circuit in patch.circuits {
     invariant every move in possible { is_possible(move, wiring, patch) }
-    invariant every outlet, numbers in plugged_into {
+    invariant every numbers in plugged_into {
       every each in numbers { each < patch.circuits.size }
     }
 

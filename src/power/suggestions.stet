@@ -1,10 +1,12 @@
 // Puts the moves that the search finds in the paperwork's terms.
+import ./circuits { Patch }
 import ./loads { PartLoad, add_upstream }
 import ./moves { Effect, Move }
-import ./paperwork { Rig }
+import ./paperwork { Cable, Fixture, Rig }
 import ./phase { Phase }
 import ./plan { Plan }
 import ./search { Found }
+import ./tree { Tree }
 import ./units { DropLimit }
 import ./wiring { Wiring }
 
@@ -19,13 +21,46 @@ pub data Suggestion {
   eases: List<Eased>,     // The overloads that it lowers in at least one cue.
 }
 
+pub spec fn Replug.names(self, part: Int, from: Int, to: Int, tree: Tree) -> Bool {
+  tree.parts.get(part)?.name == @part
+    and tree.parts.get(from)?.name == @from
+    and tree.parts.get(to)?.name == @to
+}
+
+// Whether the suggestion tells the crew to make just this move.
+pub spec fn Suggestion.names(self, move: Move, patch: Patch, tree: Tree) -> Bool {
+  opaque
+
+  circuit = patch.circuits.get(move.circuit) else return false
+  first = @replugs.first() else return false
+  if not first.names(circuit.head, move.from, move.to, tree) { return false }
+  number = move.partner else return @replugs.size == 1
+  partner = patch.circuits.get(number) else return false
+  @replugs.size == 2 and @replugs[1].names(partner.head, move.to, move.from, tree)
+}
+
+// Whether these are the moves of a plan for this rig.
+pub spec fn are_planned(moves: [Suggestion], found: Found, wiring: Wiring) -> Bool {
+  opaque
+
+  found.is_for(wiring)
+    and moves.size == found.plan.moves.size
+    and every i, move in moves { move.names(found.plan.moves[i], found.patch, wiring.tree) }
+}
+
 pub fn suggest(wiring: Wiring, drop_limit: DropLimit) -> List<Suggestion> {
+  claim any found: Found { are_planned(result, found, wiring) }
+
   loads = add_upstream(wiring.tree, wiring.draws, wiring.cue_count)
   found = search.best_plan(wiring, loads, drop_limit)
-  found.plan.moves.map(move => describe(wiring, loads, found, move))
+  described = found.plan.moves.map(move => describe(wiring, loads, found, move))
+  prove are_planned(described, found, wiring)
+  described
 }
 
 fn describe(wiring: Wiring, loads: [PartLoad], found: Found, move: Move) -> Suggestion {
+  claim result.names(move, found.patch, wiring.tree)
+
   (from, to) = (wiring.name(move.from), wiring.name(move.to))
   circuits = found.patch.circuits
   var replugs: List<Replug> = [Replug { part: wiring.name(circuits[move.circuit].head), from, to }]
@@ -48,16 +83,56 @@ fn eases_overload(plan: Plan, loads: [PartLoad], move: Move, effect: Effect) -> 
   false
 }
 
+// Whether a part that was plugged into `from` ends up at `to`, once these suggestions are followed.
+pub spec fn ends_up(part: Str, from: Str, to: Str, chosen: [Suggestion]) -> Bool {
+  opaque
+
+  (any move in chosen {
+    any replug in move.replugs { replug.part == part and replug.to == to }
+  })
+    or (to == from and every move in chosen {
+      every replug in move.replugs { replug.part != part }
+    })
+}
+
+// Whether `moved` is the rig with these plugs moved, and nothing else changed.
+pub spec fn is_replugged(moved: Rig, rig: Rig, chosen: [Suggestion]) -> Bool {
+  identical(moved, Rig { ..rig, cables: moved.cables, fixtures: moved.fixtures })
+    and moved.cables.size == rig.cables.size
+    and moved.fixtures.size == rig.fixtures.size
+    and every i, cable in rig.cables {
+      to = moved.cables[i].from
+      moved.cables[i] == Cable { ..cable, from: to } and ends_up(cable.name, cable.from, to, chosen)
+    }
+    and every i, fixture in rig.fixtures {
+      to = moved.fixtures[i].from
+      moved.fixtures[i] == Fixture { ..fixture, from: to }
+        and ends_up(fixture.name, fixture.from, to, chosen)
+    }
+}
+
 // Returns the rig as it would be after these suggestions, which have to come from its own verdict.
-pub fn apply(take rig: Rig, chosen: [Suggestion]) -> Rig {
-  sources = Map.of(chosen.flat_map(each => each.replugs), replug => (replug.part, replug.to))
-  for edit cable in rig.cables {
-    if sources.get(cable.name) is some(source) { cable.from = source }
+pub fn apply(rig: Rig, chosen: [Suggestion]) -> Rig {
+  claim is_replugged(result, rig, chosen)
+
+  sources = new_sources(chosen)
+  Rig {
+    ..rig,
+    cables: rig.cables.map(cable => Cable {
+      ..cable,
+      from: sources.get(cable.name) else cable.from,
+    }),
+    fixtures: rig.fixtures.map(fixture => Fixture {
+      ..fixture,
+      from: sources.get(fixture.name) else fixture.from,
+    }),
+  }
+}
+
+fn new_sources(chosen: [Suggestion]) -> Map<Text, Text> {
+  claim every part: Text {
+    every from: Text { ends_up(part, from, result.get(part) else from, chosen) }
   }
 
-  for edit fixture in rig.fixtures {
-    if sources.get(fixture.name) is some(source) { fixture.from = source }
-  }
-
-  rig
+  Map.of(chosen.flat_map(each => each.replugs), replug => (replug.part, replug.to))
 }
