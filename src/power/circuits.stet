@@ -18,7 +18,20 @@ pub spec fn Patch.stays(self, part: Int) -> Bool {
 // Whether each circuit is a whole branch of cables and fixtures, which hangs on a part that stays
 // put, and draws what its head carries.
 pub spec fn Patch.divides(self, wiring: Wiring) -> Bool {
-  @circuit_of.size == wiring.tree.parts.size and @is_right_so_far(wiring)
+  @circuit_of.size == wiring.tree.parts.size
+    and @is_right_so_far(wiring)
+    and every part in 0..wiring.tree.parts.size {
+      if is_loose_fixture(wiring, part) { not @stays(part) }
+    }
+}
+
+// Whether the part is a fixture that feeds nothing, as all do in a real rig.
+spec fn is_loose_fixture(wiring: Wiring, id: Int) -> Bool {
+  wiring.hardware.get(id) is some(hardware)
+    and hardware.kind is :fixture(_, _)
+    and every part in wiring.tree.parts {
+      if part.parent is some(source) { source != id }
+    }
 }
 
 spec fn Patch.is_right_so_far(self, wiring: Wiring) -> Bool {
@@ -98,6 +111,7 @@ fn circuit_at(wiring: Wiring, loads: [PartLoad], head: PartId, source: PartId) -
 
 fn staying_parts(wiring: Wiring, loads: [PartLoad], scope: Scope) -> List<Bool> {
   claim result.size == wiring.tree.parts.size
+  claim every id, stays in result { not (stays and is_loose_fixture(wiring, id)) }
   claim every id, part in wiring.tree.parts {
     if result[id] {
       if part.parent is some(source) { result[source] }

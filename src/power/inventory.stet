@@ -14,6 +14,11 @@ pub data Sockets { connector: Text, count: Size }
 // `microohms` is the resistance of one conductor.
 pub data Hardware { kind: Kind, plug: Text? = none, sockets: Sockets? = none, microohms: Int = 0 }
 
+// A box feeds only its own outlets, and a fixture feeds nothing.
+pub fn Hardware.can_feed(self, other: Hardware) -> Bool {
+  @sockets is not none or (@kind is :box and other.kind is :outlet)
+}
+
 // Where a part gets its power. One that names no phases has all of its source's.
 pub type Source = mains(Feed) | part(name: Text, phases: Phases?)
 

@@ -34,7 +34,14 @@ pub fn Wiring.feed(self, part: PartId) -> Feed {
 pub spec fn Wiring.is_of(self, rig: Rig, venue: Venue) -> Bool {
   @has_each_once(entries_in(rig, venue))
     and @has_parts_as_listed(rig.tables, venue.ambient_c)
+    and @has_real_sources()
     and @has_draws_of(rig)
+}
+
+pub spec fn Wiring.has_real_sources(self) -> Bool {
+  every id, part in @tree.parts {
+    if part.parent is some(source) { @hardware[source].can_feed(@hardware[id]) }
+  }
 }
 
 pub spec fn Wiring.has_each_once(self, listed: [Entry]) -> Bool {
@@ -123,7 +130,7 @@ fn join(items: [Item], rig: Rig, venue: Venue) -> (Wiring, Map<Text, PartId>) {
     result.0.is_indexed_by(result.1) and result.0.cue_count == rig.show.cues.size + 1
   }
 
-  claim if succeeds { are_named_apart(items) }
+  claim if succeeds { are_named_apart(items) and result.0.has_real_sources() }
   claim if succeeds {
     every item in items { result.0.entries.has(item.entry) }
   }
@@ -146,7 +153,8 @@ fn join(items: [Item], rig: Rig, venue: Venue) -> (Wiring, Map<Text, PartId>) {
         and wiring.tree.parts[id].name == items[order[id]].name
     }
 
-    invariant wiring.is_indexed_by(ids)
+    invariant every id in 0..done { wiring.hardware[id] == items[order[id]].hardware }
+    invariant wiring.is_indexed_by(ids) and wiring.has_real_sources()
     invariant wiring.has_parts_as_listed(rig.tables, venue.ambient_c)
 
     ids[items[position].name] = wiring.add(items[position], ids)
@@ -166,6 +174,16 @@ spec fn Wiring.is_indexed_by(self, ids: Map<Text, PartId>) -> Bool {
 spec fn are_named_apart(items: [Item]) -> Bool {
   every i in 0..items.size {
     every j in 0..i { items[i].name != items[j].name }
+  }
+}
+
+spec fn have_real_sources(items: [Item]) -> Bool {
+  every item in items {
+    every source in items {
+      if item.source is :part(name, _) and name == source.name {
+        source.hardware.can_feed(item.hardware)
+      }
+    }
   }
 }
 
@@ -265,6 +283,7 @@ fn check_cues(rig: Rig) {
 
 // Returns the positions of the items that a supply reaches, depth first.
 fn supply_first_order(items: [Item]) -> List<Size> {
+  claim if succeeds { have_real_sources(items) }
   claim if succeeds {
     are_named_apart(items)
       and are_distinct(result)
@@ -316,10 +335,14 @@ fn depth_first(sources: [Size?]) -> List<Size> {
 
 // Returns the position of each item's source, or none for a supply.
 fn find_sources(items: [Item]) -> List<Size?> {
-  claim if succeeds { are_named_apart(items) and result.size == items.size }
+  claim if succeeds {
+    are_named_apart(items) and have_real_sources(items) and result.size == items.size
+  }
 
   var positions = Map<Text, Size>()
   for position, item in items {
+    invariant every done in 0..position { positions.get(items[done].name) == done }
+
     if positions.has(item.name) { fail mistake_in(item, :repeated_name) }
     positions[item.name] = position
   }
@@ -328,9 +351,15 @@ fn find_sources(items: [Item]) -> List<Size?> {
 }
 
 fn find_source(item: Item, items: [Item], positions: Map<Text, Size>) -> Size? {
+  claim if succeeds and item.source is :part(name, _) {
+    positions.get(name) is some(source)
+      and source < items.size
+      and items[source].hardware.can_feed(item.hardware)
+  }
+
   :part(name, _) = item.source else return none
   source = positions.get(name) else fail mistake_in(item, :unknown_source(name))
-  if item.hardware.plug is not none and items[source].hardware.sockets is none {
+  if not items[source].hardware.can_feed(item.hardware) {
     fail mistake_in(item, :source_has_no_sockets(name))
   }
 
