@@ -42,6 +42,12 @@ pub fn Tree.add(edit self, take part: Part) -> PartId {
   @parts.size - 1
 }
 
+pub spec fn Tree.has_distinct_names(self) -> Bool {
+  every id, part in @parts {
+    every other in 0..id { @parts[other].name != part.name }
+  }
+}
+
 // Whether `part` is `end` or is upstream of it.
 pub spec fn Tree.feeds(self, part: Int, end: Int) -> Bool {
   decreases end
