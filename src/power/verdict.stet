@@ -1,11 +1,14 @@
 // The library's entry point: judges whether a rig fits a venue's power.
 import json { Json }
 import ./connections { Fault, are_the_faults, has_no_faults }
+import ./lemmas/choices { planned_moves_are_safe }
 import ./loads { PartLoad, add_upstream, is_total }
 import ./paperwork { Rig, Venue }
 import ./phase { Phase }
 import ./readings { Reading, are_the_loads, are_the_overloads, has_no_overloads, is_within_ratings }
-import ./suggestions { Suggestion }
+import ./safety { are_among, are_safe, is_no_worse }
+import ./search { Found }
+import ./suggestions { Suggestion, are_planned }
 import ./tree { PartId }
 import ./units { DropLimit, DropPercent }
 import ./voltage_drop { WorstDrop, loses_at_most }
@@ -69,6 +72,10 @@ pub fn judge(rig: Rig, venue: Venue) -> Verdict uses nothing {
     )
   }
 
+  claim if succeeds and result.advice is some(advice) {
+    are_safe(advice.moves, connect(rig, venue), rig, venue)
+  }
+
   wiring = connect(rig, venue)
   var verdict = judge_wiring(wiring, rig, venue.name)
   if not verdict.overloads.is_empty() { verdict.advice = advise(wiring, rig, venue) }
@@ -76,7 +83,19 @@ pub fn judge(rig: Rig, venue: Venue) -> Verdict uses nothing {
   verdict
 }
 
+// Make any of a verdict's moves, and plug the rig in again. Then no overload is new or worse.
+pub proof fn no_move_does_harm(rig: Rig, venue: Venue, chosen: List<Suggestion>) {
+  claim if judge(rig, venue) returns verdict
+      and verdict.advice is some(advice)
+      and are_among(chosen, advice.moves)
+      and connect(suggestions.apply(rig, chosen), venue) returns after {
+    is_no_worse(after, connect(rig, venue))
+  }
+}
+
 fn advise(wiring: Wiring, rig: Rig, venue: Venue) -> Advice? {
+  proved require wiring.is_of(rig, venue)
+  claim if succeeds and result is some(advice) { are_safe(advice.moves, wiring, rig, venue) }
   claim if succeeds and result is some(advice) {
     foresees(
       advice,
@@ -86,6 +105,12 @@ fn advise(wiring: Wiring, rig: Rig, venue: Venue) -> Advice? {
   }
 
   moves = suggestions.suggest(wiring, rig.tables.max_drop_percent)
+  prove every found: Found {
+    if are_planned(moves, found, wiring) { are_safe(moves, wiring, rig, venue) }
+  } by {
+    planned_moves_are_safe(moves, found, wiring, rig, venue)
+  }
+
   if moves.is_empty() { return none }
   moved = suggestions.apply(rig, moves)
   after = judge_wiring(connect(moved, venue), moved, venue.name)

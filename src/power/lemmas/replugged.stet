@@ -173,3 +173,57 @@ pub proof fn a_twin_has_the_same_ratings(change: Replugging, id: PartId) {
 
   a_part_has_a_twin(change, id)
 }
+
+pub proof fn each_part_is_a_twin(change: Replugging, twin: PartId) {
+  require change.has_both_trees(), twin < change.twins.after.tree.parts.size
+  claim any id in 0..change.twins.before.tree.parts.size {
+    change.twins.has_twin(id) and change.twins.of(id) == twin
+  }
+
+  Replugging { rig, moved, venue, chosen, twins } = change
+  entries_carry_over(rig, moved, venue, chosen)
+  a_name_picks_one_part(twins.after, moved, venue)
+  prove entries_in(moved, venue).has(twins.after.entries[twin])
+  if entries_in(moved, venue).find(twins.after.entries[twin]) is some(listed) {
+    entry = entries_in(rig, venue)[listed]
+    prove twins.before.entries.has(entry) and entry.name() == twins.after.entries[twin].name()
+    if twins.before.entries.find(entry) is some(id) {
+      a_part_has_a_twin(change, id)
+      prove twins.of(id) == twin
+    }
+  }
+}
+
+// No circuit has a dimmer in it, so two of them share one only if their outlets do.
+pub proof fn dimmers_are_those_of_the_new_outlets(
+  change: Replugging,
+  one: PartId,
+  first: Size,
+  other: PartId,
+  second: Size,
+) {
+  spec twins = change.twins
+
+  require change.has_both_trees(), twins.are_matched()
+  require one < twins.patch.circuit_of.size, twins.patch.circuit_of[one] == first
+  require other < twins.patch.circuit_of.size, twins.patch.circuit_of[other] == second
+
+  claim if twins.after.tree.are_on_one_dimmer(twins.of(one), twins.of(other)) {
+    twins.before.tree.are_on_one_dimmer(twins.placed[first].at, twins.placed[second].at)
+  }
+
+  a_circuit_takes_its_new_route(twins, one, first)
+  a_circuit_takes_its_new_route(twins, other, second)
+  prove every id, part in twins.before.tree.parts {
+    if twins.after.tree.parts[twins.of(id)].is_dimmer { part.is_dimmer and twins.patch.stays(id) }
+  } by {
+    a_part_has_a_twin(change, id)
+    prove twins.patch.places(id, twins.before)
+  }
+
+  prove every twin in 0..twins.after.tree.parts.size {
+    any id in 0..twins.before.tree.parts.size { twins.of(id) == twin }
+  } by {
+    each_part_is_a_twin(change, twin)
+  }
+}

@@ -1,0 +1,83 @@
+// What it means for suggested moves to be safe, in terms of the rig before and after them.
+import ./loads { load }
+import ./paperwork { Rig, Venue }
+import ./phase { Phase }
+import ./suggestions { Suggestion, is_replugged }
+import ./wiring { Wiring }
+
+// Whichever of these moves the crew makes, no overload is new or worse, and nothing that moved
+// shares a dimmer.
+pub spec fn are_safe(moves: [Suggestion], before: Wiring, rig: Rig, venue: Venue) -> Bool {
+  opaque
+
+  every chosen: List<Suggestion> {
+    every moved: Rig {
+      every after: Wiring {
+        if are_among(chosen, moves)
+            and is_replugged(moved, rig, chosen)
+            and after.is_of(moved, venue) {
+          is_no_worse(after, before) and have_their_own_dimmers(chosen, after)
+        }
+      }
+    }
+  }
+}
+
+pub spec fn are_among(chosen: [Suggestion], moves: [Suggestion]) -> Bool {
+  every move in chosen { moves.has(move) }
+}
+
+// Whether in every cue, each phase of each part is within all of its ratings, or carries no more
+// than it did.
+pub spec fn is_no_worse(after: Wiring, before: Wiring) -> Bool {
+  every id, part in after.tree.parts {
+    any earlier, was in before.tree.parts {
+      was.name == part.name and every phase: Phase {
+        every cue in 0..after.cue_count { is_no_worse_at(after, id, before, earlier, phase, cue) }
+      }
+    }
+  }
+}
+
+// A part that moved to other phases is compared with what it carried on those that it had.
+pub spec fn is_no_worse_at(
+  after: Wiring,
+  id: Int,
+  before: Wiring,
+  earlier: Int,
+  phase: Phase,
+  cue: Int,
+) -> Bool {
+  opaque
+
+  part = after.tree.parts.get(id) else return false
+  was = before.tree.parts.get(earlier) else return false
+  carried = load(after.tree, after.draws, id, phase, cue)
+  if carried == 0 or every rating in part.ratings { carried <= rating.milliamps } { return true }
+  if part.phases == was.phases {
+    return carried <= load(before.tree, before.draws, earlier, phase, cue)
+  }
+
+  every had: Phase {
+    if was.phases.has(had) {
+      carried == load(before.tree, before.draws, earlier, had, cue)
+    }
+  }
+}
+
+pub spec fn have_their_own_dimmers(chosen: [Suggestion], after: Wiring) -> Bool {
+  every move in chosen {
+    every replug in move.replugs {
+      every id, part in after.tree.parts {
+        if part.name == replug.part { has_its_own_dimmer(after, id) }
+      }
+    }
+  }
+}
+
+// Whether the only fixtures on this part's dimmers are those that it feeds.
+pub spec fn has_its_own_dimmer(wiring: Wiring, part: Int) -> Bool {
+  every draw in wiring.draws {
+    wiring.tree.feeds(part, draw.at) or not wiring.tree.are_on_one_dimmer(part, draw.at)
+  }
+}
