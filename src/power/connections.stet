@@ -1,6 +1,7 @@
 // Finds what can't be plugged in as the paperwork says, whatever the cue.
 import json { Json }
 import ./fixtures { volts_across }
+import ./paperwork { Rig, Venue }
 import ./phase { Phase, Phases }
 import ./ratings { Tables }
 import ./tree { PartId }
@@ -58,6 +59,43 @@ pub spec fn is_well_connected(wiring: Wiring, tables: Tables, id: Int) -> Bool {
 
 pub spec fn has_no_faults(wiring: Wiring, tables: Tables) -> Bool {
   every part in 0..wiring.tree.parts.size { is_well_connected(wiring, tables, part) }
+}
+
+// With no faults, no load is counted on a phase that doesn't reach it from its supply.
+pub proof fn no_load_is_on_a_dead_phase(wiring: Wiring, rig: Rig, venue: Venue, phase: Phase) {
+  require wiring.is_of(rig, venue), has_no_faults(wiring, rig.tables)
+  claim every draw in wiring.draws { is_live_all_the_way(wiring, draw.at, phase) } by {
+    prove wiring.is_fed_as_listed(draw.at)
+    if wiring.tree.parts[draw.at].parent is some(source) {
+      a_used_part_is_live(wiring, rig.tables, draw.at, source, phase)
+    }
+  }
+}
+
+spec fn is_live_all_the_way(wiring: Wiring, end: PartId, phase: Phase) -> Bool {
+  every id, part in wiring.tree.parts {
+    if wiring.tree.carries(id, phase, end) { part.phases.has(phase) }
+  }
+}
+
+proof fn a_used_part_is_live(
+  wiring: Wiring,
+  tables: Tables,
+  user: PartId,
+  part: PartId,
+  phase: Phase,
+) {
+  require has_no_faults(wiring, tables),
+    user < wiring.tree.parts.size,
+    wiring.tree.parts[user].parent == part
+  decreases part
+  claim is_live_all_the_way(wiring, part, phase)
+
+  prove plugs_in(wiring, part) > 0 and is_well_connected(wiring, tables, part)
+
+  if wiring.tree.parts[part].parent is some(source) {
+    a_used_part_is_live(wiring, tables, part, source, phase)
+  }
 }
 
 spec fn takes_phases(tables: Tables, plug: Str, phases: Phases) -> Bool {

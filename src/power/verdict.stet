@@ -12,7 +12,7 @@ import ./suggestions { Suggestion, are_planned }
 import ./tree { PartId }
 import ./units { DropLimit, DropPercent }
 import ./voltage_drop { WorstDrop, loses_at_most }
-import ./wiring { Wiring, connect }
+import ./wiring { Wiring, connect, has_clear_cues }
 
 // A fixture that loses too much voltage, in its worst cue.
 pub data Drop { fixture: Text, cue: Text, percent: DropPercent, limit: DropLimit }
@@ -62,7 +62,10 @@ spec fn foresees(advice: Advice, after: Wiring, moved: Rig) -> Bool {
 
 // Fails with a Mistake if the paperwork doesn't describe a rig that can be judged.
 pub fn judge(rig: Rig, venue: Venue) -> Verdict uses nothing {
-  claim if succeeds { connect(rig, venue).is_of(rig, venue) }
+  claim if succeeds {
+    connect(rig, venue).is_of(rig, venue) and has_clear_cues(rig)
+  }
+
   claim if succeeds { result.is_right(connect(rig, venue), rig) }
   claim if succeeds and result.advice is some(advice) {
     foresees(

@@ -9,6 +9,7 @@ import ./paperwork { Fixture, Rig, Venue }
 import ./ratings { Tables }
 import ./tree { Part, PartId, Tree }
 import ./units { Volts }
+import ./cues
 
 // `draws` has one for each fixture.
 pub type Wiring {
@@ -107,7 +108,7 @@ pub fn connect(rig: Rig, venue: Venue) -> Wiring {
   claim if succeeds { result.draws.size == rig.fixtures.size }
   claim if succeeds { result.cue_count == rig.show.cues.size + 1 }
   claim if succeeds { result.has_one_channel_per_dimmer(rig.fixtures) }
-  claim if succeeds { result.is_of(rig, venue) }
+  claim if succeeds { result.is_of(rig, venue) and has_clear_cues(rig) }
 
   check_cues(rig)
   items = inventory.list(rig, venue)
@@ -267,10 +268,27 @@ fn patched(fixture: Fixture) -> Patched {
 
 // A misspelled channel would leave its fixture dark, and two cues of one name would make the
 // verdict ambiguous.
+pub spec fn has_clear_cues(rig: Rig) -> Bool {
+  every i, cue in rig.show.cues {
+    cue.name != cues.dark_state
+      and every j in 0..i { rig.show.cues[j].name != cue.name }
+      and every channel, _ in cue.levels {
+        any fixture in rig.fixtures { fixture.channel == channel }
+      }
+  }
+}
+
 fn check_cues(rig: Rig) {
+  claim succeeds == has_clear_cues(rig)
+
   channels = Set.of(rig.fixtures.filter_map(fixture => fixture.channel))
   var names = Set.of([rig.show.cue_name(0)])
-  for cue in rig.show.cues {
+  for done, cue in rig.show.cues {
+    invariant every name: Text {
+      names.has(name)
+        == (name == cues.dark_state or any i in 0..done { rig.show.cues[i].name == name })
+    }
+
     if names.has(cue.name) { fail Mistake { item: cue.name, problem: :repeated_name } }
     names.add(cue.name)
     for channel, _ in cue.levels {
