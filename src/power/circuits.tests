@@ -67,3 +67,14 @@ test "a dimmed circuit suits only a dimmer of its own, and others suit no dimmer
   suited = patch.outlets.filter(outlet => patch.circuits[circuit].suits(wired, outlet))
   expect suited.map(outlet => wired.name(outlet)).join(" ") == expected
 }
+
+test "a dimmed circuit suits a spare run on a dimmer, but not a spare twofer" {
+  var rig = sample_rig(
+    [lamp("x", "pd/a1")],
+    [cable("run", "pin", "pd/a2"), cable("twofer", "twofer", "pd/b1")],
+  )
+  for number in 0..3 { rig.boxes[0].outlets[number].dimmer = true }
+  (wired, patch) = divided(rig, sample_venue(), :branches)
+  suited = patch.outlets.filter(outlet => patch.circuits[0].suits(wired, outlet))
+  expect suited.map(outlet => wired.name(outlet)) == ["pd/a1", "pd/a2", "run", "pd/b1"]
+}

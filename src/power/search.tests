@@ -38,6 +38,19 @@ test "a free socket is given out once" {
   expect moves_for(rig, 15) == ["w to pd/b1"]
 }
 
+test "the worse overload gets the free socket, and the one that it leaves isn't given out" {
+  var rig = sample_rig([lamp("x", "pd/a1"), lamp("y", "pd/a2")])
+  rig.boxes[0].outlets.truncate(3)
+  rig.boxes[0].outlets[0].breaker = 10
+  rig.boxes[0].outlets[1].breaker = 5
+  rig.show.cues = [cue("1", ["x"]), cue("2", ["y"])]
+  rig.show.cues[1].levels["y"] = 50
+  expect moves_for(rig, 100) == ["x to pd/b1"]
+
+  rig.fixtures[0].from = "pd/b1"
+  expect moves_for(rig, 100) == ["y to pd/a1"]
+}
+
 test "an overloaded twofer sheds a lamp to a spare run, unless it can move whole" {
   var rig = sample_rig(
     [lamp("x", "twofer"), lamp("y", "twofer")],

@@ -77,7 +77,11 @@ fn choices_among(moves: [Suggestion]) -> List<List<Suggestion>> {
 fn try_every_choice(made_up: (Rig, Venue)) -> List<Suggestion> {
   (rig, venue) = made_up
   advice = judge(rig, venue).advice else return []
-  for move in advice.moves { expect not move.eases.is_empty() }
+  for move in advice.moves {
+    expect not move.eases.is_empty()
+    expect move.stays_at_box == (move.replugs[0].from.cut('/').0 == move.replugs[0].to.cut('/').0)
+  }
+
   for chosen in choices_among(advice.moves) { expect_no_harm(Model { rig, venue }, chosen) }
 
   advice.moves
