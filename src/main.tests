@@ -2,7 +2,7 @@
 import server/scenarios { CommandResult, run_command, write_file }
 import ./power/cues { Cue }
 import ./power/paperwork { Fixture }
-import ./power/sample_rig { cue }
+import ./power/sample_rig { cable, cue, lamp, led, sample_rig, sample_venue }
 
 const example_rig: Str = embed "../examples/rig.json"
 const opera_house: Str = embed "../examples/opera-house.json"
@@ -97,6 +97,37 @@ test "paperwork that can't be judged exits with 2" with scenarios {
     expect run_changed("distro/3", "distro/33")
       == refused(`"cyc": it's fed from "distro/33", which isn't in the rig or the venue`)
   })
+}
+
+test "a part that the tables don't cover is refused" with scenarios {
+  with_examples(() => {
+    expect run_changed(`"bundle": 3`, `"bundle": 300`)
+      == refused(`"front run": its derating table doesn't reach a bundle of 300`)
+    expect run_changed(`"ambient_c": 38`, `"ambient_c": 380`)
+      == refused(`"back run": its derating table doesn't reach 380 °C`)
+    expect run_changed(`"derating": "`, `"derating": "no `)
+      == refused(`"feeder": the rating tables have no derating "no rubber"`)
+  })
+}
+
+test "a wrong command line exits with 2" with scenarios {
+  with_examples(() => { expect run_command("rig").exit_code == 2 })
+}
+
+test "the report gives both plugs of a swap, and warns of a move that leaves its box" {
+  var rig = sample_rig([lamp("x", "pd/a1"), lamp("y", "pd/a2"), led("z", "pd/b1")])
+  rig.boxes[0].outlets.truncate(3)
+  expect report.text(judge(rig, sample_venue(20)), false).contains(
+    "\n  Swap x from pd/a1 to pd/b1, and z from pd/b1 to pd/a1\n    Eases main phase A\n\n"
+  )
+
+  rig = sample_rig(
+    [lamp("x", "twofer"), lamp("y", "twofer")],
+    [cable("twofer", "twofer", "pd/a1"), cable("spare", "pin", "pd/c1")],
+  )
+  expect report.text(judge(rig, sample_venue()), false).contains(
+    "\n    Eases pd/a1 phase A\n    See that it reaches, and check again if you add cable\n"
+  )
 }
 
 test "a field, a channel or a table's entry that's given twice is refused" with scenarios {
