@@ -65,7 +65,6 @@ pub spec fn has_no_faults(wiring: Wiring, tables: Tables) -> Bool {
 pub proof fn no_load_is_on_a_dead_phase(wiring: Wiring, rig: Rig, venue: Venue, phase: Phase) {
   require wiring.is_of(rig, venue), has_no_faults(wiring, rig.tables)
   claim every draw in wiring.draws { is_live_all_the_way(wiring, draw.at, phase) } by {
-    prove wiring.is_fed_as_listed(draw.at)
     if wiring.tree.parts[draw.at].parent is some(source) {
       a_used_part_is_live(wiring, rig.tables, draw.at, source, phase)
     }
@@ -90,8 +89,6 @@ proof fn a_used_part_is_live(
     wiring.tree.parts[user].parent == part
   decreases part
   claim is_live_all_the_way(wiring, part, phase)
-
-  prove plugs_in(wiring, part) > 0 and is_well_connected(wiring, tables, part)
 
   if wiring.tree.parts[part].parent is some(source) {
     a_used_part_is_live(wiring, tables, part, source, phase)
@@ -160,14 +157,6 @@ pub fn faults(wiring: Wiring, tables: Tables) -> List<Fault> {
     invariant every id in 0..part {
       is_well_connected(wiring, tables, id)
         or any fault in found { fault.part == wiring.tree.parts[id].name }
-    }
-
-    invariant every fault in found {
-      any id, each in wiring.tree.parts {
-        fault.part == each.name
-          and fault.flaw.is_true_of(wiring, tables, id)
-          and not is_well_connected(wiring, tables, id)
-      }
     }
 
     found.append(flaws_of(wiring, tables, part, plugs)

@@ -62,47 +62,10 @@ pub fn list(rig: Rig, venue: Venue) -> List<Item> {
     are_items_for(result, entries_in(rig, venue), rig.tables, venue.ambient_c)
   }
 
-  (tables, celsius) = (rig.tables, venue.ambient_c)
-  supplies = venue.supplies.map(supply => supply_item(tables, supply))
-  cables = rig.cables.map(cable => cable_item(tables, cable, celsius))
-  boxes = box_and_outlet_items(tables, rig.boxes)
-  lights = rig.fixtures.map(fixture => fixture_item(tables, fixture))
-
-  spec listed_supplies = venue.supplies.map(supply => Entry.supply(supply))
-  spec listed_cables = rig.cables.map(cable => Entry.cable(cable))
-  spec listed_boxes = rig.boxes.flat_map(box => entries_of(box))
-  spec listed_lights = rig.fixtures.map(fixture => Entry.fixture(fixture))
-  proof items_join(supplies, listed_supplies, cables, listed_cables, tables, celsius)
-  proof items_join(
-    supplies + cables,
-    listed_supplies + listed_cables,
-    boxes,
-    listed_boxes,
-    tables,
-    celsius,
-  )
-  proof items_join(
-    supplies + cables + boxes,
-    listed_supplies + listed_cables + listed_boxes,
-    lights,
-    listed_lights,
-    tables,
-    celsius,
-  )
-  supplies + cables + boxes + lights
-}
-
-proof fn items_join(
-  first: [Item],
-  first_listed: [Entry],
-  rest: [Item],
-  rest_listed: [Entry],
-  tables: Tables,
-  celsius: Int,
-) {
-  require are_items_for(first, first_listed, tables, celsius)
-  require are_items_for(rest, rest_listed, tables, celsius)
-  claim are_items_for(first + rest, first_listed + rest_listed, tables, celsius)
+  venue.supplies.map(supply => supply_item(rig.tables, supply))
+    + rig.cables.map(cable => cable_item(rig.tables, cable, venue.ambient_c))
+    + box_and_outlet_items(rig.tables, rig.boxes)
+    + rig.fixtures.map(fixture => fixture_item(rig.tables, fixture))
 }
 
 fn box_and_outlet_items(tables: Tables, boxes: [DistributionBox]) -> List<Item> {
@@ -113,20 +76,10 @@ fn box_and_outlet_items(tables: Tables, boxes: [DistributionBox]) -> List<Item> 
   }
 
   var items = List<Item>()
-  for done, box in boxes {
-    invariant every celsius: Celsius {
-      are_items_for(items, boxes[..done].flat_map(each => entries_of(each)), tables, celsius)
-    }
-
-    more = [box_item(tables, box)] + box.outlets.map(outlet => outlet_item(tables, box, outlet))
-    spec listed = boxes[..done].flat_map(each => entries_of(each))
-    prove every celsius: Celsius {
-      are_items_for(items + more, listed + entries_of(box), tables, celsius)
-    } by {
-      items_join(items, listed, more, entries_of(box), tables, celsius)
-    }
-
-    items.append(more)
+  for box in boxes {
+    items.append(
+      [box_item(tables, box)] + box.outlets.map(outlet => outlet_item(tables, box, outlet))
+    )
   }
 
   items

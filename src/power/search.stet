@@ -80,8 +80,6 @@ fn fill_plan(wiring: Wiring, loads: [PartLoad], take patch: Patch, drop_limit: D
   var excess = Excess.new(wiring, loads), plugs = plug_counts(wiring), total = i128(0)
   var queue = Heap<Candidate>()
   for move in possible_moves(wiring, patch, plugs) {
-    invariant every each in queue.items() { is_possible(each.move, wiring, patch) }
-
     relief = excess.relief(plan, move)
     if relief > 0 {
       queue.push(Candidate { move, reach: reach(wiring, move), relief }, is_better)
@@ -92,7 +90,6 @@ fn fill_plan(wiring: Wiring, loads: [PartLoad], take patch: Patch, drop_limit: D
   // is worked out again only when its move comes to the front.
   while queue.pop(is_better) is some(best) {
     invariant every each in queue.items() { is_possible(each.move, wiring, patch) }
-    invariant is_plan_for(plan, wiring, patch)
 
     move = best.move
     if move.partner is none and not has_free_socket(wiring, plugs, move.to) { continue }
@@ -123,26 +120,15 @@ fn possible_moves(wiring: Wiring, patch: Patch, plugs: [Int]) -> List<Move> {
   proved require patch.divides(wiring)
   claim every move in result { is_possible(move, wiring, patch) }
 
-  prove every circuit in patch.circuits { patch.stays(circuit.draw.at) }
   var plugged_into = List.filled(wiring.tree.parts.size, List<Size>()), possible = List<Move>()
   outlets = usable_outlets(wiring, patch, plugs)
   for number, circuit in patch.circuits {
-    invariant every move in possible { is_possible(move, wiring, patch) }
-    invariant every numbers in plugged_into {
-      every each in numbers { each < patch.circuits.size }
-    }
-
     from = circuit.draw.at
     can_swap = outlets.has(from)
     for to in outlets {
-      invariant every move in possible { is_possible(move, wiring, patch) }
-
-      prove patch.stays(to) and patch.stays(from)
       if to == from or not circuit.suits(wiring, to) { continue }
       if has_free_socket(wiring, plugs, to) { possible.push(Move { circuit: number, from, to }) }
       for partner in plugged_into[to] {
-        invariant every move in possible { is_possible(move, wiring, patch) }
-
         if can_swap and patch.circuits[partner].suits(wiring, from) {
           possible.push(Move { circuit: partner, from: to, to: from, partner: number })
         }

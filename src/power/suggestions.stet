@@ -53,9 +53,7 @@ pub fn suggest(wiring: Wiring, drop_limit: DropLimit) -> List<Suggestion> {
 
   loads = add_upstream(wiring.tree, wiring.draws, wiring.cue_count)
   found = search.best_plan(wiring, loads, drop_limit)
-  described = found.plan.moves.map(move => describe(wiring, loads, found, move))
-  prove are_planned(described, found, wiring)
-  described
+  found.plan.moves.map(move => describe(wiring, loads, found, move))
 }
 
 fn describe(wiring: Wiring, loads: [PartLoad], found: Found, move: Move) -> Suggestion {

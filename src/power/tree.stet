@@ -87,7 +87,6 @@ pub fn Tree.route(self, end: PartId) -> List<PartId> {
 
   var route: List<PartId> = [], at = end
   loop {
-    invariant at < @parts.size and route + @path(at) == @path(end)
     invariant every part: PartId { @feeds(part, end) == (route.has(part) or @feeds(part, at)) }
 
     route.push(at)

@@ -87,7 +87,6 @@ pub fn in_each_cue(
   phases = wiring.feed(end).phases
   var worst = List.filled(wiring.cue_count, i128(0))
   for checked, phase in Phase.all {
-    invariant worst.size == wiring.cue_count
     invariant if are_real_loads {
       every cue, drop in worst {
         drop == most_lost_among(Phase.all[..checked], wiring, end, cue)
@@ -97,7 +96,6 @@ pub fn in_each_cue(
     if not phases.has(phase) { continue }
     var drops = List.filled(wiring.cue_count, i128(0))
     for done, cable in cables {
-      invariant drops.size == wiring.cue_count
       invariant if are_real_loads {
         every cue, drop in drops { drop == lost_in(cables[..done], wiring, phase, cue) }
       }

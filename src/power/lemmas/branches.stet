@@ -1,5 +1,5 @@
 // Shows that a patch's circuits stand for the rig's fixtures, so a plan can count those instead.
-import ../circuits { Patch, is_load_at }
+import ../circuits { Patch }
 import ../loads { Draw, load }
 import ../paperwork { Rig, Venue }
 import ../phase { Phase }
@@ -39,8 +39,6 @@ pub proof fn all_above_stays(wiring: Wiring, patch: Patch, end: PartId) {
     if wiring.tree.feeds(part, end) { patch.stays(part) }
   }
 
-  prove patch.places(end, wiring)
-
   if wiring.tree.parts[end].parent is some(source) { all_above_stays(wiring, patch, source) }
 }
 
@@ -59,8 +57,6 @@ pub proof fn hangs_on_its_outlet(wiring: Wiring, patch: Patch, end: PartId, numb
       patch.circuit_of[part] == number or not wiring.tree.feeds(part, end)
     }
   }
-
-  prove patch.places(end, wiring)
 
   if wiring.tree.parts[end].parent is some(source) {
     if patch.stays(source) {
@@ -84,8 +80,6 @@ proof fn a_circuit_draws_its_total(wiring: Wiring, patch: Patch, number: Size, c
   claim patch.circuits[number].draw.in_cue(cue) == total_in(wiring.draws, patch, number, cue)
 
   head = patch.circuits[number].head
-  hangs_on_its_outlet(wiring, patch, head, number)
-  prove is_load_at(patch.circuits[number].draw, wiring, head)
   prove every phase: Phase {
     if wiring.tree.parts[head].phases.has(phase) {
       load(wiring.tree, wiring.draws, head, phase, cue)

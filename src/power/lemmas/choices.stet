@@ -115,14 +115,6 @@ proof fn each_circuit_stays_or_is_sent(change: Replugging, found: Found, number:
   prove found.patch.places(circuit.head, change.twins.before)
   if made.find_where(move => move.touches(number)) is some(at) {
     prove search.is_possible(made[at], change.twins.before, found.patch)
-    if change.chosen.find_where(each => each.names(made[at], found.patch, found.plan.tree))
-        is some(named) {
-      prove sends(
-        change.chosen[named].replugs[if made[at].circuit == number { 0 } else { 1 }],
-        number,
-        change.twins,
-      )
-    }
   }
 }
 
@@ -196,9 +188,6 @@ proof fn a_part_is_no_worse(change: Replugging, found: Found, id: PartId, phase:
     } by {
       a_circuit_takes_its_load_along(twins, id, number, was, phase, cue)
     }
-
-    phases = twins.before.tree.parts[id].phases
-    prove phases.has(:a) or phases.has(:b) or phases.has(:c)
   } else {
     picks_each_once(found, change.chosen)
     any_choice_is_safe(found.plan, picked(found, change.chosen), id, phase, cue)

@@ -1,6 +1,6 @@
 // Shows that changing the paperwork as the suggestions say, and joining it again, gives the twin
 // of the first tree.
-import ../entries { Entry, entries_in, have_distinct_names }
+import ../entries { Entry, entries_in }
 import ../paperwork { Rig, Venue }
 import ../suggestions { Suggestion, ends_up, is_replugged }
 import ../tree { PartId }
@@ -70,8 +70,6 @@ proof fn entries_carry_over(rig: Rig, moved: Rig, venue: Venue, chosen: [Suggest
 pub proof fn a_name_picks_one_part(wiring: Wiring, rig: Rig, venue: Venue) {
   require wiring.is_of(rig, venue)
   claim wiring.tree.has_distinct_names()
-
-  prove have_distinct_names(wiring.entries)
 }
 
 pub proof fn a_part_has_a_twin(change: Replugging, id: PartId) {
@@ -86,15 +84,10 @@ pub proof fn a_part_has_a_twin(change: Replugging, id: PartId) {
   Replugging { rig, moved, venue, chosen, twins } = change
   entries_carry_over(rig, moved, venue, chosen)
   a_name_picks_one_part(twins.after, moved, venue)
-  prove entries_in(rig, venue).has(twins.before.entries[id])
   if entries_in(rig, venue).find(twins.before.entries[id]) is some(listed) {
     entry = entries_in(moved, venue)[listed]
     prove twins.after.entries.has(entry)
     prove entry.name() == twins.before.entries[id].name()
-    if twins.after.entries.find(entry) is some(twin) {
-      prove twins.after.tree.parts[twin].name == twins.before.tree.parts[id].name
-      prove twins.of(id) == twin
-    }
   }
 }
 
@@ -111,7 +104,6 @@ proof fn a_twin_is_rehung(change: Replugging, id: PartId) {
   prove twins.before.is_fed_as_listed(id) and twins.after.is_fed_as_listed(twins.of(id))
   prove twins.patch.stays(id) or twins.before.entries[id] is :cable(_) | :fixture(_)
   if twins.new_source(id) is some(source) {
-    a_part_has_a_twin(change, source)
     prove twins.after.entries[twins.of(id)].source() == twins.before.tree.parts[source].name
   }
 }
@@ -121,11 +113,9 @@ pub proof fn the_twins_are_matched(change: Replugging) {
   claim change.twins.are_matched()
 
   twins = change.twins
-  a_name_picks_one_part(twins.before, change.rig, change.venue)
   prove every id in 0..twins.before.tree.parts.size {
     twins.has_twin(id) and twins.is_rehung(id)
   } by {
-    a_part_has_a_twin(change, id)
     a_twin_is_rehung(change, id)
   }
 }
@@ -138,7 +128,6 @@ proof fn a_fixture_draws_the_same(change: Replugging, number: Size) {
   claim now.at == change.twins.of(was.at) and now.currents == was.currents
 
   Replugging { rig, moved, venue, twins, .. } = change
-  a_part_has_a_twin(change, was.at)
   a_name_picks_one_part(twins.after, moved, venue)
   prove twins.before.is_draw_of(was, rig.fixtures[number], rig)
     and twins.after.is_draw_of(now, moved.fixtures[number], moved)
@@ -181,16 +170,13 @@ pub proof fn each_part_is_a_twin(change: Replugging, twin: PartId) {
   }
 
   Replugging { rig, moved, venue, chosen, twins } = change
+
+  // The two versions of the paperwork list the same names in the same order.
   entries_carry_over(rig, moved, venue, chosen)
-  a_name_picks_one_part(twins.after, moved, venue)
-  prove entries_in(moved, venue).has(twins.after.entries[twin])
   if entries_in(moved, venue).find(twins.after.entries[twin]) is some(listed) {
     entry = entries_in(rig, venue)[listed]
     prove twins.before.entries.has(entry) and entry.name() == twins.after.entries[twin].name()
-    if twins.before.entries.find(entry) is some(id) {
-      a_part_has_a_twin(change, id)
-      prove twins.of(id) == twin
-    }
+    if twins.before.entries.find(entry) is some(id) { a_part_has_a_twin(change, id) }
   }
 }
 

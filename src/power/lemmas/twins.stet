@@ -80,10 +80,6 @@ pub proof fn a_staying_part_keeps_its_route(twins: Twins, end: PartId) {
     twins.after.tree.feeds(twins.of(part), twins.of(end)) == twins.before.tree.feeds(part, end)
   }
 
-  prove twins.patch.places(end, twins.before)
-    and twins.is_rehung(end)
-    and twins.before.is_fed_as_listed(end)
-
   if twins.before.tree.parts[end].parent is some(source) {
     a_staying_part_keeps_its_route(twins, source)
   }
@@ -116,11 +112,6 @@ pub proof fn a_circuit_takes_its_new_route(twins: Twins, end: PartId, number: Si
   }
 }
 
-proof fn sums_agree(ones: [Draw], others: [Draw], one: fn(Draw) -> Int, other: fn(Draw) -> Int) {
-  require ones.size == others.size, every i, draw in ones { one(draw) == other(others[i]) }
-  claim ones.sum(one) == others.sum(other)
-}
-
 // A part that stays put carries just what a plan says that it will.
 pub proof fn a_staying_part_carries_the_placed_circuits(
   twins: Twins,
@@ -144,18 +135,6 @@ pub proof fn a_staying_part_carries_the_placed_circuits(
   } by {
     a_circuit_takes_its_new_route(twins, draw.at, circuit_with(patch, draw))
   }
-
-  sums_agree(
-    before.draws,
-    after.draws,
-    draw => if placed.get(circuit_with(patch, draw)) is some(circuit)
-        and before.tree.carries(part, phase, circuit.at) {
-      draw.in_cue(cue)
-    } else {
-      0
-    },
-    draw => if after.tree.carries(twins.of(part), phase, draw.at) { draw.in_cue(cue) } else { 0 },
-  )
 }
 
 // A part in a circuit carries, on each of its new phases, what it did on each of its old ones.
@@ -190,11 +169,4 @@ pub proof fn a_circuit_takes_its_load_along(
     hangs_on_its_outlet(before, patch, draw.at, circuit_with(patch, draw))
     a_circuit_takes_its_new_route(twins, draw.at, circuit_with(patch, draw))
   }
-
-  sums_agree(
-    before.draws,
-    after.draws,
-    draw => if is_live and before.tree.carries(part, was, draw.at) { draw.in_cue(cue) } else { 0 },
-    draw => if after.tree.carries(twins.of(part), phase, draw.at) { draw.in_cue(cue) } else { 0 },
-  )
 }
