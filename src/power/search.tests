@@ -51,6 +51,19 @@ test "the worse overload gets the free socket, and the one that it leaves isn't 
   expect moves_for(rig, 100) == ["y to pd/a1"]
 }
 
+test "an outlet with one free socket takes one circuit, even if another leaves it" {
+  var rig = sample_rig([lamp("x", "pd/a1"), lamp("y", "pd/a2"), lamp("z", "pd/a2")])
+  rig.boxes[0].outlets = [
+    paperwork.Outlet { ..outlet("a1", :a), breaker: 10, sockets: 2 },
+    paperwork.Outlet { ..outlet("a2", :a), breaker: 5, sockets: 2 },
+    outlet("b1", :b),
+  ]
+  rig.show.cues = [cue("1", ["x"]), cue("2", []), cue("3", [])]
+  rig.show.cues[1].levels["y"] = 50
+  rig.show.cues[2].levels["z"] = 50
+  expect moves_for(rig, 100) == ["x to pd/b1", "y to pd/a1"]
+}
+
 test "an overloaded twofer sheds a lamp to a spare run, unless it can move whole" {
   var rig = sample_rig(
     [lamp("x", "twofer"), lamp("y", "twofer")],
