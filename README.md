@@ -101,30 +101,48 @@ own, and each `from` names a supply, a cable, or an outlet as `BOX/OUTLET`.
 
 ## What's proved, and what's only tested
 
-Proved, for any tree of parts, with the ratings and the fixtures' currents that were worked out for it:
+Proved of every verdict that `judge` returns, for any rig and venue:
 
-- Each load is counted exactly once at each part upstream of it, on each of its phases, and nowhere
-  else.
-- A rig doesn't pass if any part carries more than any of its ratings in any cue. Each such part and
-  phase is reported, with its weakest rating and its worst cue, and nothing else is called an overload.
-- In no cue is a fixture counted for less than it draws while dark, which isn't 0 if it has idle watts.
-- No rig gets a verdict if two fixtures on one dimmer have different channels, or only one of them has
-  a channel. That check refuses no other rig.
-- Whichever of a plan's moves are made, in any order, each part outside the movable circuits is within
-  its ratings or carries no more than it did, in every cue. And no circuit that moved shares a dimmer
-  with another of the plan's circuits.
+- **It's about the crew's own rig.** Each part in the paperwork is there once, hangs on its `from`, and
+  has its own phases, voltage, connectors, dimmer mark and reduced ratings. So there's no verdict if two
+  parts share a name, a `from` is unknown or a feed loops. Nor is there if two cues share a name, or a
+  cue sets a channel that no fixture has.
+- **Each load is counted exactly once** at each part upstream of it, on each of its phases, and nowhere
+  else. Each fixture follows its own channel's levels, with or without tracking. In no cue is it counted
+  for less than it draws while dark, which isn't 0 if it has idle watts.
+- **A rig fits just when** it has no overload, no bad connection and no fixture that loses too much
+  voltage, in any cue.
+- **Every overload is reported:** each part and phase that carries more than any of its ratings, with
+  its weakest rating and its worst cue. Nothing else is called an overload. The list of all loads is
+  as complete and as exact.
+- **Every part with a bad connection is named:** a plug that doesn't fit its socket or its number of
+  phases, too many plugs, a phase that doesn't reach it, or the wrong voltage. Each listed fault is real.
+- **Every fixture that loses too much voltage is named,** with its worst cue and its loss, and no other.
+- **No rig gets a verdict if two fixtures on one dimmer disagree,** by having different channels, or
+  only one having a channel. That check refuses no other rig.
+- **No suggested move creates an overload or makes one worse.** Make any of the moves, and if the rig
+  can still be judged, then in every cue each part is within its ratings or carries no more than it did.
+  A cable or a fixture that moves to other phases takes its own load along. Nothing that was replugged
+  shares a dimmer with a fixture that it doesn't feed.
+- **The advice is right about the rig with every move made:** whether it fits, and which overloads are
+  left.
+
+The proofs stop at the formulas. They show that the code follows the formulas for current, derating and
+voltage drop, and not that those match a real lamp or cable. Beyond that, a fixture without `lamp_volts`
+is proved to get enough current for its idle watts, and at full for all of them. The proofs also say
+nothing of a call that panics, as one would if a sum overflowed, which is checked at run time.
 
 Only tested:
 
-- Reading the paperwork, joining it into that tree, refusing its other mistakes, and what a refusal
-  names.
-- That each fixture follows its channel's levels. Tracking, dimming curves, filaments, derating,
-  connectors and voltage drop.
-- Grouping fixtures into circuits for a plan, and naming its moves. That the moves help, can be plugged
-  in, and take no fixture past the limit for voltage drop. That they keep dimmed circuits on dimmers
-  and others off them, pass over a dimmer that also has an empty cable, and leave a rig that can be
-  judged.
-- The report.
+- Reading the JSON, and refusing unknown or repeated fields and numbers that are out of range.
+- That sound paperwork gets a verdict, before or after any moves, and what a refusal names.
+- That each of a part's faults is listed when it has several, that the first of two cues that tie is
+  named, the words under "Limited by", and the fixtures that are never lit.
+- That moves are found, help, and say what they ease and whether they stay at their box. That they go to
+  free, live sockets, take no fixture past the limit for voltage drop, keep dimmed circuits on dimmers and
+  others off them, and pass over a dimmer that also has an empty cable.
+- The report, the JSON that's printed, and the exit codes.
 
-The tests compare verdicts, and every choice of suggested moves, with a plain model on made-up rigs.
+The tests compare verdicts, and every choice of suggested moves, with a plain model on made-up rigs. Those
+have dimmers, curves, filaments, three-phase fixtures and every kind of bad connection.
 test/arena.py runs the built command on 1,000 fixtures and 500 cues, which takes it about a second.
