@@ -173,6 +173,16 @@ pub fn Model.limit(self, name: Str) -> Int {
 
 // In hundredths of a percent, for the dark state and then each cue.
 pub fn Model.drops(self, fixture: Str) -> List<Int> {
+  hundredth = @volts(fixture) * 100_000
+  @nanovolts_lost(fixture).map(drop => min(drop.ceil_div(hundredth), 10_000))
+}
+
+// Two cues that round to the same percentage needn't tie.
+pub fn Model.worst_drop(self, fixture: Str) -> (Int, Text) {
+  (@worst(@drops(fixture)).0, @worst(@nanovolts_lost(fixture)).1)
+}
+
+fn Model.nanovolts_lost(self, fixture: Str) -> List<Int> {
   var worst = List.filled(@rig.show.cues.size + 1, 0)
   for letter in @letters(fixture).chars {
     var nanovolts = List.filled(worst.size, 0)
@@ -183,9 +193,7 @@ pub fn Model.drops(self, fixture: Str) -> List<Int> {
       }
     }
 
-    for cue, drop in nanovolts {
-      worst[cue] = max(worst[cue], drop.ceil_div(@volts(fixture) * 100_000))
-    }
+    for cue, drop in nanovolts { worst[cue] = max(worst[cue], drop) }
   }
 
   worst

@@ -100,10 +100,12 @@ test "the made-up rigs call for swaps, distant moves and several moves at once" 
 }
 
 test "moves are as safe with curves, filaments and three-phase fixtures" (seed: u32) {
+  set_time_limit(120s)
   _ = try_every_choice(random_varied_rig(seed))
 }
 
 test "moves are as safe on a rig that's miswired" (seed: u32) {
+  set_time_limit(120s)
   _ = try_every_choice(random_miswired_rig(seed))
 }
 

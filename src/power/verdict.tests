@@ -106,7 +106,7 @@ fn expect_agrees_with_model(made_up: (Rig, Venue)) -> Verdict {
   expect summary(found.readings) == loaded.sorted()
   expect summary(found.overloads) == overloaded.sorted()
 
-  worst_drops = rig.fixtures.map(fixture => (fixture.name, plain.worst(plain.drops(fixture.name))))
+  worst_drops = rig.fixtures.map(fixture => (fixture.name, plain.worst_drop(fixture.name)))
   expect found.drops.map(drop => (drop.fixture, (drop.percent.units, drop.cue)))
     == worst_drops.filter(((_, (hundredths, _))) => hundredths > rig.tables.max_drop_percent.units)
   expect found.drops.all(drop => drop.limit == rig.tables.max_drop_percent)
@@ -132,6 +132,11 @@ test "they agree on miswired rigs, and so does what the advice foresees" (seed: 
   advice = expect_agrees_with_model((rig, venue)).advice else return
   after = expect_agrees_with_model((suggestions.apply(rig, advice.moves), venue))
   expect advice.then_fits == after.fits and advice.overloads_left == after.overloads
+}
+
+test "of two cues whose drops round to the same percentage, the worse is named" {
+  found = expect_agrees_with_model(random_miswired_rig(1_884_080_245))
+  expect found.drops[0].percent == 7.49 and found.drops[0].cue == "q3"
 }
 
 test "the miswired rigs have every kind of fault" {
