@@ -1,8 +1,8 @@
 import ./connections { Fault }
 import ./model { Model }
-import ./paperwork { Venue }
+import ./paperwork { DistributionBox, Rig, Venue }
 import ./random_rig { random_dimmed_rig, random_rig }
-import ./sample_rig { lamp, led, sample_rig, sample_venue }
+import ./sample_rig { cable, lamp, led, outlet, sample_rig, sample_venue }
 import ./varied_rig { random_miswired_rig, random_varied_rig }
 import ./verdict { judge }
 
@@ -20,6 +20,55 @@ test "a swap names both plugs, and the overload that it eases" {
   }
 
   expect advice.moves == [swapped] and advice.then_fits
+}
+
+fn replugs_for(rig: Rig, venue: Venue) -> List<Text> {
+  advice = judge(rig, venue).advice else return []
+  advice.moves.flat_map(move => move.replugs.map(replug => "{replug.part} to {replug.to}"))
+}
+
+test "a spare run whose plug doesn't fit is passed over for one that's live" {
+  rig = sample_rig(
+    [lamp("x", "twofer"), lamp("y", "twofer")],
+    [
+      cable("twofer", "twofer", "pd/a1"),
+      cable("dead", "adapter", "pd/b1"),
+      cable("live", "pin", "pd/c1"),
+    ],
+  )
+  expect replugs_for(rig, sample_venue()) == ["x to live"]
+}
+
+test "a spare box is used only if it can be plugged in" {
+  var rig = sample_rig([lamp("x", "pd/a1"), lamp("y", "pd/a2")])
+  rig.boxes[0].outlets.truncate(3)
+  rig.boxes.push(DistributionBox {
+    name: "spare",
+    from: "pd/b1",
+    plug: "pin",
+    amps: 20,
+    outlets: [outlet("1", none)],
+  })
+
+  expect replugs_for(rig, sample_venue(20)) == ["x to spare/1"]
+
+  if each(true, false) { rig.boxes[1].plug = "edison" } else { rig.boxes[0].outlets[2].sockets = 0 }
+  expect replugs_for(rig, sample_venue(20)).is_empty()
+}
+
+test "neither plug of a swap goes to an outlet that has no socket for it" {
+  var rig = sample_rig([lamp("x", "pd/a1"), led("y", "pd/a2"), led("z", "pd/b1")])
+  rig.boxes[0].outlets.truncate(3)
+  expect replugs_for(rig, sample_venue(15)) == ["x to pd/b1", "z to pd/a1"]
+
+  rig.boxes[0].outlets[each(0, 2)].sockets = 0
+  expect replugs_for(rig, sample_venue(15)).is_empty()
+}
+
+test "a box whose feeder needs an adapter still gets moves among its own outlets" {
+  var venue = sample_venue(20)
+  venue.supplies[0].socket = "lugs"
+  expect replugs_for(sample_rig([lamp("x", "pd/a1"), lamp("y", "pd/a2")]), venue) == ["x to pd/b1"]
 }
 
 fn expect_no_harm(before: Model, chosen: [Suggestion]) {
