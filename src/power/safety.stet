@@ -1,7 +1,9 @@
 // What it means for suggested moves to be safe, in terms of the rig before and after them.
+import ./connections { is_well_connected }
 import ./loads { load }
 import ./paperwork { Rig, Venue }
 import ./phase { Phase }
+import ./ratings { Tables }
 import ./suggestions { Suggestion, is_replugged }
 import ./wiring { Wiring }
 
@@ -19,6 +21,36 @@ pub spec fn are_safe(moves: [Suggestion], before: Wiring, rig: Rig, venue: Venue
           is_no_worse(after, before) and have_their_own_dimmers(chosen, after)
         }
       }
+    }
+  }
+}
+
+// Whether each move names a plug and the socket that it's really in, and sends it to a live one.
+pub spec fn go_to_live_sockets(moves: [Suggestion], wiring: Wiring, tables: Tables) -> Bool {
+  opaque
+
+  every move in moves {
+    every replug in move.replugs {
+      any id, part in wiring.tree.parts {
+        part.parent is some(from) and any to in 0..wiring.tree.parts.size {
+          replug.names(id, from, to, wiring.tree) and is_live_for(id, to, wiring, tables)
+        }
+      }
+    }
+  }
+}
+
+// Whether the outlet's phases reach it, and it's behind no bad connection that the plug isn't
+// behind already.
+pub spec fn is_live_for(plug: Int, outlet: Int, wiring: Wiring, tables: Tables) -> Bool {
+  opaque
+
+  every id, part in wiring.tree.parts {
+    if wiring.tree.feeds(id, outlet) {
+      (is_well_connected(wiring, tables, id) or wiring.tree.feeds(id, plug))
+        and every phase: Phase {
+          if wiring.tree.carries(id, phase, outlet) { part.phases.has(phase) }
+        }
     }
   }
 }

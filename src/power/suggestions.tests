@@ -104,6 +104,10 @@ fn expect_no_harm(before: Model, chosen: [Suggestion]) {
   old_faults = judge(before.rig, before.venue).faults
   expect judge(after.rig, after.venue).faults
     .all(fault => old_faults.any(earlier => is_left_from(fault, earlier)))
+  for replug in chosen.flat_map(move => move.replugs) {
+    (was, now) = (before.chain(replug.part), after.chain(replug.part))
+    expect old_faults.all(fault => was.has(fault.part) or not now.has(fault.part))
+  }
 }
 
 // A fault may go with its circuit to other phases, and a crowded outlet may lose a plug.

@@ -6,7 +6,7 @@ import ./loads { PartLoad, add_upstream, is_total }
 import ./paperwork { Rig, Venue }
 import ./phase { Phase }
 import ./readings { Reading, are_the_loads, are_the_overloads, has_no_overloads, is_within_ratings }
-import ./safety { are_among, are_safe, is_no_worse }
+import ./safety { are_among, are_safe, go_to_live_sockets, is_no_worse }
 import ./search { Found }
 import ./suggestions { Suggestion, are_planned }
 import ./tree { PartId }
@@ -77,6 +77,10 @@ pub fn judge(rig: Rig, venue: Venue) -> Verdict uses nothing {
 
   claim if succeeds and result.advice is some(advice) {
     are_safe(advice.moves, connect(rig, venue), rig, venue)
+  }
+
+  claim if succeeds and result.advice is some(advice) {
+    go_to_live_sockets(advice.moves, connect(rig, venue), rig.tables)
   }
 
   wiring = connect(rig, venue)
