@@ -37,6 +37,8 @@
 - A fixture that no cue brings up is listed, but doesn't fail the rig.
 - Moves are suggested only for overloads. Each takes a cable or a fixture to a free socket, or swaps
   two, keeping the connector, the voltage and the number of phases. Boxes and their feeds stay put.
+- No move or swap puts a circuit behind a bad connection, such as an outlet with too many plugs, unless
+  it's behind that one already.
 - A dimmed circuit moves only to a dimmer with one socket all the way down, and no other circuit
   moves to a dimmer.
 - A dimmer isn't a circuit's own if it, or a dimmer upstream of it, feeds another circuit, even an

@@ -124,6 +124,8 @@ Proved of every verdict that `judge` returns, for any rig and venue:
   can still be judged, then in every cue each part is within its ratings or carries no more than it did.
   A cable or a fixture that moves to other phases takes its own load along. Nothing that was replugged
   shares a dimmer with a fixture that it doesn't feed.
+- **Every move goes to a live socket.** The socket's phases reach it, and it's behind no bad connection
+  that the plug wasn't behind already. The move also names the socket that the plug is really in.
 - **The advice is right about the rig with every move made:** whether it fits, and which overloads are
   left.
 
@@ -139,7 +141,7 @@ Only tested:
 - That each of a part's faults is listed when it has several, that the first of two cues that tie is
   named, the words under "Limited by", and the fixtures that are never lit.
 - That moves are found, help, and say what they ease and whether they stay at their box. That they go to
-  free, live sockets, take no fixture past the limit for voltage drop, keep dimmed circuits on dimmers and
+  free sockets, take no fixture past the limit for voltage drop, keep dimmed circuits on dimmers and
   others off them, and pass over a dimmer that also has an empty cable.
 - The report, the JSON that's printed, and the exit codes.
 

@@ -36,7 +36,8 @@ test "a circuit suits only a live outlet with its connector and its voltage" {
   })
 
   (wired, patch) = divided(rig, venue, :whole_runs)
-  suited = patch.outlets.filter(outlet => patch.circuits[0].suits(wired, outlet))
+  is_sound = connections.sound_parts(wired, rig.tables)
+  suited = patch.outlets.filter(outlet => patch.circuits[0].suits(wired, is_sound, outlet))
   expect suited.map(outlet => wired.name(outlet)) == ["pd/a1", "pd/a2", "pd/b2"]
 }
 
@@ -64,7 +65,8 @@ test "a dimmed circuit suits only a dimmer of its own, and others suit no dimmer
   rig.boxes[0].outlets[3].sockets = 2
   (wired, patch) = divided(rig, sample_venue(), :whole_runs)
   (circuit, expected) = each((0, "pd/a1 pd/b1"), (1, "pd/a2 pd/c1"))
-  suited = patch.outlets.filter(outlet => patch.circuits[circuit].suits(wired, outlet))
+  is_sound = connections.sound_parts(wired, rig.tables)
+  suited = patch.outlets.filter(outlet => patch.circuits[circuit].suits(wired, is_sound, outlet))
   expect suited.map(outlet => wired.name(outlet)).join(" ") == expected
 }
 
@@ -75,6 +77,7 @@ test "a dimmed circuit suits a spare run on a dimmer, but not a spare twofer" {
   )
   for number in 0..3 { rig.boxes[0].outlets[number].dimmer = true }
   (wired, patch) = divided(rig, sample_venue(), :branches)
-  suited = patch.outlets.filter(outlet => patch.circuits[0].suits(wired, outlet))
+  is_sound = connections.sound_parts(wired, rig.tables)
+  suited = patch.outlets.filter(outlet => patch.circuits[0].suits(wired, is_sound, outlet))
   expect suited.map(outlet => wired.name(outlet)) == ["pd/a1", "pd/a2", "run", "pd/b1"]
 }

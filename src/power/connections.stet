@@ -61,6 +61,21 @@ pub spec fn has_no_faults(wiring: Wiring, tables: Tables) -> Bool {
   every part in 0..wiring.tree.parts.size { is_well_connected(wiring, tables, part) }
 }
 
+// Whether the outlet's phases reach it, and it's behind no bad connection that the plug isn't
+// behind already.
+pub spec fn is_live_for(plug: Int, outlet: Int, wiring: Wiring, tables: Tables) -> Bool {
+  opaque
+
+  every id, part in wiring.tree.parts {
+    if wiring.tree.feeds(id, outlet) {
+      (is_well_connected(wiring, tables, id) or wiring.tree.feeds(id, plug))
+        and every phase: Phase {
+          if wiring.tree.carries(id, phase, outlet) { part.phases.has(phase) }
+        }
+    }
+  }
+}
+
 // With no faults, no load is counted on a phase that doesn't reach it from its supply.
 pub proof fn no_load_is_on_a_dead_phase(wiring: Wiring, rig: Rig, venue: Venue, phase: Phase) {
   require wiring.is_of(rig, venue), has_no_faults(wiring, rig.tables)
@@ -149,8 +164,8 @@ pub spec fn are_the_faults(listed: [Fault], wiring: Wiring, tables: Tables) -> B
 }
 
 pub fn faults(wiring: Wiring, tables: Tables) -> List<Fault> {
-  claim if succeeds { are_the_faults(result, wiring, tables) }
-  claim if succeeds { result.is_empty() == has_no_faults(wiring, tables) }
+  claim are_the_faults(result, wiring, tables)
+  claim result.is_empty() == has_no_faults(wiring, tables)
 
   var found = List<Fault>()
   for part, plugs in plug_counts(wiring) {
@@ -166,12 +181,23 @@ pub fn faults(wiring: Wiring, tables: Tables) -> List<Fault> {
   found
 }
 
+pub spec fn marks_sound_parts(is_sound: [Bool], wiring: Wiring, tables: Tables) -> Bool {
+  is_sound.size == wiring.tree.parts.size
+    and every part, mark in is_sound { mark == is_well_connected(wiring, tables, part) }
+}
+
+// Returns whether each part is free of faults.
+pub fn sound_parts(wiring: Wiring, tables: Tables) -> List<Bool> {
+  claim marks_sound_parts(result, wiring, tables)
+
+  plugs = plug_counts(wiring)
+  List.filled_by(plugs.size, part => flaws_of(wiring, tables, part, plugs[part]).is_empty())
+}
+
 fn flaws_of(wiring: Wiring, tables: Tables, part: PartId, plugs: Int) -> List<Flaw> {
   proved require plugs == plugs_in(wiring, part)
-  claim if succeeds { result.is_empty() == is_well_connected(wiring, tables, part) }
-  claim if succeeds {
-    every flaw in result { flaw.is_true_of(wiring, tables, part) }
-  }
+  claim result.is_empty() == is_well_connected(wiring, tables, part)
+  claim every flaw in result { flaw.is_true_of(wiring, tables, part) }
 
   flaws = [
     wrong_plug(wiring, part),
@@ -207,10 +233,8 @@ fn wrong_plug(wiring: Wiring, part: PartId) -> Flaw? {
 fn wrong_phase_count(wiring: Wiring, part: PartId, tables: Tables) -> Flaw? {
   plug = try wiring.hardware[part].plug
   phases = wiring.feed(part).phases
-  if tables.connector(wiring.name(part), plug).phases.any(count => count == phases.count) {
-    return none
-  }
-
+  connector = tables.connectors.get(plug) else panic("every plug has been rated")
+  if connector.phases.any(count => count == phases.count) { return none }
   :wrong_phase_count(plug, phases)
 }
 

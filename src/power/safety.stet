@@ -1,5 +1,5 @@
 // What it means for suggested moves to be safe, in terms of the rig before and after them.
-import ./connections { is_well_connected }
+import ./connections { is_live_for }
 import ./loads { load }
 import ./paperwork { Rig, Venue }
 import ./phase { Phase }
@@ -36,21 +36,6 @@ pub spec fn go_to_live_sockets(moves: [Suggestion], wiring: Wiring, tables: Tabl
           replug.names(id, from, to, wiring.tree) and is_live_for(id, to, wiring, tables)
         }
       }
-    }
-  }
-}
-
-// Whether the outlet's phases reach it, and it's behind no bad connection that the plug isn't
-// behind already.
-pub spec fn is_live_for(plug: Int, outlet: Int, wiring: Wiring, tables: Tables) -> Bool {
-  opaque
-
-  every id, part in wiring.tree.parts {
-    if wiring.tree.feeds(id, outlet) {
-      (is_well_connected(wiring, tables, id) or wiring.tree.feeds(id, plug))
-        and every phase: Phase {
-          if wiring.tree.carries(id, phase, outlet) { part.phases.has(phase) }
-        }
     }
   }
 }

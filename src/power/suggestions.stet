@@ -5,9 +5,10 @@ import ./moves { Effect, Move }
 import ./paperwork { Cable, Fixture, Rig }
 import ./phase { Phase }
 import ./plan { Plan }
+import ./ratings { Tables }
+import ./safety { go_to_live_sockets }
 import ./search { Found }
 import ./tree { Tree }
-import ./units { DropLimit }
 import ./wiring { Wiring }
 
 // `part` is the cable or the fixture whose plug moves.
@@ -48,11 +49,12 @@ pub spec fn are_planned(moves: [Suggestion], found: Found, wiring: Wiring) -> Bo
     and every i, move in moves { move.names(found.plan.moves[i], found.patch, wiring.tree) }
 }
 
-pub fn suggest(wiring: Wiring, drop_limit: DropLimit) -> List<Suggestion> {
+pub fn suggest(wiring: Wiring, tables: Tables) -> List<Suggestion> {
   claim any found: Found { are_planned(result, found, wiring) }
+  claim go_to_live_sockets(result, wiring, tables)
 
   loads = add_upstream(wiring.tree, wiring.draws, wiring.cue_count)
-  found = search.best_plan(wiring, loads, drop_limit)
+  found = search.best_plan(wiring, loads, tables)
   found.plan.moves.map(move => describe(wiring, loads, found, move))
 }
 

@@ -104,6 +104,10 @@ fn advise(wiring: Wiring, rig: Rig, venue: Venue) -> Advice? {
   proved require wiring.is_of(rig, venue)
   claim if succeeds and result is some(advice) { are_safe(advice.moves, wiring, rig, venue) }
   claim if succeeds and result is some(advice) {
+    go_to_live_sockets(advice.moves, wiring, rig.tables)
+  }
+
+  claim if succeeds and result is some(advice) {
     foresees(
       advice,
       connect(suggestions.apply(rig, advice.moves), venue),
@@ -111,7 +115,7 @@ fn advise(wiring: Wiring, rig: Rig, venue: Venue) -> Advice? {
     )
   }
 
-  moves = suggestions.suggest(wiring, rig.tables.max_drop_percent)
+  moves = suggestions.suggest(wiring, rig.tables)
   prove every found: Found {
     if are_planned(moves, found, wiring) { are_safe(moves, wiring, rig, venue) }
   } by {
