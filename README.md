@@ -126,6 +126,7 @@ Proved of every verdict that `judge` returns, for any rig and venue:
   shares a dimmer with a fixture that it doesn't feed.
 - **Every move goes to a live socket.** The socket's phases reach it, and it's behind no bad connection
   that the plug wasn't behind already. The move also names the socket that the plug is really in.
+- **A dimmed circuit moves only to a dimmer,** and a circuit on plain power only to plain power.
 - **The advice is right about the rig with every move made:** whether it fits, and which overloads are
   left.
 
@@ -141,8 +142,8 @@ Only tested:
 - That each of a part's faults is listed when it has several, that the first of two cues that tie is
   named, the words under "Limited by", and the fixtures that are never lit.
 - That moves are found, help, and say what they ease and whether they stay at their box. That they go to
-  free sockets, take no fixture past the limit for voltage drop, keep dimmed circuits on dimmers and
-  others off them, and pass over a dimmer that also has an empty cable.
+  free sockets, take no fixture past the limit for voltage drop, and pass over a dimmer that has a second
+  socket or an empty cable.
 - The report, the JSON that's printed, and the exit codes.
 
 The tests compare verdicts, and every choice of suggested moves, with a plain model on made-up rigs. Those

@@ -143,13 +143,15 @@ fn is_unused_or_overfull(wiring: Wiring, cable: PartId, load: PartLoad) -> Bool 
     or wiring.tree.route(cable).any(part => peak > wiring.tree.parts[part].weakest().milliamps)
 }
 
-// Whether the outlet has this circuit's connector, voltage and number of phases.
+// Whether the outlet has this circuit's connector, voltage and number of phases, and is dimmed just
+// if the circuit is.
 pub spec fn Circuit.matches(self, wiring: Wiring, outlet: PartId) -> Bool {
   head = wiring.tree.parts.get(@head) else return false
   there = wiring.tree.parts.get(outlet) else return false
   head.phases.count == there.phases.count
     and wiring.phase_volts[@head] == wiring.phase_volts[outlet]
     and wiring.hardware[@head].plug == wiring.hardware[outlet].sockets?.connector
+    and wiring.tree.is_dimmed(@head) == wiring.tree.is_dimmed(outlet)
 }
 
 // Whether a circuit's plug fits this outlet, and it would get the same kind of power there, so that

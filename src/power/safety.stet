@@ -5,6 +5,7 @@ import ./paperwork { Rig, Venue }
 import ./phase { Phase }
 import ./ratings { Tables }
 import ./suggestions { Suggestion, is_replugged }
+import ./tree { Tree }
 import ./wiring { Wiring }
 
 // Whichever of these moves the crew makes, no overload is new or worse, and nothing that moved
@@ -34,6 +35,22 @@ pub spec fn go_to_live_sockets(moves: [Suggestion], wiring: Wiring, tables: Tabl
       any id, part in wiring.tree.parts {
         part.parent is some(from) and any to in 0..wiring.tree.parts.size {
           replug.names(id, from, to, wiring.tree) and is_live_for(id, to, wiring, tables)
+        }
+      }
+    }
+  }
+}
+
+// Whether dimmed plugs go to dimmers, and others to plain power. Loads are worked out from
+// channels, so `are_safe` can't see that a lamp would burn at full once it's off its dimmer.
+pub spec fn keep_their_dimming(moves: [Suggestion], tree: Tree) -> Bool {
+  opaque
+
+  every move in moves {
+    every replug in move.replugs {
+      any id, part in tree.parts {
+        part.parent is some(from) and any to in 0..tree.parts.size {
+          replug.names(id, from, to, tree) and tree.is_dimmed(id) == tree.is_dimmed(to)
         }
       }
     }

@@ -6,7 +6,7 @@ import ./paperwork { Cable, Fixture, Rig }
 import ./phase { Phase }
 import ./plan { Plan }
 import ./ratings { Tables }
-import ./safety { go_to_live_sockets }
+import ./safety { go_to_live_sockets, keep_their_dimming }
 import ./search { Found }
 import ./tree { Tree }
 import ./wiring { Wiring }
@@ -52,6 +52,7 @@ pub spec fn are_planned(moves: [Suggestion], found: Found, wiring: Wiring) -> Bo
 pub fn suggest(wiring: Wiring, tables: Tables) -> List<Suggestion> {
   claim any found: Found { are_planned(result, found, wiring) }
   claim go_to_live_sockets(result, wiring, tables)
+  claim keep_their_dimming(result, wiring.tree)
 
   loads = add_upstream(wiring.tree, wiring.draws, wiring.cue_count)
   found = search.best_plan(wiring, loads, tables)

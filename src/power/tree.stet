@@ -62,6 +62,10 @@ pub spec fn Tree.carries(self, part: Int, phase: Phase, end: Int) -> Bool {
   @feeds(part, end) and @parts[end].phases.has(phase)
 }
 
+pub spec fn Tree.is_dimmed(self, end: Int) -> Bool {
+  any id, part in @parts { part.is_dimmer and @feeds(id, end) }
+}
+
 // Whether one dimmer feeds both of these parts, however far upstream it is.
 pub spec fn Tree.are_on_one_dimmer(self, one: Int, other: Int) -> Bool {
   any id, part in @parts { part.is_dimmer and @feeds(id, one) and @feeds(id, other) }
