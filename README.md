@@ -149,3 +149,5 @@ Only tested:
 The tests compare verdicts, and every choice of suggested moves, with a plain model on made-up rigs. Those
 have dimmers, curves, filaments, three-phase fixtures and every kind of bad connection.
 test/arena.py runs the built command on 1,000 fixtures and 500 cues, which takes it about a second.
+test/daisy_chains.py runs it on two overloaded chains of 300 fixtures, which takes a few. The search for
+moves tries every pair of circuits, so an overloaded rig of 4,000 circuits takes about half a minute.

@@ -47,8 +47,7 @@ pub fn Move.parts(self, tree: Tree) -> List<PartId> {
     result.has(part) == (tree.feeds(part, @from) or tree.feeds(part, @to))
   }
 
-  left = tree.route(@from)
-  left + tree.route(@to).filter(part => not left.has(part))
+  tree.route(@from) + tree.route(@to).filter(part => not tree.reaches(part, @from))
 }
 
 // A phase of a part whose load a move changes.

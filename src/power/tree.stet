@@ -27,19 +27,52 @@ pub fn Part.weakest(self) -> Rating {
   @ratings.min_by(rating => rating.milliamps) else panic("a part has a rating")
 }
 
-pub type Tree { pub readonly parts: List<Part> = [] }
+// Each part is followed by all that it feeds. `branch_ends` has the position just past those.
+pub type Tree { pub readonly parts: List<Part> = [], branch_ends: List<Size> = [] }
   // A parent comes before its children, so there are no loops.
   claim every id, part in @parts {
     if part.parent is some(parent) { parent < id }
   }
+  claim are_branch_ends(@branch_ends, @parts)
+
+spec fn are_branch_ends(ends: [Size], parts: [Part]) -> Bool {
+  opaque
+
+  ends.size == parts.size and every head, end in ends {
+    head < end <= parts.size and every later in head + 1..parts.size {
+      (later < end) == (parts[later].parent is some(parent) and head <= parent < end)
+    }
+  }
+}
 
 pub fn Tree.new() -> Tree { Tree {} }
 
+// Parts have to be added depth first.
 pub fn Tree.add(edit self, take part: Part) -> PartId {
   require if part.parent is some(parent) { parent < @parts.size }
+  claim @parts == old @parts + [part] and result == (old @parts).size
 
+  id = @parts.size
+  if part.parent is some(parent) {
+    route = @route(parent)
+    proof a_part_feeds_its_branch(self, parent)
+    for done, upstream in route {
+      invariant every head, end in old @branch_ends {
+        if route[..done].has(head) {
+          end == id and @branch_ends[head] == id + 1
+        } else {
+          @branch_ends[head] == end
+        }
+      }
+
+      if @branch_ends[upstream] != id { panic("parts are added depth first") }
+      @branch_ends[upstream] = id + 1
+    }
+  }
+
+  @branch_ends.push(id + 1)
   @parts.push(part)
-  @parts.size - 1
+  id
 }
 
 pub spec fn Tree.has_distinct_names(self) -> Bool {
@@ -109,10 +142,19 @@ pub fn Tree.reaches(self, part: PartId, end: PartId) -> Bool {
   require end < @parts.size
   claim result == @feeds(part, end)
 
-  var at = end
-  while at > part { at = @parts[at].parent else return false }
+  proof a_part_feeds_its_branch(self, end)
+  part <= end < @branch_ends[part]
+}
 
-  at == part
+proof fn a_part_feeds_its_branch(tree: Tree, end: PartId) {
+  require end < tree.parts.size
+  decreases end
+  claim tree.branch_ends.size == tree.parts.size
+  claim every part in 0..tree.parts.size {
+    tree.feeds(part, end) == (part <= end < tree.branch_ends[part])
+  }
+
+  if tree.parts[end].parent is some(parent) { a_part_feeds_its_branch(tree, parent) }
 }
 
 // Lists the dimmers that `end` is fed through. One dimmer may feed a box of others.
