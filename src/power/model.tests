@@ -67,7 +67,7 @@ pub fn Model.letters(self, name: Str) -> Text {
   @supply(name).phases.letters
 }
 
-fn Model.volts(self, name: Str) -> Int {
+pub fn Model.volts(self, name: Str) -> Int {
   to_neutral = F64(@supply(name).volts_to_neutral)
   volts = if @letters(name).size == 1 { to_neutral } else { to_neutral * F64(3).sqrt() }
   volts.round().to_int() else panic("not a voltage")

@@ -41,6 +41,16 @@ pub fn random_rig(seed: u32) -> (Rig, Venue) {
   (rig, venue)
 }
 
+// A few fixtures on a small supply, so that one move is often a cure.
+pub fn random_small_rig(seed: u32) -> (Rig, Venue) {
+  made_up = random_rig(seed)
+  var rng = random.new(~seed), rig = made_up.0, venue = made_up.1
+  rig.fixtures.truncate(4)
+  venue.supplies[0].breaker = 15
+  write_show(edit rng, edit rig)
+  (rig, venue)
+}
+
 pub fn write_show(edit rng: Rng, edit rig: Rig) {
   rig.show.tracking = rng.below(2) == 0
   rig.show.cues = []

@@ -1,7 +1,7 @@
 import ./connections { Fault }
 import ./model { Model }
 import ./paperwork { DistributionBox, Rig, Venue }
-import ./random_rig { random_dimmed_rig, random_rig }
+import ./random_rig { random_dimmed_rig, random_rig, random_small_rig }
 import ./sample_rig { cable, lamp, led, outlet, sample_rig, sample_venue }
 import ./varied_rig { random_miswired_rig, random_varied_rig }
 import ./verdict { judge }
@@ -210,4 +210,39 @@ test "the made-up dimmed rigs call for swaps, moves to packs and several moves a
   expect plans.count(plan => plan.size > 1) >= 10
   expect plans.count(plan => plan.any(move => move.replugs.size == 2)) >= 10
   expect plans.count(plan => plan.any(move => move.replugs[0].to.starts_with("pack"))) >= 10
+}
+
+// Tries each whole run in each outlet that has its voltage and its number of phases.
+fn can_one_move_cure(rig: Rig, venue: Venue) -> Bool {
+  plain = Model { rig, venue }
+  outlets = plain.names().filter(name => name.contains("/"))
+  runs =
+    rig.cables.map(run => (run.name, run.from)) + rig.fixtures.map(unit => (unit.name, unit.from))
+  free = outlets.filter(name => runs.all(((_, from)) => from != name))
+  for (part, from) in runs {
+    if not outlets.has(from) or rig.boxes.any(box => box.from == part) { continue }
+    for to in free {
+      if plain.letters(to).size != plain.letters(from).size { continue }
+      if plain.volts(to) != plain.volts(from) { continue }
+      move = Suggestion { replugs: [Replug { part, from, to }], stays_at_box: false, eases: [] }
+      if judge(apply(rig, [move]), venue).fits { return true }
+    }
+  }
+
+  false
+}
+
+// The claims would allow a search that never finds a move.
+test "there's advice whenever moving one run would make the rig fit" {
+  set_time_limit(120s)
+  var curable = 0
+  for seed in 0..300 {
+    (rig, venue) = random_small_rig(u32(seed))
+    found = judge(rig, venue)
+    if found.overloads.is_empty() or not can_one_move_cure(rig, venue) { continue }
+    expect found.advice is not none
+    curable += 1
+  }
+
+  expect curable >= 10
 }
