@@ -1,6 +1,29 @@
 # Notes
 
 ## Open questions
+The first five can each let a rig pass that an electrician might fail.
+
+- **Should currents be worked out at the voltage that reaches a fixture?** They use the supply's stated
+  voltage. But an LED fixture draws more as its voltage falls: 1,820 W on 85 ft of 12/3 passes a 16 A
+  limit at 15.965 A, and would draw about 16.8 A. Allowing for the drop limit would add about 5% to
+  every such load.
+- **Should a filament have to give its `curve`?** One that doesn't gets a straight line. Four 750 W lamps
+  at 50% then pass a 16 A limit at 13.612 A, where the example's curve gives 18.788 A. The alternative
+  is to refuse a type that has `lamp_volts` and no `curve`.
+- **Should a fixture that's never lit stop a rig from passing?** It's listed, and counted at idle. So The
+  Tempest fits the Town Hall if front 2's channel is mistyped as "01". Refusing that, or counting it at
+  full, would also catch real spares.
+- **Does `min_volts` apply after the voltage drop?** It's compared with the supply's stated voltage. So a
+  mover that's made for 200 to 240 V passes on 330 ft of cable, where it gets 198 V. The other way, a
+  fixture for 100 to 240 V would fail on any 100 V supply.
+- **Should a breaker have to protect its cable?** Only loads are checked, so a 25 A cable passes on a
+  100 A breaker. It could be a bad connection, but then so would a 15 A plug on a 20 A breaker.
+- **May a move add to a drop that's already past the limit?** It may, so that a drop can't block the cure
+  for an overload. That can take a lamp from 5.17% to 27.52%, and the report says only that other
+  problems remain. The alternatives are to refuse the move, or to list the drops that it leaves.
+- **Should a sound run be split up to balance the phases?** Only one that's too much for some part by
+  itself is split. So no move is found where taking one lamp off a twofer would cure a supply. Trying
+  those too would find more cures, which take more cable and a longer search.
 - **Does an empty cable count as a circuit on a dimmer?** It's taken to, so no move is suggested onto
   a dimmer beside one, though it draws nothing.
 
@@ -13,7 +36,7 @@
 4. The cue that's named at an overload is the worst one there.
 5. A suggested move never creates an overload in any cue, and never makes one worse, whichever of
    the other suggested moves are made.
-6. No rig passes with a plug that can't be plugged in, or a fixture that gets the wrong voltage or
+6. No rig passes with a plug that can't be plugged in, or a fixture that's fed the wrong voltage or
    loses too much of it on the way.
 7. No load vanishes because a name or a field is unknown or repeated, or because its feed goes round
    in a loop. Such paperwork is refused.
@@ -27,14 +50,13 @@
 - A load that equals its limit passes. Each fixture's current rounds up to a milliamp, and each limit
   rounds down.
 - Currents on a phase add by size, not as phasors, which can only overstate them.
-- Currents are worked out at the supply's stated voltage, not at the lower one that reaches a fixture.
+- The voltage between phases is rounded to the nearest volt.
 - Each cable's drop is twice its resistance times its phase's current. That overstates it for a
   balanced feeder. A fixture is judged by its worst phase, and no drop is shown as more than 100%.
 - A cable is derated by the nearest step at or above its heat or bundle. If there's none, the
   paperwork is refused.
 - A plug fits only a socket of the same name. A load behind a wrong connection is still counted.
 - An outlet on a phase that doesn't reach its box is a fault only if something is plugged into it.
-- A fixture that no cue brings up is listed, but doesn't fail the rig.
 - Moves are suggested only for overloads. Each takes a cable or a fixture to a free socket, or swaps
   two, keeping the connector, the voltage and the number of phases. Boxes and their feeds stay put.
 - No move or swap puts a circuit behind a bad connection, such as an outlet with too many plugs, unless
@@ -44,8 +66,10 @@
 - A dimmer isn't a circuit's own if it, or a dimmer upstream of it, feeds another circuit, even an
   empty cable or one on the same channel.
 - Moves within a box come first. A run is split up only if that does more good than moving runs whole.
-- A move takes no fixture past the drop limit, but may add to the drop of one that's already past it.
+- A move takes no fixture past the drop limit.
 - No move uses a socket or current that another frees, and the search is greedy. So it can miss a
   cure, and checking again after the moves may find more.
 - Numbers outside these ranges are refused: 10 to 1,000 V, up to 100,000 A, 1,000,000 W, a length of
   100,000 and 1,000 ohms per 1,000, and a power factor of 0.1 to 1.
+- A number with too many decimal places is refused, not rounded. Watts may have 1, lengths and the drop
+  limit 2, amps and power factors 3, and ohms 4. Other numbers are whole.

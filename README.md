@@ -13,6 +13,8 @@ examples/ are illustrations. The check has these limits:
 - **Other kinds of supply aren't checked.** Each supply is taken to be some or all of a three-phase wye,
   with √3 times the voltage between phases, and to be independent of the venue's other supplies. Split
   phase, delta and transformers can't be described.
+- Currents and each fixture's voltage range are checked at the supply's stated voltage. An electronic
+  fixture at the end of a long run draws a little more than is counted.
 - It doesn't cover inrush, grounding, fault current, or whether a breaker is small enough to protect its
   cable.
 
@@ -116,14 +118,16 @@ Proved of every verdict that `judge` returns, for any rig and venue:
   its weakest rating and its worst cue. Nothing else is called an overload. The list of all loads is
   as complete and as exact.
 - **Every part with a bad connection is named:** a plug that doesn't fit its socket or its number of
-  phases, too many plugs, a phase that doesn't reach it, or the wrong voltage. Each listed fault is real.
+  phases, too many plugs, a phase that doesn't reach it, or the wrong voltage before any drop. Each
+  listed fault is real.
 - **Every fixture that loses too much voltage is named,** with its worst cue and its loss, and no other.
 - **No rig gets a verdict if two fixtures on one dimmer disagree,** by having different channels, or
   only one having a channel. That check refuses no other rig.
 - **No suggested move creates an overload or makes one worse.** Make any of the moves, and if the rig
   can still be judged, then in every cue each part is within its ratings or carries no more than it did.
   A cable or a fixture that moves to other phases takes its own load along. Nothing that was replugged
-  shares a dimmer with a fixture that it doesn't feed.
+  shares a dimmer with a fixture that it doesn't feed. This takes it that the crew repatches each
+  dimmed circuit's channel to its new dimmer.
 - **Every move goes to a live socket.** The socket's phases reach it, and it's behind no bad connection
   that the plug wasn't behind already. The move also names the socket that the plug is really in.
 - **A dimmed circuit moves only to a dimmer,** and a circuit on plain power only to plain power.
