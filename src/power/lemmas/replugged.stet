@@ -83,7 +83,6 @@ pub proof fn a_part_has_a_twin(change: Replugging, id: PartId) {
 
   Replugging { rig, moved, venue, chosen, twins } = change
   entries_carry_over(rig, moved, venue, chosen)
-  a_name_picks_one_part(twins.after, moved, venue)
   if entries_in(rig, venue).find(twins.before.entries[id]) is some(listed) {
     entry = entries_in(moved, venue)[listed]
     prove twins.after.entries.has(entry)
@@ -100,12 +99,7 @@ proof fn a_twin_is_rehung(change: Replugging, id: PartId) {
   Replugging { moved, venue, twins, .. } = change
   a_part_has_a_twin(change, id)
   a_name_picks_one_part(twins.after, moved, venue)
-  prove twins.patch.places(id, twins.before) and change.sends_to_new_source(id)
-  prove twins.before.is_fed_as_listed(id) and twins.after.is_fed_as_listed(twins.of(id))
   prove twins.patch.stays(id) or twins.before.entries[id] is :cable(_) | :fixture(_)
-  if twins.new_source(id) is some(source) {
-    prove twins.after.entries[twins.of(id)].source() == twins.before.tree.parts[source].name
-  }
 }
 
 pub proof fn the_twins_are_matched(change: Replugging) {
@@ -128,10 +122,8 @@ proof fn a_fixture_draws_the_same(change: Replugging, number: Size) {
   claim now.at == change.twins.of(was.at) and now.currents == was.currents
 
   Replugging { rig, moved, venue, twins, .. } = change
-  a_name_picks_one_part(twins.after, moved, venue)
   prove twins.before.is_draw_of(was, rig.fixtures[number], rig)
     and twins.after.is_draw_of(now, moved.fixtures[number], moved)
-  prove twins.after.tree.parts[now.at].name == twins.before.tree.parts[was.at].name
   prove now.at == twins.of(was.at)
   the_twins_are_matched(change)
   hangs_on_its_outlet(twins.before, twins.patch, was.at, circuit_with(twins.patch, was))
