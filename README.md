@@ -128,8 +128,8 @@ Proved of every verdict that `judge` returns, for any rig and venue:
   A cable or a fixture that moves to other phases takes its own load along. Nothing that was replugged
   shares a dimmer with a fixture that it doesn't feed. This takes it that the crew repatches each
   dimmed circuit's channel to its new dimmer.
-- **Every move goes to a live socket.** The socket's phases reach it, and it's behind no bad connection
-  that the plug wasn't behind already. The move also names the socket that the plug is really in.
+- **No move puts a plug behind a listed bad connection** that it wasn't behind already, or on a phase
+  that doesn't reach its new socket. Each move names the socket that the plug is really in.
 - **A dimmed circuit moves only to a dimmer,** and a circuit on plain power only to plain power.
 - **The advice is right about the rig with every move made:** whether it fits, and which overloads are
   left.
