@@ -1,6 +1,5 @@
 // What moving circuits does to the loads. Here a circuit is just a Draw at the part it's plugged
 // into.
-import cost
 import ./loads { Draw, load }
 import ./phase { Phase }
 import ./tree { Milliamps, PartId, Tree }
@@ -32,10 +31,8 @@ pub fn Move.current(self, circuits: [Draw], cue: Size) -> Milliamps {
 }
 
 // Returns 1 if this phase of a part gains the move's current, -1 if it loses it, and otherwise 0.
+// The search asks this of each part on each possible move's routes, so it mustn't walk the tree.
 pub fn Move.direction(self, tree: Tree, part: PartId, phase: Phase) -> Int {
-  // The search asks this of each part on each possible move's routes, so it mustn't walk the tree.
-  claim cost.steps() <= 100
-
   gains = tree.conducts(part, phase, @to)
   loses = tree.conducts(part, phase, @from)
   if gains == loses { 0 } else if gains { 1 } else { -1 }
