@@ -256,3 +256,33 @@ test "a dimmer's fixtures may lack a channel only if they all do" with scenarios
     expect first_outlet_at_opera(rig) == "exit 0: A 13.612 16.000 (dark)"
   })
 }
+
+// With its profiles dimmed in these cues, The Tempest is close to the limit of a 38 A supply.
+// `curve` is the JSON that takes the place of the profile's own.
+fn run_near_the_limit(curve: Str) -> CommandResult {
+  rig = example_rig
+    .replace(`"1": 75`, `"1": 50`)
+    .replace(`"1": 100, "2": 100`, `"1": 85, "2": 85`)
+    .replace(`, "curve": [0, 47, 69, 86, 100]`, curve)
+  write_file("changed", rig)
+  write_file("small", town_hall.replace("40", "38"))
+  run_command("changed small --all")
+}
+
+test "a filament with no curve is refused" with scenarios {
+  with_examples(() => {
+    expect run_near_the_limit("")
+      == refused(`"750 W profile": this fixture type has lamp_volts, so it needs a curve`)
+  })
+}
+
+test "a filament is judged by the curve that's written out, even a straight one" with scenarios {
+  (curve, exit_code, amps) = each(("[0, 47, 69, 86, 100]", 1, "31.318"), ("[0, 100]", 0, "29.522"))
+  with_examples(() => {
+    ran = run_near_the_limit(", \"curve\": {curve}")
+    expect ran.exit_code == exit_code
+    expect ran.stdout.lines().any(
+      line => line.words().list().join(" ").starts_with("company switch A {amps} 30.400 3 masque")
+    )
+  })
+}
