@@ -10,6 +10,8 @@ pub type Curve = List<Percent>
   where it.size >= 2 and it.is_sorted() and it.last() == 100,
     "must have two or more percentages that rise to 100"
 
+const straight_line: Curve = [0, 100]
+
 pub data FixtureType {
   plug: Text,
   watts: Watts,
@@ -18,7 +20,7 @@ pub data FixtureType {
   min_volts: Volts,
   max_volts: Volts,
   lamp_volts: Volts? = none,  // The voltage at which a filament takes `watts`.
-  curve: Curve = [0, 100],
+  curve: Curve? = none,
 }
   where idle_watts <= watts, "has more idle_watts than watts",
     min_volts <= max_volts, "has min_volts above max_volts"
@@ -49,7 +51,7 @@ pub fn FixtureType.current(self, feed: Feed, level: Percent) -> Milliamps {
   full = conversion.apply(@watts)
   prove full == @current_for(@watts, feed.phases.count, feed.phase_volts)
   proof more_watts_draw_more(conversion, @idle_watts, @watts)
-  idle + ((full - idle) * rise(@curve, level)).ceil_div(10_000)
+  idle + ((full - idle) * rise(@curve else straight_line, level)).ceil_div(10_000)
 }
 
 // The voltage that a fixture sees on this many phases.
@@ -73,7 +75,7 @@ pub spec fn FixtureType.exact_current(
   if level == 0 {
     idle
   } else {
-    idle + ((full - idle) * exact_rise(@curve, level)).ceil_div(10_000)
+    idle + ((full - idle) * exact_rise(@curve else [0, 100], level)).ceil_div(10_000)
   }
 }
 

@@ -1,7 +1,7 @@
 // A slow, plain model, which answers each question by following names through the paperwork. It
 // calls none of the library.
 import ./connections { Flaw }
-import ./fixtures { FixtureType }
+import ./fixtures { Curve, FixtureType }
 import ./paperwork { Cable, DistributionBox, Fixture, Outlet, Rig, Supply, Venue }
 import ./phase { Phase, Phases }
 import ./ratings { CableType, Step }
@@ -106,6 +106,12 @@ fn Model.current(self, fixture: Fixture, watts: Watts) -> Int {
   microwatts.ceil_div(divisor)
 }
 
+fn curve_of(kind: FixtureType) -> Curve {
+  if kind.curve is some(written) { return written }
+  if kind.lamp_volts is not none { panic("nothing says how this filament dims") }
+  [0, 100]
+}
+
 fn Model.draw(self, fixture: Fixture, cue: Int) -> Int {
   (kind, level) = (@fixture_type(fixture), @level(fixture, cue))
   (idle, full) = (@current(fixture, kind.idle_watts), @current(fixture, kind.watts))
@@ -113,8 +119,9 @@ fn Model.draw(self, fixture: Fixture, cue: Int) -> Int {
 
   // Each point of the curve counts for less the further the level is from it.
   var risen = 0
-  for point, percent in kind.curve {
-    risen += percent * max(100 - (level * (kind.curve.size - 1) - point * 100).abs(), 0)
+  curve = curve_of(kind)
+  for point, percent in curve {
+    risen += percent * max(100 - (level * (curve.size - 1) - point * 100).abs(), 0)
   }
 
   (idle * (10_000 - risen) + full * risen).ceil_div(10_000)

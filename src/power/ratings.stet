@@ -35,6 +35,13 @@ pub data Tables {
 
 pub Tables is Json
 
+// A dimmed filament draws far more than a straight line says, so its curve can't be guessed.
+pub spec fn Tables.has_filament_curves(self) -> Bool {
+  every _, kind in @fixture_types {
+    if kind.lamp_volts is not none { kind.curve is not none }
+  }
+}
+
 fn not_in_tables(item: Str, kind: Str, name: Str) -> Mistake {
   Mistake { item, problem: :not_in_tables(kind, name) }
 }

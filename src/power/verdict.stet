@@ -66,6 +66,7 @@ pub fn judge(rig: Rig, venue: Venue) -> Verdict uses nothing {
     connect(rig, venue).is_of(rig, venue) and has_clear_cues(rig)
   }
 
+  claim if succeeds { rig.tables.has_filament_curves() }
   claim if succeeds { result.is_right(connect(rig, venue), rig) }
   claim if succeeds and result.advice is some(advice) {
     foresees(
