@@ -1,15 +1,12 @@
 # Notes
 
 ## Open questions
-The first five can each let a rig pass that an electrician might fail.
+The first four can each let a rig pass that an electrician might fail.
 
 - **Should currents be worked out at the voltage that reaches a fixture?** They use the supply's stated
   voltage. But an LED fixture draws more as its voltage falls: 1,820 W on 85 ft of 12/3 passes a 16 A
   limit at 15.965 A, and would draw about 16.8 A. Allowing for the drop limit would add about 5% to
   every such load.
-- **Should a filament have to give its `curve`?** One that doesn't gets a straight line. Four 750 W lamps
-  at 50% then pass a 16 A limit at 13.612 A, where the example's curve gives 18.788 A. The alternative
-  is to refuse a type that has `lamp_volts` and no `curve`.
 - **Should a fixture that's never lit stop a rig from passing?** It's listed, and counted at idle. So The
   Tempest fits the Town Hall if front 2's channel is mistyped as "01". Refusing that, or counting it at
   full, would also catch real spares.
@@ -43,6 +40,7 @@ The first five can each let a rig pass that an electrician might fail.
 8. Whichever of the suggested moves are made, the rig can still be judged, and each dimmed circuit
    that moved has a dimmer of its own.
 9. No rig gets a verdict while fixtures on one dimmer are counted at different levels.
+10. No rig gets a verdict that rests on a guessed curve for a filament.
 
 ## Other rules
 - The state before the first cue is checked too, as the cue `(dark)`. Of cues that tie, the first is

@@ -59,7 +59,8 @@ pub fn replugged(rig_json: Str, venue_json: Str) -> Rig {
 }
 ```
 
-`judge` returns a `Verdict`, or fails with a `Mistake` that names the part or the cue at fault.
+`judge` returns a `Verdict`, or fails with a `Mistake` that names the part, the cue or the fixture
+type at fault.
 
 ## The paperwork
 
@@ -90,8 +91,11 @@ own, and each `from` names a supply, a cable, or an outlet as `BOX/OUTLET`.
 - A twofer, an adapter or a daisy chain's link is a short cable. A multicable is one cable for each of
   its circuits, with `bundle` set.
 - `curve` says how far the current has risen from idle to full, in percent, at evenly spaced levels.
-  It's `[0, 100]` if left out, which is too low for a dimmed filament. `[100, 100]` is a switch.
+  `[0, 100]` is a straight line, and `[100, 100]` is a switch.
 - `lamp_volts` is a filament's rated voltage. Above that, it draws more current, not less.
+- A type that has `lamp_volts` needs a `curve`, since a straight line is too low for a dimmed filament.
+  Otherwise the paperwork is refused, even if no fixture uses that type. Any other type's curve is
+  `[0, 100]` if it's left out.
 - Mark each outlet that dims as a `dimmer`. An outlet that's set to constant power shouldn't be marked
   as a dimmer.
 - A dimmer has one output, so all fixtures fed through it must have the same channel, or must all have
@@ -123,6 +127,8 @@ Proved of every verdict that `judge` returns, for any rig and venue:
 - **Every fixture that loses too much voltage is named,** with its worst cue and its loss, and no other.
 - **No rig gets a verdict if two fixtures on one dimmer disagree,** by having different channels, or
   only one having a channel. That check refuses no other rig.
+- **No rig gets a verdict if a fixture type has `lamp_volts` and no `curve`.** That check refuses no
+  other rig.
 - **No suggested move creates an overload or makes one worse.** Make any of the moves, and if the rig
   can still be judged, then in every cue each part is within its ratings or carries no more than it did.
   A cable or a fixture that moves to other phases takes its own load along. Nothing that was replugged

@@ -20,7 +20,7 @@ pub data FixtureType {
   min_volts: Volts,
   max_volts: Volts,
   lamp_volts: Volts? = none,  // The voltage at which a filament takes `watts`.
-  curve: Curve? = none,
+  curve: Curve? = none,       // A filament has to have one. Other types default to a straight line.
 }
   where idle_watts <= watts, "has more idle_watts than watts",
     min_volts <= max_volts, "has min_volts above max_volts"

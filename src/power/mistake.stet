@@ -1,12 +1,13 @@
 // Why a rig can't be judged at all. A rig that's only unsafe gets a verdict.
 
-// `item` is the name of the part or the cue that has the problem.
+// `item` is the name of the part, the cue or the fixture type that has the problem.
 pub data Mistake { item: Text, problem: Problem }
 
 pub type Problem =
   | not_in_tables(kind: Text, name: Text)
   | too_hot(celsius: Int)
   | bundle_too_large(cables: Int)
+  | needs_curve
   | repeated_name
   | unknown_source(Text)
   | source_has_no_sockets(Text)
@@ -27,6 +28,7 @@ pub Mistake is Shown {
       :not_in_tables(kind, name) => "the rating tables have no {kind} \"{name}\""
       :too_hot(celsius) => "its derating table doesn't reach {celsius} °C"
       :bundle_too_large(cables) => "its derating table doesn't reach a bundle of {cables}"
+      :needs_curve => "this fixture type has lamp_volts, so it needs a curve"
       :repeated_name => "that name is used twice"
       :unknown_source(name) => "it's fed from \"{name}\", which isn't in the rig or the venue"
       :source_has_no_sockets(name) =>

@@ -42,6 +42,16 @@ pub spec fn Tables.has_filament_curves(self) -> Bool {
   }
 }
 
+pub fn Tables.check_curves(self) {
+  claim succeeds == @has_filament_curves()
+
+  for name, kind in @fixture_types {
+    if kind.lamp_volts is not none and kind.curve is none {
+      fail Mistake { item: name, problem: :needs_curve }
+    }
+  }
+}
+
 fn not_in_tables(item: Str, kind: Str, name: Str) -> Mistake {
   Mistake { item, problem: :not_in_tables(kind, name) }
 }

@@ -1,3 +1,4 @@
+import ./mistake { Mistake }
 import ./model { Model }
 import ./paperwork { Fixture }
 import ./random_rig { random_dimmed_rig, random_rig }
@@ -190,4 +191,13 @@ test "a rig is refused just when two fixtures on a dimmer disagree, and they're 
 test "some repatched rigs are refused, and some are judged" {
   refusals = List.filled_by(300, seed => try_repatching(u32(seed))).count(is_refused => is_refused)
   expect 30 <= refusals <= 270
+}
+
+test "a filament needs a curve even if no fixture uses it" {
+  var rig = sample_rig([led("x", "pd/a1")])
+  rig.tables.fixture_types["lamp"].lamp_volts = 115
+  expect judge(rig, sample_venue()) fails Mistake { item: "lamp", problem: :needs_curve }
+
+  rig.tables.fixture_types["lamp"].curve = [0, 100]
+  expect judge(rig, sample_venue()).fits
 }

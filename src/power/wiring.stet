@@ -109,8 +109,10 @@ pub fn connect(rig: Rig, venue: Venue) -> Wiring {
   claim if succeeds { result.cue_count == rig.show.cues.size + 1 }
   claim if succeeds { result.has_one_channel_per_dimmer(rig.fixtures) }
   claim if succeeds { result.is_of(rig, venue) and has_clear_cues(rig) }
+  claim if succeeds { rig.tables.has_filament_curves() }
 
   check_cues(rig)
+  rig.tables.check_curves()
   items = inventory.list(rig, venue)
   joined = join(items, rig, venue)
   var wiring = take joined.0
