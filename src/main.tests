@@ -286,3 +286,67 @@ test "a filament is judged by the curve that's written out, even a straight one"
     )
   })
 }
+
+// The profiles' outlets are dimmers, and so are the two that are spare.
+fn tempest_on_dimmers() -> Rig {
+  var rig = json.decode_strict<Rig>(example_rig)
+  for outlet in [0, 1, 3, 4, 5] { rig.boxes[0].outlets[outlet].dimmer = true }
+
+  rig
+}
+
+// The report from its first move on.
+fn advice_at_hall(rig: Rig) -> Text {
+  write_file("changed", json.encode(rig))
+  ran = run_command("changed hall")
+  expect ran.exit_code == 1
+  ran.stdout.cut_text("\nMoves that would help, singly or together\n").1 else panic("no moves")
+}
+
+// The first move's patches, as JSON on one line.
+fn patches_at_hall(rig: Rig) -> Text {
+  write_file("changed", json.encode(rig))
+  printed = json.parse(run_command("changed hall --json").stdout)
+  json.encode(printed.at("advice").at("moves").item(0).at("patches").tree())
+}
+
+test "a move between dimmers says to patch the channel" with scenarios {
+  expected = """
+      Move front run from distro/1 to distro/5
+        Patch channel 1 to distro/5
+        Eases company switch phase A
+
+    With every move made, the rig fits.
+
+    """
+  with_examples(() => {
+    expect advice_at_hall(tempest_on_dimmers()) == expected
+    expect patches_at_hall(tempest_on_dimmers()) == `[{"dimmer":"distro/5","channel":"1"}]`
+  })
+}
+
+test "a move of fixtures that have no channel says to set the dimmer to full" with scenarios {
+  var rig = tempest_on_dimmers()
+  for front in [0, 1] { rig.fixtures[front].channel = none }
+  for edit look in rig.show.cues { look.levels.retain((channel, _) => channel != "1") }
+  with_examples(() => {
+    expect advice_at_hall(rig).starts_with(
+      "  Move front run from distro/1 to distro/6\n    Set distro/6 to full\n    Eases"
+    )
+    expect patches_at_hall(rig) == `[{"dimmer":"distro/6"}]`
+  })
+}
+
+test "a swap between dimmers says to patch both, in the order of its plugs" with scenarios {
+  var rig = tempest_on_dimmers()
+  rig.boxes[0].outlets.remove_range(4, 6)
+  rig.fixtures.retain(fixture => fixture.name != "back 2")
+  expected = """
+      Swap front run from distro/1 to distro/2, and back run from distro/2 to distro/1
+        Patch channel 1 to distro/2
+        Patch channel 3 to distro/1
+        Eases company switch phase A
+
+    """
+  with_examples(() => { expect advice_at_hall(rig).starts_with(expected) })
+}
