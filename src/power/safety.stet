@@ -1,7 +1,7 @@
 // What it means for suggested moves to be safe, in terms of the rig before and after them.
 import ./connections { is_live_for }
 import ./loads { load }
-import ./paperwork { Rig, Venue }
+import ./paperwork { Fixture, Rig, Venue }
 import ./phase { Phase }
 import ./ratings { Tables }
 import ./suggestions { Suggestion, is_replugged }
@@ -113,5 +113,60 @@ pub spec fn have_their_own_dimmers(chosen: [Suggestion], after: Wiring) -> Bool 
 pub spec fn has_its_own_dimmer(wiring: Wiring, part: Int) -> Bool {
   every draw in wiring.draws {
     wiring.tree.feeds(part, draw.at) or not wiring.tree.are_on_one_dimmer(part, draw.at)
+  }
+}
+
+// Whichever of these moves the crew makes, their patches keep each fixture on its own channel.
+// Loads are worked out from channels, so `are_safe` takes that for granted.
+pub spec fn keep_their_channels(
+  moves: [Suggestion],
+  before: Wiring,
+  rig: Rig,
+  venue: Venue,
+) -> Bool {
+  opaque
+
+  every chosen: List<Suggestion> {
+    every moved: Rig {
+      every after: Wiring {
+        if are_among(chosen, moves)
+            and is_replugged(moved, rig, chosen)
+            and after.is_of(moved, venue)
+            and after.has_one_channel_per_dimmer(moved.fixtures) {
+          patch_each_new_dimmer(chosen, after, before)
+            and patch_no_wrong_channel(chosen, after, rig.fixtures)
+        }
+      }
+    }
+  }
+}
+
+// Whether the rig's fixture of this number is fed through a dimmer of this name.
+pub spec fn is_dimmed_by(wiring: Wiring, fixture: Int, dimmer: Str) -> Bool {
+  draw = wiring.draws.get(fixture) else return false
+  any id, part in wiring.tree.parts {
+    part.is_dimmer and part.name == dimmer and wiring.tree.feeds(id, draw.at)
+  }
+}
+
+pub spec fn patch_each_new_dimmer(chosen: [Suggestion], after: Wiring, before: Wiring) -> Bool {
+  every fixture in 0..after.draws.size {
+    every part in after.tree.parts {
+      if is_dimmed_by(after, fixture, part.name) and not is_dimmed_by(before, fixture, part.name) {
+        any move in chosen {
+          any patch in move.patches { patch.dimmer == part.name }
+        }
+      }
+    }
+  }
+}
+
+pub spec fn patch_no_wrong_channel(chosen: [Suggestion], after: Wiring, fixtures: [Fixture]) -> Bool {
+  every move in chosen {
+    every patch in move.patches {
+      every number, fixture in fixtures {
+        if is_dimmed_by(after, number, patch.dimmer) { patch.channel == fixture.channel }
+      }
+    }
   }
 }

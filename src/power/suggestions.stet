@@ -14,12 +14,16 @@ import ./wiring { Wiring }
 // `part` is the cable or the fixture whose plug moves.
 pub data Replug { part: Text, from: Text, to: Text }
 
+// The channel that a dimmer has to follow after a move. With none, it has to be at full.
+pub data Repatch { dimmer: Text, channel: Text? }
+
 pub data Eased { part: Text, phase: Phase }
 
 pub data Suggestion {
-  replugs: List<Replug>,  // There are two in a swap, and both have to be made.
-  stays_at_box: Bool,     // If not, the crew has to see whether the cable reaches.
-  eases: List<Eased>,     // The overloads that it lowers in at least one cue.
+  replugs: List<Replug>,        // There are two in a swap, and both have to be made.
+  patches: List<Repatch> = [],  // One for each dimmer that newly feeds a fixture.
+  stays_at_box: Bool,           // If not, the crew has to see whether the cable reaches.
+  eases: List<Eased>,           // The overloads that it lowers in at least one cue.
 }
 
 pub spec fn Replug.names(self, part: Int, from: Int, to: Int, tree: Tree) -> Bool {

@@ -212,6 +212,54 @@ test "the made-up dimmed rigs call for swaps, moves to packs and several moves a
   expect plans.count(plan => plan.any(move => move.replugs[0].to.starts_with("pack"))) >= 10
 }
 
+// The patches that a move calls for, going by the rig before and after it.
+fn patches_for(move: Suggestion, before: Model, after: Model) -> List<Repatch> {
+  var patches = List<Repatch>()
+  for replug in move.replugs {
+    for dimmer in after.dimmers(replug.part).reversed() {
+      if before.dimmers(replug.part).has(dimmer) { continue }
+      for fixture in after.rig.fixtures.filter(each => after.chain(each.name).has(dimmer)) {
+        patches.push_unique(Repatch { dimmer, channel: fixture.channel })
+      }
+    }
+  }
+
+  patches
+}
+
+// Takes away one of a dimmed rig's channels, and checks the patches under every choice of moves.
+fn try_every_repatch(seed: u32) -> List<Suggestion> {
+  (dimmed, venue) = random_dimmed_rig(seed)
+  var rig = dimmed
+  unpatched = "pd/{seed % 5}"
+  for edit fixture in rig.fixtures {
+    if fixture.channel == unpatched { fixture.channel = none }
+  }
+
+  for edit look in rig.show.cues { look.levels.retain((channel, _) => channel != unpatched) }
+
+  advice = judge(rig, venue).advice else return []
+  for chosen in choices_among(advice.moves) {
+    (before, after) = (Model { rig, venue }, Model { rig: apply(rig, chosen), venue })
+    for move in chosen { expect move.patches == patches_for(move, before, after) }
+  }
+
+  advice.moves
+}
+
+test "a move patches just the dimmers that newly feed its fixtures, supply first" (seed: u32) {
+  _ = try_every_repatch(seed)
+}
+
+test "the made-up rigs call for no patch, one to full, and several for a plug or a swap" {
+  set_time_limit(120s)
+  made = List.filled_by(2000, seed => try_every_repatch(u32(seed))).flat_map(plan => plan)
+  expect made.count(move => move.patches.is_empty()) >= 10
+  expect made.count(move => move.patches.any(patch => patch.channel is none)) >= 10
+  expect made.count(move => move.replugs.size == 1 and move.patches.size > 1) >= 10
+  expect made.count(move => move.replugs.size == 2 and move.patches.size > 1) >= 10
+}
+
 // Tries each whole run in each outlet that has its voltage and its number of phases.
 fn can_one_move_cure(rig: Rig, venue: Venue) -> Bool {
   plain = Model { rig, venue }

@@ -6,7 +6,7 @@ import ./loads { PartLoad, add_upstream, is_total }
 import ./paperwork { Rig, Venue }
 import ./phase { Phase }
 import ./readings { Reading, are_the_loads, are_the_overloads, has_no_overloads, is_within_ratings }
-import ./safety { are_among, are_safe, go_to_live_sockets, is_no_worse, keep_their_dimming }
+import ./safety { are_among, are_safe, go_to_live_sockets, is_no_worse, keep_their_channels, keep_their_dimming }
 import ./search { Found }
 import ./suggestions { Suggestion, are_planned }
 import ./tree { PartId }
@@ -83,6 +83,10 @@ pub fn judge(rig: Rig, venue: Venue) -> Verdict uses nothing {
   claim if succeeds and result.advice is some(advice) {
     go_to_live_sockets(advice.moves, connect(rig, venue), rig.tables)
       and keep_their_dimming(advice.moves, connect(rig, venue).tree)
+  }
+
+  claim if succeeds and result.advice is some(advice) {
+    keep_their_channels(advice.moves, connect(rig, venue), rig, venue)
   }
 
   wiring = connect(rig, venue)
