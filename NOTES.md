@@ -41,6 +41,8 @@ The first four can each let a rig pass that an electrician might fail.
    that moved has a dimmer of its own.
 9. No rig gets a verdict while fixtures on one dimmer are counted at different levels.
 10. No rig gets a verdict that rests on a guessed curve for a filament.
+11. If the crew makes a move and follows its lines, each dimmer that newly feeds a fixture follows that
+    fixture's own channel, or is at full if it has none.
 
 ## Other rules
 - The state before the first cue is checked too, as the cue `(dark)`. Of cues that tie, the first is
@@ -63,6 +65,8 @@ The first four can each let a rig pass that an electrician might fail.
   moves to a dimmer.
 - A dimmer isn't a circuit's own if it, or a dimmer upstream of it, feeds another circuit, even an
   empty cable or one on the same channel.
+- A move's patches follow the order of its plugs, and for one plug, the dimmer nearest the supply comes
+  first. A circuit with no fixtures gets none.
 - Moves within a box come first. A run is split up only if that does more good than moving runs whole.
 - A move takes no fixture past the drop limit.
 - No move uses a socket or current that another frees, and the search is greedy. So it can miss a

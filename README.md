@@ -103,7 +103,10 @@ own, and each `from` names a supply, a cable, or an outlet as `BOX/OUTLET`.
   Otherwise the paperwork is refused, and the message names the dimmer and two fixtures that disagree.
 - One channel may drive several dimmers, and fixtures on plain power may share an outlet under different
   channels.
-- A dimmed circuit moves only to a dimmer of its own. After a move, patch the channel to the new dimmer.
+- A dimmed circuit moves only to a dimmer of its own. Under the move, the report has a line for each
+  dimmer that will feed the circuit and didn't before: `Patch channel 1 to distro/5`, or
+  `Set distro/5 to full` if its fixtures have no channel. The move is safe only if you follow them. In
+  the verdict they're the move's `patches`, each with a `dimmer`, and a `channel` if there is one.
 
 ## What's proved, and what's only tested
 
@@ -132,8 +135,11 @@ Proved of every verdict that `judge` returns, for any rig and venue:
 - **No suggested move creates an overload or makes one worse.** Make any of the moves, and if the rig
   can still be judged, then in every cue each part is within its ratings or carries no more than it did.
   A cable or a fixture that moves to other phases takes its own load along. Nothing that was replugged
-  shares a dimmer with a fixture that it doesn't feed. This takes it that the crew repatches each
-  dimmed circuit's channel to its new dimmer.
+  shares a dimmer with a fixture that it doesn't feed. This takes it that the crew makes each move's
+  patches.
+- **The patches keep each fixture on its own channel.** Make any of the moves, and if the rig can still
+  be judged, then each dimmer that newly feeds a fixture has a patch among them. Each of their patches
+  has the channel of every fixture on its dimmer, or none if they have none.
 - **No move puts a plug behind a listed bad connection** that it wasn't behind already, or on a phase
   that doesn't reach its new socket. Each move names the socket that the plug is really in.
 - **A dimmed circuit moves only to a dimmer,** and a circuit on plain power only to plain power.
@@ -154,6 +160,7 @@ Only tested:
 - That moves are found, help, and say what they ease and whether they stay at their box. That they go to
   free sockets, take no fixture past the limit for voltage drop, and pass over a dimmer that has a second
   socket or an empty cable.
+- That a move has no patch that it doesn't need, and the order of its patches.
 - The report, the JSON that's printed, and the exit codes.
 
 The tests compare verdicts, and every choice of suggested moves, with a plain model on made-up rigs. Those

@@ -2,6 +2,7 @@
 import printf
 import unicode
 import ./power/readings { Reading }
+import ./power/repatches { Repatch }
 import ./power/suggestions { Suggestion }
 import ./power/verdict { Advice, Verdict }
 
@@ -38,12 +39,19 @@ fn move_lines(move: Suggestion) -> List<Text> {
   verb = if move.replugs.size == 1 { "Move" } else { "Swap" }
   plugs = move.replugs.map(replug => "{replug.part} from {replug.from} to {replug.to}")
   eased = move.eases.map(overload => "{overload.part} phase {overload.phase.letter}")
-  var lines: List<Text> = ["{verb} {plugs.join(", and ")}", "  Eases {eased.join(", ")}"]
+  var lines: List<Text> = ["{verb} {plugs.join(", and ")}"]
+  lines += move.patches.map(patch => "  {patch_line(patch)}")
+  lines.push("  Eases {eased.join(", ")}")
   if not move.stays_at_box {
     lines.push("  See that it reaches, and check again if you add cable")
   }
 
   lines
+}
+
+fn patch_line(patch: Repatch) -> Text {
+  channel = patch.channel else return "Set {patch.dimmer} to full"
+  "Patch channel {channel} to {patch.dimmer}"
 }
 
 fn section(title: Str, lines: [Text]) -> Text {

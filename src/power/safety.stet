@@ -161,7 +161,11 @@ pub spec fn patch_each_new_dimmer(chosen: [Suggestion], after: Wiring, before: W
   }
 }
 
-pub spec fn patch_no_wrong_channel(chosen: [Suggestion], after: Wiring, fixtures: [Fixture]) -> Bool {
+pub spec fn patch_no_wrong_channel(
+  chosen: [Suggestion],
+  after: Wiring,
+  fixtures: [Fixture],
+) -> Bool {
   every move in chosen {
     every patch in move.patches {
       every number, fixture in fixtures {

@@ -5,7 +5,7 @@ import ./moves { Effect, Move }
 import ./paperwork { Cable, Fixture, Rig }
 import ./phase { Phase }
 import ./plan { Plan }
-import ./ratings { Tables }
+import ./repatches { Repatch, covers }
 import ./safety { go_to_live_sockets, keep_their_dimming }
 import ./search { Found }
 import ./tree { Tree }
@@ -13,9 +13,6 @@ import ./wiring { Wiring }
 
 // `part` is the cable or the fixture whose plug moves.
 pub data Replug { part: Text, from: Text, to: Text }
-
-// The channel that a dimmer has to follow after a move. With none, it has to be at full.
-pub data Repatch { dimmer: Text, channel: Text? }
 
 pub data Eased { part: Text, phase: Phase }
 
@@ -53,30 +50,64 @@ pub spec fn are_planned(moves: [Suggestion], found: Found, wiring: Wiring) -> Bo
     and every i, move in moves { move.names(found.plan.moves[i], found.patch, wiring.tree) }
 }
 
-pub fn suggest(wiring: Wiring, tables: Tables) -> List<Suggestion> {
-  claim any found: Found { are_planned(result, found, wiring) }
-  claim go_to_live_sockets(result, wiring, tables)
-  claim keep_their_dimming(result, wiring.tree)
+// Whether there's a patch for each dimmer that the move brings a fixture to, and no other.
+pub spec fn Suggestion.has_its_patches(self, wiring: Wiring, fixtures: [Fixture]) -> Bool {
+  opaque
 
-  loads = add_upstream(wiring.tree, wiring.draws, wiring.cue_count)
-  found = search.best_plan(wiring, loads, tables)
-  found.plan.moves.map(move => describe(wiring, loads, found, move))
+  every replug in @replugs {
+    any head, part in wiring.tree.parts {
+      any to, outlet in wiring.tree.parts {
+        part.name == replug.part and outlet.name == replug.to and covers(@patches, head, to, wiring)
+      }
+    }
+  }
+    and every patch in @patches {
+      any replug in @replugs {
+        any head, part in wiring.tree.parts {
+          any to, outlet in wiring.tree.parts {
+            part.name == replug.part
+              and outlet.name == replug.to
+              and patch.is_for(head, to, wiring, fixtures)
+          }
+        }
+      }
+    }
 }
 
-fn describe(wiring: Wiring, loads: [PartLoad], found: Found, move: Move) -> Suggestion {
+pub fn suggest(wiring: Wiring, rig: Rig) -> List<Suggestion> {
+  claim any found: Found { are_planned(result, found, wiring) }
+  claim go_to_live_sockets(result, wiring, rig.tables)
+  claim keep_their_dimming(result, wiring.tree)
+  claim every move in result { move.has_its_patches(wiring, rig.fixtures) }
+
+  loads = add_upstream(wiring.tree, wiring.draws, wiring.cue_count)
+  found = search.best_plan(wiring, loads, rig.tables)
+  found.plan.moves.map(move => describe(wiring, rig.fixtures, loads, found, move))
+}
+
+fn describe(
+  wiring: Wiring,
+  fixtures: [Fixture],
+  loads: [PartLoad],
+  found: Found,
+  move: Move,
+) -> Suggestion {
   claim result.names(move, found.patch, wiring.tree)
+  claim result.has_its_patches(wiring, fixtures)
 
   (from, to) = (wiring.name(move.from), wiring.name(move.to))
   circuits = found.patch.circuits
   var replugs: List<Replug> = [Replug { part: wiring.name(circuits[move.circuit].head), from, to }]
+  var patches = repatches.needed(wiring, fixtures, circuits[move.circuit].head, move.to)
   if move.partner is some(partner) {
     replugs.push(Replug { part: wiring.name(circuits[partner].head), from: to, to: from })
+    patches += repatches.needed(wiring, fixtures, circuits[partner].head, move.from)
   }
 
   eases = move.effects(wiring.tree)
     .filter(effect => eases_overload(found.plan, loads, move, effect))
     .map(effect => Eased { part: wiring.name(effect.part), phase: effect.phase })
-  Suggestion { replugs, stays_at_box: search.reach(wiring, move) is :same_box, eases }
+  Suggestion { replugs, patches, stays_at_box: search.reach(wiring, move) is :same_box, eases }
 }
 
 fn eases_overload(plan: Plan, loads: [PartLoad], move: Move, effect: Effect) -> Bool {

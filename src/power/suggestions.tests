@@ -1,8 +1,8 @@
 import ./connections { Fault }
 import ./model { Model }
-import ./paperwork { DistributionBox, Rig, Venue }
+import ./paperwork { DistributionBox, Outlet, Rig, Venue }
 import ./random_rig { random_dimmed_rig, random_rig, random_small_rig }
-import ./sample_rig { cable, lamp, led, outlet, sample_rig, sample_venue }
+import ./sample_rig { cable, cue, lamp, led, outlet, sample_rig, sample_venue }
 import ./varied_rig { random_miswired_rig, random_varied_rig }
 import ./verdict { judge }
 
@@ -69,6 +69,50 @@ test "a box whose feeder needs an adapter still gets moves among its own outlets
   var venue = sample_venue(20)
   venue.supplies[0].socket = "lugs"
   expect replugs_for(sample_rig([lamp("x", "pd/a1"), lamp("y", "pd/a2")]), venue) == ["x to pd/b1"]
+}
+
+fn patches_in(rig: Rig, venue: Venue) -> List<Text> {
+  advice = judge(rig, venue).advice else panic("no advice")
+  advice.moves.flat_map(
+    move => move.patches.map(patch => "{patch.channel else "full"} to {patch.dimmer}")
+  )
+}
+
+test "a patch names the dimmer, and not the spare run that the plug goes into" {
+  var rig = sample_rig(
+    [lamp("x", "twofer"), Fixture { ..lamp("y", "twofer"), channel: "x" }],
+    [cable("twofer", "twofer", "pd/a1"), cable("spare", "pin", "pd/c1")],
+  )
+  rig.show.cues = [cue("1", ["x"])]
+  for outlet in [0, 4] { rig.boxes[0].outlets[outlet].dimmer = true }
+  expect replugs_for(rig, sample_venue()) == ["x to spare"]
+  expect patches_in(rig, sample_venue()) == ["x to pd/c1"]
+}
+
+test "an empty cable that's swapped gets no patch" {
+  var rig = sample_rig([lamp("x", "pd/a1"), lamp("y", "pd/a2")], [cable("empty", "pin", "pd/b1")])
+  rig.boxes[0].outlets.truncate(3)
+  for outlet in [0, 2] { rig.boxes[0].outlets[outlet].dimmer = true }
+  expect replugs_for(rig, sample_venue(20)) == ["x to pd/b1", "empty to pd/a1"]
+  expect patches_in(rig, sample_venue(20)) == ["x to pd/b1"]
+}
+
+test "a dimmer that fed the circuit already gets no patch" {
+  var rig = sample_rig([lamp("x", "pack/1")])
+  rig.boxes[0].outlets.truncate(1)
+  rig.boxes.push(DistributionBox {
+    name: "pack",
+    from: "pd/a1",
+    plug: "pin",
+    amps: 20,
+    outlets: [Outlet { ..outlet("1", none), breaker: 10 }, outlet("2", none)],
+  })
+
+  for edit box in rig.boxes {
+    for edit each in box.outlets { each.dimmer = true }
+  }
+
+  expect patches_in(rig, sample_venue()) == ["x to pack/2"]
 }
 
 fn expect_no_harm(before: Model, chosen: [Suggestion]) {

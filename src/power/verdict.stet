@@ -2,11 +2,14 @@
 import json { Json }
 import ./connections { Fault, are_the_faults, has_no_faults }
 import ./lemmas/choices { planned_moves_are_safe }
+import ./lemmas/repatched { planned_moves_keep_their_channels }
 import ./loads { PartLoad, add_upstream, is_total }
 import ./paperwork { Rig, Venue }
 import ./phase { Phase }
 import ./readings { Reading, are_the_loads, are_the_overloads, has_no_overloads, is_within_ratings }
-import ./safety { are_among, are_safe, go_to_live_sockets, is_no_worse, keep_their_channels, keep_their_dimming }
+import ./safety {
+  are_among, are_safe, go_to_live_sockets, is_no_worse, keep_their_channels, keep_their_dimming,
+}
 import ./search { Found }
 import ./suggestions { Suggestion, are_planned }
 import ./tree { PartId }
@@ -110,6 +113,10 @@ fn advise(wiring: Wiring, rig: Rig, venue: Venue) -> Advice? {
   proved require wiring.is_of(rig, venue)
   claim if succeeds and result is some(advice) { are_safe(advice.moves, wiring, rig, venue) }
   claim if succeeds and result is some(advice) {
+    keep_their_channels(advice.moves, wiring, rig, venue)
+  }
+
+  claim if succeeds and result is some(advice) {
     go_to_live_sockets(advice.moves, wiring, rig.tables)
       and keep_their_dimming(advice.moves, wiring.tree)
   }
@@ -122,11 +129,14 @@ fn advise(wiring: Wiring, rig: Rig, venue: Venue) -> Advice? {
     )
   }
 
-  moves = suggestions.suggest(wiring, rig.tables)
+  moves = suggestions.suggest(wiring, rig)
   prove every found: Found {
-    if are_planned(moves, found, wiring) { are_safe(moves, wiring, rig, venue) }
+    if are_planned(moves, found, wiring) {
+      are_safe(moves, wiring, rig, venue) and keep_their_channels(moves, wiring, rig, venue)
+    }
   } by {
     planned_moves_are_safe(moves, found, wiring, rig, venue)
+    planned_moves_keep_their_channels(moves, found, wiring, rig, venue)
   }
 
   if moves.is_empty() { return none }

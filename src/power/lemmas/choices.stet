@@ -24,7 +24,7 @@ import ./twins {
 }
 
 // The plan's moves that these suggestions name.
-spec fn picked(found: Found, chosen: [Suggestion]) -> [Move] {
+pub spec fn picked(found: Found, chosen: [Suggestion]) -> [Move] {
   opaque
 
   found.plan.moves.filter(move => any each in chosen {
@@ -33,7 +33,7 @@ spec fn picked(found: Found, chosen: [Suggestion]) -> [Move] {
 }
 
 // Whether the change is some of the plan's moves.
-spec fn follows(change: Replugging, found: Found) -> Bool {
+pub spec fn follows(change: Replugging, found: Found) -> Bool {
   change.has_both_trees()
     and found.is_for(change.twins.before)
     and change.twins.patch == found.patch
@@ -70,14 +70,14 @@ proof fn circuits_keep_their_currents(circuits: List<Draw>, made: [Move]) {
 }
 
 // Whether the replug takes this circuit to where it's placed.
-spec fn sends(replug: Replug, number: Int, twins: Twins) -> Bool {
+pub spec fn sends(replug: Replug, number: Int, twins: Twins) -> Bool {
   circuit = twins.patch.circuits.get(number) else return false
   placed = twins.placed.get(number) else return false
   twins.before.tree.parts.get(circuit.head)?.name == replug.part
     and twins.before.tree.parts.get(placed.at)?.name == replug.to
 }
 
-proof fn each_replug_sends_a_circuit(change: Replugging, found: Found, named: Suggestion) {
+pub proof fn each_replug_sends_a_circuit(change: Replugging, found: Found, named: Suggestion) {
   require follows(change, found), change.chosen.has(named)
   claim every replug in named.replugs {
     any number in 0..found.patch.circuits.size {
@@ -97,7 +97,7 @@ proof fn each_replug_sends_a_circuit(change: Replugging, found: Found, named: Su
   }
 }
 
-proof fn each_circuit_stays_or_is_sent(change: Replugging, found: Found, number: Size) {
+pub proof fn each_circuit_stays_or_is_sent(change: Replugging, found: Found, number: Size) {
   require follows(change, found), number < found.patch.circuits.size
 
   spec circuit = found.patch.circuits[number]
@@ -142,7 +142,7 @@ proof fn a_part_is_sent_to_its_new_source(change: Replugging, found: Found, id: 
   }
 }
 
-proof fn the_circuits_are_placed(change: Replugging, found: Found) {
+pub proof fn the_circuits_are_placed(change: Replugging, found: Found) {
   require follows(change, found)
   claim change.places_the_circuits()
     and change.twins.are_matched()
