@@ -1,7 +1,7 @@
 // These run the real command on a simulated machine that has the files in examples/.
 import server/scenarios { CommandResult, run_command, write_file }
 import ./power/cues { Cue }
-import ./power/paperwork { Fixture }
+import ./power/paperwork { DistributionBox, Fixture, Outlet }
 import ./power/sample_rig { cable, cue, lamp, led, sample_rig, sample_venue }
 
 const example_rig: Str = embed "../examples/rig.json"
@@ -349,4 +349,67 @@ test "a swap between dimmers says to patch both, in the order of its plugs" with
 
     """
   with_examples(() => { expect advice_at_hall(rig).starts_with(expected) })
+}
+
+test "the report lists the drops that a move doesn't cure" with scenarios {
+  var rig = json.decode_strict<Rig>(example_rig)
+  rig.cables[1].length = 150
+  expected = """
+      Move front run from distro/1 to distro/5
+        Eases company switch phase A
+
+    With every move made, nothing is overloaded, but other problems remain.
+
+    Voltage drop left with every move made
+      front 1: loses 7.20% in cue 3 masque, and the limit is 5.00%
+      front 2: loses 7.20% in cue 3 masque, and the limit is 5.00%
+
+    """
+  with_examples(() => {
+    expect advice_at_hall(rig) == expected and patches_at_hall(rig) == "[]"
+    expect run_command("changed hall").stdout.contains("\n  front 1: loses 7.42% in cue 3 masque")
+
+    rig.cables[1].length = 100
+    expect advice_at_hall(rig).ends_with("phase A\n\nWith every move made, the rig fits.\n")
+    expect run_command("changed hall").stdout.contains("\n  front 1: loses 5.17% in cue 3 masque")
+  })
+}
+
+// The only spare dimmer is at the end of a very long feeder.
+fn tempest_with_far_dimmer() -> Rig {
+  var rig = tempest_with_dimmer()
+  rig.boxes[0].outlets[3].dimmer = true
+  rig.cables[1].length = 100
+  rig.cables.push(cable("far feeder", "#2 feeder", "company switch", 1000))
+  rig.boxes.push(DistributionBox {
+    name: "far",
+    from: "far feeder",
+    plug: "camlock",
+    amps: 200,
+    outlets: [Outlet { name: "1", phases: :b, breaker: 20, socket: "stage pin", dimmer: true }],
+  })
+
+  rig
+}
+
+const hall_with_two_sockets: Text = town_hall.replace(`"camlock"`, `"camlock", "sockets": 2`)
+
+test "the report gives the old figure for a drop that a move makes worse" with scenarios {
+  expected = """
+      Move front run from distro/1 to far/1
+        Patch channel 1 to far/1
+        Eases company switch phase A
+        See that it reaches, and check again if you add cable
+
+    With every move made, nothing is overloaded, but other problems remain.
+
+    Voltage drop left with every move made
+      front 1: loses 9.03% in cue 3 masque, and the limit is 5.00% (up from 5.17%)
+      front 2: loses 9.03% in cue 3 masque, and the limit is 5.00% (up from 5.17%)
+
+    """
+  with_examples(() => {
+    write_file("hall", hall_with_two_sockets)
+    expect advice_at_hall(tempest_with_far_dimmer()) == expected
+  })
 }
