@@ -21,7 +21,7 @@ import ./wiring { Wiring, connect, has_clear_cues }
 pub data Drop { fixture: Text, cue: Text, percent: DropPercent, limit: DropLimit }
 
 // Moves that would help, and how things would stand after all of them. It's safe to make only some.
-pub data Advice { moves: List<Suggestion>, then_fits: Bool, overloads_left: List<Reading> }
+pub data Advice { moves: List<Suggestion>, then_fits: Bool, overloads_left: List<Reading>, drops_left: List<Drop> }
 
 pub data Verdict {
   rig: Text,
@@ -61,6 +61,7 @@ pub spec fn Verdict.is_right(self, wiring: Wiring, rig: Rig) -> Bool {
 spec fn foresees(advice: Advice, after: Wiring, moved: Rig) -> Bool {
   advice.then_fits == does_fit(after, moved)
     and are_the_overloads(advice.overloads_left, after, moved.show)
+    and are_the_drops(advice.drops_left, after, moved)
 }
 
 // Fails with a Mistake if the paperwork doesn't describe a rig that can be judged.
@@ -142,7 +143,7 @@ fn advise(wiring: Wiring, rig: Rig, venue: Venue) -> Advice? {
   if moves.is_empty() { return none }
   moved = suggestions.apply(rig, moves)
   after = judge_wiring(connect(moved, venue), moved, venue.name)
-  Advice { moves, then_fits: after.fits, overloads_left: after.overloads }
+  Advice { moves, then_fits: after.fits, overloads_left: after.overloads, drops_left: [] }
 }
 
 fn judge_wiring(wiring: Wiring, rig: Rig, venue: Str) -> Verdict {

@@ -133,6 +133,7 @@ test "they agree on miswired rigs, and so does what the advice foresees" (seed: 
   advice = expect_agrees_with_model((rig, venue)).advice else return
   after = expect_agrees_with_model((suggestions.apply(rig, advice.moves), venue))
   expect advice.then_fits == after.fits and advice.overloads_left == after.overloads
+  expect advice.drops_left == after.drops
 }
 
 test "of two cues whose drops round to the same percentage, the worse is named" {
