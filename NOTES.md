@@ -15,9 +15,6 @@ The first four can each let a rig pass that an electrician might fail.
   fixture for 100 to 240 V would fail on any 100 V supply.
 - **Should a breaker have to protect its cable?** Only loads are checked, so a 25 A cable passes on a
   100 A breaker. It could be a bad connection, but then so would a 15 A plug on a 20 A breaker.
-- **May a move add to a drop that's already past the limit?** It may, so that a drop can't block the cure
-  for an overload. That can take a lamp from 5.17% to 27.52%, and the report says only that other
-  problems remain. The alternatives are to refuse the move, or to list the drops that it leaves.
 - **Should a sound run be split up to balance the phases?** Only one that's too much for some part by
   itself is split. So no move is found where taking one lamp off a twofer would cure a supply. Trying
   those too would find more cures, which take more cable and a longer search.
@@ -43,6 +40,8 @@ The first four can each let a rig pass that an electrician might fail.
 10. No rig gets a verdict that rests on a guessed curve for a filament.
 11. If the crew makes a move and follows its lines, each dimmer that newly feeds a fixture follows that
     fixture's own channel, or is at full if it has none.
+12. The drops that the advice says are left are exactly those that the crew would get by making every
+    move and checking again.
 
 ## Other rules
 - The state before the first cue is checked too, as the cue `(dark)`. Of cues that tie, the first is

@@ -41,6 +41,10 @@ The same rig fits examples/opera-house.json as it is. `--all` lists the load on 
 `--json` prints the whole verdict as data. The exit code is 0 if the rig fits, 1 if it doesn't, and 2
 if it can't be judged.
 
+A move may add to a voltage drop that's already past the limit, so that a drop can't block the cure for
+an overload. The advice lists the drops that would be left with every move made, as `drops_left`, and
+the report adds the old figure to each that has risen, as in `(up from 5.17%)`.
+
 ## Call it
 
 The library is src/power/, and does no input or output. From a module in src/:
@@ -143,8 +147,8 @@ Proved of every verdict that `judge` returns, for any rig and venue:
 - **No move puts a plug behind a listed bad connection** that it wasn't behind already, or on a phase
   that doesn't reach its new socket. Each move names the socket that the plug is really in.
 - **A dimmed circuit moves only to a dimmer,** and a circuit on plain power only to plain power.
-- **The advice is right about the rig with every move made:** whether it fits, and which overloads are
-  left.
+- **The advice is right about the rig with every move made:** whether it fits, which overloads are
+  left, and which fixtures still lose too much voltage, with the worst cue and the loss of each.
 
 The proofs stop at the formulas. They show that the code follows the formulas for current, derating and
 voltage drop, and not that those match a real lamp or cable. Beyond that, a fixture without `lamp_volts`
@@ -161,7 +165,8 @@ Only tested:
   free sockets, take no fixture past the limit for voltage drop, and pass over a dimmer that has a second
   socket or an empty cable.
 - That a move has no patch that it doesn't need, and the order of its patches.
-- The report, the JSON that's printed, and the exit codes.
+- The report, including the old figure beside a drop that has risen, the JSON that's printed, and the
+  exit codes.
 
 The tests compare verdicts, and every choice of suggested moves, with a plain model on made-up rigs. Those
 have dimmers, curves, filaments, three-phase fixtures and every kind of bad connection.

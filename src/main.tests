@@ -61,7 +61,10 @@ test "the report says when moves aren't enough" with scenarios {
     write_file("no-haze", example_rig.replace("900", "0"))
     expect run_command("no-haze small").stdout.contains("\nOverloads left with every move made\n")
     write_file("long", example_rig.replace(`"length": 100`, `"length": 400`))
-    expect run_command("long hall").stdout.ends_with("but other problems remain.\n")
+    expect run_command("long hall").stdout.ends_with(
+      "but other problems remain.\n\nVoltage drop left with every move made\n"
+        + "  mover: loses 5.80% in cue 1 storm, and the limit is 5.00%\n"
+    )
   })
 }
 
@@ -411,5 +414,28 @@ test "the report gives the old figure for a drop that a move makes worse" with s
   with_examples(() => {
     write_file("hall", hall_with_two_sockets)
     expect advice_at_hall(tempest_with_far_dimmer()) == expected
+  })
+}
+
+test "the drops that are left come after the overloads that are left" with scenarios {
+  var rig = json.decode_strict<Rig>(example_rig.replace("900", "0"))
+  rig.cables[7].length = 400
+  with_examples(() => {
+    write_file("hall", town_hall.replace("40", "26"))
+    titles = advice_at_hall(rig).lines().filter(line => line.ends_with(" with every move made"))
+    expect titles
+      == ["Overloads left with every move made", "Voltage drop left with every move made"]
+  })
+}
+
+test "--json gives the drops that are left, even if there are none" with scenarios {
+  with_examples(() => {
+    expect run_command("rig hall --json").stdout.contains(`"drops_left": []`)
+
+    write_file("changed", json.encode(tempest_with_far_dimmer()))
+    write_file("hall", hall_with_two_sockets)
+    left = json.parse(run_command("changed hall --json").stdout).at("advice").at("drops_left")
+    expect left.item(1).at("fixture").text() == "front 2"
+      and left.item(1).at("percent").float() == 9.03
   })
 }

@@ -4,21 +4,25 @@ import unicode
 import ./power/readings { Reading }
 import ./power/repatches { Repatch }
 import ./power/suggestions { Suggestion }
-import ./power/verdict { Advice, Verdict }
+import ./power/verdict { Advice, Drop, Verdict }
 
 pub fn text(verdict: Verdict, lists_every_load: Bool) -> Text {
   outcome = if verdict.fits { "FITS" } else { "DOES NOT FIT" }
   faults = verdict.faults.map(fault => "{fault.part}: {fault.flaw}")
-  drops = verdict.drops.map(
-    drop => "{drop.fixture}: loses {drop.percent}% in cue {drop.cue}, and the limit is {drop.limit}%"
-  )
 
   var report = printf.replace_control_chars("{verdict.rig} at {verdict.venue}: {outcome}") + "\n"
   report += section("Overloads", load_table(verdict.overloads))
   report += section("Connections", faults)
-  report += section("Voltage drop", drops)
+  report += section("Voltage drop", verdict.drops.map(drop_line))
   report += section("Never lit, so counted only at idle", verdict.never_lit)
   if not verdict.overloads.is_empty() { report += advice_sections(verdict.advice) }
+  if verdict.advice is some(advice) {
+    report += section(
+      "Voltage drop left with every move made",
+      drops_left_lines(advice.drops_left, verdict.drops),
+    )
+  }
+
   if lists_every_load { report += section("All loads", load_table(verdict.readings)) }
 
   report
@@ -52,6 +56,18 @@ fn move_lines(move: Suggestion) -> List<Text> {
 fn patch_line(patch: Repatch) -> Text {
   channel = patch.channel else return "Set {patch.dimmer} to full"
   "Patch channel {channel} to {patch.dimmer}"
+}
+
+fn drop_line(drop: Drop) -> Text {
+  "{drop.fixture}: loses {drop.percent}% in cue {drop.cue}, and the limit is {drop.limit}%"
+}
+
+fn drops_left_lines(left: [Drop], before: [Drop]) -> List<Text> {
+  old_percents = Map.of(before, drop => (drop.fixture, drop.percent))
+  left.map(drop => {
+    was = old_percents.get(drop.fixture) else panic("no move takes a fixture past the drop limit")
+    if drop.percent > was { "{drop_line(drop)} (up from {was}%)" } else { drop_line(drop) }
+  })
 }
 
 fn section(title: Str, lines: [Text]) -> Text {

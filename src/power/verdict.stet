@@ -21,7 +21,12 @@ import ./wiring { Wiring, connect, has_clear_cues }
 pub data Drop { fixture: Text, cue: Text, percent: DropPercent, limit: DropLimit }
 
 // Moves that would help, and how things would stand after all of them. It's safe to make only some.
-pub data Advice { moves: List<Suggestion>, then_fits: Bool, overloads_left: List<Reading>, drops_left: List<Drop> }
+pub data Advice {
+  moves: List<Suggestion>,
+  then_fits: Bool,
+  overloads_left: List<Reading>,
+  drops_left: List<Drop>,
+}
 
 pub data Verdict {
   rig: Text,
@@ -143,7 +148,7 @@ fn advise(wiring: Wiring, rig: Rig, venue: Venue) -> Advice? {
   if moves.is_empty() { return none }
   moved = suggestions.apply(rig, moves)
   after = judge_wiring(connect(moved, venue), moved, venue.name)
-  Advice { moves, then_fits: after.fits, overloads_left: after.overloads, drops_left: [] }
+  Advice { moves, then_fits: after.fits, overloads_left: after.overloads, drops_left: after.drops }
 }
 
 fn judge_wiring(wiring: Wiring, rig: Rig, venue: Str) -> Verdict {
