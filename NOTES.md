@@ -1,26 +1,5 @@
 # Notes
 
-## Open questions
-The first four can each let a rig pass that an electrician might fail.
-
-- **Should currents be worked out at the voltage that reaches a fixture?** They use the supply's stated
-  voltage. But an LED fixture draws more as its voltage falls: 1,820 W on 85 ft of 12/3 passes a 16 A
-  limit at 15.965 A, and would draw about 16.8 A. Allowing for the drop limit would add about 5% to
-  every such load.
-- **Should a fixture that's never lit stop a rig from passing?** It's listed, and counted at idle. So The
-  Tempest fits the Town Hall if front 2's channel is mistyped as "01". Refusing that, or counting it at
-  full, would also catch real spares.
-- **Does `min_volts` apply after the voltage drop?** It's compared with the supply's stated voltage. So a
-  mover that's made for 200 to 240 V passes on 330 ft of cable, where it gets 198 V. The other way, a
-  fixture for 100 to 240 V would fail on any 100 V supply.
-- **Should a breaker have to protect its cable?** Only loads are checked, so a 25 A cable passes on a
-  100 A breaker. It could be a bad connection, but then so would a 15 A plug on a 20 A breaker.
-- **Should a sound run be split up to balance the phases?** Only one that's too much for some part by
-  itself is split. So no move is found where taking one lamp off a twofer would cure a supply. Trying
-  those too would find more cures, which take more cable and a longer search.
-- **Does an empty cable count as a circuit on a dimmer?** It's taken to, so no move is suggested onto
-  a dimmer beside one, though it draws nothing.
-
 ## Rules that must always hold
 1. Every connected load is counted exactly once at each point upstream, on each phase that it uses,
    and nowhere else.
@@ -46,6 +25,7 @@ The first four can each let a rig pass that an electrician might fail.
 ## Other rules
 - The state before the first cue is checked too, as the cue `(dark)`. Of cues that tie, the first is
   named.
+- A fixture that's never lit is listed and counted at idle, and doesn't stop a rig from passing.
 - A load that equals its limit passes. Each fixture's current rounds up to a milliamp, and each limit
   rounds down.
 - Currents on a phase add by size, not as phasors, which can only overstate them.
@@ -62,11 +42,12 @@ The first four can each let a rig pass that an electrician might fail.
   it's behind that one already.
 - A dimmed circuit moves only to a dimmer with one socket all the way down, and no other circuit
   moves to a dimmer.
-- A dimmer isn't a circuit's own if it, or a dimmer upstream of it, feeds another circuit, even an
-  empty cable or one on the same channel.
+- A dimmer isn't a circuit's own if it, or a dimmer upstream of it, feeds another circuit, even one on
+  the same channel. An empty cable counts as a circuit on a dimmer.
 - A move's patches follow the order of its plugs, and for one plug, the dimmer nearest the supply comes
   first. A circuit with no fixtures gets none.
-- Moves within a box come first. A run is split up only if that does more good than moving runs whole.
+- Moves within a box come first. A run is split up only if it's too much for some part by itself, and
+  that does more good than moving runs whole. A sound run isn't split up to balance the phases.
 - A move takes no fixture past the drop limit.
 - No move uses a socket or current that another frees, and the search is greedy. So it can miss a
   cure, and checking again after the moves may find more.
@@ -74,3 +55,4 @@ The first four can each let a rig pass that an electrician might fail.
   100,000 and 1,000 ohms per 1,000, and a power factor of 0.1 to 1.
 - A number with too many decimal places is refused, not rounded. Watts may have 1, lengths and the drop
   limit 2, amps and power factors 3, and ohms 4. Other numbers are whole.
+- A `curve` that's null counts as left out.

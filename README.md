@@ -14,7 +14,8 @@ examples/ are illustrations. The check has these limits:
   with √3 times the voltage between phases, and to be independent of the venue's other supplies. Split
   phase, delta and transformers can't be described.
 - Currents and each fixture's voltage range are checked at the supply's stated voltage. An electronic
-  fixture at the end of a long run draws a little more than is counted.
+  fixture at the end of a long run draws a little more than is counted, and may get less than its
+  `min_volts`.
 - It doesn't cover inrush, grounding, fault current, or whether a breaker is small enough to protect its
   cable.
 
