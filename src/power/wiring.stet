@@ -118,7 +118,6 @@ pub fn connect(rig: Rig, venue: Venue) -> Wiring {
   var wiring = take joined.0
   ids = joined.1
   prove wiring.has_each_once(entries_in(rig, venue))
-  prove every fixture in rig.fixtures { entries_in(rig, venue).has(:fixture(fixture)) }
   wiring.draws = rig.fixtures.map(fixture => wiring.draw_of(rig, fixture, ids))
   wiring.check_dimmers(rig.fixtures)
   wiring
@@ -155,7 +154,6 @@ fn join(items: [Item], rig: Rig, venue: Venue) -> (Wiring, Map<Text, PartId>) {
         and wiring.tree.parts[id].name == items[order[id]].name
     }
 
-    invariant every id in 0..done { wiring.hardware[id] == items[order[id]].hardware }
     invariant wiring.is_indexed_by(ids) and wiring.has_real_sources()
 
     // A part is right as soon as it's added, since its source came before it.

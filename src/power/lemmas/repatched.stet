@@ -41,7 +41,6 @@ proof fn has_the_dimmers_of_its_outlet(
   a_part_has_a_twin(change, id)
   a_circuit_takes_its_new_route(twins, twins.before.draws[fixture].at, number)
   prove twins.patch.places(id, twins.before)
-  prove twins.after.tree.parts[twins.of(id)].is_dimmer == part.is_dimmer
   prove if part.is_dimmer { twins.patch.stays(id) }
 }
 

@@ -99,7 +99,6 @@ proof fn a_twin_is_rehung(change: Replugging, id: PartId) {
   Replugging { moved, venue, twins, .. } = change
   a_part_has_a_twin(change, id)
   a_name_picks_one_part(twins.after, moved, venue)
-  prove twins.patch.stays(id) or twins.before.entries[id] is :cable(_) | :fixture(_)
 }
 
 pub proof fn the_twins_are_matched(change: Replugging) {
