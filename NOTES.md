@@ -21,6 +21,12 @@
     fixture's own channel, or is at full if it has none.
 12. The drops that the advice says are left are exactly those that the crew would get by making every
     move and checking again.
+13. With every move made, a trimmed cue overloads nothing, whichever other trims are made, and one
+    percent more would overload something. No overloaded cue goes unlisted, unless `(dark)` is listed.
+14. A trim changes no level in any other cue, tracking or not. It never raises a level, puts out a lit
+    channel or changes a protected one.
+15. What's said to be left after trimming is exactly what the crew would get by making every move and
+    trim and checking again.
 
 ## Other rules
 - The state before the first cue is checked too, as the cue `(dark)`. Of cues that tie, the first is
@@ -56,3 +62,7 @@
 - A number with too many decimal places is refused, not rounded. Watts may have 1, lengths and the drop
   limit 2, amps and power factors 3, and ohms 4. Other numbers are whole.
 - A `curve` that's null counts as left out.
+- Writing trims into a rig is refused if one names a cue that the show lacks, such as `(dark)`, or if
+  two name the same cue.
+- When trims are written into a tracking show, a cue gains a level only for a channel that would
+  otherwise track in at the wrong one. So the cue after a trim sets its levels back.
