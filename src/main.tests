@@ -439,3 +439,16 @@ test "--json gives the drops that are left, even if there are none" with scenari
       and left.item(1).at("percent").float() == 9.03
   })
 }
+
+fn run_protecting(channels: Str) -> CommandResult {
+  run_changed(`"tracking"`, "\"protected\": {channels}, \"tracking\"")
+}
+
+test "a protected channel has to be a fixture's, and be listed once" with scenarios {
+  with_examples(() => {
+    expect run_protecting(`["9"]`)
+      == refused(`"9": this channel is protected, but no fixture has it`)
+    expect run_protecting(`["1", "1"]`) == refused(`"1": this channel is protected twice`)
+    expect run_protecting(`["3", "1"]`) == run_command("rig opera")
+  })
+}

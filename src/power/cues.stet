@@ -13,7 +13,11 @@ pub data Cue { name: Text, levels: Map<Text, Percent> }
 
 // With `tracking`, a channel that a cue leaves out stays where it was. Without, it goes to 0.
 // There's no default, since the wrong one would hide load.
-pub data Show { tracking: Bool, cues: List<Cue> }
+pub data Show {
+  tracking: Bool,
+  cues: List<Cue>,
+  protected: List<Text> = [],  // The channels that trims leave alone.
+}
 
 pub Show is Json
 

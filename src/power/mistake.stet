@@ -1,6 +1,6 @@
 // Why a rig can't be judged at all. A rig that's only unsafe gets a verdict.
 
-// `item` is the name of the part, the cue or the fixture type that has the problem.
+// `item` is the name of the part, the cue, the channel or the fixture type that has the problem.
 pub data Mistake { item: Text, problem: Problem }
 
 pub type Problem =
@@ -13,6 +13,8 @@ pub type Problem =
   | source_has_no_sockets(Text)
   | no_supply
   | unknown_channel(Text)
+  | unknown_protected
+  | protected_twice
   | mixed_channels(Patched, Patched)
 
 pub data Patched { fixture: Text, channel: Text? }
@@ -35,6 +37,8 @@ pub Mistake is Shown {
         "it's fed from \"{name}\", which isn't a supply, a cable or a BOX/OUTLET"
       :no_supply => "its feed goes round in a loop, and never reaches a supply"
       :unknown_channel(name) => "this cue sets channel \"{name}\", which no fixture has"
+      :unknown_protected => "this channel is protected, but no fixture has it"
+      :protected_twice => "this channel is protected twice"
       :mixed_channels(one, other) =>
         "this dimmer has one output, but {one.text()} and {other.text()}"
     }

@@ -15,7 +15,7 @@ import ./suggestions { Suggestion, are_planned }
 import ./tree { PartId }
 import ./units { DropLimit, DropPercent }
 import ./voltage_drop { WorstDrop, loses_at_most }
-import ./wiring { Wiring, connect, has_clear_cues }
+import ./wiring { Wiring, connect, has_clear_cues, protects_real_channels }
 
 // A fixture that loses too much voltage, in its worst cue.
 pub data Drop { fixture: Text, cue: Text, percent: DropPercent, limit: DropLimit }
@@ -76,6 +76,7 @@ pub fn judge(rig: Rig, venue: Venue) -> Verdict uses nothing {
   }
 
   claim if succeeds { rig.tables.has_filament_curves() }
+  claim if succeeds { protects_real_channels(rig) }
   claim if succeeds { result.is_right(connect(rig, venue), rig) }
   claim if succeeds and result.advice is some(advice) {
     foresees(

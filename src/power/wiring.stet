@@ -110,8 +110,10 @@ pub fn connect(rig: Rig, venue: Venue) -> Wiring {
   claim if succeeds { result.has_one_channel_per_dimmer(rig.fixtures) }
   claim if succeeds { result.is_of(rig, venue) and has_clear_cues(rig) }
   claim if succeeds { rig.tables.has_filament_curves() }
+  claim if succeeds { protects_real_channels(rig) }
 
   check_cues(rig)
+  check_protected(rig)
   rig.tables.check_curves()
   items = inventory.list(rig, venue)
   joined = join(items, rig, venue)
@@ -282,7 +284,7 @@ pub spec fn has_clear_cues(rig: Rig) -> Bool {
 fn check_cues(rig: Rig) {
   claim succeeds == has_clear_cues(rig)
 
-  channels = Set.of(rig.fixtures.filter_map(fixture => fixture.channel))
+  channels = channels_of(rig)
   var names = Set.of([rig.show.cue_name(0)])
   for done, cue in rig.show.cues {
     invariant every name: Text {
@@ -298,6 +300,31 @@ fn check_cues(rig: Rig) {
       }
     }
   }
+}
+
+// Whether each protected channel is some fixture's, and is listed once. A slip there would let
+// trims dim the channel that was meant.
+pub spec fn protects_real_channels(rig: Rig) -> Bool {
+  every i, channel in rig.show.protected {
+    every j in 0..i { rig.show.protected[j] != channel }
+      and any fixture in rig.fixtures { fixture.channel == channel }
+  }
+}
+
+fn check_protected(rig: Rig) {
+  claim succeeds == protects_real_channels(rig)
+
+  channels = channels_of(rig)
+  var seen = Set<Text>()
+  for channel in rig.show.protected {
+    if not channels.has(channel) { fail Mistake { item: channel, problem: :unknown_protected } }
+    if seen.has(channel) { fail Mistake { item: channel, problem: :protected_twice } }
+    seen.add(channel)
+  }
+}
+
+fn channels_of(rig: Rig) -> Set<Text> {
+  Set.of(rig.fixtures.filter_map(fixture => fixture.channel))
 }
 
 // Returns the positions of the items that a supply reaches, depth first.
