@@ -31,6 +31,9 @@ pub fn Show.cue_name(self, cue: Size) -> Text {
   if cue == 0 { dark_state } else { @cues[cue - 1].name }
 }
 
+// The channels that any cue sets.
+pub fn Show.channels(self) -> Set<Text> { Set.of(@cues.flat_map(cue => cue.levels.keys())) }
+
 // Whether any cue brings this channel up.
 pub fn Show.lights(self, channel: Str) -> Bool {
   @cues.any(cue => cue.levels.get(channel) is some(level) and level > 0)
@@ -65,7 +68,7 @@ pub fn Show.currents(self, fixture: FixtureType, feed: Feed, channel: Text?) -> 
   levels.map(level => fixture.current(feed, level))
 }
 
-fn Show.levels(self, channel: Str) -> List<Percent> {
+pub fn Show.levels(self, channel: Str) -> List<Percent> {
   claim result.size == @cues.size + 1
   claim every cue, level in result { level == @channel_level(channel, cue) }
 
@@ -77,4 +80,15 @@ fn Show.levels(self, channel: Str) -> List<Percent> {
   }
 
   levels
+}
+
+// Gives a channel these levels, by setting it in each cue where it would otherwise have another.
+pub fn Show.set_levels(edit self, channel: Str, levels: [Percent]) {
+  require levels.size == @cues.size + 1, levels[0] == 0
+
+  for previous in 0..@cues.size {
+    edit set = @cues[previous].levels
+    level = set.get(channel) else if @tracking { levels[previous] } else { 0 }
+    if level != levels[previous + 1] { set[channel] = levels[previous + 1] }
+  }
 }

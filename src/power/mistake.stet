@@ -1,4 +1,4 @@
-// Why a rig can't be judged at all. A rig that's only unsafe gets a verdict.
+// Why a rig can't be judged at all, or trimmed as asked. A rig that's only unsafe gets a verdict.
 
 // `item` is the name of the part, the cue, the channel or the fixture type that has the problem.
 pub data Mistake { item: Text, problem: Problem }
@@ -16,6 +16,8 @@ pub type Problem =
   | unknown_protected
   | protected_twice
   | mixed_channels(Patched, Patched)
+  | no_cue_to_trim
+  | trimmed_twice
 
 pub data Patched { fixture: Text, channel: Text? }
 
@@ -41,6 +43,8 @@ pub Mistake is Shown {
       :protected_twice => "this channel is protected twice"
       :mixed_channels(one, other) =>
         "this dimmer has one output, but {one.text()} and {other.text()}"
+      :no_cue_to_trim => "the show has no such cue to trim"
+      :trimmed_twice => "this cue is trimmed twice"
     }
 
     "\"{@item}\": {reason}"

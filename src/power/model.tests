@@ -5,9 +5,10 @@ import ./fixtures { Curve, FixtureType }
 import ./paperwork { Cable, DistributionBox, Fixture, Outlet, Rig, Supply, Venue }
 import ./phase { Phase, Phases }
 import ./ratings { CableType, Step }
+import ./trims { Trim }
 import ./units { RatedAmps, Watts }
 
-pub data Model { rig: Rig, venue: Venue }
+pub data Model { rig: Rig, venue: Venue, trims: List<Trim> = [] }
 
 pub fn Model.names(self) -> List<Text> {
   @venue.supplies.map(supply => supply.name)
@@ -75,9 +76,16 @@ pub fn Model.volts(self, name: Str) -> Int {
 
 pub fn Model.level(self, fixture: Fixture, cue: Int) -> Int {
   channel = fixture.channel else return 100
+  level = @untrimmed_level(channel, cue)
+  if level == 0 or @rig.show.protected.has(channel) { return level }
+  trim = @trims.first_where(each => each.cue == @rig.show.cues[cue - 1].name) else return level
+  max(level * trim.percent / 100, 1)
+}
+
+fn Model.untrimmed_level(self, channel: Str, cue: Int) -> Int {
   if cue == 0 { return 0 }
   if @rig.show.cues[cue - 1].levels.get(channel) is some(level) { return level }
-  if @rig.show.tracking { @level(fixture, cue - 1) } else { 0 }
+  if @rig.show.tracking { @untrimmed_level(channel, cue - 1) } else { 0 }
 }
 
 fn Model.fixture_type(self, fixture: Fixture) -> FixtureType {

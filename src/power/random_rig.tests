@@ -66,6 +66,12 @@ pub fn write_show(edit rng: Rng, edit rig: Rig) {
   }
 }
 
+pub fn protect_some(edit rng: Rng, edit rig: Rig) {
+  for channel in rig.fixtures.filter_map(fixture => fixture.channel) {
+    if rng.below(5) == 0 { rig.show.protected.push_unique(channel) }
+  }
+}
+
 fn add_box(edit rng: Rng, edit rig: Rig, name: Str) {
   var from: Text = "dock"
   if rng.below(2) == 0 {

@@ -9,6 +9,7 @@ pub type Volts = Int where 10 <= it <= 1000
 pub type Watts = Decimal(1) where 0 <= it <= 1_000_000
 pub type PowerFactor = Decimal(3) where 0.1 <= it <= 1
 pub type Percent = Int where 0 <= it <= 100
+pub type TrimPercent = Int where 1 <= it <= 99
 pub type DropPercent = Decimal(2)
 pub type DropLimit = DropPercent where 0 <= it < 100
 pub type Celsius = Int where -273 <= it <= 1000
