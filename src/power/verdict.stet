@@ -13,6 +13,8 @@ import ./safety {
 import ./search { Found }
 import ./suggestions { Suggestion, are_planned }
 import ./tree { PartId }
+import ./trim_search { CueToTrim, cues_to_trim }
+import ./trims { Trim }
 import ./units { DropLimit, DropPercent }
 import ./voltage_drop { WorstDrop, loses_at_most }
 import ./wiring { Wiring, connect, has_clear_cues, protects_real_channels }
@@ -28,6 +30,19 @@ pub data Advice {
   drops_left: List<Drop>,
 }
 
+// The cues that are overloaded with every move made, and how things would stand with every trim
+// made too. It's safe to make only some of the trims.
+pub data Trimming {
+  cues: List<CueToTrim>,
+  then_fits: Bool,
+  overloads_left: List<Reading>,
+  drops_left: List<Drop>,
+}
+
+pub fn Trimming.trims(self) -> List<Trim> { trims_in(@cues) }
+
+fn trims_in(cues: [CueToTrim]) -> List<Trim> { cues.filter_map(cue => cue.trim()) }
+
 pub data Verdict {
   rig: Text,
   venue: Text,
@@ -36,11 +51,17 @@ pub data Verdict {
   faults: List<Fault>,
   drops: List<Drop>,
   advice: Advice? = none,
-  never_lit: List<Text>,    // Fixtures that no cue brings up, which may be a slip.
-  readings: List<Reading>,  // Every part that carries current, overloaded or not.
+  trimming: Trimming? = none,  // Only `judge_with_trims` works this out.
+  never_lit: List<Text>,       // Fixtures that no cue brings up, which may be a slip.
+  readings: List<Reading>,     // Every part that carries current, overloaded or not.
 }
 
 pub Verdict is Json
+
+// Returns the rig that was judged, with every suggested move made.
+pub fn Verdict.with_moves_made(self, rig: Rig) -> Rig {
+  if @advice is some(advice) { suggestions.apply(rig, advice.moves) } else { rig }
+}
 
 // Whether every part is well connected and within all of its ratings, and no fixture loses too much
 // voltage, in every cue.
@@ -114,6 +135,21 @@ pub proof fn no_move_does_harm(rig: Rig, venue: Venue, chosen: List<Suggestion>)
       and connect(suggestions.apply(rig, chosen), venue) returns after {
     is_no_worse(after, connect(rig, venue))
   }
+}
+
+// Gives `judge`'s verdict, and says how far to trim any cues that its moves leave overloaded.
+pub fn judge_with_trims(rig: Rig, venue: Venue) -> Verdict uses nothing {
+  var verdict = judge(rig, venue)
+  verdict.trimming = plan_trims(verdict.with_moves_made(rig), venue)
+  verdict
+}
+
+fn plan_trims(rig: Rig, venue: Venue) -> Trimming? {
+  cues = cues_to_trim(connect(rig, venue), rig)
+  if cues.is_empty() { return none }
+  trimmed = trims.apply(rig, trims_in(cues))
+  after = judge_wiring(connect(trimmed, venue), trimmed, venue.name)
+  Trimming { cues, then_fits: after.fits, overloads_left: after.overloads, drops_left: after.drops }
 }
 
 fn advise(wiring: Wiring, rig: Rig, venue: Venue) -> Advice? {
