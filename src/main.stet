@@ -4,7 +4,7 @@ import io
 import json { Json }
 import system
 import ./power/paperwork { Rig, Venue }
-import ./power/verdict { judge }
+import ./power/verdict { judge, judge_with_trims }
 import ./report
 
 // Judges whether a lighting rig fits a venue's power. Exits with 0 if it fits, 1 if it doesn't, and
@@ -14,6 +14,7 @@ data Options {
   venue: cli.File,
   all: Bool,   // list the load on every part
   json: Bool,  // print the whole verdict as JSON
+  trim: Bool,  // say how far to trim each cue that moves can't cure
 }
 
 Options is cli.Cli { rig as "RIG", venue as "VENUE" }
@@ -29,11 +30,14 @@ fn read<T: Json + Owned>(file: cli.File, role: Str) -> T {
 fn run(options: Options) -> Bool {
   rig = read<Rig>(options.rig, "rig")
   venue = read<Venue>(options.venue, "venue")
-  found = judge(rig, venue) catch e { fail NoVerdict { message: "{e}" } }
+  found = (if options.trim { judge_with_trims(rig, venue) } else { judge(rig, venue) }) catch e {
+    fail NoVerdict { message: "{e}" }
+  }
+
   output = if options.json {
     json.pretty(json.encode(found)) + "\n"
   } else {
-    report.text(found, options.all)
+    report.text(found, rig.show, options.all)
   }
 
   io.with_stdout(print => print(output)) catch e {

@@ -3,6 +3,7 @@ import server/scenarios { CommandResult, run_command, write_file }
 import ./power/cues { Cue }
 import ./power/paperwork { DistributionBox, Fixture, Outlet }
 import ./power/sample_rig { cable, cue, lamp, led, sample_rig, sample_venue }
+import ./power/trims
 
 const example_rig: Str = embed "../examples/rig.json"
 const opera_house: Str = embed "../examples/opera-house.json"
@@ -120,7 +121,7 @@ test "a wrong command line exits with 2" with scenarios {
 test "the report gives both plugs of a swap, and warns of a move that leaves its box" {
   var rig = sample_rig([lamp("x", "pd/a1"), lamp("y", "pd/a2"), led("z", "pd/b1")])
   rig.boxes[0].outlets.truncate(3)
-  expect report.text(judge(rig, sample_venue(20)), false).contains(
+  expect report.text(judge(rig, sample_venue(20)), rig.show, false).contains(
     "\n  Swap x from pd/a1 to pd/b1, and z from pd/b1 to pd/a1\n    Eases main phase A\n\n"
   )
 
@@ -128,7 +129,7 @@ test "the report gives both plugs of a swap, and warns of a move that leaves its
     [lamp("x", "twofer"), lamp("y", "twofer")],
     [cable("twofer", "twofer", "pd/a1"), cable("spare", "pin", "pd/c1")],
   )
-  expect report.text(judge(rig, sample_venue()), false).contains(
+  expect report.text(judge(rig, sample_venue()), rig.show, false).contains(
     "\n    Eases pd/a1 phase A\n    See that it reaches, and check again if you add cable\n"
   )
 }
@@ -160,7 +161,7 @@ test "a rig with one character changed is refused or judged, and never crashes" 
   rig = json.decode_strict<Rig>(damaged) catch _ { return }
   venue = json.decode_strict<Venue>(town_hall)
   found = judge(rig, venue) catch _ { return }
-  expect report.text(found, true).contains("DOES NOT FIT") == not found.fits
+  expect report.text(found, rig.show, true).contains("DOES NOT FIT") == not found.fits
 }
 
 fn tempest_with_dimmer() -> Rig {
@@ -440,15 +441,194 @@ test "--json gives the drops that are left, even if there are none" with scenari
   })
 }
 
-fn run_protecting(channels: Str) -> CommandResult {
-  run_changed(`"tracking"`, "\"protected\": {channels}, \"tracking\"")
+fn run_protecting(channels: Str, flags: Str) -> CommandResult {
+  write_file(
+    "changed",
+    example_rig.replace(`"tracking"`, "\"protected\": {channels}, \"tracking\""),
+  )
+  run_command("changed opera {flags}")
 }
 
 test "a protected channel has to be a fixture's, and be listed once" with scenarios {
+  flags = each("", "--trim")
   with_examples(() => {
-    expect run_protecting(`["9"]`)
+    expect run_protecting(`["9"]`, flags)
       == refused(`"9": this channel is protected, but no fixture has it`)
-    expect run_protecting(`["1", "1"]`) == refused(`"1": this channel is protected twice`)
-    expect run_protecting(`["3", "1"]`) == run_command("rig opera")
+    expect run_protecting(`["1", "1"]`, flags) == refused(`"1": this channel is protected twice`)
+    expect run_protecting(`["3", "1"]`, flags) == run_command("rig opera")
+  })
+}
+
+test "--trim adds nothing if the rig fits, or the moves cure it" with scenarios {
+  command = each("rig hall", "rig hall --json", "rig opera", "rig opera --json")
+  with_examples(() => {
+    expect run_command("{command} --trim") == run_command(command)
+  })
+}
+
+// What --trim prints at the Town Hall, with a breaker of this many amps.
+fn trim_at_hall(rig: Rig, breaker: Int, flags: Str = "") -> Text {
+  write_file("changed", json.encode(rig))
+  write_file("small", town_hall.replace("40", "{breaker}"))
+  ran = run_command("changed small --trim {flags}")
+  expect ran.exit_code == 1
+  ran.stdout
+}
+
+fn trimming_json(rig: Rig, breaker: Int) -> Text {
+  json.encode(json.parse(trim_at_hall(rig, breaker, "--json")).at("trimming").tree())
+}
+
+// The levels of channels 1 to 5 in each cue, with just this cue's suggested trim written in.
+fn levels_with_trim(rig: Rig, breaker: Int, name: Str) -> Map<Text, List<Int>> {
+  venue = json.decode_strict<Venue>(town_hall.replace("40", "{breaker}"))
+  trimming = judge_with_trims(rig, venue).trimming else panic("no trims")
+  show = trims.apply(rig, trimming.trims().filter(trim => trim.cue == name)).show
+  Map.of_pairs(
+    List.filled_by(
+      show.cue_count(),
+      look => (
+        show.cue_name(look),
+        ["1", "2", "3", "4", "5"].map(channel => Int(show.levels(channel)[look])),
+      ),
+    )
+  )
+}
+
+test "the trims come after the advice, and are for the rig with every move made" with scenarios {
+  rig = json.decode_strict<Rig>(example_rig)
+  expected = """
+
+    Cues to trim with every move made
+      1 storm: trim to 87%, for company switch phase A
+
+    After trimming, the rig fits.
+
+    """
+  with_examples(() => {
+    expect trim_at_hall(rig, 25) == run_command("changed small").stdout + expected
+    expect trim_at_hall(rig, 25, "--all").contains("{expected}\nAll loads\n")
+    expect trimming_json(rig, 25)
+      == `{"cues":[{"cue":"1 storm","percent":87,"part":"company switch","phase":"A"}],`
+        + `"then_fits":true,"overloads_left":[],"drops_left":[]}`
+  })
+}
+
+fn tempest_with_front_moved() -> Rig {
+  var rig = json.decode_strict<Rig>(example_rig)
+  rig.cables[1].from = "distro/5"
+  rig
+}
+
+const trims_for_20_amps = """
+  No safe move was found that would help.
+
+  Cues to trim
+    1 storm: trim to 43%, for company switch phase A
+    2 island: trim to 70%, for company switch phase B
+    3 masque: trim to 52%, for company switch phase A
+
+  """
+
+test "each overloaded cue gets its own trim, which leaves a glow lit" with scenarios {
+  var rig = tempest_with_front_moved()
+  with_examples(() => {
+    expect trim_at_hall(rig, 20).ends_with("{trims_for_20_amps}\nAfter trimming, the rig fits.\n")
+    expect levels_with_trim(rig, 20, "2 island")["2 island"] == [52, 35, 0, 70, 0]
+
+    rig.show.cues[2].levels["3"] = 1
+    expect trim_at_hall(rig, 20).contains("\n  3 masque: trim to 49%, for company switch phase B\n")
+    expect levels_with_trim(rig, 20, "3 masque")["3 masque"] == [49, 49, 1, 19, 0]
+  })
+}
+
+test "a protected channel can leave a cue that no trim cures" with scenarios {
+  var rig = tempest_with_front_moved()
+  rig.show.cues[2].levels["3"] = 1
+  rig.show.protected = ["3"]
+  expected = """
+
+    Cues to trim
+      1 storm: no trim is enough for company switch phase B
+      3 masque: trim to 96%, for company switch phase B
+
+    After trimming, the rig still does not fit.
+
+    Overloads left after trimming
+      Part            Phase    Amps   Limit  Worst cue  Limited by
+      company switch  A      20.971  20.000  1 storm    25 A breaker at 80%
+      company switch  B      20.971  20.000  1 storm    25 A breaker at 80%
+
+    """
+  with_examples(() => {
+    expect trim_at_hall(rig, 25).ends_with(expected)
+    expect trimming_json(rig, 25)
+      .starts_with(`{"cues":[{"cue":"1 storm","part":"company switch","phase":"B"},`)
+  })
+}
+
+test "a tracking show's trims are each for their own cue only" with scenarios {
+  var rig = json.decode_strict<Rig>(example_rig)
+  rig.show.tracking = true
+  rig.show.cues = [
+    cue("dawn", ["1", "5"]),
+    cue("noon", ["2", "3", "4"]),
+    cue("hold", []),
+    Cue { name: "dusk", levels: Map.of_pairs([("2", 0), ("3", 0)]) },
+  ]
+  expected = """
+
+    Cues to trim with every move made
+      noon: trim to 82%, for company switch phase A
+      hold: trim to 82%, for company switch phase A
+      Record each trim in its own cue only
+
+    After trimming, the rig fits.
+
+    """
+  with_examples(() => {
+    expect trim_at_hall(rig, 30).ends_with(expected)
+    levels = levels_with_trim(rig, 30, "noon")
+    expect levels["noon"] == [82; 5] and levels["hold"] == [100; 5]
+    expect levels["dusk"] == [100, 0, 0, 100, 100]
+
+    rig.show.protected = ["4"]
+    expect trim_at_hall(rig, 30).ends_with(expected.replace("82", "71"))
+    expect levels_with_trim(rig, 30, "noon")["noon"] == [71, 71, 71, 100, 71]
+  })
+}
+
+test "an overloaded dark state gets no trim, and leaves nothing to record" with scenarios {
+  var rig = json.decode_strict<Rig>(example_rig)
+  rig.show.tracking = each(false, true)
+  with_examples(() => {
+    sections = trim_at_hall(rig, 9).split_text("\n\n").map(section => "{section}")
+    expect sections[1].lines().size == 5
+    expect sections[2..] == [
+      "No safe move was found that would help.",
+      "Cues to trim\n  (dark): no trim is enough for company switch phase C",
+      "After trimming, the rig still does not fit.",
+      sections[1].replace("Overloads", "Overloads left after trimming") + "\n",
+    ]
+  })
+}
+
+test "voltage drop doesn't change the trims, but what's left of it is listed" with scenarios {
+  var rig = tempest_with_front_moved()
+  expected = """
+
+    After trimming, the rig still does not fit.
+
+    Voltage drop left after trimming
+      front 1: loses 5.10% in cue 2 island, and the limit is 5.00%
+      front 2: loses 5.10% in cue 2 island, and the limit is 5.00%
+
+    """
+  with_examples(() => {
+    rig.cables[1].length = 150
+    expect trim_at_hall(rig, 20).ends_with(trims_for_20_amps + expected)
+
+    rig.cables[1].length = 105
+    expect trim_at_hall(rig, 20).ends_with("{trims_for_20_amps}\nAfter trimming, the rig fits.\n")
   })
 }

@@ -1,12 +1,14 @@
 // Lays out a verdict for the head electrician to read.
 import printf
 import unicode
+import ./power/cues { Show }
 import ./power/readings { Reading }
 import ./power/repatches { Repatch }
 import ./power/suggestions { Suggestion }
-import ./power/verdict { Advice, Drop, Verdict }
+import ./power/trim_search { CueToTrim }
+import ./power/verdict { Advice, Drop, Trimming, Verdict }
 
-pub fn text(verdict: Verdict, lists_every_load: Bool) -> Text {
+pub fn text(verdict: Verdict, show: Show, lists_every_load: Bool) -> Text {
   outcome = if verdict.fits { "FITS" } else { "DOES NOT FIT" }
   faults = verdict.faults.map(fault => "{fault.part}: {fault.flaw}")
 
@@ -21,6 +23,10 @@ pub fn text(verdict: Verdict, lists_every_load: Bool) -> Text {
       "Voltage drop left with every move made",
       drops_left_lines(advice.drops_left, verdict.drops),
     )
+  }
+
+  if verdict.trimming is some(trimming) {
+    report += trimming_sections(trimming, verdict.advice is not none, show.tracking)
   }
 
   if lists_every_load { report += section("All loads", load_table(verdict.readings)) }
@@ -56,6 +62,26 @@ fn move_lines(move: Suggestion) -> List<Text> {
 fn patch_line(patch: Repatch) -> Text {
   channel = patch.channel else return "Set {patch.dimmer} to full"
   "Patch channel {channel} to {patch.dimmer}"
+}
+
+fn trimming_sections(trimming: Trimming, has_moves: Bool, show_tracks: Bool) -> Text {
+  title = if has_moves { "Cues to trim with every move made" } else { "Cues to trim" }
+  var lines = trimming.cues.map(trim_line)
+  if show_tracks and not trimming.trims().is_empty() {
+    lines.push("Record each trim in its own cue only")
+  }
+
+  outcome = if trimming.then_fits { "fits" } else { "still does not fit" }
+  section(title, lines)
+    + "\nAfter trimming, the rig {outcome}.\n"
+    + section("Overloads left after trimming", load_table(trimming.overloads_left))
+    + section("Voltage drop left after trimming", trimming.drops_left.map(drop_line))
+}
+
+fn trim_line(listed: CueToTrim) -> Text {
+  overload = "{listed.part} phase {listed.phase.letter}"
+  percent = listed.percent else return "{listed.cue}: no trim is enough for {overload}"
+  "{listed.cue}: trim to {percent}%, for {overload}"
 }
 
 fn drop_line(drop: Drop) -> Text {

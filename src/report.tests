@@ -23,7 +23,7 @@ fn try_drops_left(seed: u32) -> List<Text> {
     lines.push("  {fixture.name}: loses {now}% in cue {cue}, and the limit is {limit}%{rise}\n")
   }
 
-  (_, section) = text(found, true).cut_text("\nVoltage drop left with every move made\n")
+  (_, section) = text(found, rig.show, true).cut_text("\nVoltage drop left with every move made\n")
   if lines.is_empty() {
     expect section is none
   } else {
