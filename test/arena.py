@@ -1,14 +1,18 @@
 #!/usr/bin/env python3
-"""Runs the built command on an arena-sized rig, and checks its verdict with sums of its own."""
+"""Runs the built command on an arena-sized rig, and checks its verdict and trims with sums of its own."""
 import json
 import os
 import random
+import resource
 import subprocess
 import sys
 
 BOXES = int(sys.argv[1]) if len(sys.argv) > 1 else 20
 CUES = int(sys.argv[2]) if len(sys.argv) > 2 else 500
 FULL_AMPS, IDLE_AMPS = 5, 0.5
+
+# It needs about 1, so this leaves room for a slow machine.
+MAX_TRIM_CPU_SECONDS = 10
 
 # Of each box's 30 outlets, the first 25 have a twofer with two fixtures, and most are on phase A.
 PHASES = "A" * 12 + "B" * 7 + "C" * 6 + "BBCCC"
@@ -56,23 +60,27 @@ def make_rig():
             "fixtures": fixtures, "show": {"tracking": False, "cues": cues}}
 
 
-def judge(rig):
-    supply = {"name": "main", "volts_to_neutral": 120, "phases": "ABC", "breaker": 110 * BOXES,
+def judge(rig, *flags, amps_per_box=110):
+    supply = {"name": "main", "volts_to_neutral": 120, "phases": "ABC", "breaker": amps_per_box * BOXES,
               "socket": "cam", "sockets": BOXES}
     venue = {"name": "Arena", "ambient_c": 25, "supplies": [supply]}
     for name, contents in (("rig.json", rig), ("venue.json", venue)):
         with open(name, "w") as file:
             json.dump(contents, file)
 
-    run = subprocess.run([os.environ["PROGRAM"], "rig.json", "venue.json", "--json"],
+    run = subprocess.run([os.environ["PROGRAM"], "rig.json", "venue.json", "--json", *flags],
                          stdout=subprocess.PIPE)
     return run.returncode, json.loads(run.stdout)
 
 
-def worst_at_supply(rig, phase):
+def channels_on(rig, phase):
     runs = {cable["name"] for cable in rig["cables"]
             if cable["type"] == "twofer" and PHASES[int(cable["from"].split("/")[1])] == phase}
-    channels = [f["channel"] for f in rig["fixtures"] if f["from"] in runs]
+    return [f["channel"] for f in rig["fixtures"] if f["from"] in runs]
+
+
+def worst_at_supply(rig, phase):
+    channels = channels_on(rig, phase)
     totals = [(sum(FULL_AMPS if c in cue["levels"] else IDLE_AMPS for c in channels), cue["name"])
               for cue in rig["show"]["cues"]]
     return max(totals, key=lambda total: total[0])
@@ -83,16 +91,55 @@ def check_supply(rig, verdict):
     assert found == [worst_at_supply(rig, phase) for phase in "ABC"], found
 
 
+def make_moves(rig, verdict):
+    moved = {plug["part"]: plug["to"] for move in verdict["advice"]["moves"] for plug in move["replugs"]}
+    for cable in rig["cables"]:
+        cable["from"] = moved.get(cable["name"], cable["from"])
+
+    return moved
+
+
+def cpu_seconds_for(run):
+    before = resource.getrusage(resource.RUSAGE_CHILDREN).ru_utime
+    result = run()
+    return resource.getrusage(resource.RUSAGE_CHILDREN).ru_utime - before, result
+
+
+def expected_trim(cue, channels_by_phase, limit):
+    lit = {phase: sum(c in cue["levels"] for c in channels)
+           for phase, channels in channels_by_phase.items()}
+
+    def overloaded_at(percent):
+        return [phase for phase, channels in channels_by_phase.items()
+                if len(channels) * IDLE_AMPS + lit[phase] * (FULL_AMPS - IDLE_AMPS) * percent / 100 > limit]
+
+    percent = max(percent for percent in range(1, 100) if not overloaded_at(percent))
+    return {"cue": cue["name"], "percent": percent, "part": "main", "phase": overloaded_at(percent + 1)[0]}
+
+
 rig = make_rig()
 code, verdict = judge(rig)
 assert code == 1 and verdict["advice"]["then_fits"]
 check_supply(rig, verdict)
 
-moved = {plug["part"]: plug["to"] for move in verdict["advice"]["moves"] for plug in move["replugs"]}
-for cable in rig["cables"]:
-    cable["from"] = moved.get(cable["name"], cable["from"])
-
+moved = make_moves(rig, verdict)
 code, verdict = judge(rig)
 assert code == 0 and verdict["fits"]
 check_supply(rig, verdict)
 print(f"{len(rig['fixtures'])} fixtures fit after moving {len(moved)} plugs")
+
+# In a much smaller house, every cue is overloaded.
+plain_seconds, _ = cpu_seconds_for(lambda: judge(rig, amps_per_box=60))
+seconds, (code, verdict) = cpu_seconds_for(lambda: judge(rig, "--trim", amps_per_box=60))
+assert code == 1 and verdict["trimming"]["then_fits"]
+if "advice" in verdict:
+    make_moves(rig, verdict)
+
+channels_by_phase = {phase: channels_on(rig, phase) for phase in "ABC"}
+limit = 60 * BOXES * TABLES["breaker_percent"] / 100
+assert verdict["trimming"]["cues"] == [expected_trim(cue, channels_by_phase, limit)
+                                       for cue in rig["show"]["cues"]]
+
+extra = seconds - plain_seconds
+assert extra < MAX_TRIM_CPU_SECONDS, f"the trims took {extra:.0f} s more"
+print(f"trimming {CUES} cues took {extra:.1f} s more")
