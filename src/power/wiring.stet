@@ -316,7 +316,11 @@ fn check_protected(rig: Rig) {
 
   channels = channels_of(rig)
   var seen = Set<Text>()
-  for channel in rig.show.protected {
+  for done, channel in rig.show.protected {
+    invariant every name: Text {
+      seen.has(name) == any i in 0..done { rig.show.protected[i] == name }
+    }
+
     if not channels.has(channel) { fail Mistake { item: channel, problem: :unknown_protected } }
     if seen.has(channel) { fail Mistake { item: channel, problem: :protected_twice } }
     seen.add(channel)
