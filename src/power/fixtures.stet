@@ -97,6 +97,63 @@ spec fn exact_rise(curve: Curve, level: Int) -> Int {
   below * (100 - position % 100) + above * (position % 100)
 }
 
+pub proof fn a_higher_level_draws_no_less(
+  kind: FixtureType,
+  phase_count: Int,
+  phase_volts: Volts,
+  low: Percent,
+  high: Percent,
+) {
+  require low <= high
+  claim kind.exact_current(phase_count, phase_volts, low)
+    <= kind.exact_current(phase_count, phase_volts, high)
+
+  idle_draws_no_more_than_full(kind, phase_count, phase_volts)
+
+  a_curve_never_falls(kind.curve else [0, 100], low, high)
+}
+
+proof fn idle_draws_no_more_than_full(kind: FixtureType, phase_count: Int, phase_volts: Volts) {
+  claim kind.current_for(kind.idle_watts, phase_count, phase_volts)
+    <= kind.current_for(kind.watts, phase_count, phase_volts)
+
+  volts = volts_across(phase_count, phase_volts)
+  divisor = (if phase_count == 3 { 3 * phase_volts } else { volts }) * kind.power_factor.units
+  (idle, full) = (kind.idle_watts.units, kind.watts.units)
+  if kind.lamp_volts is some(rated) {
+    scaling_keeps_order(idle, full, 100_000 * volts * max(volts, rated), divisor * rated * rated)
+  } else {
+    scaling_keeps_order(idle, full, 100_000, divisor)
+  }
+}
+
+proof fn scaling_keeps_order(low: Int, high: Int, factor: Int, divisor: Int) {
+  require low <= high, factor >= 0, divisor > 0
+  claim (low * factor).ceil_div(divisor) <= (high * factor).ceil_div(divisor)
+}
+
+proof fn a_curve_never_falls(curve: Curve, low: Percent, high: Percent) {
+  require low <= high
+  claim 0 <= exact_rise(curve, low) <= exact_rise(curve, high)
+
+  (start, end) = (low * (curve.size - 1), high * (curve.size - 1))
+  prove start <= end
+  (below, above) = (curve.get(start / 100) else 100, curve.get(start / 100 + 1) else 100)
+  if start / 100 == end / 100 {
+    a_blend_rises(below, above, start % 100, end % 100)
+  } else {
+    (last, next) = (curve.get(end / 100) else 100, curve.get(end / 100 + 1) else 100)
+    a_blend_rises(below, above, start % 100, 100)
+    prove above <= last
+    a_blend_rises(last, next, 0, end % 100)
+  }
+}
+
+proof fn a_blend_rises(below: Int, above: Int, less: Int, more: Int) {
+  require below <= above, less <= more
+  claim below * (100 - less) + above * less <= below * (100 - more) + above * more
+}
+
 // Whether amps × volts × power factor comes to `watts` or more. Both sides are in microwatts.
 spec fn delivers(milliamps: Int, feed: Feed, power_factor: PowerFactor, watts: Watts) -> Bool {
   volts = if feed.phases is :abc { 3 * feed.phase_volts } else { feed.volts() }

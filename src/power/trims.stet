@@ -21,6 +21,20 @@ spec fn exact_scale(level: Int, percent: Int) -> Int {
   if level == 0 { 0 } else { max(level * percent / 100, 1) }
 }
 
+pub proof fn a_higher_percent_dims_no_more(
+  show: Show,
+  channel: Str,
+  cue: Int,
+  low: Percent,
+  high: Percent,
+) {
+  require low <= high
+  claim 0
+    <= trimmed_level(show, channel, cue, low)
+    <= trimmed_level(show, channel, cue, high)
+    <= 100
+}
+
 pub spec fn chosen_percent(show: Show, cue: Int, chosen: [Trim]) -> Int {
   claim 1 <= result <= 100
 
