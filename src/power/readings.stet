@@ -25,6 +25,23 @@ pub spec fn has_no_overloads(wiring: Wiring) -> Bool {
   }
 }
 
+pub spec fn is_overloaded_in(wiring: Wiring, part: Int, phase: Phase, cue: Int) -> Bool {
+  opaque
+
+  rated = wiring.tree.parts.get(part) else return false
+  any rating in rated.ratings {
+    load(wiring.tree, wiring.draws, part, phase, cue) > rating.milliamps
+  }
+}
+
+pub spec fn has_no_overloads_in(wiring: Wiring, cue: Int) -> Bool {
+  opaque
+
+  every part in 0..wiring.tree.parts.size {
+    every phase: Phase { not is_overloaded_in(wiring, part, phase, cue) }
+  }
+}
+
 // Whether the reading gives this part's weakest rating and its load in this cue, and no cue is
 // worse.
 pub spec fn Reading.is_worst(self, wiring: Wiring, show: Show, part: Size, cue: Size) -> Bool {

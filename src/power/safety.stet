@@ -1,11 +1,15 @@
-// What it means for suggested moves to be safe, in terms of the rig before and after them.
+// What it means for suggested moves and trims to be safe, in terms of the rig before and after.
 import ./connections { is_live_for }
+import ./cues { Show }
 import ./loads { load }
 import ./paperwork { Fixture, Rig, Venue }
 import ./phase { Phase }
 import ./ratings { Tables }
+import ./readings { has_no_overloads_in }
 import ./suggestions { Suggestion, is_replugged }
 import ./tree { Tree }
+import ./trim_search { CueToTrim }
+import ./trims { Trim, chosen_percent, is_trimmed }
 import ./wiring { Wiring }
 
 // Whichever of these moves the crew makes, no overload is new or worse, and nothing that moved
@@ -172,5 +176,39 @@ pub spec fn patch_no_wrong_channel(
         if is_dimmed_by(after, number, patch.dimmer) { patch.channel == fixture.channel }
       }
     }
+  }
+}
+
+// Whichever trims the crew writes in, these lines say which cues are then overloaded.
+pub spec fn are_just_enough(listed: [CueToTrim], rig: Rig, venue: Venue) -> Bool {
+  opaque
+
+  every chosen: List<Trim> {
+    every trimmed: Rig {
+      every after: Wiring {
+        if is_trimmed(trimmed, rig, chosen) and after.is_of(trimmed, venue) {
+          say_which_cues_fit(listed, after, rig.show, chosen)
+        }
+      }
+    }
+  }
+}
+
+// A listed cue has no overload just when it's trimmed at least as far as its line says. Any other
+// cue has none, unless the dark state is listed.
+pub spec fn say_which_cues_fit(
+  listed: [CueToTrim],
+  after: Wiring,
+  show: Show,
+  chosen: [Trim],
+) -> Bool {
+  every cue in 0..after.cue_count {
+    fits = has_no_overloads_in(after, cue)
+    (fits or any line in listed { show.is_named(cue, line.cue) or show.is_named(0, line.cue) })
+      and every line in listed {
+        if show.is_named(cue, line.cue) {
+          fits == (chosen_percent(show, cue, chosen) <= (line.percent else 0))
+        }
+      }
   }
 }

@@ -3,17 +3,19 @@ import json { Json }
 import ./connections { Fault, are_the_faults, has_no_faults }
 import ./lemmas/choices { planned_moves_are_safe }
 import ./lemmas/repatched { planned_moves_keep_their_channels }
+import ./lemmas/rewritten { found_trims_are_just_enough }
 import ./loads { PartLoad, add_upstream, is_total }
 import ./paperwork { Rig, Venue }
 import ./phase { Phase }
 import ./readings { Reading, are_the_loads, are_the_overloads, has_no_overloads, is_within_ratings }
 import ./safety {
-  are_among, are_safe, go_to_live_sockets, is_no_worse, keep_their_channels, keep_their_dimming,
+  are_among, are_just_enough, are_safe, go_to_live_sockets, is_no_worse, keep_their_channels,
+  keep_their_dimming, say_which_cues_fit,
 }
 import ./search { Found }
-import ./suggestions { Suggestion, are_planned }
+import ./suggestions { Suggestion, are_planned, is_replugged }
 import ./tree { PartId }
-import ./trim_search { CueToTrim, cues_to_trim }
+import ./trim_search { CueToTrim, are_the_cues_to_trim, cues_to_trim }
 import ./trims { Trim }
 import ./units { DropLimit, DropPercent }
 import ./voltage_drop { WorstDrop, loses_at_most }
@@ -39,7 +41,13 @@ pub data Trimming {
   drops_left: List<Drop>,
 }
 
-pub fn Trimming.trims(self) -> List<Trim> { trims_in(@cues) }
+pub fn Trimming.trims(self) -> List<Trim> {
+  claim every trim: Trim {
+    result.has(trim) == any line in @cues { line.cue == trim.cue and line.percent == trim.percent }
+  }
+
+  trims_in(@cues)
+}
 
 fn trims_in(cues: [CueToTrim]) -> List<Trim> { cues.filter_map(cue => cue.trim()) }
 
@@ -60,6 +68,12 @@ pub Verdict is Json
 
 // Returns the rig that was judged, with every suggested move made.
 pub fn Verdict.with_moves_made(self, rig: Rig) -> Rig {
+  claim if @advice is some(advice) {
+    is_replugged(result, rig, advice.moves)
+  } else {
+    identical(result, rig)
+  }
+
   if @advice is some(advice) { suggestions.apply(rig, advice.moves) } else { rig }
 }
 
@@ -88,6 +102,13 @@ spec fn foresees(advice: Advice, after: Wiring, moved: Rig) -> Bool {
   advice.then_fits == does_fit(after, moved)
     and are_the_overloads(advice.overloads_left, after, moved.show)
     and are_the_drops(advice.drops_left, after, moved)
+}
+
+// Whether this is how things stand with every move and trim made.
+spec fn Trimming.foresees(self, after: Wiring, trimmed: Rig) -> Bool {
+  @then_fits == does_fit(after, trimmed)
+    and are_the_overloads(@overloads_left, after, trimmed.show)
+    and are_the_drops(@drops_left, after, trimmed)
 }
 
 // Fails with a Mistake if the paperwork doesn't describe a rig that can be judged.
@@ -139,13 +160,43 @@ pub proof fn no_move_does_harm(rig: Rig, venue: Venue, chosen: List<Suggestion>)
 
 // Gives `judge`'s verdict, and says how far to trim any cues that its moves leave overloaded.
 pub fn judge_with_trims(rig: Rig, venue: Venue) -> Verdict uses nothing {
+  claim if succeeds {
+    identical(result, Verdict { ..judge(rig, venue), trimming: result.trimming })
+  }
+
+  claim if succeeds {
+    moved = result.with_moves_made(rig)
+    listed = result.trimming?.cues else []
+    are_the_cues_to_trim(listed, connect(moved, venue), moved)
+      and are_just_enough(listed, moved, venue)
+  }
+
+  claim if succeeds and result.trimming is some(trimming) {
+    trimmed = trims.apply(result.with_moves_made(rig), trimming.trims())
+    trimming.foresees(connect(trimmed, venue), trimmed)
+  }
+
   var verdict = judge(rig, venue)
   verdict.trimming = plan_trims(verdict.with_moves_made(rig), venue)
   verdict
 }
 
+// Make every move, write in any trims at all, and plug the rig in again. Then the cues that are
+// overloaded are those that the verdict says.
+pub proof fn each_trim_is_just_enough(rig: Rig, venue: Venue, chosen: List<Trim>) {
+  claim if judge_with_trims(rig, venue) returns verdict
+      and trims.apply(verdict.with_moves_made(rig), chosen) returns trimmed
+      and connect(trimmed, venue) returns after {
+    say_which_cues_fit(verdict.trimming?.cues else [], after, rig.show, chosen)
+  }
+}
+
 fn plan_trims(rig: Rig, venue: Venue) -> Trimming? {
-  cues = cues_to_trim(connect(rig, venue), rig)
+  claim if succeeds { are_just_enough(result?.cues else [], rig, venue) }
+
+  wiring = connect(rig, venue)
+  cues = cues_to_trim(wiring, rig)
+  proof found_trims_are_just_enough(cues, wiring, rig, venue)
   if cues.is_empty() { return none }
   trimmed = trims.apply(rig, trims_in(cues))
   after = judge_wiring(connect(trimmed, venue), trimmed, venue.name)
