@@ -2,7 +2,8 @@
 
 Judges whether a touring lighting rig fits a venue's power. It adds up the load on every cable,
 breaker and phase in each cue, and checks connectors, reduced ratings and voltage drop. The verdict
-names the worst cue at each overload, and circuit moves that would help.
+names the worst cue at each overload, and circuit moves that would help. Where moves aren't enough, it
+can say how far to trim each cue.
 
 The verdict is for the head electrician to review, and is only as good as the crew's tables. Those in
 examples/ are illustrations. The check has these limits:
@@ -46,6 +47,32 @@ A move may add to a voltage drop that's already past the limit, so that a drop c
 an overload. The advice lists the drops that would be left with every move made, as `drops_left`, and
 the report adds the old figure to each that has risen, as in `(up from 5.17%)`.
 
+## Trim the cues
+
+`--trim` lists each cue that's still overloaded with every move made, in show order. With a 25 A
+breaker at the Town Hall, it adds:
+
+```text
+Cues to trim with every move made
+  1 storm: trim to 87%, for company switch phase A
+
+After trimming, the rig fits.
+```
+
+- A trim is a whole percent from 1 to 99. Each level in the cue, set there or tracked in, is multiplied
+  by it and rounded down, but a lit channel never goes below 1. It leaves alone the show's `protected`
+  channels, and fixtures with no channel. In a tracking show, record it in its own cue only.
+- Each cue gets the highest percent that overloads nothing, and names what one percent more would
+  overload. If even 1% is too much, the line says `no trim is enough` for what's overloaded at 1%, and
+  the cue stays as it is. Of several parts or phases, it names the first that `--all` would list with
+  the moves made.
+- If the dark state is overloaded, only `(dark)` is listed.
+- Voltage drop and bad connections neither call for a trim nor prevent one. The report goes on to say
+  whether the rig fits with every move and trim made, and which overloads and drops are left.
+- The JSON gains `trimming`, with `cues`, `then_fits`, `overloads_left` and `drops_left`. Each of `cues`
+  has `cue`, `percent` (left out if there's no trim), `part` and `phase`.
+- If no cue is listed, nothing is added. The exit code is always about the rig as it was given.
+
 ## Call it
 
 The library is src/power/, and does no input or output. From a module in src/:
@@ -64,8 +91,12 @@ pub fn replugged(rig_json: Str, venue_json: Str) -> Rig {
 }
 ```
 
-`judge` returns a `Verdict`, or fails with a `Mistake` that names the part, the cue or the fixture
-type at fault.
+`judge` returns a `Verdict`, or fails with a `Mistake` that names the part, the cue, the channel or
+the fixture type at fault.
+
+`judge_with_trims` returns the same verdict with its `trimming`. `trims.apply(rig, chosen)` writes any
+list of `Trim { cue, percent }` into the rig's cues, ready to be judged again. So with every move and
+trim made, the rig is `trims.apply(verdict.with_moves_made(rig), trimming.trims())`.
 
 ## The paperwork
 
@@ -84,7 +115,7 @@ own, and each `from` names a supply, a cable, or an outlet as `BOX/OUTLET`.
 | an outlet | `name`, [`phases`: all of its box's], [`breaker`], `socket`, [`sockets`: 1], [`dimmer`: false] |
 | a cable | `name`, `type`, `from`, `length`, [`bundle`: 1 cable], [`ambient_c`, for a spot that's hotter than the venue] |
 | a fixture | `name`, `type`, `from`, [`channel`, without which it's always at full] |
-| `show` | `tracking` (whether a channel that a cue leaves out holds its level, or goes to 0), `cues` |
+| `show` | `tracking` (whether a channel that a cue leaves out holds its level, or goes to 0), `cues`, [`protected`: channels that trims leave alone] |
 | a cue | `name`, `levels` (0 to 100, by channel) |
 | `tables` | `breaker_percent`, `max_drop_percent`, `connectors`, `deratings`, `cable_types`, `fixture_types` |
 | a connector | `amps`, `phases` (the numbers of phases that it can be wired with) |
@@ -101,6 +132,7 @@ own, and each `from` names a supply, a cable, or an outlet as `BOX/OUTLET`.
 - A type that has `lamp_volts` needs a `curve`, since a straight line is too low for a dimmed filament.
   Otherwise the paperwork is refused, even if no fixture uses that type. Any other type's curve is
   `[0, 100]` if it's left out.
+- A `protected` channel that no fixture has, or that's listed twice, is refused, with or without `--trim`.
 - Mark each outlet that dims as a `dimmer`. An outlet that's set to constant power shouldn't be marked
   as a dimmer.
 - A dimmer has one output, so all fixtures fed through it must have the same channel, or must all have
@@ -120,7 +152,7 @@ Proved of every verdict that `judge` returns, for any rig and venue:
 - **It's about the crew's own rig.** Each part in the paperwork is there once, hangs on its `from`, and
   has its own phases, voltage, connectors, dimmer mark and reduced ratings. So there's no verdict if two
   parts share a name, a `from` is unknown or a feed loops. Nor is there if two cues share a name, or a
-  cue sets a channel that no fixture has.
+  cue sets a channel that no fixture has, or a protected channel is unknown or repeated.
 - **Each load is counted exactly once** at each part upstream of it, on each of its phases, and nowhere
   else. Each fixture follows its own channel's levels, with or without tracking. In no cue is it counted
   for less than it draws while dark, which isn't 0 if it has idle watts.
@@ -151,6 +183,22 @@ Proved of every verdict that `judge` returns, for any rig and venue:
 - **The advice is right about the rig with every move made:** whether it fits, which overloads are
   left, and which fixtures still lose too much voltage, with the worst cue and the loss of each.
 
+Proved of trims, for any rig and venue:
+
+- **Asking for trims changes nothing else in the verdict.**
+- **Each trim is just enough.** Make every move and write in any trims at all, and if the rig can still
+  be judged, then a listed cue has no overload just when it's trimmed to its percent or lower. One with
+  no percent is overloaded however it's trimmed. A cue that isn't listed has no overload, unless `(dark)`
+  is listed.
+- **The part and phase that a line names are overloaded** at one percent more, or at 1% if there's no
+  trim.
+- **Writing trims in gives each trimmed cue exactly its trimmed levels,** and changes no level in any
+  other cue, tracking or not. It never raises a level, puts out a lit channel or changes a protected one.
+  The cues' names and order, the tracking and the rest of the rig stay as they were. It's refused only
+  for a cue that the show lacks, or that's trimmed twice.
+- **What's said to be left is right about the rig with every move and trim made:** whether it fits, which
+  overloads are left, and which fixtures still lose too much voltage.
+
 The proofs stop at the formulas. They show that the code follows the formulas for current, derating and
 voltage drop, and not that those match a real lamp or cable. Beyond that, a fixture without `lamp_volts`
 is proved to get enough current for its idle watts, and at full for all of them. The proofs also say
@@ -159,18 +207,22 @@ nothing of a call that panics, as one would if a sum overflowed, which is checke
 Only tested:
 
 - Reading the JSON, and refusing unknown or repeated fields and numbers that are out of range.
-- That sound paperwork gets a verdict, before or after any moves, and what a refusal names.
+- That sound paperwork gets a verdict, before or after any moves or trims, and what a refusal names.
 - That each of a part's faults is listed when it has several, that the first of two cues that tie is
   named, the words under "Limited by", and the fixtures that are never lit.
 - That moves are found, help, and say what they ease and whether they stay at their box. That they go to
   free sockets, take no fixture past the limit for voltage drop, and pass over a dimmer that has a second
   socket or an empty cable.
 - That a move has no patch that it doesn't need, and the order of its patches.
+- That the cues to trim are in show order, each once, that `(dark)` is listed alone, and that the part
+  and phase that are named come first in "All loads".
 - The report, including the old figure beside a drop that has risen, the JSON that's printed, and the
   exit codes.
 
-The tests compare verdicts, and every choice of suggested moves, with a plain model on made-up rigs. Those
-have dimmers, curves, filaments, three-phase fixtures and every kind of bad connection.
+The tests compare verdicts, trims and every choice of suggested moves with a plain model on made-up rigs.
+Those have dimmers, curves, filaments, three-phase fixtures and every kind of bad connection.
 test/arena.py runs the built command on 1,000 fixtures and 500 cues, which takes it about a second.
+Trimming all 500 takes under a second more.
 test/daisy_chains.py runs it on two overloaded chains of 300 fixtures, which takes a few. The search for
 moves tries every pair of circuits, so an overloaded rig of 4,000 circuits takes about half a minute.
+One overloaded chain of 1,000 fixtures in 500 cues takes about a minute.
