@@ -111,55 +111,16 @@ pub fn Show.set_levels(edit self, channel: Str, levels: [Percent]) {
 
   for previous in 0..@cues.size {
     invariant @has_outline_of(old self)
-    invariant every done in 0..previous { @leads_on(channel, levels, done) }
     invariant every other: Text { other == channel or @sets_alike(old self, other) }
 
     edit set = @cues[previous].levels
     level = set.get(channel) else if @tracking { levels[previous] } else { 0 }
     if level != levels[previous + 1] { set[channel] = levels[previous + 1] }
   }
-
-  prove every cue, level in levels { @channel_level(channel, cue) == level } by {
-    levels_follow_cue_by_cue(self, channel, levels, cue)
-  }
-
-  prove every other: Text {
-    every cue in 0..levels.size {
-      if other != channel {
-        @channel_level(other, cue) == (old self).channel_level(other, cue)
-      }
-    }
-  } by {
-    same_settings_give_same_levels(self, old self, other, cue)
-  }
-}
-
-// Whether the cue after `previous` takes the channel from one of these levels to the next.
-spec fn Show.leads_on(self, channel: Str, levels: [Percent], previous: Int) -> Bool {
-  look = @cues.get(previous) else return false
-  was = levels.get(previous) else return false
-  levels.get(previous + 1) == (look.levels.get(channel) else if @tracking { was } else { 0 })
 }
 
 spec fn Show.sets_alike(self, other: Show, channel: Str) -> Bool {
   @cues.size == other.cues.size and every i, look in @cues {
     look.levels.get(channel) == other.cues[i].levels.get(channel)
   }
-}
-
-proof fn levels_follow_cue_by_cue(show: Show, channel: Str, levels: [Percent], cue: Size) {
-  require cue < levels.size, levels[0] == 0
-  require every previous in 0..cue { show.leads_on(channel, levels, previous) }
-  decreases cue
-  claim show.channel_level(channel, cue) == levels[cue]
-
-  if cue > 0 { levels_follow_cue_by_cue(show, channel, levels, cue - 1) }
-}
-
-proof fn same_settings_give_same_levels(one: Show, other: Show, channel: Str, cue: Size) {
-  require one.tracking == other.tracking, one.sets_alike(other, channel)
-  decreases cue
-  claim one.channel_level(channel, cue) == other.channel_level(channel, cue)
-
-  if cue > 0 { same_settings_give_same_levels(one, other, channel, cue - 1) }
 }

@@ -120,6 +120,8 @@ proof fn idle_draws_no_more_than_full(kind: FixtureType, phase_count: Int, phase
   volts = volts_across(phase_count, phase_volts)
   divisor = (if phase_count == 3 { 3 * phase_volts } else { volts }) * kind.power_factor.units
   (idle, full) = (kind.idle_watts.units, kind.watts.units)
+
+  // With a filament or without, the current is the watts times one fraction.
   if kind.lamp_volts is some(rated) {
     scaling_keeps_order(idle, full, 100_000 * volts * max(volts, rated), divisor * rated * rated)
   } else {
@@ -139,6 +141,8 @@ proof fn a_curve_never_falls(curve: Curve, low: Percent, high: Percent) {
   (start, end) = (low * (curve.size - 1), high * (curve.size - 1))
   prove start <= end
   (below, above) = (curve.get(start / 100) else 100, curve.get(start / 100 + 1) else 100)
+
+  // Either both levels are on one stretch of the curve, or one of its points lies between them.
   if start / 100 == end / 100 {
     a_blend_rises(below, above, start % 100, end % 100)
   } else {

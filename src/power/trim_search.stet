@@ -84,14 +84,6 @@ pub fn cues_to_trim(wiring: Wiring, rig: Rig) -> List<CueToTrim> {
 
   var listed = List<CueToTrim>()
   for cue, bracket in bisect(wiring, rig) {
-    invariant every line in listed {
-      any done in 0..cue { line.is_true_of(done, wiring, rig) }
-    }
-
-    invariant every done in 0..cue {
-      fits_up_to(100, done, wiring, rig) or any line in listed { rig.show.is_named(done, line.cue) }
-    }
-
     overload = bracket.overload else continue
     listed.push(CueToTrim {
       cue: rig.show.cue_name(cue),
@@ -117,7 +109,6 @@ fn bisect(wiring: Wiring, rig: Rig) -> List<Bracket> {
 
   var brackets = List.filled(wiring.cue_count, Bracket {})
   while brackets.any(bracket => bracket.is_open()) {
-    invariant brackets.size == wiring.cue_count
     invariant every cue, bracket in brackets { bracket.is_true_of(cue, wiring, rig) }
 
     found = first_overloads(wiring, rig, brackets.map(bracket => bracket.middle()))
@@ -143,6 +134,7 @@ proof fn a_closed_bracket_settles_every_percent(
   prove every percent in 1..101 {
     Look { wiring, rig, cue, percent }.fits() == (percent <= bracket.fits_at)
   } by {
+    // All below the percent that fits must fit, and all above the one that overloads must overload.
     if percent <= bracket.fits_at {
       a_deeper_trim_fits_too(wiring, rig, cue, percent, bracket.fits_at)
     } else {

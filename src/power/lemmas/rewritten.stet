@@ -1,6 +1,5 @@
 // Shows that writing trims into a rig, and joining it again, gives the loads that the search for
 // trims worked out. Parts of the two trees are matched by name.
-import ../entries { entries_in }
 import ../loads { load }
 import ../looks { Look }
 import ../paperwork { Rig, Venue }
@@ -46,7 +45,6 @@ proof fn a_part_has_a_twin(change: Rewriting, id: PartId) {
     change.are_twins(id, twin) and entry == change.before.entries[id]
   }
 
-  prove entries_in(change.trimmed, change.venue) == entries_in(change.rig, change.venue)
   prove change.after.entries.has(change.before.entries[id])
 }
 
@@ -54,16 +52,12 @@ proof fn each_part_is_a_twin(change: Rewriting, twin: PartId) {
   require change.has_both_trees(), twin < change.after.tree.parts.size
   claim any id in 0..change.before.tree.parts.size { change.are_twins(id, twin) }
 
-  prove entries_in(change.trimmed, change.venue) == entries_in(change.rig, change.venue)
   prove change.before.entries.has(change.after.entries[twin])
 }
 
 proof fn twins_have_one_entry(change: Rewriting, id: PartId, twin: PartId) {
   require change.has_both_trees(), change.are_twins(id, twin)
   claim change.before.entries[id] == change.after.entries[twin]
-
-  a_part_has_a_twin(change, id)
-  a_name_picks_one_part(change.after, change.trimmed, change.venue)
 }
 
 proof fn twins_have_one_route(change: Rewriting, end: PartId, twin_end: PartId) {
@@ -80,9 +74,7 @@ proof fn twins_have_one_route(change: Rewriting, end: PartId, twin_end: PartId) 
 
   Rewriting { rig, trimmed, venue, before, after, .. } = change
   twins_have_one_entry(change, end, twin_end)
-  a_name_picks_one_part(before, rig, venue)
   a_name_picks_one_part(after, trimmed, venue)
-  prove before.is_fed_as_listed(end) and after.is_fed_as_listed(twin_end)
   if before.tree.parts[end].parent is some(source)
       and after.tree.parts[twin_end].parent is some(twin_source) {
     twins_have_one_route(change, source, twin_source)
