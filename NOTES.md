@@ -1,16 +1,18 @@
 # Notes
 
 ## Rules that must always hold
+The checked cues are the dark state and the range that's asked for, or the whole show if none is.
+
 1. Every connected load is counted exactly once at each point upstream, on each phase that it uses,
    and nowhere else.
 2. A fixture that draws power while dark is counted while dark.
 3. A circuit is limited by its weakest part: no rig passes if any breaker, cable, connector or box
-   carries more than its reduced rating in any cue.
-4. The cue that's named at an overload is the worst one there.
+   carries more than its reduced rating in any checked cue.
+4. The cue that's named at an overload is the worst checked one there.
 5. A suggested move never creates an overload in any cue, and never makes one worse, whichever of
-   the other suggested moves are made.
+   the other suggested moves are made. That goes for the whole show, whatever range is checked.
 6. No rig passes with a plug that can't be plugged in, or a fixture that's fed the wrong voltage or
-   loses too much of it on the way.
+   loses too much of it on the way in a checked cue.
 7. No load vanishes because a name or a field is unknown or repeated, or because its feed goes round
    in a loop. Such paperwork is refused.
 8. Whichever of the suggested moves are made, the rig can still be judged, and each dimmed circuit
@@ -20,13 +22,16 @@
 11. If the crew makes a move and follows its lines, each dimmer that newly feeds a fixture follows that
     fixture's own channel, or is at full if it has none.
 12. The drops that the advice says are left are exactly those that the crew would get by making every
-    move and checking again.
+    move and checking the same cues again.
 13. With every move made, a trimmed cue overloads nothing, whichever other trims are made, and one
-    percent more would overload something. No overloaded cue goes unlisted, unless `(dark)` is listed.
+    percent more would overload something. No checked cue that's overloaded goes unlisted, unless
+    `(dark)` is listed.
 14. A trim changes no level in any other cue, tracking or not. It never raises a level, puts out a lit
     channel or changes a protected one.
 15. What's said to be left after trimming is exactly what the crew would get by making every move and
-    trim and checking again.
+    trim and checking the same cues again.
+16. Each cue in a range is judged at the levels that it has when the whole show is played.
+17. Every overload and drop in a range is reported, with its worst cue there.
 
 ## Other rules
 - The state before the first cue is checked too, as the cue `(dark)`. Of cues that tie, the first is
@@ -42,8 +47,9 @@
   paperwork is refused.
 - A plug fits only a socket of the same name. A load behind a wrong connection is still counted.
 - An outlet on a phase that doesn't reach its box is a fault only if something is plugged into it.
-- Moves are suggested only for overloads. Each takes a cable or a fixture to a free socket, or swaps
-  two, keeping the connector, the voltage and the number of phases. Boxes and their feeds stay put.
+- Moves are suggested only for overloads in the checked cues, and say that they ease only those. Each
+  takes a cable or a fixture to a free socket, or swaps two, keeping the connector, the voltage and the
+  number of phases. Boxes and their feeds stay put.
 - No move or swap puts a circuit behind a bad connection, such as an outlet with too many plugs, unless
   it's behind that one already.
 - A dimmed circuit moves only to a dimmer with one socket all the way down, and no other circuit
@@ -54,13 +60,17 @@
   first. A circuit with no fixtures gets none.
 - Moves within a box come first. A run is split up only if it's too much for some part by itself, and
   that does more good than moving runs whole. A sound run isn't split up to balance the phases.
-- A move takes no fixture past the drop limit.
+  Whether a run is too much, or is spare, goes by the whole show.
+- A move takes no fixture past the drop limit, in the checked cues or in the show as a whole. So one
+  that's past it only outside the range is still kept within it in the range.
 - No move uses a socket or current that another frees, and the search is greedy. So it can miss a
   cure, and checking again after the moves may find more.
 - Numbers outside these ranges are refused: 10 to 1,000 V, up to 100,000 A, 1,000,000 W, a length of
   100,000 and 1,000 ohms per 1,000, and a power factor of 0.1 to 1.
 - A number with too many decimal places is refused, not rounded. Watts may have 1, lengths and the drop
   limit 2, amps and power factors 3, and ohms 4. Other numbers are whole.
+- If both the paperwork and the range are wrong, the refusal is for the paperwork. If both ends of the
+  range are unknown, it names the first.
 - A `curve` that's null counts as left out.
 - Writing trims into a rig is refused if one names a cue that the show lacks, such as `(dark)`, or if
   two name the same cue.
