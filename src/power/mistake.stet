@@ -18,6 +18,8 @@ pub type Problem =
   | mixed_channels(Patched, Patched)
   | no_cue_to_trim
   | trimmed_twice
+  | no_cue_to_check
+  | starts_after(Text)
 
 pub data Patched { fixture: Text, channel: Text? }
 
@@ -45,6 +47,8 @@ pub Mistake is Shown {
         "this dimmer has one output, but {one.text()} and {other.text()}"
       :no_cue_to_trim => "the show has no such cue to trim"
       :trimmed_twice => "this cue is trimmed twice"
+      :no_cue_to_check => "the show has no such cue to start or end a range"
+      :starts_after(last) => "this cue starts the range, but comes after \"{last}\", which ends it"
     }
 
     "\"{@item}\": {reason}"

@@ -1,0 +1,29 @@
+// Picks out the cues that a verdict is about.
+import ./cues { Show }
+import ./mistake { Mistake }
+
+// The first and last cue to check, by name. One that's left out is the show's own first or last.
+pub data CueRange { from: Text? = none, to: Text? = none }
+
+// A range by the cues' numbers. In a show with no cues, `first` is past `last`.
+pub data Span { first: Size, last: Size }
+
+// The dark state is checked along with any range.
+pub fn Span.has(self, cue: Int) -> Bool { cue == 0 or @first <= cue <= @last }
+
+// Fails with a Mistake if an end isn't one of the show's cues, or the two are out of order.
+pub fn CueRange.span_in(self, show: Show) -> Span {
+  first = if @from is some(name) { number_of(name, show) } else { 1 }
+  last = if @to is some(name) { number_of(name, show) } else { show.cues.size }
+  if @from is some(from) and @to is some(to) and first > last {
+    fail Mistake { item: from, problem: :starts_after(to) }
+  }
+
+  Span { first, last }
+}
+
+fn number_of(name: Str, show: Show) -> Size {
+  position = show.cues.find_where(cue => cue.name == name)
+    else fail Mistake { item: name, problem: :no_cue_to_check }
+  position + 1
+}
