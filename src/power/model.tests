@@ -4,11 +4,12 @@ import ./connections { Flaw }
 import ./fixtures { Curve, FixtureType }
 import ./paperwork { Cable, DistributionBox, Fixture, Outlet, Rig, Supply, Venue }
 import ./phase { Phase, Phases }
+import ./ranges { CueRange }
 import ./ratings { CableType, Step }
 import ./trims { Trim }
 import ./units { RatedAmps, Watts }
 
-pub data Model { rig: Rig, venue: Venue, trims: List<Trim> = [] }
+pub data Model { rig: Rig, venue: Venue, trims: List<Trim> = [], range: CueRange = CueRange {} }
 
 pub fn Model.names(self) -> List<Text> {
   @venue.supplies.map(supply => supply.name)
@@ -214,11 +215,20 @@ fn Model.nanovolts_lost(self, fixture: Str) -> List<Int> {
   worst
 }
 
-// The largest value, and the name of the first cue that has it.
+// A cue is left out if the range starts after it, or has ended before it.
+pub fn Model.is_checked(self, cue: Int) -> Bool {
+  if cue == 0 { return true }
+  (earlier, later) = (@rig.show.cues[..cue - 1], @rig.show.cues[cue..])
+  later.all(look => @range.from != look.name) and earlier.all(look => @range.to != look.name)
+}
+
+// The largest value in a checked cue, and the name of the first that has it.
 pub fn Model.worst(self, values: [Int]) -> (Int, Text) {
   var worst: (Int, Text) = (values[0], "(dark)")
   for position, cue in @rig.show.cues {
-    if values[position + 1] > worst.0 { worst = (values[position + 1], cue.name) }
+    if @is_checked(position + 1) and values[position + 1] > worst.0 {
+      worst = (values[position + 1], cue.name)
+    }
   }
 
   worst

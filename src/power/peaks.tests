@@ -3,7 +3,7 @@ import ./sample_tree { feeder, outlet_a, outlet_ab, outlet_b, sample_tree }
 
 fn overloads(draws: [Draw]) -> List<(Int, Phase, Int, Milliamps)> {
   parts = sample_tree()
-  find(parts, add_upstream(parts, draws, 3))
+  find(parts, add_upstream(parts, draws, 3), Span { first: 1, last: 2 })
     .filter(peak => peak.is_overload())
     .map(peak => (Int(peak.part), peak.phase, Int(peak.cue), peak.milliamps))
 }

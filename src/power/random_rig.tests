@@ -4,6 +4,7 @@ import ./cues { Cue }
 import ./model { Model }
 import ./paperwork { Cable, DistributionBox, Outlet, Rig, Supply, Venue }
 import ./phase { Phases }
+import ./ranges { CueRange }
 import ./sample_rig { cable, lamp, led, outlet, sample_rig, sample_venue }
 import ./units { Length, Percent, RatedAmps }
 
@@ -63,6 +64,18 @@ pub fn write_show(edit rng: Rng, edit rig: Rig) {
     }
 
     rig.show.cues.push(Cue { name: "q{number}", levels })
+  }
+}
+
+// Either end may be left out.
+pub fn random_range(seed: u32, rig: Rig) -> CueRange {
+  names = rig.show.cues.map(cue => cue.name)
+  if names.is_empty() { return CueRange {} }
+  var rng = random.new(seed +% 2)
+  (one, other) = (rng.below(names.size), rng.below(names.size))
+  CueRange {
+    from: if rng.below(4) == 0 { none } else { names[min(one, other)] },
+    to: if rng.below(4) == 0 { none } else { names[max(one, other)] },
   }
 }
 

@@ -11,6 +11,12 @@ pub data Span { first: Size, last: Size }
 // The dark state is checked along with any range.
 pub fn Span.has(self, cue: Int) -> Bool { cue == 0 or @first <= cue <= @last }
 
+// Given an amount for each cue of the show, returns the first checked cue that has the most.
+pub fn Span.worst_cue<T: Ordered + Plain>(self, amounts: [T]) -> Size {
+  offset = amounts[@first..@last + 1].find_max_by(amount => amount) else return 0
+  if amounts[@first + offset] > amounts[0] { @first + offset } else { 0 }
+}
+
 // Fails with a Mistake if an end isn't one of the show's cues, or the two are out of order.
 pub fn CueRange.span_in(self, show: Show) -> Span {
   first = if @from is some(name) { number_of(name, show) } else { 1 }

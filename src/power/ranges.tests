@@ -40,3 +40,11 @@ test "a show with no cues has only its dark state, which can't be named" {
   expect span.has(0) and not span.has(1)
   expect CueRange { to: "(dark)" }.span_in(show) fails Mistake { item: "(dark)", .. }
 }
+
+test "the worst cue is a checked one, and the first of any that tie" {
+  span = Span { first: 2, last: 3 }
+  expect span.worst_cue([1, 9, 4, 5, 9]) == 3
+  expect span.worst_cue([1, 5, 5, 5, 5]) == 2
+  expect span.worst_cue([5, 9, 5, 5, 9]) == 0
+  expect Span { first: 1, last: 0 }.worst_cue([5]) == 0
+}

@@ -1,4 +1,4 @@
-// The load on each part at its worst, by the names in the paperwork.
+// The load on each part in its worst checked cue, by the names in the paperwork.
 import ./cues { Show }
 import ./loads { PartLoad, is_total, load }
 import ./peaks { Peak }
@@ -9,12 +9,14 @@ import ./wiring { Wiring }
 // One phase of a part in its worst cue. `limit` is the part's weakest rating.
 pub data Reading { part: Text, phase: Phase, cue: Text, amps: Amps, limit: Amps, limited_by: Text }
 
-// Whether the load on this phase of a part keeps to every one of its ratings, in every cue.
+// Whether the load on this phase of a part keeps to all of its ratings, in every checked cue.
 pub spec fn is_within_ratings(wiring: Wiring, part: Int, phase: Phase) -> Bool {
   rated = wiring.tree.parts.get(part) else return false
   every cue in 0..wiring.cue_count {
     every rating in rated.ratings {
-      load(wiring.tree, wiring.draws, part, phase, cue) <= rating.milliamps
+      if wiring.checked.has(cue) {
+        load(wiring.tree, wiring.draws, part, phase, cue) <= rating.milliamps
+      }
     }
   }
 }
@@ -42,18 +44,21 @@ pub spec fn has_no_overloads_in(wiring: Wiring, cue: Int) -> Bool {
   }
 }
 
-// Whether the reading gives this part's weakest rating and its load in this cue, and no cue is
-// worse.
+// Whether the reading gives this part's weakest rating and its load in this cue, which is the worst
+// of those that are checked.
 pub spec fn Reading.is_worst(self, wiring: Wiring, show: Show, part: Size, cue: Size) -> Bool {
   part < wiring.tree.parts.size
     and cue < wiring.cue_count
+    and wiring.checked.has(cue)
     and @part == wiring.tree.parts[part].name
     and show.is_named(cue, @cue)
     and wiring.tree.parts[part].ratings.any(rating => rating.milliamps == @limit.units)
     and wiring.tree.parts[part].ratings.all(rating => rating.milliamps >= @limit.units)
     and @amps.units == load(wiring.tree, wiring.draws, part, @phase, cue)
     and every other in 0..wiring.cue_count {
-      load(wiring.tree, wiring.draws, part, @phase, other) <= @amps.units
+      if wiring.checked.has(other) {
+        load(wiring.tree, wiring.draws, part, @phase, other) <= @amps.units
+      }
     }
 }
 
@@ -78,14 +83,15 @@ pub spec fn are_the_overloads(listed: [Reading], wiring: Wiring, show: Show) -> 
     }
 }
 
-// Whether each phase of each part that ever carries current is listed, in its worst cue.
+// Whether each phase of each part that carries current in a checked cue is listed, in its worst.
 pub spec fn are_the_loads(listed: [Reading], wiring: Wiring, show: Show) -> Bool {
   opaque
 
   every id, part in wiring.tree.parts {
     every phase: Phase {
-      every cue in 0..wiring.cue_count { load(wiring.tree, wiring.draws, id, phase, cue) <= 0 }
-        or any reading in listed { reading.part == part.name and reading.phase == phase }
+      every cue in 0..wiring.cue_count {
+        if wiring.checked.has(cue) { load(wiring.tree, wiring.draws, id, phase, cue) <= 0 }
+      } or any reading in listed { reading.part == part.name and reading.phase == phase }
     }
   } and every reading in listed { reading.amps > 0 and reading.is_accurate(wiring, show) }
 }
@@ -95,17 +101,17 @@ pub fn overloads(wiring: Wiring, show: Show, loads: [PartLoad]) -> List<Reading>
   claim are_the_overloads(result, wiring, show)
   claim result.is_empty() == has_no_overloads(wiring)
 
-  peaks.find(wiring.tree, loads)
+  peaks.find(wiring.tree, loads, wiring.checked)
     .filter(peak => peak.is_overload())
     .map(peak => reading_of(wiring, show, peak))
 }
 
-// Returns a reading for each phase of each part that ever carries current.
+// Returns a reading for each phase of each part that carries current in a checked cue.
 pub fn all(wiring: Wiring, show: Show, loads: [PartLoad]) -> List<Reading> {
   proved require is_total(loads, wiring.tree, wiring.draws, wiring.cue_count)
   claim are_the_loads(result, wiring, show)
 
-  peaks.find(wiring.tree, loads)
+  peaks.find(wiring.tree, loads, wiring.checked)
     .filter(peak => peak.milliamps > 0)
     .map(peak => reading_of(wiring, show, peak))
 }

@@ -7,6 +7,7 @@ import ./lemmas/rewritten { found_trims_are_just_enough }
 import ./loads { PartLoad, add_upstream, is_total }
 import ./paperwork { Rig, Venue }
 import ./phase { Phase }
+import ./ranges { CueRange }
 import ./readings { Reading, are_the_loads, are_the_overloads, has_no_overloads, is_within_ratings }
 import ./safety {
   are_among, are_just_enough, are_safe, go_to_live_sockets, is_no_worse, keep_their_channels,
@@ -78,7 +79,7 @@ pub fn Verdict.with_moves_made(self, rig: Rig) -> Rig {
 }
 
 // Whether every part is well connected and within all of its ratings, and no fixture loses too much
-// voltage, in every cue.
+// voltage, in every checked cue.
 pub spec fn does_fit(wiring: Wiring, rig: Rig) -> Bool {
   has_no_overloads(wiring) and has_no_faults(wiring, rig.tables) and has_no_drops(wiring, rig)
 }
@@ -111,50 +112,52 @@ spec fn Trimming.foresees(self, after: Wiring, trimmed: Rig) -> Bool {
     and are_the_drops(@drops_left, after, trimmed)
 }
 
-// Fails with a Mistake if the paperwork doesn't describe a rig that can be judged.
-pub fn judge(rig: Rig, venue: Venue) -> Verdict uses nothing {
+// Judges the dark state and the cues in the range. Fails with a Mistake if the paperwork doesn't
+// describe a rig that can be judged, or the range isn't one of its show's.
+pub fn judge(rig: Rig, venue: Venue, range: CueRange = CueRange {}) -> Verdict uses nothing {
   claim if succeeds {
-    connect(rig, venue).is_of(rig, venue) and has_clear_cues(rig)
+    connect(rig, venue, range).is_of(rig, venue) and has_clear_cues(rig)
   }
 
   claim if succeeds { rig.tables.has_filament_curves() }
   claim if succeeds { protects_real_channels(rig) }
-  claim if succeeds { result.is_right(connect(rig, venue), rig) }
+  claim if succeeds { result.is_right(connect(rig, venue, range), rig) }
   claim if succeeds and result.advice is some(advice) {
     foresees(
       advice,
-      connect(suggestions.apply(rig, advice.moves), venue),
+      connect(suggestions.apply(rig, advice.moves), venue, range),
       suggestions.apply(rig, advice.moves),
     )
   }
 
   claim if succeeds and result.advice is some(advice) {
-    are_safe(advice.moves, connect(rig, venue), rig, venue)
+    are_safe(advice.moves, connect(rig, venue, range), rig, venue)
   }
 
   claim if succeeds and result.advice is some(advice) {
-    go_to_live_sockets(advice.moves, connect(rig, venue), rig.tables)
-      and keep_their_dimming(advice.moves, connect(rig, venue).tree)
+    go_to_live_sockets(advice.moves, connect(rig, venue, range), rig.tables)
+      and keep_their_dimming(advice.moves, connect(rig, venue, range).tree)
   }
 
   claim if succeeds and result.advice is some(advice) {
-    keep_their_channels(advice.moves, connect(rig, venue), rig, venue)
+    keep_their_channels(advice.moves, connect(rig, venue, range), rig, venue)
   }
 
-  wiring = connect(rig, venue)
+  wiring = connect(rig, venue, range)
   var verdict = judge_wiring(wiring, rig, venue.name)
-  if not verdict.overloads.is_empty() { verdict.advice = advise(wiring, rig, venue) }
+  if not verdict.overloads.is_empty() { verdict.advice = advise(wiring, rig, venue, range) }
 
   verdict
 }
 
-// Make any of a verdict's moves, and plug the rig in again. Then no overload is new or worse.
-pub proof fn no_move_does_harm(rig: Rig, venue: Venue, chosen: List<Suggestion>) {
-  claim if judge(rig, venue) returns verdict
+// Make any of a verdict's moves, and plug the rig in again. Then no overload is new or worse, in
+// the range or out of it.
+pub proof fn no_move_does_harm(rig: Rig, venue: Venue, range: CueRange, chosen: List<Suggestion>) {
+  claim if judge(rig, venue, range) returns verdict
       and verdict.advice is some(advice)
       and are_among(chosen, advice.moves)
       and connect(suggestions.apply(rig, chosen), venue) returns after {
-    is_no_worse(after, connect(rig, venue))
+    is_no_worse(after, connect(rig, venue, range))
   }
 }
 
@@ -203,7 +206,7 @@ fn plan_trims(rig: Rig, venue: Venue) -> Trimming? {
   Trimming { cues, then_fits: after.fits, overloads_left: after.overloads, drops_left: after.drops }
 }
 
-fn advise(wiring: Wiring, rig: Rig, venue: Venue) -> Advice? {
+fn advise(wiring: Wiring, rig: Rig, venue: Venue, range: CueRange) -> Advice? {
   proved require wiring.is_of(rig, venue)
   claim if succeeds and result is some(advice) { are_safe(advice.moves, wiring, rig, venue) }
   claim if succeeds and result is some(advice) {
@@ -218,7 +221,7 @@ fn advise(wiring: Wiring, rig: Rig, venue: Venue) -> Advice? {
   claim if succeeds and result is some(advice) {
     foresees(
       advice,
-      connect(suggestions.apply(rig, advice.moves), venue),
+      connect(suggestions.apply(rig, advice.moves), venue, range),
       suggestions.apply(rig, advice.moves),
     )
   }
@@ -235,7 +238,7 @@ fn advise(wiring: Wiring, rig: Rig, venue: Venue) -> Advice? {
 
   if moves.is_empty() { return none }
   moved = suggestions.apply(rig, moves)
-  after = judge_wiring(connect(moved, venue), moved, venue.name)
+  after = judge_wiring(connect(moved, venue, range), moved, venue.name)
   Advice { moves, then_fits: after.fits, overloads_left: after.overloads, drops_left: after.drops }
 }
 

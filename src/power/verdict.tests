@@ -1,7 +1,7 @@
 import ./mistake { Mistake }
 import ./model { Model }
 import ./paperwork { Fixture }
-import ./random_rig { random_dimmed_rig, random_rig }
+import ./random_rig { random_dimmed_rig, random_range, random_rig }
 import ./sample_rig { cable, cue, lamp, led, sample_rig, sample_venue }
 import ./varied_rig { random_miswired_rig, random_varied_rig }
 
@@ -90,9 +90,9 @@ fn summary(found: [Reading]) -> List<Text> {
     .sorted()
 }
 
-fn expect_agrees_with_model(made_up: (Rig, Venue)) -> Verdict {
+fn expect_agrees_with_model(made_up: (Rig, Venue), range: CueRange = CueRange {}) -> Verdict {
   (rig, venue) = made_up
-  plain = Model { rig, venue }
+  plain = Model { rig, venue, range }
   var loaded = List<Text>(), overloaded = List<Text>()
   for name in plain.names() {
     for letter in ["A", "B", "C"] {
@@ -103,7 +103,7 @@ fn expect_agrees_with_model(made_up: (Rig, Venue)) -> Verdict {
     }
   }
 
-  found = judge(rig, venue)
+  found = judge(rig, venue, range)
   expect summary(found.readings) == loaded.sorted()
   expect summary(found.overloads) == overloaded.sorted()
 
@@ -134,6 +134,30 @@ test "they agree on miswired rigs, and so does what the advice foresees" (seed: 
   after = expect_agrees_with_model((suggestions.apply(rig, advice.moves), venue))
   expect advice.then_fits == after.fits and advice.overloads_left == after.overloads
   expect advice.drops_left == after.drops
+}
+
+test "they agree on a range of cues, and so does what the advice foresees" (seed: u32) {
+  (rig, venue) = if seed % 2 == 0 { random_rig(seed) } else { random_miswired_rig(seed) }
+  range = random_range(seed, rig)
+  advice = expect_agrees_with_model((rig, venue), range).advice else return
+  after = expect_agrees_with_model((suggestions.apply(rig, advice.moves), venue), range)
+  expect advice.then_fits == after.fits and advice.overloads_left == after.overloads
+  expect advice.drops_left == after.drops
+}
+
+test "a level that tracks in from before the range counts toward its overloads" {
+  var rig = sample_rig([lamp("key", "pd/a1"), lamp("fill", "pd/a2")])
+  rig.show.cues = [cue("1", ["key"]), cue("2", ["fill"]), cue("3", [])]
+  range = CueRange { from: "3" }
+  expect judge(rig, sample_venue(20), range).fits
+
+  rig.show.tracking = true
+  expect summary(judge(rig, sample_venue(20), range).overloads) == ["main A 3 20000 16000"]
+}
+
+test "a mistake in the paperwork is named before one in the range" {
+  rig = sample_rig([lamp("key", "nowhere")])
+  expect judge(rig, sample_venue(), CueRange { to: "bows" }) fails Mistake { item: "key", .. }
 }
 
 test "of two cues whose drops round to the same percentage, the worse is named" {

@@ -13,7 +13,7 @@ import ./wiring { Wiring }
 // A milliamp through a microohm.
 pub type Nanovolts = i128
 
-// The most that a fixture loses during the show, and the first cue in which it does.
+// The most that a fixture loses in the checked cues, and the first in which it does.
 pub data WorstDrop { cue: Size, percent: DropPercent }
 
 spec fn out_and_back(microohms: Int, milliamps: Int) -> Int {
@@ -40,10 +40,12 @@ pub spec fn hundredth(wiring: Wiring, end: PartId) -> Int {
   volts_across(part.phases.count, wiring.phase_volts[end]) * 100_000
 }
 
-// Whether no phase at `end` loses more than this many hundredths of a percent, in any cue.
+// Whether no phase at `end` loses more than this many hundredths of a percent, in any checked cue.
 pub spec fn loses_at_most(wiring: Wiring, end: PartId, hundredths: Int) -> Bool {
   every cue in 0..wiring.cue_count {
-    most_lost(wiring, end, cue) <= hundredths * hundredth(wiring, end)
+    if wiring.checked.has(cue) {
+      most_lost(wiring, end, cue) <= hundredths * hundredth(wiring, end)
+    }
   }
 }
 
@@ -141,12 +143,16 @@ pub fn under_loads(wiring: Wiring, end: PartId, loads: [PartLoad]) -> List<Nanov
   in_each_cue(wiring, end, (part, phase) => loads[part].on(phase))
 }
 
-// Whether this is the cue in which `end` loses most, and that loss rounded up, or else 100%.
+// Whether this is the checked cue in which `end` loses most, and that loss rounded up, or else
+// 100%.
 pub spec fn WorstDrop.is_accurate(self, wiring: Wiring, end: PartId) -> Bool {
   @cue < wiring.cue_count
+    and wiring.checked.has(@cue)
     and @percent.units == min(most_lost(wiring, end, @cue).ceil_div(hundredth(wiring, end)), 10_000)
     and every other in 0..wiring.cue_count {
-      most_lost(wiring, end, other) <= most_lost(wiring, end, @cue)
+      if wiring.checked.has(other) {
+        most_lost(wiring, end, other) <= most_lost(wiring, end, @cue)
+      }
     }
 }
 
@@ -158,7 +164,7 @@ pub fn worst_at(wiring: Wiring, end: PartId, loads: [PartLoad]) -> WorstDrop {
   }
 
   drops = under_loads(wiring, end, loads)
-  cue = drops.find_max_by(drop => drop) else panic("every show has its dark state")
+  cue = wiring.checked.worst_cue(drops)
   step = share_of_voltage(wiring, end, 0.01)
 
   // This rounds up, and stops at 100% because there's no more voltage than that to lose.

@@ -6,12 +6,14 @@ import ./inventory { Hardware, Item }
 import ./loads { Draw }
 import ./mistake { Mistake, Patched, Problem }
 import ./paperwork { Fixture, Rig, Venue }
+import ./ranges { CueRange, Span }
 import ./ratings { Tables }
 import ./tree { Part, PartId, Tree }
 import ./units { Volts }
 import ./cues
 
-// `draws` has one for each fixture.
+// `draws` has one for each fixture. They cover the whole show, however few cues are `checked`,
+// since a move has to be safe in all of it.
 pub type Wiring {
   pub readonly tree: Tree,
   pub readonly hardware: List<Hardware> = [],
@@ -19,6 +21,7 @@ pub type Wiring {
   pub readonly entries: ProofOnly<List<Entry>> = proof_only([]),
   pub readonly draws: List<Draw> = [],
   pub readonly cue_count: Size,
+  pub readonly checked: Span,
 }
   claim @tree.parts.size == @hardware.size
     and @tree.parts.size == @phase_volts.size
@@ -104,7 +107,7 @@ pub spec fn Wiring.has_one_channel_per_dimmer(self, fixtures: [Fixture]) -> Bool
 
 // The paperwork may list its parts in any order. In the tree, each is followed by all that it
 // feeds.
-pub fn connect(rig: Rig, venue: Venue) -> Wiring {
+pub fn connect(rig: Rig, venue: Venue, range: CueRange = CueRange {}) -> Wiring {
   claim if succeeds { result.draws.size == rig.fixtures.size }
   claim if succeeds { result.cue_count == rig.show.cues.size + 1 }
   claim if succeeds { result.has_one_channel_per_dimmer(rig.fixtures) }
@@ -122,6 +125,7 @@ pub fn connect(rig: Rig, venue: Venue) -> Wiring {
   prove wiring.has_each_once(entries_in(rig, venue))
   wiring.draws = rig.fixtures.map(fixture => wiring.draw_of(rig, fixture, ids))
   wiring.check_dimmers(rig.fixtures)
+  wiring.checked = range.span_in(rig.show)
   wiring
 }
 
@@ -146,7 +150,8 @@ fn join(items: [Item], rig: Rig, venue: Venue) -> (Wiring, Map<Text, PartId>) {
 
   claim if succeeds { have_distinct_names(result.0.entries) }
 
-  var wiring = Wiring { tree: Tree.new(), cue_count: rig.show.cue_count() }
+  whole_show = Span { first: 1, last: rig.show.cues.size }
+  var wiring = Wiring { tree: Tree.new(), cue_count: rig.show.cue_count(), checked: whole_show }
   var ids = Map<Text, PartId>()
   order = supply_first_order(items)
   for done, position in order {
