@@ -35,7 +35,8 @@ pub fn DropGuard.new(
 }
 
 // A fixture that's already past the limit doesn't count, or it could block the cure for an
-// overload.
+// overload. One that's past it only outside the checked cues still counts in them, since the
+// verdict has passed it there.
 fn allowance(
   wiring: Wiring,
   loads: [PartLoad],
@@ -47,8 +48,10 @@ fn allowance(
   var allowed = List.filled(wiring.cue_count, i128.max_value())
   for fixture in circuit.fixtures {
     drops = under_loads(wiring, fixture, loads)
-    if drops.any(drop => drop > most) { continue }
+    is_past = drops.any(drop => drop > most)
+    if is_past and drops[wiring.checked.worst_cue(drops)] > most { continue }
     for cue, drop in drops {
+      if is_past and not wiring.checked.has(cue) { continue }
       allowed[cue] = min(allowed[cue], at_outlet[cue] + most - drop)
     }
   }

@@ -1,12 +1,13 @@
 import ./paperwork { Rig }
-import ./sample_rig { cable, lamp, led, sample_rig, sample_venue }
+import ./ranges { CueRange }
+import ./sample_rig { cable, cue, lamp, led, sample_rig, sample_venue }
 import ./units { Length }
 
 // Offers the guard these moves in turn, each of a circuit to an outlet, and returns its answers.
 // Each lamp on a phase costs 1.2 V in the feeder, of the 6 V that may be lost.
-fn answers(take rig: Rig, offers: [(Size, Text)]) -> List<Bool> {
+fn answers(take rig: Rig, offers: [(Size, Text)], range: CueRange = CueRange {}) -> List<Bool> {
   rig.cables[0].length = 300
-  wired = wiring.connect(rig, sample_venue())
+  wired = wiring.connect(rig, sample_venue(), range)
   totals = loads.add_upstream(wired.tree, wired.draws, wired.cue_count)
   found = circuits.divide(wired, totals, :whole_runs).circuits
   var so_far = Plan.new(wired.tree, found.map(circuit => circuit.draw), wired.cue_count)
@@ -51,4 +52,23 @@ test "a fixture is watched even if another in its circuit is past the limit" {
     [cable("twofer", "twofer", "pd/b1", length), cable("tail", "pin", "twofer", 500)],
   )
   expect answers(rig, [(0, "pd/b2")]) == [is_admitted]
+}
+
+// Moving x would take y past the limit in "duet". In "finale", z does that already, if it's lit.
+fn admits_for(checked: Str, finale: [Text]) -> Bool {
+  var rig = sample_rig(
+    [lamp("x", "pd/a1"), lamp("y", "long"), lamp("z", "pd/b2")],
+    [cable("long", "pin", "pd/b1", 91)],
+  )
+  rig.show.cues = [cue("duet", ["x", "y"]), cue("finale", finale)]
+  answers(rig, [(0, "pd/b2")], CueRange { from: checked, to: checked })[0]
+}
+
+test "a move can't take a fixture past the limit outside the range" {
+  expect not admits_for("finale", ["y"])
+}
+
+test "a fixture that's past the limit only outside the range is watched inside it" {
+  expect not admits_for("duet", ["y", "z"])
+  expect admits_for("finale", ["y", "z"])
 }

@@ -12,7 +12,7 @@ import ./tree { Milliamps, PartId }
 import ./wiring { Wiring }
 
 // The plan's circuits are the patch's. `relief` is the overload that it removes, added up over
-// every part, phase and cue.
+// every part, phase and checked cue.
 pub data Found { patch: Patch, plan: Plan, relief: i128 }
 
 // Whether the plan is about this rig's own circuits, and sends each to an outlet that matches it.
@@ -172,7 +172,7 @@ fn usable_outlets(wiring: Wiring, patch: Patch, plugs: [Int]) -> List<PartId> {
 // How far a part is over its limit in one cue.
 data Overrun { cue: Size, milliamps: Milliamps }
 
-// The overloads that are left once all of a plan's moves are made.
+// The overloads that are left in the checked cues once all of a plan's moves are made.
 type Excess { overruns: Map<(PartId, Phase), List<Overrun>> }
 
 fn Excess.new(wiring: Wiring, loads: [PartLoad]) -> Excess {
@@ -181,7 +181,7 @@ fn Excess.new(wiring: Wiring, loads: [PartLoad]) -> Excess {
     limit = part.weakest().milliamps
     for phase in Phase.all {
       for cue, current in loads[id].on(phase) {
-        if current <= limit { continue }
+        if current <= limit or not wiring.checked.has(cue) { continue }
         excess.overruns.get_or_insert((id, phase), [])
           .push(Overrun { cue, milliamps: current - limit })
       }

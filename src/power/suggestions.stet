@@ -5,6 +5,7 @@ import ./moves { Effect, Move }
 import ./paperwork { Cable, Fixture, Rig }
 import ./phase { Phase }
 import ./plan { Plan }
+import ./ranges { Span }
 import ./repatches { Repatch, covers }
 import ./safety { go_to_live_sockets, keep_their_dimming }
 import ./search { Found }
@@ -20,7 +21,7 @@ pub data Suggestion {
   replugs: List<Replug>,        // There are two in a swap, and both have to be made.
   patches: List<Repatch> = [],  // One for each dimmer that newly feeds a fixture.
   stays_at_box: Bool,           // If not, the crew has to see whether the cable reaches.
-  eases: List<Eased>,           // The overloads that it lowers in at least one cue.
+  eases: List<Eased>,           // The overloads that it lowers in at least one checked cue.
 }
 
 pub spec fn Replug.names(self, part: Int, from: Int, to: Int, tree: Tree) -> Bool {
@@ -105,14 +106,21 @@ fn describe(
   }
 
   eases = move.effects(wiring.tree)
-    .filter(effect => eases_overload(found.plan, loads, move, effect))
+    .filter(effect => eases_overload(found.plan, loads, wiring.checked, move, effect))
     .map(effect => Eased { part: wiring.name(effect.part), phase: effect.phase })
   Suggestion { replugs, patches, stays_at_box: search.reach(wiring, move) is :same_box, eases }
 }
 
-fn eases_overload(plan: Plan, loads: [PartLoad], move: Move, effect: Effect) -> Bool {
+fn eases_overload(
+  plan: Plan,
+  loads: [PartLoad],
+  checked: Span,
+  move: Move,
+  effect: Effect,
+) -> Bool {
   limit = plan.tree.parts[effect.part].weakest().milliamps
   for cue, current in loads[effect.part].on(effect.phase) {
+    if not checked.has(cue) { continue }
     if current > limit and effect.direction * move.current(plan.circuits, cue) < 0 { return true }
   }
 

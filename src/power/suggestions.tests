@@ -1,7 +1,8 @@
 import ./connections { Fault }
 import ./model { Model }
 import ./paperwork { DistributionBox, Outlet, Rig, Venue }
-import ./random_rig { random_dimmed_rig, random_rig, random_small_rig }
+import ./random_rig { random_dimmed_rig, random_range, random_rig, random_small_rig }
+import ./ranges { CueRange }
 import ./sample_rig { cable, cue, lamp, led, outlet, sample_rig, sample_venue }
 import ./varied_rig { random_miswired_rig, random_varied_rig }
 import ./verdict { judge }
@@ -22,8 +23,8 @@ test "a swap names both plugs, and the overload that it eases" {
   expect advice.moves == [swapped] and advice.then_fits
 }
 
-fn replugs_for(rig: Rig, venue: Venue) -> List<Text> {
-  advice = judge(rig, venue).advice else return []
+fn replugs_for(rig: Rig, venue: Venue, range: CueRange = CueRange {}) -> List<Text> {
+  advice = judge(rig, venue, range).advice else return []
   advice.moves.flat_map(move => move.replugs.map(replug => "{replug.part} to {replug.to}"))
 }
 
@@ -69,6 +70,25 @@ test "a box whose feeder needs an adapter still gets moves among its own outlets
   var venue = sample_venue(20)
   venue.supplies[0].socket = "lugs"
   expect replugs_for(sample_rig([lamp("x", "pd/a1"), lamp("y", "pd/a2")]), venue) == ["x to pd/b1"]
+}
+
+test "a move for a range passes over a phase that's busy outside it" {
+  var rig = sample_rig([lamp("x", "pd/a1"), lamp("y", "pd/a2"), lamp("z", "pd/b1")])
+  rig.show.cues = [cue("1", ["x", "z"]), cue("2", ["x", "y"]), cue("3", ["y", "z"])]
+  range = CueRange { from: "2", to: "2" }
+  expect replugs_for(rig, sample_venue(20), range) == ["x to pd/c1"]
+
+  rig.boxes[0].outlets.retain(each => each.name != "c1")
+  expect replugs_for(rig, sample_venue(20), range).is_empty()
+}
+
+test "an overload outside the range gets no move, and doesn't take the free socket" {
+  var rig = sample_rig([lamp("x", "pd/a1"), lamp("y", "pd/a2")])
+  rig.boxes[0].outlets[0].breaker = 5
+  rig.boxes[0].outlets[1].breaker = 10
+  rig.show.cues = [cue("1", ["x"]), cue("2", ["y"])]
+  expect replugs_for(rig, sample_venue()) == ["x to pd/b1", "y to pd/b2"]
+  expect replugs_for(rig, sample_venue(), CueRange { from: "2" }) == ["y to pd/b1"]
 }
 
 fn patches_in(rig: Rig, venue: Venue) -> List<Text> {
@@ -132,7 +152,7 @@ fn expect_no_harm(before: Model, chosen: [Suggestion]) {
         }
 
         expect load <= max(limit, carried)
-        is_eased = is_eased or was[cue] > max(limit, load)
+        is_eased = is_eased or (before.is_checked(cue) and was[cue] > max(limit, load))
       }
 
       expect is_eased or not eased.has(Eased { part, phase })
@@ -143,6 +163,9 @@ fn expect_no_harm(before: Model, chosen: [Suggestion]) {
   for fixture in before.rig.fixtures {
     expect before.drops(fixture.name).any(drop => drop > most)
       or after.drops(fixture.name).all(drop => drop <= most)
+    if before.range != (CueRange {}) {
+      expect before.worst_drop(fixture.name).0 > most or after.worst_drop(fixture.name).0 <= most
+    }
   }
 
   old_faults = judge(before.rig, before.venue).faults
@@ -171,15 +194,15 @@ fn choices_among(moves: [Suggestion]) -> List<List<Suggestion>> {
 }
 
 // Tries every choice among a made-up rig's moves, and returns the moves.
-fn try_every_choice(made_up: (Rig, Venue)) -> List<Suggestion> {
+fn try_every_choice(made_up: (Rig, Venue), range: CueRange = CueRange {}) -> List<Suggestion> {
   (rig, venue) = made_up
-  advice = judge(rig, venue).advice else return []
+  advice = judge(rig, venue, range).advice else return []
   for move in advice.moves {
     expect not move.eases.is_empty()
     expect move.stays_at_box == (move.replugs[0].from.cut('/').0 == move.replugs[0].to.cut('/').0)
   }
 
-  for chosen in choices_among(advice.moves) { expect_no_harm(Model { rig, venue }, chosen) }
+  for chosen in choices_among(advice.moves) { expect_no_harm(Model { rig, venue, range }, chosen) }
 
   advice.moves
 }
@@ -204,6 +227,25 @@ test "moves are as safe with curves, filaments and three-phase fixtures" (seed: 
 test "moves are as safe on a rig that's miswired" (seed: u32) {
   set_time_limit(120s)
   _ = try_every_choice(random_miswired_rig(seed))
+}
+
+test "moves for a range help there, and do no harm in any cue of the show" (seed: u32) {
+  set_time_limit(120s)
+  (rig, venue) = random_rig(seed)
+  _ = try_every_choice((rig, venue), random_range(seed, rig))
+}
+
+test "some made-up ranges get other moves than their whole shows, and those are as safe" {
+  set_time_limit(120s)
+  var different = 0
+  for seed in 0..1000 {
+    (rig, venue) = random_rig(u32(seed))
+    range = random_range(u32(seed), rig)
+    if judge(rig, venue, range).advice?.moves == judge(rig, venue).advice?.moves { continue }
+    if not try_every_choice((rig, venue), range).is_empty() { different += 1 }
+  }
+
+  expect different >= 10
 }
 
 test "a circuit that has the wrong number of phases takes that fault with it" {
