@@ -4,6 +4,7 @@ import ./cues { Show }
 import ./loads { load }
 import ./paperwork { Fixture, Rig, Venue }
 import ./phase { Phase }
+import ./ranges { Span }
 import ./ratings { Tables }
 import ./readings { has_no_overloads_in }
 import ./suggestions { Suggestion, is_replugged }
@@ -65,8 +66,8 @@ pub spec fn are_among(chosen: [Suggestion], moves: [Suggestion]) -> Bool {
   every move in chosen { moves.has(move) }
 }
 
-// Whether in every cue, each phase of each part is within all of its ratings, or carries no more
-// than it did.
+// Whether in every cue, checked or not, each phase of each part is within all of its ratings, or
+// carries no more than it did.
 pub spec fn is_no_worse(after: Wiring, before: Wiring) -> Bool {
   every id, part in after.tree.parts {
     any earlier, was in before.tree.parts {
@@ -179,14 +180,16 @@ pub spec fn patch_no_wrong_channel(
   }
 }
 
-// Whichever trims the crew writes in, these lines say which cues are then overloaded.
-pub spec fn are_just_enough(listed: [CueToTrim], rig: Rig, venue: Venue) -> Bool {
+// Whichever trims the crew writes in, these lines say which checked cues are then overloaded.
+pub spec fn are_just_enough(listed: [CueToTrim], rig: Rig, venue: Venue, checked: Span) -> Bool {
   opaque
 
   every chosen: List<Trim> {
     every trimmed: Rig {
       every after: Wiring {
-        if is_trimmed(trimmed, rig, chosen) and after.is_of(trimmed, venue) {
+        if is_trimmed(trimmed, rig, chosen)
+            and after.is_of(trimmed, venue)
+            and after.checked == checked {
           say_which_cues_fit(listed, after, rig.show, chosen)
         }
       }
@@ -194,8 +197,8 @@ pub spec fn are_just_enough(listed: [CueToTrim], rig: Rig, venue: Venue) -> Bool
   }
 }
 
-// A listed cue has no overload just when it's trimmed at least as far as its line says. Any other
-// cue has none, unless the dark state is listed.
+// A listed cue is a checked one, and has no overload just when it's trimmed at least as far as its
+// line says. Any other checked cue has none, unless the dark state is listed.
 pub spec fn say_which_cues_fit(
   listed: [CueToTrim],
   after: Wiring,
@@ -204,10 +207,13 @@ pub spec fn say_which_cues_fit(
 ) -> Bool {
   every cue in 0..after.cue_count {
     fits = has_no_overloads_in(after, cue)
-    (fits or any line in listed { show.is_named(cue, line.cue) or show.is_named(0, line.cue) })
+    is_checked = after.checked.has(cue)
+    (fits
+        or not is_checked
+        or any line in listed { show.is_named(cue, line.cue) or show.is_named(0, line.cue) })
       and every line in listed {
         if show.is_named(cue, line.cue) {
-          fits == (chosen_percent(show, cue, chosen) <= (line.percent else 0))
+          is_checked and fits == (chosen_percent(show, cue, chosen) <= (line.percent else 0))
         }
       }
   }

@@ -36,15 +36,18 @@ pub spec fn fits_up_to(highest: Int, cue: Int, wiring: Wiring, rig: Rig) -> Bool
   }
 }
 
-// Whether each line is true, and each overloaded cue has one, unless the dark state does.
+// Whether each line is true of a checked cue, and each of those that's overloaded has one, unless
+// the dark state does.
 pub spec fn are_the_cues_to_trim(listed: [CueToTrim], wiring: Wiring, rig: Rig) -> Bool {
   opaque
 
   every line in listed {
-    any cue in 0..wiring.cue_count { line.is_true_of(cue, wiring, rig) }
+    any cue in 0..wiring.cue_count {
+      wiring.checked.has(cue) and line.is_true_of(cue, wiring, rig)
+    }
   }
     and every cue in 0..wiring.cue_count {
-      fits_up_to(100, cue, wiring, rig) or any line in listed {
+      not wiring.checked.has(cue) or fits_up_to(100, cue, wiring, rig) or any line in listed {
         rig.show.is_named(cue, line.cue) or rig.show.is_named(0, line.cue)
       }
     }
@@ -77,13 +80,14 @@ fn Bracket.narrowed(self, at_middle: Overload?) -> Bracket {
   Bracket { ..self, overloads_at: @middle(), overload: at_middle }
 }
 
-// Lists each cue that has an overload, or just the dark state if that has one.
+// Lists each checked cue that has an overload, or just the dark state if that has one.
 pub fn cues_to_trim(wiring: Wiring, rig: Rig) -> List<CueToTrim> {
   proved require wiring.has_draws_of(rig)
   claim are_the_cues_to_trim(result, wiring, rig)
 
   var listed = List<CueToTrim>()
   for cue, bracket in bisect(wiring, rig) {
+    if not wiring.checked.has(cue) { continue }
     overload = bracket.overload else continue
     listed.push(CueToTrim {
       cue: rig.show.cue_name(cue),

@@ -1,6 +1,7 @@
 import random
 import ./model { Model }
-import ./random_rig { protect_some, random_dimmed_rig }
+import ./random_rig { protect_some, random_dimmed_rig, random_range }
+import ./ranges { CueRange }
 import ./sample_rig { cue, lamp, led, sample_rig, sample_venue }
 import ./suggestions
 import ./units { RatedAmps }
@@ -63,20 +64,23 @@ fn modeled_cue(plain: Model, suspects: [(Text, Phase)], look: Int) -> CueToTrim?
 }
 
 // Checks a made-up rig's trims against the model, and returns its verdict.
-fn try_trimming(seed: u32) -> Verdict {
+fn try_trimming(seed: u32, picks_a_range: Bool = false) -> Verdict {
   (made_up, venue) = if seed % 3 == 0 { random_dimmed_rig(seed) } else { random_miswired_rig(seed) }
   var rng = random.new(seed), rig = made_up
   protect_some(edit rng, edit rig)
-  found = judge_with_trims(rig, venue)
-  expect Verdict { ..found, trimming: none } == judge(rig, venue)
+  range = if picks_a_range { random_range(seed, rig) } else { CueRange {} }
+  found = judge_with_trims(rig, venue, range)
+  expect Verdict { ..found, trimming: none } == judge(rig, venue, range)
 
   moved = if found.advice is some(advice) { suggestions.apply(rig, advice.moves) } else { rig }
   suspects = judge(moved, venue).readings
     .filter(reading => reading.amps > reading.limit)
     .map(reading => (reading.part, reading.phase))
+  plain = Model { rig: moved, venue, range }
   var expected = List<CueToTrim>()
   for look in 0..=rig.show.cues.size {
-    expected.push(modeled_cue(Model { rig: moved, venue }, suspects, look) else continue)
+    if not plain.is_checked(look) { continue }
+    expected.push(modeled_cue(plain, suspects, look) else continue)
     if look == 0 { break }
   }
 
@@ -84,7 +88,7 @@ fn try_trimming(seed: u32) -> Verdict {
   trimming = found.trimming else return found
   expect trimming.cues == expected
 
-  after = judge(trims.apply(moved, trimming.trims()), venue)
+  after = judge(trims.apply(moved, trimming.trims()), venue, range)
   expect trimming.then_fits == after.fits
   expect trimming.overloads_left == after.overloads and trimming.drops_left == after.drops
   expect after.overloads.all(left => trimming.trims().all(trim => trim.cue != left.cue))
@@ -94,6 +98,20 @@ fn try_trimming(seed: u32) -> Verdict {
 test "trims agree with the model, and leave what a second check finds" (seed: u32) {
   set_time_limit(120s)
   _ = try_trimming(seed)
+}
+
+test "a range's trims agree with the model too" (seed: u32) {
+  set_time_limit(120s)
+  _ = try_trimming(seed, picks_a_range: true)
+}
+
+test "a range fits once its own cues are trimmed, at the levels that track into them" {
+  var rig = sample_rig([lamp("key", "pd/a1")])
+  rig.show.tracking = true
+  rig.show.cues = [cue("1", ["key"]), cue("2", []), cue("3", [])]
+  found = judge_with_trims(rig, sample_venue(5), CueRange { from: "2", to: "2" })
+  trimming = found.trimming else panic("no trims")
+  expect trimming.trims() == [Trim { cue: "2", percent: 40 }] and trimming.then_fits
 }
 
 test "the made-up rigs need trims of every kind" {

@@ -161,48 +161,52 @@ pub proof fn no_move_does_harm(rig: Rig, venue: Venue, range: CueRange, chosen: 
   }
 }
 
-// Gives `judge`'s verdict, and says how far to trim any cues that its moves leave overloaded.
-pub fn judge_with_trims(rig: Rig, venue: Venue) -> Verdict uses nothing {
+// Gives `judge`'s verdict, and says how far to trim any checked cues that its moves leave
+// overloaded.
+pub fn judge_with_trims(rig: Rig, venue: Venue, range: CueRange = CueRange {}) -> Verdict
+    uses nothing {
   claim if succeeds {
-    identical(result, Verdict { ..judge(rig, venue), trimming: result.trimming })
+    identical(result, Verdict { ..judge(rig, venue, range), trimming: result.trimming })
   }
 
   claim if succeeds {
     moved = result.with_moves_made(rig)
     listed = result.trimming?.cues else []
-    are_the_cues_to_trim(listed, connect(moved, venue), moved)
-      and are_just_enough(listed, moved, venue)
+    are_the_cues_to_trim(listed, connect(moved, venue, range), moved)
+      and are_just_enough(listed, moved, venue, range.span_in(rig.show))
   }
 
   claim if succeeds and result.trimming is some(trimming) {
     trimmed = trims.apply(result.with_moves_made(rig), trimming.trims())
-    trimming.foresees(connect(trimmed, venue), trimmed)
+    trimming.foresees(connect(trimmed, venue, range), trimmed)
   }
 
-  var verdict = judge(rig, venue)
-  verdict.trimming = plan_trims(verdict.with_moves_made(rig), venue)
+  var verdict = judge(rig, venue, range)
+  verdict.trimming = plan_trims(verdict.with_moves_made(rig), venue, range)
   verdict
 }
 
-// Make every move, write in any trims at all, and plug the rig in again. Then the cues that are
-// overloaded are those that the verdict says.
-pub proof fn each_trim_is_just_enough(rig: Rig, venue: Venue, chosen: List<Trim>) {
-  claim if judge_with_trims(rig, venue) returns verdict
+// Make every move, write in any trims at all, and plug the rig in again. Then the checked cues that
+// are overloaded are those that the verdict says.
+pub proof fn each_trim_is_just_enough(rig: Rig, venue: Venue, range: CueRange, chosen: List<Trim>) {
+  claim if judge_with_trims(rig, venue, range) returns verdict
       and trims.apply(verdict.with_moves_made(rig), chosen) returns trimmed
-      and connect(trimmed, venue) returns after {
+      and connect(trimmed, venue, range) returns after {
     say_which_cues_fit(verdict.trimming?.cues else [], after, rig.show, chosen)
   }
 }
 
-fn plan_trims(rig: Rig, venue: Venue) -> Trimming? {
-  claim if succeeds { are_just_enough(result?.cues else [], rig, venue) }
+fn plan_trims(rig: Rig, venue: Venue, range: CueRange) -> Trimming? {
+  claim if succeeds {
+    are_just_enough(result?.cues else [], rig, venue, range.span_in(rig.show))
+  }
 
-  wiring = connect(rig, venue)
+  wiring = connect(rig, venue, range)
   cues = cues_to_trim(wiring, rig)
   proof found_trims_are_just_enough(cues, wiring, rig, venue)
   if cues.is_empty() { return none }
   trimmed = trims.apply(rig, trims_in(cues))
-  after = judge_wiring(connect(trimmed, venue), trimmed, venue.name)
+  after = judge_wiring(connect(trimmed, venue, range), trimmed, venue.name)
   Trimming { cues, then_fits: after.fits, overloads_left: after.overloads, drops_left: after.drops }
 }
 

@@ -167,12 +167,14 @@ pub proof fn found_trims_are_just_enough(
   venue: Venue,
 ) {
   require before.is_of(rig, venue), has_clear_cues(rig), are_the_cues_to_trim(listed, before, rig)
-  claim are_just_enough(listed, rig, venue)
+  claim are_just_enough(listed, rig, venue, before.checked)
 
   prove every chosen: List<Trim> {
     every trimmed: Rig {
       every after: Wiring {
-        if is_trimmed(trimmed, rig, chosen) and after.is_of(trimmed, venue) {
+        if is_trimmed(trimmed, rig, chosen)
+            and after.is_of(trimmed, venue)
+            and after.checked == before.checked {
           say_which_cues_fit(listed, after, rig.show, chosen)
         }
       }
