@@ -4,6 +4,7 @@ import io
 import json { Json }
 import system
 import ./power/paperwork { Rig, Venue }
+import ./power/ranges { CueRange }
 import ./power/verdict { judge, judge_with_trims }
 import ./report
 
@@ -12,12 +13,16 @@ import ./report
 data Options {
   rig: cli.File,
   venue: cli.File,
-  all: Bool,   // list the load on every part
-  json: Bool,  // print the whole verdict as JSON
-  trim: Bool,  // say how far to trim each cue that moves can't cure
+  all: Bool,    // list the load on every part
+  json: Bool,   // print the whole verdict as JSON
+  trim: Bool,   // say how far to trim each cue that moves can't cure
+  from: Text?,  // check from this cue on
+  to: Text?,    // check up to and including this cue
 }
 
-Options is cli.Cli { rig as "RIG", venue as "VENUE" }
+Options is cli.Cli {
+  rig as "RIG", venue as "VENUE", from as "--from CUE", to as "--to CUE"
+}
 
 data NoVerdict { message: Text }
 
@@ -30,7 +35,12 @@ fn read<T: Json + Owned>(file: cli.File, role: Str) -> T {
 fn run(options: Options) -> Bool {
   rig = read<Rig>(options.rig, "rig")
   venue = read<Venue>(options.venue, "venue")
-  found = (if options.trim { judge_with_trims(rig, venue) } else { judge(rig, venue) }) catch e {
+  range = CueRange { from: options.from, to: options.to }
+  found = (if options.trim {
+    judge_with_trims(rig, venue, range)
+  } else {
+    judge(rig, venue, range)
+  }) catch e {
     fail NoVerdict { message: "{e}" }
   }
 

@@ -466,11 +466,15 @@ test "--trim adds nothing if the rig fits, or the moves cure it" with scenarios 
   })
 }
 
-// What --trim prints at the Town Hall, with a breaker of this many amps.
-fn trim_at_hall(rig: Rig, breaker: Int, flags: Str = "") -> Text {
+// Runs the command at the Town Hall, with a breaker of this many amps.
+fn run_at_hall(rig: Rig, breaker: Int, flags: Str) -> CommandResult {
   write_file("changed", json.encode(rig))
   write_file("small", town_hall.replace("40", "{breaker}"))
-  ran = run_command("changed small --trim {flags}")
+  run_command("changed small {flags}")
+}
+
+fn trim_at_hall(rig: Rig, breaker: Int, flags: Str = "") -> Text {
+  ran = run_at_hall(rig, breaker, "--trim {flags}")
   expect ran.exit_code == 1
   ran.stdout
 }
@@ -567,7 +571,7 @@ test "a protected channel can leave a cue that no trim cures" with scenarios {
   })
 }
 
-test "a tracking show's trims are each for their own cue only" with scenarios {
+fn tempest_with_tracking() -> Rig {
   var rig = json.decode_strict<Rig>(example_rig)
   rig.show.tracking = true
   rig.show.cues = [
@@ -576,6 +580,11 @@ test "a tracking show's trims are each for their own cue only" with scenarios {
     cue("hold", []),
     Cue { name: "dusk", levels: Map.of_pairs([("2", 0), ("3", 0)]) },
   ]
+  rig
+}
+
+test "a tracking show's trims are each for their own cue only" with scenarios {
+  var rig = tempest_with_tracking()
   expected = """
 
     Cues to trim with every move made
@@ -630,5 +639,139 @@ test "voltage drop doesn't change the trims, but what's left of it is listed" wi
 
     rig.cables[1].length = 105
     expect trim_at_hall(rig, 20).ends_with("{trims_for_20_amps}\nAfter trimming, the rig fits.\n")
+  })
+}
+
+test "a range fits if the overload is outside it, and both its ends are named" with scenarios {
+  with_examples(() => {
+    expect run_command(`rig hall --to "2 island"`)
+      == CommandResult { stdout: "The Tempest at Town Hall, cues 1 storm to 2 island: FITS\n" }
+
+    printed = json.parse(run_command(`rig hall --to "2 island" --json`).stdout)
+    expect json.encode(printed.at("range").tree()) == `{"from":"1 storm","to":"2 island"}`
+    expect not run_command("rig hall --json").stdout.contains("range")
+  })
+}
+
+test "a range of the whole show changes only the first line" with scenarios {
+  with_examples(() => {
+    rest = run_command("rig hall").stdout.trim_prefix("The Tempest at Town Hall: DOES NOT FIT\n")
+    expect run_command(`rig hall --from "1 storm"`) == CommandResult {
+      exit_code: 1,
+      stdout: "The Tempest at Town Hall, cues 1 storm to 3 masque: DOES NOT FIT\n{rest}",
+    }
+  })
+}
+
+test "a range has its own worst cues and trims" with scenarios {
+  expected = """
+    The Tempest at Town Hall, cues 2 island to 3 masque: DOES NOT FIT
+
+    Overloads
+      Part            Phase    Amps   Limit  Worst cue  Limited by
+      company switch  A      19.990  16.000  3 masque   20 A breaker at 80%
+      company switch  B      19.990  16.000  3 masque   20 A breaker at 80%
+
+    No safe move was found that would help.
+
+    Cues to trim
+      2 island: trim to 70%, for company switch phase B
+      3 masque: trim to 52%, for company switch phase A
+
+    After trimming, the rig fits.
+
+    """
+  with_examples(() => {
+    expect run_at_hall(tempest_with_front_moved(), 20, `--from "2 island" --trim`)
+      == CommandResult { exit_code: 1, stdout: expected }
+  })
+}
+
+// The report's rows for a part, with one space between their words.
+fn rows_for(part: Str, printed: Str) -> List<Text> {
+  printed.lines()
+    .filter_map(line => line.strip_prefix("  {part} "))
+    .map(row => row.words().list().join(" "))
+}
+
+test "levels track into a range, and a fixture that's lit outside it isn't unlit" with scenarios {
+  with_examples(() => {
+    ran = run_at_hall(tempest_with_tracking(), 40, "--from dusk --all")
+    expect ran.exit_code == 0
+    expect ran.stdout.starts_with(
+      "The Tempest at Town Hall, cues dusk to dusk: FITS\n\nAll loads\n"
+    )
+    expect rows_for("company switch", ran.stdout) == [
+      "A 20.971 32.000 dusk 40 A breaker at 80%",
+      "B 7.359 32.000 dusk 40 A breaker at 80%",
+      "C 12.764 32.000 dusk 40 A breaker at 80%",
+    ]
+    expect rows_for("hazer", ran.stdout) == ["C 7.500 15.000 (dark) 15 A edison connector"]
+  })
+}
+
+test "a drop is listed only if it's in the range" with scenarios {
+  var rig = json.decode_strict<Rig>(example_rig)
+  rig.cables[1].length = 105
+  expected = """
+    The Tempest at Town Hall, cues 3 masque to 3 masque: DOES NOT FIT
+
+    Voltage drop
+      front 1: loses 5.40% in cue 3 masque, and the limit is 5.00%
+      front 2: loses 5.40% in cue 3 masque, and the limit is 5.00%
+
+    """
+  with_examples(() => {
+    expect run_at_hall(rig, 100, `--to "2 island"`).exit_code == 0
+    expect run_at_hall(rig, 100, `--from "3 masque" --to "3 masque"`)
+      == CommandResult { exit_code: 1, stdout: expected }
+  })
+}
+
+test "the dark state is checked along with any range" with scenarios {
+  rig = json.decode_strict<Rig>(example_rig)
+  with_examples(() => {
+    ran = run_at_hall(rig, 9, `--from "2 island" --to "2 island" --trim`)
+    sections = ran.stdout.split_text("\n\n").map(section => "{section}")
+    expect sections[1].lines().size == 4
+    expect rows_for("company switch", sections[1]) == [
+      "A 27.480 7.200 2 island 9 A breaker at 80%",
+      "C 12.764 7.200 2 island 9 A breaker at 80%",
+    ]
+    expect sections.has("Cues to trim\n  (dark): no trim is enough for company switch phase C")
+  })
+}
+
+test "a range that's unknown or backward exits with 2" with scenarios {
+  with_examples(() => {
+    expect run_command(`rig hall --from "4 bows"`)
+      == refused(`"4 bows": the show has no such cue to start or end a range`)
+    expect run_command(`rig hall --to "(dark)"`)
+      == refused(`"(dark)": the show has no such cue to start or end a range`)
+    expect run_command(`rig hall --from "3 masque" --to "1 storm"`)
+      == refused(`"3 masque": this cue starts the range, but comes after "1 storm", which ends it`)
+  })
+}
+
+test "a mistake in a cue outside the range is still refused" with scenarios {
+  var rig = json.decode_strict<Rig>(example_rig)
+  rig.show.cues[2].levels["9"] = 100
+  flags = each("", `--to "1 storm"`)
+  with_examples(() => {
+    expect run_at_hall(rig, 40, flags)
+      == refused(`"3 masque": this cue sets channel "9", which no fixture has`)
+  })
+}
+
+// The far dimmer would take the front lights past the limit in "2 island", where they're within it.
+test "no move gives a range a drop that the show has only outside it" with scenarios {
+  with_examples(() => {
+    write_file("changed", json.encode(tempest_with_far_dimmer()))
+    write_file("small", hall_with_two_sockets.replace("40", "34"))
+    expect run_command("changed small").stdout.contains("Move front run from distro/1 to far/1")
+
+    ran = run_command(`changed small --from "2 island" --to "2 island"`)
+    expect ran.exit_code == 1
+      and ran.stdout.ends_with("\nNo safe move was found that would help.\n")
   })
 }

@@ -9,10 +9,9 @@ import ./power/trim_search { CueToTrim }
 import ./power/verdict { Advice, Drop, Trimming, Verdict }
 
 pub fn text(verdict: Verdict, show: Show, lists_every_load: Bool) -> Text {
-  outcome = if verdict.fits { "FITS" } else { "DOES NOT FIT" }
   faults = verdict.faults.map(fault => "{fault.part}: {fault.flaw}")
 
-  var report = printf.replace_control_chars("{verdict.rig} at {verdict.venue}: {outcome}") + "\n"
+  var report = printf.replace_control_chars(headline(verdict)) + "\n"
   report += section("Overloads", load_table(verdict.overloads))
   report += section("Connections", faults)
   report += section("Voltage drop", verdict.drops.map(drop_line))
@@ -32,6 +31,12 @@ pub fn text(verdict: Verdict, show: Show, lists_every_load: Bool) -> Text {
   if lists_every_load { report += section("All loads", load_table(verdict.readings)) }
 
   report
+}
+
+fn headline(verdict: Verdict) -> Text {
+  outcome = if verdict.fits { "FITS" } else { "DOES NOT FIT" }
+  range: Text = if verdict.range is some(ends) { ", cues {ends.from} to {ends.to}" } else { "" }
+  "{verdict.rig} at {verdict.venue}{range}: {outcome}"
 }
 
 fn advice_sections(found: Advice?) -> Text {

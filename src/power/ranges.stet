@@ -11,6 +11,12 @@ pub data Span { first: Size, last: Size }
 // The dark state is checked along with any range.
 pub fn Span.has(self, cue: Int) -> Bool { cue == 0 or @first <= cue <= @last }
 
+pub data Ends { from: Text, to: Text }
+
+pub fn Span.ends(self, show: Show) -> Ends {
+  Ends { from: show.cue_name(@first), to: show.cue_name(@last) }
+}
+
 // Given an amount for each cue of the show, returns the first checked cue that has the most.
 pub fn Span.worst_cue<T: Ordered + Plain>(self, amounts: [T]) -> Size {
   offset = amounts[@first..@last + 1].find_max_by(amount => amount) else return 0

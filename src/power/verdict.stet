@@ -7,7 +7,7 @@ import ./lemmas/rewritten { found_trims_are_just_enough }
 import ./loads { PartLoad, add_upstream, is_total }
 import ./paperwork { Rig, Venue }
 import ./phase { Phase }
-import ./ranges { CueRange }
+import ./ranges { CueRange, Ends }
 import ./readings { Reading, are_the_loads, are_the_overloads, has_no_overloads, is_within_ratings }
 import ./safety {
   are_among, are_just_enough, are_safe, go_to_live_sockets, is_no_worse, keep_their_channels,
@@ -55,7 +55,8 @@ fn trims_in(cues: [CueToTrim]) -> List<Trim> { cues.filter_map(cue => cue.trim()
 pub data Verdict {
   rig: Text,
   venue: Text,
-  fits: Bool,  // There are no overloads, faults or drops.
+  range: Ends? = none,  // This is none if neither end was asked for.
+  fits: Bool,           // There are no overloads, faults or drops.
   overloads: List<Reading>,
   faults: List<Fault>,
   drops: List<Drop>,
@@ -145,6 +146,7 @@ pub fn judge(rig: Rig, venue: Venue, range: CueRange = CueRange {}) -> Verdict u
 
   wiring = connect(rig, venue, range)
   var verdict = judge_wiring(wiring, rig, venue.name)
+  if range != (CueRange {}) { verdict.range = wiring.checked.ends(rig.show) }
   if not verdict.overloads.is_empty() { verdict.advice = advise(wiring, rig, venue, range) }
 
   verdict
