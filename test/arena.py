@@ -143,3 +143,16 @@ assert verdict["trimming"]["cues"] == [expected_trim(cue, channels_by_phase, lim
 extra = seconds - plain_seconds
 assert extra < MAX_TRIM_CPU_SECONDS, f"the trims took {extra:.0f} s more"
 print(f"trimming {CUES} cues took {extra:.1f} s more")
+
+# The moves for one act cure it, and make no overload worse in the rest of the show.
+rig = make_rig()
+act = rig["show"]["cues"][CUES // 3:CUES // 2]
+ends = {"from": act[0]["name"], "to": act[-1]["name"]}
+code, verdict = judge(rig, "--from", ends["from"], "--to", ends["to"])
+assert code == 1 and verdict["range"] == ends and verdict["advice"]["then_fits"]
+check_supply({**rig, "show": {"cues": act}}, verdict)
+
+before = {(r["part"], r["phase"]): r["amps"] for r in judge(rig)[1]["overloads"]}
+moved = make_moves(rig, verdict)
+assert all(r["amps"] <= before[r["part"], r["phase"]] for r in judge(rig)[1]["overloads"])
+print(f"{len(act)} cues fit after moving {len(moved)} plugs")
