@@ -4,7 +4,7 @@ import ./cues { Show }
 import ./loads { load }
 import ./paperwork { Fixture, Rig, Venue }
 import ./phase { Phase }
-import ./ranges { Span }
+import ./ranges { CueRange }
 import ./ratings { Tables }
 import ./readings { has_no_overloads_in }
 import ./suggestions { Suggestion, is_replugged }
@@ -181,16 +181,14 @@ pub spec fn patch_no_wrong_channel(
 }
 
 // Whichever trims the crew writes in, these lines say which checked cues are then overloaded.
-pub spec fn are_just_enough(listed: [CueToTrim], rig: Rig, venue: Venue, checked: Span) -> Bool {
+pub spec fn are_just_enough(listed: [CueToTrim], rig: Rig, venue: Venue, range: CueRange) -> Bool {
   opaque
 
   every chosen: List<Trim> {
     every trimmed: Rig {
       every after: Wiring {
-        if is_trimmed(trimmed, rig, chosen)
-            and after.is_of(trimmed, venue)
-            and after.checked == checked {
-          say_which_cues_fit(listed, after, rig.show, chosen)
+        if is_trimmed(trimmed, rig, chosen) and after.is_of(trimmed, venue) {
+          say_which_cues_fit(listed, after, rig.show, range, chosen)
         }
       }
     }
@@ -203,11 +201,12 @@ pub spec fn say_which_cues_fit(
   listed: [CueToTrim],
   after: Wiring,
   show: Show,
+  range: CueRange,
   chosen: [Trim],
 ) -> Bool {
   every cue in 0..after.cue_count {
     fits = has_no_overloads_in(after, cue)
-    is_checked = after.checked.has(cue)
+    is_checked = range.covers(cue, show)
     (fits
         or not is_checked
         or any line in listed { show.is_named(cue, line.cue) or show.is_named(0, line.cue) })

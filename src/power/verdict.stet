@@ -3,12 +3,15 @@ import json { Json }
 import ./connections { Fault, are_the_faults, has_no_faults }
 import ./lemmas/choices { planned_moves_are_safe }
 import ./lemmas/repatched { planned_moves_keep_their_channels }
+import ./lemmas/replugged { a_name_picks_one_part }
 import ./lemmas/rewritten { found_trims_are_just_enough }
-import ./loads { PartLoad, add_upstream, is_total }
+import ./loads { PartLoad, add_upstream, is_total, load }
 import ./paperwork { Rig, Venue }
 import ./phase { Phase }
 import ./ranges { CueRange, Ends }
-import ./readings { Reading, are_the_loads, are_the_overloads, has_no_overloads, is_within_ratings }
+import ./readings {
+  Reading, are_the_loads, are_the_overloads, has_no_overloads, is_overloaded_in, is_within_ratings,
+}
 import ./safety {
   are_among, are_just_enough, are_safe, go_to_live_sockets, is_no_worse, keep_their_channels,
   keep_their_dimming, say_which_cues_fit,
@@ -122,6 +125,10 @@ pub fn judge(rig: Rig, venue: Venue, range: CueRange = CueRange {}) -> Verdict u
 
   claim if succeeds { rig.tables.has_filament_curves() }
   claim if succeeds { protects_real_channels(rig) }
+  claim if succeeds {
+    range.suits(rig.show) and connect(rig, venue, range).checked.is_of(range, rig.show)
+  }
+
   claim if succeeds { result.is_right(connect(rig, venue, range), rig) }
   claim if succeeds and result.advice is some(advice) {
     foresees(
@@ -163,6 +170,33 @@ pub proof fn no_move_does_harm(rig: Rig, venue: Venue, range: CueRange, chosen: 
   }
 }
 
+// Play the whole show, and take any cue in the range. Then the range's verdict lists each overload
+// in that cue, at no less than its load there.
+pub proof fn no_range_hides_an_overload(
+  rig: Rig,
+  venue: Venue,
+  range: CueRange,
+  cue: Size,
+  part: PartId,
+  phase: Phase,
+) {
+  require cue <= rig.show.cues.size, range.covers(cue, rig.show)
+  claim if judge(rig, venue, range) returns verdict
+      and connect(rig, venue) returns whole
+      and is_overloaded_in(whole, part, phase, cue) {
+    not verdict.fits and any listed in verdict.overloads {
+      listed.part == whole.tree.parts[part].name
+        and listed.phase == phase
+        and listed.amps.units >= load(whole.tree, whole.draws, part, phase, cue)
+    }
+  }
+
+  if connect(rig, venue, range) returns wiring and connect(rig, venue) returns whole {
+    prove wiring.tree == whole.tree and wiring.draws == whole.draws
+    a_name_picks_one_part(wiring, rig, venue)
+  }
+}
+
 // Gives `judge`'s verdict, and says how far to trim any checked cues that its moves leave
 // overloaded.
 pub fn judge_with_trims(rig: Rig, venue: Venue, range: CueRange = CueRange {}) -> Verdict
@@ -175,7 +209,7 @@ pub fn judge_with_trims(rig: Rig, venue: Venue, range: CueRange = CueRange {}) -
     moved = result.with_moves_made(rig)
     listed = result.trimming?.cues else []
     are_the_cues_to_trim(listed, connect(moved, venue, range), moved)
-      and are_just_enough(listed, moved, venue, range.span_in(rig.show))
+      and are_just_enough(listed, moved, venue, range)
   }
 
   claim if succeeds and result.trimming is some(trimming) {
@@ -194,18 +228,16 @@ pub proof fn each_trim_is_just_enough(rig: Rig, venue: Venue, range: CueRange, c
   claim if judge_with_trims(rig, venue, range) returns verdict
       and trims.apply(verdict.with_moves_made(rig), chosen) returns trimmed
       and connect(trimmed, venue, range) returns after {
-    say_which_cues_fit(verdict.trimming?.cues else [], after, rig.show, chosen)
+    say_which_cues_fit(verdict.trimming?.cues else [], after, rig.show, range, chosen)
   }
 }
 
 fn plan_trims(rig: Rig, venue: Venue, range: CueRange) -> Trimming? {
-  claim if succeeds {
-    are_just_enough(result?.cues else [], rig, venue, range.span_in(rig.show))
-  }
+  claim if succeeds { are_just_enough(result?.cues else [], rig, venue, range) }
 
   wiring = connect(rig, venue, range)
   cues = cues_to_trim(wiring, rig)
-  proof found_trims_are_just_enough(cues, wiring, rig, venue)
+  proof found_trims_are_just_enough(cues, wiring, rig, venue, range)
   if cues.is_empty() { return none }
   trimmed = trims.apply(rig, trims_in(cues))
   after = judge_wiring(connect(trimmed, venue, range), trimmed, venue.name)

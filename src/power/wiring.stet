@@ -114,6 +114,9 @@ pub fn connect(rig: Rig, venue: Venue, range: CueRange = CueRange {}) -> Wiring 
   claim if succeeds { result.is_of(rig, venue) and has_clear_cues(rig) }
   claim if succeeds { rig.tables.has_filament_curves() }
   claim if succeeds { protects_real_channels(rig) }
+  claim if succeeds {
+    range.suits(rig.show) and result.checked.is_of(range, rig.show)
+  }
 
   check_cues(rig)
   check_protected(rig)

@@ -4,6 +4,7 @@ import ../loads { load }
 import ../looks { Look }
 import ../paperwork { Rig, Venue }
 import ../phase { Phase }
+import ../ranges { CueRange }
 import ../readings { has_no_overloads_in, is_overloaded_in }
 import ../safety { are_just_enough, say_which_cues_fit }
 import ../tree { PartId }
@@ -165,17 +166,17 @@ pub proof fn found_trims_are_just_enough(
   before: Wiring,
   rig: Rig,
   venue: Venue,
+  range: CueRange,
 ) {
   require before.is_of(rig, venue), has_clear_cues(rig), are_the_cues_to_trim(listed, before, rig)
-  claim are_just_enough(listed, rig, venue, before.checked)
+  require before.checked.is_of(range, rig.show)
+  claim are_just_enough(listed, rig, venue, range)
 
   prove every chosen: List<Trim> {
     every trimmed: Rig {
       every after: Wiring {
-        if is_trimmed(trimmed, rig, chosen)
-            and after.is_of(trimmed, venue)
-            and after.checked == before.checked {
-          say_which_cues_fit(listed, after, rig.show, chosen)
+        if is_trimmed(trimmed, rig, chosen) and after.is_of(trimmed, venue) {
+          say_which_cues_fit(listed, after, rig.show, range, chosen)
         }
       }
     }
