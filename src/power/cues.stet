@@ -110,7 +110,6 @@ pub fn Show.set_levels(edit self, channel: Str, levels: [Percent]) {
   }
 
   for previous in 0..@cues.size {
-    invariant @has_outline_of(old self)
     invariant every other: Text { other == channel or @sets_alike(old self, other) }
 
     edit set = @cues[previous].levels

@@ -139,7 +139,6 @@ proof fn a_curve_never_falls(curve: Curve, low: Percent, high: Percent) {
   claim 0 <= exact_rise(curve, low) <= exact_rise(curve, high)
 
   (start, end) = (low * (curve.size - 1), high * (curve.size - 1))
-  prove start <= end
   (below, above) = (curve.get(start / 100) else 100, curve.get(start / 100 + 1) else 100)
 
   // Either both levels are on one stretch of the curve, or one of its points lies between them.

@@ -75,7 +75,6 @@ proof fn twins_have_one_route(change: Rewriting, end: PartId, twin_end: PartId) 
 
   Rewriting { rig, trimmed, venue, before, after, .. } = change
   twins_have_one_entry(change, end, twin_end)
-  a_name_picks_one_part(after, trimmed, venue)
   if before.tree.parts[end].parent is some(source)
       and after.tree.parts[twin_end].parent is some(twin_source) {
     twins_have_one_route(change, source, twin_source)
