@@ -73,6 +73,28 @@ After trimming, the rig fits.
   has `cue`, `percent` (left out if there's no trim), `part` and `phase`.
 - If no cue is listed, nothing is added. The exit code is always about the rig as it was given.
 
+## Check a range of cues
+
+`--from CUE` and `--to CUE` name the first and last cue to check, in show order. Both are included, and
+one that's left out is the show's own first or last.
+
+    tmp/main examples/rig.json examples/town-hall.json --to "2 island"
+
+```text
+The Tempest at Town Hall, cues 1 storm to 2 island: FITS
+```
+
+- The verdict and the exit code are about the range and the dark state. So are the overloads, the drops,
+  "All loads", the worst cues, the cues to trim, and what's said to fit or be left after moves or trims.
+- Each cue has the levels that it has when the whole show is played, including those that track in.
+- Moves are suggested only for the overloads that are listed, and never create or worsen an overload in
+  any cue of the show. They may add to a drop that's already past the limit outside the range, which
+  isn't listed. So check the whole show before it's played.
+- Bad connections, "Never lit" and refusals of paperwork are as for the whole show.
+- A name that isn't one of the show's cues is refused, `(dark)` included. So is a `--from` that comes after
+  `--to`.
+- With either option, the JSON gains `range`, with both `from` and `to`.
+
 ## Call it
 
 The library is src/power/, and does no input or output. From a module in src/:
@@ -97,6 +119,9 @@ the fixture type at fault.
 `judge_with_trims` returns the same verdict with its `trimming`. `trims.apply(rig, chosen)` writes any
 list of `Trim { cue, percent }` into the rig's cues, ready to be judged again. So with every move and
 trim made, the rig is `trims.apply(verdict.with_moves_made(rig), trimming.trims())`.
+
+Both take a range as a third argument, as in `judge(rig, venue, CueRange { to: "2 island" })`.
+`CueRange` is in power/ranges.
 
 ## The paperwork
 
@@ -147,8 +172,12 @@ own, and each `from` names a supply, a cable, or an outlet as `BOX/OUTLET`.
 
 ## What's proved, and what's only tested
 
-Proved of every verdict that `judge` returns, for any rig and venue:
+Proved of every verdict that `judge` returns, for any rig, venue and range:
 
+- **It checks just the dark state and the cues in the range,** or every cue if there's no range. Each has
+  the levels that it has when the whole show is played. There's no verdict if an end of the range is
+  unknown, or they're out of order. What's said below of fitting, overloads, drops, worst cues and cues to
+  trim is about the checked cues, unless it names the whole show.
 - **It's about the crew's own rig.** Each part in the paperwork is there once, hangs on its `from`, and
   has its own phases, voltage, connectors, dimmer mark and reduced ratings. So there's no verdict if two
   parts share a name, a `from` is unknown or a feed loops. Nor is there if two cues share a name, or a
@@ -157,7 +186,7 @@ Proved of every verdict that `judge` returns, for any rig and venue:
   else. Each fixture follows its own channel's levels, with or without tracking. In no cue is it counted
   for less than it draws while dark, which isn't 0 if it has idle watts.
 - **A rig fits just when** it has no overload, no bad connection and no fixture that loses too much
-  voltage, in any cue.
+  voltage, in any checked cue.
 - **Every overload is reported:** each part and phase that carries more than any of its ratings, with
   its weakest rating and its worst cue. Nothing else is called an overload. The list of all loads is
   as complete and as exact.
@@ -170,10 +199,10 @@ Proved of every verdict that `judge` returns, for any rig and venue:
 - **No rig gets a verdict if a fixture type has `lamp_volts` and no `curve`.** That check refuses no
   other rig.
 - **No suggested move creates an overload or makes one worse.** Make any of the moves, and if the rig
-  can still be judged, then in every cue each part is within its ratings or carries no more than it did.
-  A cable or a fixture that moves to other phases takes its own load along. Nothing that was replugged
-  shares a dimmer with a fixture that it doesn't feed. This takes it that the crew makes each move's
-  patches.
+  can still be judged, then in every cue of the whole show each part is within its ratings or carries no
+  more than it did. A cable or a fixture that moves to other phases takes its own load along. Nothing that
+  was replugged shares a dimmer with a fixture that it doesn't feed. This takes it that the crew makes
+  each move's patches.
 - **The patches keep each fixture on its own channel.** Make any of the moves, and if the rig can still
   be judged, then each dimmer that newly feeds a fixture has a patch among them. Each of their patches
   has the channel of every fixture on its dimmer, or none if they have none.
@@ -183,19 +212,19 @@ Proved of every verdict that `judge` returns, for any rig and venue:
 - **The advice is right about the rig with every move made:** whether it fits, which overloads are
   left, and which fixtures still lose too much voltage, with the worst cue and the loss of each.
 
-Proved of trims, for any rig and venue:
+Proved of trims, for any rig, venue and range:
 
 - **Asking for trims changes nothing else in the verdict.**
 - **Each trim is just enough.** Make every move and write in any trims at all, and if the rig can still
   be judged, then a listed cue has no overload just when it's trimmed to its percent or lower. One with
-  no percent is overloaded however it's trimmed. A cue that isn't listed has no overload, unless `(dark)`
-  is listed.
+  no percent is overloaded however it's trimmed. A checked cue that isn't listed has no overload, unless
+  `(dark)` is listed. Only checked cues are listed.
 - **The part and phase that a line names are overloaded** at one percent more, or at 1% if there's no
   trim.
 - **Writing trims in gives each trimmed cue exactly its trimmed levels,** and changes no level in any
-  other cue, tracking or not. It never raises a level, puts out a lit channel or changes a protected one.
-  The cues' names and order, the tracking and the rest of the rig stay as they were. It's refused only
-  for a cue that the show lacks, or that's trimmed twice.
+  other cue of the whole show, tracking or not. It never raises a level, puts out a lit channel or changes
+  a protected one. The cues' names and order, the tracking and the rest of the rig stay as they were. It's
+  refused only for a cue that the show lacks, or that's trimmed twice.
 - **What's said to be left is right about the rig with every move and trim made:** whether it fits, which
   overloads are left, and which fixtures still lose too much voltage.
 
@@ -213,6 +242,7 @@ Only tested:
 - That moves are found, help, and say what they ease and whether they stay at their box. That they go to
   free sockets, take no fixture past the limit for voltage drop, and pass over a dimmer that has a second
   socket or an empty cable.
+- That moves are only for the overloads in the range, and the names in the verdict's `range`.
 - That a move has no patch that it doesn't need, and the order of its patches.
 - That the cues to trim are in show order, each once, that `(dark)` is listed alone, and that the part
   and phase that are named come first in "All loads".
@@ -222,7 +252,7 @@ Only tested:
 The tests compare verdicts, trims and every choice of suggested moves with a plain model on made-up rigs.
 Those have dimmers, curves, filaments, three-phase fixtures and every kind of bad connection.
 test/arena.py runs the built command on 1,000 fixtures and 500 cues, which takes it about a second.
-Trimming all 500 takes under a second more.
+Trimming all 500 takes under a second more. A range takes about as long as the whole show.
 test/daisy_chains.py runs it on two overloaded chains of 300 fixtures, which takes a few. The search for
 moves tries every pair of circuits, so an overloaded rig of 4,000 circuits takes about half a minute.
 One overloaded chain of 1,000 fixtures in 500 cues takes about a minute.
