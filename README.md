@@ -188,8 +188,8 @@ Proved of every verdict that `judge` returns, for any rig, venue and range:
 - **A rig fits just when** it has no overload, no bad connection and no fixture that loses too much
   voltage, in any checked cue.
 - **Every overload is reported:** each part and phase that carries more than any of its ratings, with
-  its weakest rating and its worst cue. Nothing else is called an overload. The list of all loads is
-  as complete and as exact.
+  its weakest rating and its worst cue. Nothing else is called an overload. "All loads" gives the
+  same for every part and phase that carries current.
 - **Every part with a bad connection is named:** a plug that doesn't fit its socket or its number of
   phases, too many plugs, a phase that doesn't reach it, or the wrong voltage before any drop. Each
   listed fault is real.
@@ -198,27 +198,30 @@ Proved of every verdict that `judge` returns, for any rig, venue and range:
   only one having a channel. That check refuses no other rig.
 - **No rig gets a verdict if a fixture type has `lamp_volts` and no `curve`.** That check refuses no
   other rig.
-- **No suggested move creates an overload or makes one worse.** Make any of the moves, and if the rig
-  can still be judged, then in every cue of the whole show each part is within its ratings or carries no
-  more than it did. A cable or a fixture that moves to other phases takes its own load along. Nothing that
-  was replugged shares a dimmer with a fixture that it doesn't feed. This takes it that the crew makes
-  each move's patches.
-- **The patches keep each fixture on its own channel.** Make any of the moves, and if the rig can still
-  be judged, then each dimmer that newly feeds a fixture has a patch among them. Each of their patches
-  has the channel of every fixture on its dimmer, or none if they have none.
+
+Proved of the suggested moves, whichever of them the crew makes. These assume that the crew follows each
+move's patches, and that the rig can still be judged afterward, which is only tested.
+
+- **No move creates an overload or makes one worse.** In every cue of the whole show, each part is within
+  its ratings, or carries no more than it did. A cable or a fixture that changes phase may take an
+  overload of its own along.
+- **A dimmed circuit moves only to a dimmer,** which feeds no fixture outside that circuit. A circuit on
+  plain power moves only to plain power.
+- **The patches keep each fixture on its own channel.** Each dimmer that newly feeds a fixture has a
+  patch. Each patch has the channel of the fixtures on its dimmer, or none if they have none.
 - **No move puts a plug behind a listed bad connection** that it wasn't behind already, or on a phase
   that doesn't reach its new socket. Each move names the socket that the plug is really in.
-- **A dimmed circuit moves only to a dimmer,** and a circuit on plain power only to plain power.
 - **The advice is right about the rig with every move made:** whether it fits, which overloads are
   left, and which fixtures still lose too much voltage, with the worst cue and the loss of each.
 
-Proved of trims, for any rig, venue and range:
+Proved of trims, for any rig, venue and range. The cues to trim are for the rig with every move made. As
+with moves, it's only tested that the rig can still be judged after any choice of trims.
 
 - **Asking for trims changes nothing else in the verdict.**
-- **Each trim is just enough.** Make every move and write in any trims at all, and if the rig can still
-  be judged, then a listed cue has no overload just when it's trimmed to its percent or lower. One with
-  no percent is overloaded however it's trimmed. A checked cue that isn't listed has no overload, unless
-  `(dark)` is listed. Only checked cues are listed.
+- **Each trim is just enough.** A listed cue has no overload at its percent or lower, and has one at any
+  higher percent, however the other cues are trimmed. One with no percent is overloaded however it's
+  trimmed.
+- **Every checked cue that's overloaded is listed,** unless `(dark)` is. No other cue is listed.
 - **The part and phase that a line names are overloaded** at one percent more, or at 1% if there's no
   trim.
 - **Writing trims in gives each trimmed cue exactly its trimmed levels,** and changes no level in any
@@ -228,14 +231,20 @@ Proved of trims, for any rig, venue and range:
 - **What's said to be left is right about the rig with every move and trim made:** whether it fits, which
   overloads are left, and which fixtures still lose too much voltage.
 
-The proofs stop at the formulas. They show that the code follows the formulas for current, derating and
-voltage drop, and not that those match a real lamp or cable. Beyond that, a fixture without `lamp_volts`
-is proved to get enough current for its idle watts, and at full for all of them. The proofs also say
-nothing of a call that panics, as one would if a sum overflowed, which is checked at run time.
+Where the proofs stop:
+
+- **They trust the paperwork's dimmer marks.** An outlet that isn't marked `dimmer` counts as plain power,
+  so a move to or from it gets no patch and no dimmer of its own. A fixture there is still counted at its
+  channel's level, even a filament that would burn at full.
+- **They trust the formulas** for current, derating and voltage drop. The code is proved to follow them,
+  but they may not match a real lamp or cable. A fixture without `lamp_volts` is also proved to be counted
+  for at least its idle watts, and at full for all of its watts.
+- **They say nothing of a call that panics,** as one would if a sum overflowed.
 
 Only tested:
 
-- Reading the JSON, and refusing unknown or repeated fields and numbers that are out of range.
+- Reading the command's options and the JSON, and refusing unknown or repeated fields and numbers that are
+  out of range.
 - That sound paperwork gets a verdict, before or after any moves or trims, and what a refusal names.
 - That each of a part's faults is listed when it has several, that the first of two cues that tie is
   named, the words under "Limited by", and the fixtures that are never lit.
@@ -254,5 +263,5 @@ Those have dimmers, curves, filaments, three-phase fixtures and every kind of ba
 test/arena.py runs the built command on 1,000 fixtures and 500 cues, which takes it about a second.
 Trimming all 500 takes under a second more. A range takes about as long as the whole show.
 test/daisy_chains.py runs it on two overloaded chains of 300 fixtures, which takes a few. The search for
-moves tries every pair of circuits, so an overloaded rig of 4,000 circuits takes about half a minute.
-One overloaded chain of 1,000 fixtures in 500 cues takes about a minute.
+moves tries every pair of circuits in every overloaded cue, so 4,000 circuits in 500 cues, or 2,000 in
+1,500, can take a minute or two. One overloaded chain of 1,000 fixtures in 500 cues takes about a minute.
