@@ -775,3 +775,26 @@ test "no move gives a range a drop that the show has only outside it" with scena
       and ran.stdout.ends_with("\nNo safe move was found that would help.\n")
   })
 }
+
+test "a blank channel is refused, even if a cue sets it" with scenarios {
+  var rig = json.decode_strict<Rig>(example_rig)
+  blank: Text = each("", " ")
+  rig.fixtures[1].channel = blank
+  if each(false, true) { rig.show.cues[2].levels[blank] = 100 }
+  with_examples(() => {
+    expect run_at_hall(rig, 40, "")
+      == refused(`"front 2": its channel is blank, so name one, or leave it out for always at full`)
+  })
+}
+
+test "a channel that's null or left out is always at full" with scenarios {
+  front_2 = `"front 2", "type": "750 W profile", "from": "front twofer"`
+  rig = example_rig.replace(front_2 + `, "channel": "1"`, front_2 + each("", `, "channel": null`))
+  with_examples(() => {
+    write_file("changed", rig)
+    ran = run_command("changed hall")
+    expect ran.exit_code == 1
+    expect rows_for("company switch", ran.stdout)
+      == ["A 33.602 32.000 3 masque 40 A breaker at 80%"]
+  })
+}
