@@ -23,7 +23,7 @@ import ./trim_search { CueToTrim, are_the_cues_to_trim, cues_to_trim }
 import ./trims { Trim }
 import ./units { DropLimit, DropPercent }
 import ./voltage_drop { WorstDrop, loses_at_most }
-import ./wiring { Wiring, connect, has_clear_cues, protects_real_channels }
+import ./wiring { Wiring, connect, has_clear_cues, has_no_blank_channel, protects_real_channels }
 
 // A fixture that loses too much voltage, in its worst cue.
 pub data Drop { fixture: Text, cue: Text, percent: DropPercent, limit: DropLimit }
@@ -123,6 +123,7 @@ pub fn judge(rig: Rig, venue: Venue, range: CueRange = CueRange {}) -> Verdict u
     connect(rig, venue, range).is_of(rig, venue) and has_clear_cues(rig)
   }
 
+  claim if succeeds { has_no_blank_channel(rig) }
   claim if succeeds { rig.tables.has_filament_curves() }
   claim if succeeds { protects_real_channels(rig) }
   claim if succeeds {

@@ -112,6 +112,7 @@ pub fn connect(rig: Rig, venue: Venue, range: CueRange = CueRange {}) -> Wiring 
   claim if succeeds { result.cue_count == rig.show.cues.size + 1 }
   claim if succeeds { result.has_one_channel_per_dimmer(rig.fixtures) }
   claim if succeeds { result.is_of(rig, venue) and has_clear_cues(rig) }
+  claim if succeeds { has_no_blank_channel(rig) }
   claim if succeeds { rig.tables.has_filament_curves() }
   claim if succeeds { protects_real_channels(rig) }
   claim if succeeds {
@@ -275,6 +276,13 @@ fn Wiring.check_dimmers(self, fixtures: [Fixture]) {
 
 fn patched(fixture: Fixture) -> Patched {
   Patched { fixture: fixture.name, channel: fixture.channel }
+}
+
+// A blank doesn't say whether its fixture is never lit or always at full.
+pub spec fn has_no_blank_channel(rig: Rig) -> Bool {
+  every fixture in rig.fixtures {
+    if fixture.channel is some(channel) { not channel.is_blank() }
+  }
 }
 
 // A misspelled channel would leave its fixture dark, and two cues of one name would make the
