@@ -32,6 +32,7 @@ The checked cues are the dark state and the range that's asked for, or the whole
     trim and checking the same cues again.
 16. Each cue in a range is judged at the levels that it has when the whole show is played.
 17. Every overload and drop in a range is reported, with its worst cue there.
+18. No rig with a blank channel gets a verdict.
 
 ## Other rules
 - The state before the first cue is checked too, as the cue `(dark)`. Of cues that tie, the first is
@@ -71,6 +72,8 @@ The checked cues are the dark state and the range that's asked for, or the whole
   limit 2, amps and power factors 3, and ohms 4. Other numbers are whole.
 - If both the paperwork and the range are wrong, the refusal is for the paperwork. If both ends of the
   range are unknown, it names the first.
+- Tabs, line breaks and Unicode's other spaces make a channel blank too. The first fixture with a blank
+  channel is named before any other mistake that `judge` finds.
 - A `curve` that's null counts as left out.
 - Writing trims into a rig is refused if one names a cue that the show lacks, such as `(dark)`, or if
   two name the same cue.

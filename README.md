@@ -157,6 +157,10 @@ own, and each `from` names a supply, a cable, or an outlet as `BOX/OUTLET`.
 - A type that has `lamp_volts` needs a `curve`, since a straight line is too low for a dimmed filament.
   Otherwise the paperwork is refused, even if no fixture uses that type. Any other type's curve is
   `[0, 100]` if it's left out.
+- A fixture whose `channel` is empty or only spaces is refused by name, even if a cue sets that channel.
+  A channel that's left out or null means always at full.
+- **A mistyped channel on a fixture is only listed as never lit,** unless it breaks another rule here.
+  That fixture is counted at idle, and the rig may pass, so read the report's "Never lit".
 - A `protected` channel that no fixture has, or that's listed twice, is refused, with or without `--trim`.
 - Mark each outlet that dims as a `dimmer`. An outlet that's set to constant power shouldn't be marked
   as a dimmer.
@@ -196,6 +200,7 @@ Proved of every verdict that `judge` returns, for any rig, venue and range:
 - **Every fixture that loses too much voltage is named,** with its worst cue and its loss, and no other.
 - **No rig gets a verdict if two fixtures on one dimmer disagree,** by having different channels, or
   only one having a channel. That check refuses no other rig.
+- **No rig gets a verdict if a fixture's channel is blank.** That check refuses no other rig.
 - **No rig gets a verdict if a fixture type has `lamp_volts` and no `curve`.** That check refuses no
   other rig.
 

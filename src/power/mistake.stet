@@ -12,6 +12,7 @@ pub type Problem =
   | unknown_source(Text)
   | source_has_no_sockets(Text)
   | no_supply
+  | blank_channel
   | unknown_channel(Text)
   | unknown_protected
   | protected_twice
@@ -40,6 +41,7 @@ pub Mistake is Shown {
       :source_has_no_sockets(name) =>
         "it's fed from \"{name}\", which isn't a supply, a cable or a BOX/OUTLET"
       :no_supply => "its feed goes round in a loop, and never reaches a supply"
+      :blank_channel => "its channel is blank, so name one, or leave it out for always at full"
       :unknown_channel(name) => "this cue sets channel \"{name}\", which no fixture has"
       :unknown_protected => "this channel is protected, but no fixture has it"
       :protected_twice => "this channel is protected twice"

@@ -119,6 +119,7 @@ pub fn connect(rig: Rig, venue: Venue, range: CueRange = CueRange {}) -> Wiring 
     range.suits(rig.show) and result.checked.is_of(range, rig.show)
   }
 
+  check_channels(rig)
   check_cues(rig)
   check_protected(rig)
   rig.tables.check_curves()
@@ -282,6 +283,16 @@ fn patched(fixture: Fixture) -> Patched {
 pub spec fn has_no_blank_channel(rig: Rig) -> Bool {
   every fixture in rig.fixtures {
     if fixture.channel is some(channel) { not channel.is_blank() }
+  }
+}
+
+fn check_channels(rig: Rig) {
+  claim succeeds == has_no_blank_channel(rig)
+
+  for fixture in rig.fixtures {
+    if fixture.channel is some(channel) and channel.is_blank() {
+      fail Mistake { item: fixture.name, problem: :blank_channel }
+    }
   }
 }
 
