@@ -798,3 +798,69 @@ test "a channel that's null or left out is always at full" with scenarios {
       == ["A 33.602 32.000 3 masque 40 A breaker at 80%"]
   })
 }
+
+const no_move = "\nNo safe move was found that would help.\n"
+
+// The report at the Town Hall, with a supply that's large enough.
+fn report_on_100_amps(rig: Rig, flags: Str = "") -> Text {
+  ran = run_at_hall(rig, 100, flags)
+  expect ran.exit_code == 1
+  ran.stdout
+}
+
+// The moves and patches in a report that says that they make the rig fit.
+fn cure_in(printed: Str) -> List<Text> {
+  expect printed.contains("\nWith every move made, the rig fits.\n")
+  printed.lines()
+    .filter(line => line.words().first() is some("Move" | "Swap" | "Patch"))
+    .map(line => "{line.trim()}")
+}
+
+// Front run is too much for its dimmer, and no cue lights the lamps on back run.
+fn tempest_with_unlit_back() -> Rig {
+  var rig = json.decode_strict<Rig>(example_rig)
+  for outlet in [0, 1, 3] { rig.boxes[0].outlets[outlet].dimmer = true }
+  rig.boxes[0].outlets[0].breaker = 10
+  rig.show.cues[0] = cue("1 storm", ["2", "5"])
+  rig
+}
+
+const front_and_back_swapped: List<Text> = [
+  "Swap front run from distro/1 to distro/2, and back run from distro/2 to distro/1",
+  "Patch channel 1 to distro/2",
+  "Patch channel 3 to distro/1",
+]
+
+test "never-lit lamps aren't swapped to an outlet that can't carry them" with scenarios {
+  var rig = tempest_with_unlit_back()
+  with_examples(() => {
+    printed = report_on_100_amps(rig)
+    expect printed.contains(no_move)
+    expect rows_for("distro/1", printed) == ["A 13.612 8.000 3 masque 10 A breaker at 80%"]
+    expect printed.contains("\nNever lit, so counted only at idle\n  back 1\n  back 2\n")
+
+    rig.boxes[0].outlets[4].dimmer = true
+    expect cure_in(report_on_100_amps(rig))
+      == ["Move front run from distro/1 to distro/5", "Patch channel 1 to distro/5"]
+  })
+}
+
+test "a never-lit lamp may go to an outlet that it would just fill" with scenarios {
+  var rig = tempest_with_unlit_back()
+  rig.fixtures.retain(fixture => fixture.name != "back 2")
+  with_examples(() => {
+    rig.boxes[0].outlets[0].breaker = 8.508
+    expect cure_in(report_on_100_amps(rig)) == front_and_back_swapped
+
+    rig.boxes[0].outlets[0].breaker = 8.507
+    expect report_on_100_amps(rig).contains(no_move)
+  })
+}
+
+test "lamps that are lit only outside the range are swapped as lit ones" with scenarios {
+  var rig = tempest_with_unlit_back()
+  rig.show.cues[0].levels["3"] = 10
+  with_examples(() => {
+    expect cure_in(report_on_100_amps(rig, `--from "2 island"`)) == front_and_back_swapped
+  })
+}
