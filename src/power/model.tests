@@ -144,6 +144,19 @@ pub fn Model.loads(self, part: Str, letter: Str) -> List<Int> {
   List.filled_by(@rig.show.cues.size + 1, cue => below.sum(fixture => @draw(fixture, cue)))
 }
 
+pub fn Model.fixtures_on(self, part: Str) -> List<Fixture> {
+  @rig.fixtures.filter(fixture => @chain(fixture.name).has(part))
+}
+
+pub fn Model.is_never_lit(self, fixture: Fixture) -> Bool {
+  List.filled_by(@rig.show.cues.size + 1, cue => @level(fixture, cue)).all(level => level == 0)
+}
+
+// The milliamps in a cable or a fixture that feeds no box, with all of its fixtures at full.
+pub fn Model.load_at_full(self, part: Str) -> Int {
+  @fixtures_on(part).sum(fixture => @current(fixture, @fixture_type(fixture).watts))
+}
+
 fn Model.plug_limit(self, plug: Str) -> Int {
   (@rig.tables.connectors.get(plug) else panic("no such connector")).amps.units
 }

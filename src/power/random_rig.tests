@@ -10,6 +10,7 @@ import ./units { Length, Percent, RatedAmps }
 
 const breakers: List<RatedAmps> = [20, 30, 40, 100]
 const small_breakers: List<RatedAmps> = [10, 15]
+const outlet_breakers: List<RatedAmps> = [6.25, 12.5, 15, 20, 30, 30]
 const lengths: List<Length> = [5, 20, 60, 130]
 const feeder_lengths: List<Length> = [10, 200, 500]
 const outlet_phases: List<Phases> = [:a, :a, :a, :b, :c, :ab, :bc, :ca]
@@ -160,4 +161,48 @@ fn add_outlet(edit rng: Rng, edit box: DistributionBox, edit free: List<Text>, p
 // Sometimes the socket stays on the list, to be given out again.
 fn pick_socket(edit rng: Rng, edit free: List<Text>) -> Text {
   if rng.below(3) == 0 { pick(edit rng, free) } else { free.remove(rng.below(free.size)) }
+}
+
+// Runs that end in three-way splitters, on outlets of mixed strength. Some have an empty cable on
+// them, and some have fixtures that are never lit.
+pub fn random_branching_rig(seed: u32) -> (Rig, Venue) {
+  var rng = random.new(seed), rig = sample_rig([])
+  rig.tables.cable_types["twofer"].sockets = 3
+  rig.boxes[0].outlets = []
+  dimmer = rng.below(3) == 0
+  for number in 0..4 + rng.below(4) {
+    plain = outlet("{number}", pick(edit rng, dimmer_phases))
+    rig.boxes[0].outlets.push(Outlet { ..plain, breaker: pick(edit rng, outlet_breakers), dimmer })
+    if rng.below(3) > 0 { add_run(edit rng, edit rig, "run{number}", "pd/{number}", dimmer) }
+  }
+
+  write_show(edit rng, edit rig)
+  for unlit in rig.fixtures.filter_map(fixture => fixture.channel) {
+    if rng.below(6) > 0 { continue }
+    for edit look in rig.show.cues { look.levels.retain((channel, _) => channel != unlit) }
+  }
+
+  (rig, sample_venue(pick(edit rng, breakers)))
+}
+
+fn add_run(edit rng: Rng, edit rig: Rig, name: Str, from: Str, is_dimmed: Bool) {
+  run = cable(name, "pin", from, pick(edit rng, lengths[..3]))
+  rig.cables.push(Cable { ..run, bundle: 1 + rng.below(2) })
+  if rng.below(6) == 0 { return }
+
+  splitter = "{name} splitter"
+  rig.cables.push(cable(splitter, "twofer", name))
+  for number in 0..2 + rng.below(2) {
+    var socket = splitter
+    if rng.below(3) == 0 {
+      socket = "{name} tail{number}"
+      rig.cables.push(cable(socket, "pin", splitter))
+      if rng.below(2) == 0 { continue }
+    }
+
+    unit = "{name} unit{number}"
+    var fixture = if rng.below(2) == 0 { lamp(unit, socket) } else { led(unit, socket) }
+    if is_dimmed { fixture.channel = name }
+    rig.fixtures.push(fixture)
+  }
 }

@@ -1,6 +1,7 @@
 // What it means for suggested moves and trims to be safe, in terms of the rig before and after.
 import ./connections { is_live_for }
 import ./cues { Show }
+import ./focus { could_be_focused }
 import ./loads { load }
 import ./paperwork { Fixture, Rig, Venue }
 import ./phase { Phase }
@@ -56,6 +57,22 @@ pub spec fn keep_their_dimming(moves: [Suggestion], tree: Tree) -> Bool {
       any id, part in tree.parts {
         part.parent is some(from) and any to in 0..tree.parts.size {
           replug.names(id, from, to, tree) and tree.is_dimmed(id) == tree.is_dimmed(to)
+        }
+      }
+    }
+  }
+}
+
+// Whether no move takes never-lit fixtures to a part that's too weak for their circuit at full.
+// `are_safe` goes by the cues, so it counts them at idle.
+pub spec fn allow_for_focus(moves: [Suggestion], wiring: Wiring, rig: Rig) -> Bool {
+  opaque
+
+  every move in moves {
+    every replug in move.replugs {
+      any id, part in wiring.tree.parts {
+        part.parent is some(from) and any to in 0..wiring.tree.parts.size {
+          replug.names(id, from, to, wiring.tree) and could_be_focused(id, to, wiring, rig)
         }
       }
     }

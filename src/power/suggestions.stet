@@ -7,7 +7,7 @@ import ./phase { Phase }
 import ./plan { Plan }
 import ./ranges { Span }
 import ./repatches { Repatch, covers }
-import ./safety { go_to_live_sockets, keep_their_dimming }
+import ./safety { allow_for_focus, go_to_live_sockets, keep_their_dimming }
 import ./search { Found }
 import ./tree { Tree }
 import ./wiring { Wiring }
@@ -79,6 +79,7 @@ pub fn suggest(wiring: Wiring, rig: Rig) -> List<Suggestion> {
   claim any found: Found { are_planned(result, found, wiring) }
   claim go_to_live_sockets(result, wiring, rig.tables)
   claim keep_their_dimming(result, wiring.tree)
+  claim allow_for_focus(result, wiring, rig)
   claim every move in result { move.has_its_patches(wiring, rig.fixtures) }
 
   loads = add_upstream(wiring.tree, wiring.draws, wiring.cue_count)

@@ -1,7 +1,9 @@
 import ./connections { Fault }
 import ./model { Model }
 import ./paperwork { DistributionBox, Outlet, Rig, Venue }
-import ./random_rig { random_dimmed_rig, random_range, random_rig, random_small_rig }
+import ./random_rig {
+  random_branching_rig, random_dimmed_rig, random_range, random_rig, random_small_rig,
+}
 import ./ranges { CueRange }
 import ./sample_rig { cable, cue, lamp, led, outlet, sample_rig, sample_venue }
 import ./varied_rig { random_miswired_rig, random_varied_rig }
@@ -174,7 +176,14 @@ fn expect_no_harm(before: Model, chosen: [Suggestion]) {
   for replug in chosen.flat_map(move => move.replugs) {
     (was, now) = (before.chain(replug.part), after.chain(replug.part))
     expect old_faults.all(fault => was.has(fault.part) or not now.has(fault.part))
+    if has_never_lit(before, replug) {
+      expect now.all(part => was.has(part) or after.load_at_full(replug.part) <= after.limit(part))
+    }
   }
+}
+
+fn has_never_lit(plain: Model, replug: Replug) -> Bool {
+  plain.fixtures_on(replug.part).any(fixture => plain.is_never_lit(fixture))
 }
 
 // A fault may go with its circuit to other phases, and a crowded outlet may lose a plug.
@@ -227,6 +236,18 @@ test "moves are as safe with curves, filaments and three-phase fixtures" (seed: 
 test "moves are as safe on a rig that's miswired" (seed: u32) {
   set_time_limit(120s)
   _ = try_every_choice(random_miswired_rig(seed))
+}
+
+test "moves are as safe with weak outlets, spare cables and never-lit fixtures" {
+  set_time_limit(120s)
+  var never_lit = 0
+  for seed in 0..400 {
+    (rig, venue) = random_branching_rig(u32(seed))
+    replugs = try_every_choice((rig, venue)).flat_map(move => move.replugs)
+    never_lit += replugs.count(replug => has_never_lit(Model { rig, venue }, replug))
+  }
+
+  expect never_lit >= 10
 }
 
 test "moves for a range help there, and do no harm in any cue of the show" (seed: u32) {

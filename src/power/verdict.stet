@@ -13,7 +13,7 @@ import ./readings {
   Reading, are_the_loads, are_the_overloads, has_no_overloads, is_overloaded_in, is_within_ratings,
 }
 import ./safety {
-  are_among, are_just_enough, are_safe, go_to_live_sockets, is_no_worse, keep_their_channels,
+  allow_for_focus, are_among, are_just_enough, are_safe, go_to_live_sockets, is_no_worse, keep_their_channels,
   keep_their_dimming, say_which_cues_fit,
 }
 import ./search { Found }
@@ -152,6 +152,10 @@ pub fn judge(rig: Rig, venue: Venue, range: CueRange = CueRange {}) -> Verdict u
     keep_their_channels(advice.moves, connect(rig, venue, range), rig, venue)
   }
 
+  claim if succeeds and result.advice is some(advice) {
+    allow_for_focus(advice.moves, connect(rig, venue, range), rig)
+  }
+
   wiring = connect(rig, venue, range)
   var verdict = judge_wiring(wiring, rig, venue.name)
   if range != (CueRange {}) { verdict.range = wiring.checked.ends(rig.show) }
@@ -254,6 +258,7 @@ fn plan_trims(rig: Rig, venue: Venue, range: CueRange) -> Trimming? {
 fn advise(wiring: Wiring, rig: Rig, venue: Venue, range: CueRange) -> Advice? {
   proved require wiring.is_of(rig, venue)
   claim if succeeds and result is some(advice) { are_safe(advice.moves, wiring, rig, venue) }
+  claim if succeeds and result is some(advice) { allow_for_focus(advice.moves, wiring, rig) }
   claim if succeeds and result is some(advice) {
     keep_their_channels(advice.moves, wiring, rig, venue)
   }
