@@ -33,6 +33,7 @@ The checked cues are the dark state and the range that's asked for, or the whole
 16. Each cue in a range is judged at the levels that it has when the whole show is played.
 17. Every overload and drop in a range is reported, with its worst cue there.
 18. No rig with a blank channel gets a verdict.
+19. No move takes never-lit fixtures to a part too weak for their circuit at full.
 
 ## Other rules
 - The state before the first cue is checked too, as the cue `(dark)`. Of cues that tie, the first is
@@ -53,6 +54,8 @@ The checked cues are the dark state and the range that's asked for, or the whole
   number of phases. Boxes and their feeds stay put.
 - No move or swap puts a circuit behind a bad connection, such as an outlet with too many plugs, unless
   it's behind that one already.
+- A part that feeds a never-lit circuit already doesn't have to carry it at full, even if the move puts
+  it on another phase there.
 - A dimmed circuit moves only to a dimmer with one socket all the way down, and no other circuit
   moves to a dimmer.
 - A dimmer isn't a circuit's own if it, or a dimmer upstream of it, feeds another circuit, even one on

@@ -47,6 +47,10 @@ A move may add to a voltage drop that's already past the limit, so that a drop c
 an overload. The advice lists the drops that would be left with every move made, as `drops_left`, and
 the report adds the old figure to each that has risen, as in `(up from 5.17%)`.
 
+A circuit that has a never-lit fixture moves or swaps only to where each part that newly feeds it could
+carry that circuit alone, with all of its fixtures at full, as at a focus call. Other circuits and voltage
+drop don't enter into that, and the verdict still counts such a fixture at idle.
+
 ## Trim the cues
 
 `--trim` lists each cue that's still overloaded with every move made, in show order. With a 25 A
@@ -210,6 +214,8 @@ move's patches, and that the rig can still be judged afterward, which is only te
 - **No move creates an overload or makes one worse.** In every cue of the whole show, each part is within
   its ratings, or carries no more than it did. A cable or a fixture that changes phase may take an
   overload of its own along.
+- **No move takes never-lit fixtures to a part that's too weak for them.** If no cue of the whole show
+  lights one of a circuit's fixtures, each part that newly feeds the circuit could carry it alone at full.
 - **A dimmed circuit moves only to a dimmer,** which feeds no fixture outside that circuit. A circuit on
   plain power moves only to plain power.
 - **The patches keep each fixture on its own channel.** Each dimmer that newly feeds a fixture has a

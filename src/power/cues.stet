@@ -40,9 +40,16 @@ pub fn Show.channels(self) -> List<Text> {
   Set.of(@cues.flat_map(cue => cue.levels.keys())).keys()
 }
 
-// Whether any cue brings this channel up.
-pub fn Show.lights(self, channel: Str) -> Bool {
-  @cues.any(cue => cue.levels.get(channel) is some(level) and level > 0)
+pub spec fn Show.never_lights(self, channel: Text?) -> Bool {
+  every cue in 0..@cues.size + 1 { @level(channel, cue) == 0 }
+}
+
+// Whether a fixture with this channel, or with none, is ever up.
+pub fn Show.lights(self, channel: Text?) -> Bool {
+  claim if result { not @never_lights(channel) }
+
+  name = channel else return true
+  @cues.any(cue => cue.levels.get(name) is some(level) and level > 0)
 }
 
 // Nothing turns off a fixture that has no channel, so it's at full throughout.

@@ -1,13 +1,14 @@
-// A fixture that no cue lights is counted at idle, but the crew may still bring it up, as at a focus
-// call. So a move has to leave its circuit on parts that could carry it at full.
+// A fixture that no cue lights is counted at idle, but the crew may still bring it up, as at a
+// focus call. So a move has to leave its circuit on parts that could carry it at full.
 import ./paperwork { Rig }
+import ./tree { Milliamps, PartId }
 import ./wiring { Wiring }
 
 spec fn feeds_never_lit(head: Int, wiring: Wiring, rig: Rig) -> Bool {
   any number, draw in wiring.draws {
     wiring.tree.feeds(head, draw.at)
       and rig.fixtures.get(number) is some(fixture)
-      and every cue in 0..rig.show.cues.size + 1 { rig.show.level(fixture.channel, cue) == 0 }
+      and rig.show.never_lights(fixture.channel)
   }
 }
 
@@ -34,4 +35,59 @@ pub spec fn could_be_focused(head: Int, outlet: Int, wiring: Wiring, rig: Rig) -
       every rating in part.ratings { load_at_full(head, wiring, rig) <= rating.milliamps }
     }
   }
+}
+
+// For each part that feeds a never-lit fixture, what all of its fixtures draw at full.
+pub type FocusLoads { at_full: List<Milliamps?> }
+
+pub spec fn FocusLoads.are_of(self, wiring: Wiring, rig: Rig) -> Bool {
+  opaque
+
+  every head, load in @at_full {
+    if feeds_never_lit(head, wiring, rig) { load == load_at_full(head, wiring, rig) }
+  }
+}
+
+pub fn FocusLoads.new(wiring: Wiring, rig: Rig) -> FocusLoads {
+  claim result.are_of(wiring, rig)
+
+  is_lit = rig.fixtures.map(fixture => rig.show.lights(fixture.channel))
+  FocusLoads {
+    at_full: List.filled_by(wiring.tree.parts.size, head => focus_load(head, wiring, rig, is_lit)),
+  }
+}
+
+fn focus_load(head: PartId, wiring: Wiring, rig: Rig, is_lit: [Bool]) -> Milliamps? {
+  proved require is_lit.size == rig.fixtures.size
+  proved require every number, fixture in rig.fixtures {
+    not (is_lit[number] and rig.show.never_lights(fixture.channel))
+  }
+
+  claim if feeds_never_lit(head, wiring, rig) { result == load_at_full(head, wiring, rig) }
+
+  var total = 0, are_all_lit = true
+  for number, draw in wiring.draws {
+    invariant total == range_list(0, number).sum(each => share_at_full(each, head, wiring, rig))
+    invariant if are_all_lit {
+      every each in 0..number {
+        is_lit.get(each) == true or not wiring.tree.feeds(head, wiring.draws[each].at)
+      }
+    }
+
+    if not wiring.tree.reaches(head, draw.at) { continue }
+    total += rig.tables.fixture_types[rig.fixtures[number].kind].current(wiring.feed(draw.at), 100)
+    are_all_lit = are_all_lit and is_lit[number]
+  }
+
+  if are_all_lit { none } else { total }
+}
+
+// Whether the circuit at `head` may go to this outlet.
+pub fn FocusLoads.allow(self, wiring: Wiring, head: PartId, outlet: PartId) -> Bool {
+  claim every rig: Rig {
+    if result and @are_of(wiring, rig) { could_be_focused(head, outlet, wiring, rig) }
+  }
+
+  load = @at_full[head] else return true
+  wiring.tree.could_carry_to(head, outlet, load)
 }

@@ -173,7 +173,9 @@ pub fn random_branching_rig(seed: u32) -> (Rig, Venue) {
   for number in 0..4 + rng.below(4) {
     plain = outlet("{number}", pick(edit rng, dimmer_phases))
     rig.boxes[0].outlets.push(Outlet { ..plain, breaker: pick(edit rng, outlet_breakers), dimmer })
-    if rng.below(3) > 0 { add_run(edit rng, edit rig, "run{number}", "pd/{number}", dimmer) }
+    if rng.below(3) > 0 {
+      add_run(edit rng, edit rig, "run{number}", "pd/{number}", dimmer)
+    }
   }
 
   write_show(edit rng, edit rig)

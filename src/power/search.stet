@@ -1,13 +1,14 @@
 // Looks for moves that ease overloads. It's greedy, so it may miss a cure that exists, and it's the
 // Plan that decides what's safe.
 import ./circuits { Patch }
-import ./connections { is_live_for, plug_counts, sound_parts }
+import ./connections { plug_counts }
 import ./drop_guard { DropGuard }
 import ./loads { PartLoad, is_total }
 import ./moves { Move }
+import ./paperwork { Rig }
 import ./phase { Phase }
 import ./plan { Plan }
-import ./ratings { Tables }
+import ./survey { Survey, is_safe_socket }
 import ./tree { Milliamps, PartId }
 import ./wiring { Wiring }
 
@@ -39,27 +40,27 @@ pub spec fn is_possible(move: Move, wiring: Wiring, patch: Patch) -> Bool {
     }
 }
 
-pub spec fn is_to_live_sockets(move: Move, wiring: Wiring, patch: Patch, tables: Tables) -> Bool {
+pub spec fn is_to_safe_sockets(move: Move, wiring: Wiring, patch: Patch, rig: Rig) -> Bool {
   opaque
 
   patch.circuits.get(move.circuit) is some(circuit)
-    and is_live_for(circuit.head, move.to, wiring, tables)
+    and is_safe_socket(circuit.head, move.to, wiring, rig)
     and if move.partner is some(number) {
       patch.circuits.get(number) is some(partner)
-        and is_live_for(partner.head, move.from, wiring, tables)
+        and is_safe_socket(partner.head, move.from, wiring, rig)
     }
 }
 
 // Runs are split into branches only if that does more good than moving them whole.
-pub fn best_plan(wiring: Wiring, loads: [PartLoad], tables: Tables) -> Found {
+pub fn best_plan(wiring: Wiring, loads: [PartLoad], rig: Rig) -> Found {
   proved require is_total(loads, wiring.tree, wiring.draws, wiring.cue_count)
   claim result.is_for(wiring)
-  claim every move in result.plan.moves { is_to_live_sockets(move, wiring, result.patch, tables) }
+  claim every move in result.plan.moves { is_to_safe_sockets(move, wiring, result.patch, rig) }
 
-  whole = fill_plan(wiring, loads, circuits.divide(wiring, loads, :whole_runs), tables)
+  whole = fill_plan(wiring, loads, circuits.divide(wiring, loads, :whole_runs), rig)
   branches = circuits.divide(wiring, loads, :branches)
   if branches.outlets == whole.patch.outlets { return whole }
-  split = fill_plan(wiring, loads, branches, tables)
+  split = fill_plan(wiring, loads, branches, rig)
   if split.relief > whole.relief { split } else { whole }
 }
 
@@ -83,16 +84,16 @@ fn Candidate.rank(self) -> (Int, i128, Bool, Int, Int) {
 
 fn is_better(a: Candidate, b: Candidate) -> Bool { a.rank() < b.rank() }
 
-fn fill_plan(wiring: Wiring, loads: [PartLoad], take patch: Patch, tables: Tables) -> Found {
+fn fill_plan(wiring: Wiring, loads: [PartLoad], take patch: Patch, rig: Rig) -> Found {
   proved require patch.divides(wiring)
   claim result.is_for(wiring)
-  claim every move in result.plan.moves { is_to_live_sockets(move, wiring, result.patch, tables) }
+  claim every move in result.plan.moves { is_to_safe_sockets(move, wiring, result.patch, rig) }
 
   var plan = Plan.new(wiring.tree, patch.circuits.map(circuit => circuit.draw), wiring.cue_count)
-  var guard = DropGuard.new(wiring, loads, patch.circuits, tables.max_drop_percent)
+  var guard = DropGuard.new(wiring, loads, patch.circuits, rig.tables.max_drop_percent)
   var excess = Excess.new(wiring, loads), plugs = plug_counts(wiring), total = i128(0)
   var queue = Heap<Candidate>()
-  for move in possible_moves(wiring, patch, plugs, tables) {
+  for move in possible_moves(wiring, patch, plugs, rig) {
     relief = excess.relief(plan, move)
     if relief > 0 {
       queue.push(Candidate { move, reach: reach(wiring, move), relief }, is_better)
@@ -103,7 +104,7 @@ fn fill_plan(wiring: Wiring, loads: [PartLoad], take patch: Patch, tables: Table
   // is worked out again only when its move comes to the front.
   while queue.pop(is_better) is some(best) {
     invariant every each in queue.items() { is_possible(each.move, wiring, patch) }
-    invariant every each in queue.items() { is_to_live_sockets(each.move, wiring, patch, tables) }
+    invariant every each in queue.items() { is_to_safe_sockets(each.move, wiring, patch, rig) }
 
     move = best.move
     if move.partner is none and not has_free_socket(wiring, plugs, move.to) { continue }
@@ -130,22 +131,22 @@ fn has_free_socket(wiring: Wiring, plugs: [Int], outlet: PartId) -> Bool {
 }
 
 // Lists each move to a free socket that suits the circuit, and each swap that suits both.
-fn possible_moves(wiring: Wiring, patch: Patch, plugs: [Int], tables: Tables) -> List<Move> {
+fn possible_moves(wiring: Wiring, patch: Patch, plugs: [Int], rig: Rig) -> List<Move> {
   proved require patch.divides(wiring)
   claim every move in result { is_possible(move, wiring, patch) }
-  claim every move in result { is_to_live_sockets(move, wiring, patch, tables) }
+  claim every move in result { is_to_safe_sockets(move, wiring, patch, rig) }
 
   var plugged_into = List.filled(wiring.tree.parts.size, List<Size>()), possible = List<Move>()
-  is_sound = sound_parts(wiring, tables)
+  survey = Survey.new(wiring, rig)
   outlets = usable_outlets(wiring, patch, plugs)
   for number, circuit in patch.circuits {
     from = circuit.draw.at
     can_swap = outlets.has(from)
     for to in outlets {
-      if to == from or not circuit.suits(wiring, is_sound, to) { continue }
+      if to == from or not survey.allows(wiring, circuit, to) { continue }
       if has_free_socket(wiring, plugs, to) { possible.push(Move { circuit: number, from, to }) }
       for partner in plugged_into[to] {
-        if can_swap and patch.circuits[partner].suits(wiring, is_sound, from) {
+        if can_swap and survey.allows(wiring, patch.circuits[partner], from) {
           possible.push(Move { circuit: partner, from: to, to: from, partner: number })
         }
       }

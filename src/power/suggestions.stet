@@ -83,7 +83,7 @@ pub fn suggest(wiring: Wiring, rig: Rig) -> List<Suggestion> {
   claim every move in result { move.has_its_patches(wiring, rig.fixtures) }
 
   loads = add_upstream(wiring.tree, wiring.draws, wiring.cue_count)
-  found = search.best_plan(wiring, loads, rig.tables)
+  found = search.best_plan(wiring, loads, rig)
   found.plan.moves.map(move => describe(wiring, rig.fixtures, loads, found, move))
 }
 

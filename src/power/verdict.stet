@@ -13,8 +13,8 @@ import ./readings {
   Reading, are_the_loads, are_the_overloads, has_no_overloads, is_overloaded_in, is_within_ratings,
 }
 import ./safety {
-  allow_for_focus, are_among, are_just_enough, are_safe, go_to_live_sockets, is_no_worse, keep_their_channels,
-  keep_their_dimming, say_which_cues_fit,
+  allow_for_focus, are_among, are_just_enough, are_safe, go_to_live_sockets, is_no_worse,
+  keep_their_channels, keep_their_dimming, say_which_cues_fit,
 }
 import ./search { Found }
 import ./suggestions { Suggestion, are_planned, is_replugged }
@@ -370,7 +370,5 @@ fn excessive_drop(wiring: Wiring, rig: Rig, loads: [PartLoad], fixture: PartId) 
 }
 
 fn never_lit(rig: Rig) -> List<Text> {
-  rig.fixtures
-    .filter(fixture => fixture.channel is some(channel) and not rig.show.lights(channel))
-    .map(fixture => fixture.name)
+  rig.fixtures.filter(fixture => not rig.show.lights(fixture.channel)).map(fixture => fixture.name)
 }
