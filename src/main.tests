@@ -864,3 +864,45 @@ test "lamps that are lit only outside the range are swapped as lit ones" with sc
     expect cure_in(report_on_100_amps(rig, `--from "2 island"`)) == front_and_back_swapped
   })
 }
+
+// Front run is on a dimmer, and its one lamp is too much for the cable.
+fn tempest_with_large_front_lamp() -> Rig {
+  var rig = tempest_with_dimmer()
+  rig.cables[1].bundle = 6
+  rig.fixtures.retain(fixture => fixture.name != "front 2")
+  rig.tables.fixture_types["large"] = rig.tables.fixture_types["750 W profile"]
+  rig.tables.fixture_types["large"].watts = 1500
+  rig.fixtures[0].kind = "large"
+  rig
+}
+
+test "a lamp isn't moved to a spare on the dimmer of the cable that it empties" with scenarios {
+  var rig = tempest_with_large_front_lamp()
+  rig.cables.push(cable("spare", "12/3", "distro/1"))
+  with_examples(() => {
+    printed = report_on_100_amps(rig)
+    expect printed.contains(no_move)
+    expect rows_for("front run", printed)[0].starts_with("A 13.611 12.500 ")
+    expect printed.contains("\n  distro/1: it has 1 socket, and needs 2\n")
+  })
+}
+
+test "a lamp moves within a pack of dimmers only if no dimmer feeds the pack" with scenarios {
+  var rig = tempest_with_large_front_lamp()
+  rig.cables[1].from = "pack/1"
+  rig.boxes.push(DistributionBox {
+    name: "pack",
+    from: "distro/1",
+    plug: "stage pin",
+    amps: 20,
+    outlets: ["1", "2"].map(name => Outlet { name, socket: "stage pin", dimmer: true }),
+  })
+
+  with_examples(() => {
+    expect report_on_100_amps(rig).contains(no_move)
+
+    rig.boxes[0].outlets[0].dimmer = false
+    expect cure_in(report_on_100_amps(rig))
+      == ["Move front 1 from front twofer to pack/2", "Patch channel 1 to pack/2"]
+  })
+}
