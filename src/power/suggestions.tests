@@ -280,23 +280,21 @@ test "the varied rigs call for moves of three-phase circuits, and several moves 
   expect plans.count(plan => plan.any(move => move.replugs[0].to.contains("/m"))) >= 10
 }
 
-// Besides the part and what it feeds, its dimmers may have only the cables that lead to it, that it
-// came from, or that feed a box.
+// Besides the part and what it feeds, its dimmers may have only the cables that lead to it or that
+// feed a box.
 fn expect_dimmer_of_its_own(after: Model, replug: Replug) {
   dimmers = after.dimmers(replug.part)
   expect dimmers.is_empty() == after.dimmers(replug.from).is_empty()
 
-  feeds = after.chain(replug.to)
-    + after.chain(replug.from)
-    + after.rig.boxes.flat_map(box => after.chain(box.name))
+  feeds = after.chain(replug.to) + after.rig.boxes.flat_map(box => after.chain(box.name))
   for other in after.rig.cables.map(each => each.name) + after.rig.fixtures.map(each => each.name) {
     if feeds.has(other) or after.chain(other).has(replug.part) { continue }
     expect not after.dimmers(other).any(dimmer => dimmers.has(dimmer))
   }
 }
 
-fn try_every_choice_on_dimmers(seed: u32) -> List<Suggestion> {
-  (rig, venue) = random_dimmed_rig(seed)
+fn try_every_choice_on_dimmers(made_up: (Rig, Venue)) -> List<Suggestion> {
+  (rig, venue) = made_up
   advice = judge(rig, venue).advice else return []
   for chosen in choices_among(advice.moves) {
     after = Model { rig: apply(rig, chosen), venue }
@@ -308,15 +306,34 @@ fn try_every_choice_on_dimmers(seed: u32) -> List<Suggestion> {
 }
 
 test "any choice of moves can be judged, and gives each dimmed circuit its own dimmer" (seed: u32) {
-  _ = try_every_choice_on_dimmers(seed)
+  _ = try_every_choice_on_dimmers(random_dimmed_rig(seed))
 }
 
 test "the made-up dimmed rigs call for swaps, moves to packs and several moves at once" {
   set_time_limit(120s)
-  plans = List.filled_by(2000, seed => try_every_choice_on_dimmers(u32(seed)))
+  plans = List.filled_by(2000, seed => try_every_choice_on_dimmers(random_dimmed_rig(u32(seed))))
   expect plans.count(plan => plan.size > 1) >= 10
   expect plans.count(plan => plan.any(move => move.replugs.size == 2)) >= 10
   expect plans.count(plan => plan.any(move => move.replugs[0].to.starts_with("pack"))) >= 10
+}
+
+// Puts the first fixture on a cable that's too weak for it, so that any move off that would help.
+fn with_weak_lead(made_up: (Rig, Venue)) -> (Rig, Venue) {
+  var rig = made_up.0
+  rig.tables.cable_types["weak"] = rig.tables.cable_types["pin"]
+  rig.tables.cable_types["weak"].amps = 1
+  rig.cables.push(cable("lead", "weak", rig.fixtures[0].from))
+  rig.fixtures[0].from = "lead"
+  (rig, made_up.1)
+}
+
+test "a circuit has its own dimmer even if its move empties a cable" {
+  set_time_limit(120s)
+  plans = List.filled_by(
+    2000,
+    seed => try_every_choice_on_dimmers(with_weak_lead(random_dimmed_rig(u32(seed)))),
+  )
+  expect plans.count(plan => plan.any(move => move.replugs[0].from == "lead")) >= 10
 }
 
 // The patches that a move calls for, going by the rig before and after it.
