@@ -59,7 +59,7 @@ The checked cues are the dark state and the range that's asked for, or the whole
 - A dimmed circuit moves only to a dimmer with one socket all the way down, and no other circuit
   moves to a dimmer.
 - A dimmer isn't a circuit's own if it, or a dimmer upstream of it, feeds another circuit, even one on
-  the same channel. An empty cable counts as a circuit on a dimmer.
+  the same channel. An empty cable counts as a circuit on a dimmer, even if it's the move that empties it.
 - A move's patches follow the order of its plugs, and for one plug, the dimmer nearest the supply comes
   first. A circuit with no fixtures gets none.
 - Moves within a box come first. A run is split up only if it's too much for some part by itself, and

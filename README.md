@@ -261,7 +261,7 @@ Only tested:
   named, the words under "Limited by", and the fixtures that are never lit.
 - That moves are found, help, and say what they ease and whether they stay at their box. That they go to
   free sockets, take no fixture past the limit for voltage drop, and pass over a dimmer that has a second
-  socket or an empty cable.
+  socket or an empty cable, including one that the move empties.
 - That moves are only for the overloads in the range, and the names in the verdict's `range`.
 - That a move has no patch that it doesn't need, and the order of its patches.
 - That the cues to trim are in show order, each once, that `(dark)` is listed alone, and that the part

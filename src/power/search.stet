@@ -144,7 +144,10 @@ fn possible_moves(wiring: Wiring, patch: Patch, plugs: [Int], rig: Rig) -> List<
     can_swap = outlets.has(from)
     for to in outlets {
       if to == from or not survey.allows(wiring, circuit, to) { continue }
-      if has_free_socket(wiring, plugs, to) { possible.push(Move { circuit: number, from, to }) }
+      if has_free_socket(wiring, plugs, to) and not empties_cable_beside(wiring, plugs, from, to) {
+        possible.push(Move { circuit: number, from, to })
+      }
+
       for partner in plugged_into[to] {
         if can_swap and survey.allows(wiring, patch.circuits[partner], from) {
           possible.push(Move { circuit: partner, from: to, to: from, partner: number })
@@ -168,6 +171,13 @@ fn usable_outlets(wiring: Wiring, patch: Patch, plugs: [Int]) -> List<PartId> {
     outlet => wiring.tree.dimmers(outlet)
       .all(dimmer => empty.all(cable => cable == outlet or not wiring.tree.reaches(dimmer, cable)))
   )
+}
+
+// Whether moving a plug would leave an empty cable on one of the dimmers that it goes to.
+fn empties_cable_beside(wiring: Wiring, plugs: [Int], from: PartId, to: PartId) -> Bool {
+  wiring.hardware[from].kind is :cable
+    and plugs[from] == 1
+    and wiring.tree.dimmers(to).any(dimmer => wiring.tree.reaches(dimmer, from))
 }
 
 // How far a part is over its limit in one cue.
