@@ -906,3 +906,39 @@ test "a lamp moves within a pack of dimmers only if no dimmer feeds the pack" wi
       == ["Move front 1 from front twofer to pack/2", "Patch channel 1 to pack/2"]
   })
 }
+
+fn tempest_with_spare_on(twofer: Str) -> Rig {
+  var rig = json.decode_strict<Rig>(example_rig)
+  rig.tables.cable_types["twofer"].sockets = 3
+  rig.cables.push(cable("spare", "12/3", twofer))
+  rig
+}
+
+test "a spare cable doesn't get a sound run split, nor does a never-lit lamp" with scenarios {
+  var rig = tempest_with_spare_on("front twofer")
+  for outlet in [2, 4, 5] { rig.boxes[0].outlets[outlet].breaker = 10 }
+  rig.show.cues[2].levels["3"] = 100
+  if each(false, true) {
+    rig.fixtures.push(Fixture {
+      name: "special",
+      kind: "750 W profile",
+      from: "spare",
+      channel: "9",
+    })
+  }
+
+  with_examples(() => {
+    ran = run_at_hall(rig, 40, "")
+    expect ran.exit_code == 1 and ran.stdout.contains(no_move)
+    expect rows_for("company switch", ran.stdout)
+      == ["A 33.602 32.000 3 masque 40 A breaker at 80%"]
+  })
+}
+
+test "a run that's too much by itself is split, though it has a spare cable" with scenarios {
+  var rig = tempest_with_spare_on("front twofer")
+  rig.cables[1].bundle = 6
+  with_examples(() => {
+    expect cure_in(report_on_100_amps(rig)) == ["Move front 1 from front twofer to distro/5"]
+  })
+}

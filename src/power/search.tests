@@ -127,3 +127,29 @@ test "a pack of dimmers takes only one circuit if it's fed by a dimmer" {
   rig.boxes[0].outlets[3].dimmer = false
   expect moves_for(rig, 15) == ["x to pack/1", "y to pack/2"]
 }
+
+test "a spare cable on a sound run can take a lamp from a run that's too much" {
+  var rig = sample_rig(
+    [lamp("x", "heavy"), lamp("y", "heavy"), led("z", "light")],
+    [
+      cable("heavy", "twofer", "pd/a1"),
+      cable("light", "twofer", "pd/a2"),
+      cable("spare", "pin", "light"),
+    ],
+  )
+  expect moves_for(rig, 100) == ["x to spare"]
+}
+
+test "a sound run with a spare cable can move whole while another run is split" {
+  var rig = sample_rig(
+    [lamp("w", "sound"), lamp("x", "pd/a2"), lamp("y", "heavy"), lamp("z", "heavy")],
+    [
+      cable("sound", "twofer", "pd/a1"),
+      cable("spare", "pin", "sound"),
+      cable("heavy", "twofer", "pd/b1"),
+    ],
+  )
+  rig.boxes[0].outlets[3].phases = :c
+  rig.show.cues = [cue("1", ["w", "x"]), cue("2", ["x", "y", "z"])]
+  expect moves_for(rig, 20) == ["sound to pd/b2", "y to pd/c1"]
+}
