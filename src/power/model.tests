@@ -41,6 +41,15 @@ pub fn Model.dimmers(self, name: Str) -> List<Text> {
   @chain(name).filter(part => @outlet(part) is some((_, outlet)) and outlet.dimmer)
 }
 
+// The plug at the top of the run that a cable or a fixture is in. A cable that feeds a box is in
+// no run.
+pub fn Model.run_of(self, name: Str) -> Text {
+  source = @chain(name)[1]
+  is_in_run = @rig.cables.any(cable => cable.name == source)
+    and @rig.boxes.all(box => not @chain(box.name).has(source))
+  if is_in_run { @run_of(source) } else { name }
+}
+
 // Each dimmer, with each pair of the fixtures that it feeds.
 pub fn Model.dimmed_pairs(self) -> List<(Text, Fixture, Fixture)> {
   var pairs = List<(Text, Fixture, Fixture)>()
@@ -198,6 +207,17 @@ pub fn Model.limit(self, name: Str) -> Int {
 
   fixture = @rig.fixtures.first_where(each => each.name == name) else panic("no such part")
   @plug_limit(@fixture_type(fixture).plug)
+}
+
+// Whether any of a run's cables carries more, in any cue, than some part that feeds it could.
+pub fn Model.is_too_much(self, run: Str) -> Bool {
+  for cable in @rig.cables.filter(each => @chain(each.name).has(run)) {
+    for load in @loads(cable.name, @letters(cable.name).first_bytes(1)) {
+      if @chain(cable.name).any(part => load > @limit(part)) { return true }
+    }
+  }
+
+  false
 }
 
 // In hundredths of a percent, for the dark state and then each cue.

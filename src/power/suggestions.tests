@@ -384,6 +384,31 @@ test "the made-up rigs call for no patch, one to full, and several for a plug or
   expect made.count(move => move.replugs.size == 2 and move.patches.size > 1) >= 10
 }
 
+// Returns how many of a made-up rig's moves take a piece off a run.
+fn expect_no_sound_run_split(made_up: (Rig, Venue)) -> Int {
+  (rig, venue) = made_up
+  plain = Model { rig, venue }
+  advice = judge(rig, venue).advice else return 0
+  pieces = advice.moves
+    .flat_map(move => move.replugs)
+    .filter(replug => plain.run_of(replug.part) != replug.part)
+  for piece in pieces { expect plain.is_too_much(plain.run_of(piece.part)) }
+
+  pieces.size
+}
+
+test "a piece is only taken off a run that's too much by itself" {
+  set_time_limit(120s)
+  var pieces = 0
+  for seed in 0..1000 {
+    pieces += expect_no_sound_run_split(random_branching_rig(u32(seed)))
+    pieces += expect_no_sound_run_split(random_rig(u32(seed)))
+    pieces += expect_no_sound_run_split(random_dimmed_rig(u32(seed)))
+  }
+
+  expect pieces >= 100
+}
+
 // Tries each whole run in each outlet that has its voltage and its number of phases.
 fn can_one_move_cure(rig: Rig, venue: Venue) -> Bool {
   plain = Model { rig, venue }
