@@ -63,7 +63,8 @@ The checked cues are the dark state and the range that's asked for, or the whole
 - A move's patches follow the order of its plugs, and for one plug, the dimmer nearest the supply comes
   first. A circuit with no fixtures gets none.
 - Moves within a box come first. A run is split up only if it's too much for some part by itself, and
-  that does more good than moving runs whole. A sound run isn't split up to balance the phases.
+  that does more good than moving runs whole. A sound run isn't split up to balance the phases,
+  whatever empty cables or never-lit lamps hang on it, but its spare cable may take another run's plug.
   Whether a run is too much, or is spare, goes by the whole show.
 - A move takes no fixture past the drop limit, in the checked cues or in the show as a whole. So one
   that's past it only outside the range is still kept within it in the range.

@@ -3,7 +3,7 @@ import ./connections { is_live_for, marks_sound_parts }
 import ./loads { Draw, PartLoad, is_total, load }
 import ./phase { Phase }
 import ./ratings { Tables }
-import ./tree { PartId }
+import ./tree { Milliamps, PartId }
 import ./wiring { Wiring }
 
 // A cable or a fixture that can be plugged in elsewhere, along with everything that it feeds.
@@ -75,11 +75,12 @@ pub spec fn is_load_at(draw: Draw, wiring: Wiring, head: PartId) -> Bool {
 // too much on it, so that what hangs on the one can be moved to the other.
 pub type Scope = whole_runs | branches
 
-pub fn divide(wiring: Wiring, loads: [PartLoad], scope: Scope) -> Patch {
+// `kept_whole` has the heads of runs that are each one circuit, whatever the scope.
+pub fn divide(wiring: Wiring, loads: [PartLoad], scope: Scope, kept_whole: [PartId] = []) -> Patch {
   proved require is_total(loads, wiring.tree, wiring.draws, wiring.cue_count)
   claim result.divides(wiring)
 
-  stays = staying_parts(wiring, loads, scope)
+  stays = staying_parts(wiring, loads, scope, kept_whole)
   var patch = Patch { circuits: [], outlets: [], circuit_of: [] }
   for id, part in wiring.tree.parts {
     invariant patch.circuit_of.size == id and patch.is_right_so_far(wiring)
@@ -111,7 +112,12 @@ fn circuit_at(wiring: Wiring, loads: [PartLoad], head: PartId, source: PartId) -
   Circuit { head, fixtures: [], draw: Draw { at: source, currents: loads[head].on(phase) } }
 }
 
-fn staying_parts(wiring: Wiring, loads: [PartLoad], scope: Scope) -> List<Bool> {
+fn staying_parts(
+  wiring: Wiring,
+  loads: [PartLoad],
+  scope: Scope,
+  kept_whole: [PartId],
+) -> List<Bool> {
   claim result.size == wiring.tree.parts.size
   claim every id, stays in result { not (stays and is_loose_fixture(wiring, id)) }
   claim every id, part in wiring.tree.parts {
@@ -126,7 +132,9 @@ fn staying_parts(wiring: Wiring, loads: [PartLoad], scope: Scope) -> List<Bool> 
   for id, part in reverse wiring.tree.parts {
     stays[id] = stays[id] or match wiring.hardware[id].kind {
       :supply | :box | :outlet => true
-      :cable => scope is :branches and is_unused_or_overfull(wiring, id, loads[id])
+      :cable => scope is :branches
+        and (peak(loads[id]) == 0 or is_overfull(wiring, id, loads[id]))
+        and not kept_whole.any(run => wiring.tree.reaches(run, id))
       :fixture(_, _) => false
     }
 
@@ -136,11 +144,27 @@ fn staying_parts(wiring: Wiring, loads: [PartLoad], scope: Scope) -> List<Bool> 
   stays
 }
 
+fn peak(load: PartLoad) -> Milliamps {
+  (load.a + load.b + load.c).max() else panic("every show has its dark state")
+}
+
 // A cable is overfull if its own load is too much for the weakest part between it and the supply.
-fn is_unused_or_overfull(wiring: Wiring, cable: PartId, load: PartLoad) -> Bool {
-  peak = (load.a + load.b + load.c).max() else panic("every show has its dark state")
-  peak == 0
-    or wiring.tree.route(cable).any(part => peak > wiring.tree.parts[part].weakest().milliamps)
+fn is_overfull(wiring: Wiring, cable: PartId, load: PartLoad) -> Bool {
+  most = peak(load)
+  wiring.tree.route(cable).any(part => most > wiring.tree.parts[part].weakest().milliamps)
+}
+
+// Given the whole runs, returns the heads of those that have fixtures and no overfull cable.
+pub fn sound_runs(wiring: Wiring, loads: [PartLoad], runs: Patch) -> List<PartId> {
+  var heads = runs.circuits.map(run => if run.fixtures.is_empty() { none } else { some(run.head) })
+  for id, circuit in runs.circuit_of {
+    run = circuit else continue
+    if wiring.hardware[id].kind is :cable and is_overfull(wiring, id, loads[id]) {
+      heads[run] = none
+    }
+  }
+
+  heads.filter_map(head => head)
 }
 
 // Whether the outlet has this circuit's connector, voltage and number of phases, and is dimmed just

@@ -57,11 +57,21 @@ pub fn best_plan(wiring: Wiring, loads: [PartLoad], rig: Rig) -> Found {
   claim result.is_for(wiring)
   claim every move in result.plan.moves { is_to_safe_sockets(move, wiring, result.patch, rig) }
 
-  whole = fill_plan(wiring, loads, circuits.divide(wiring, loads, :whole_runs), rig)
-  branches = circuits.divide(wiring, loads, :branches)
-  if branches.outlets == whole.patch.outlets { return whole }
-  split = fill_plan(wiring, loads, branches, rig)
-  if split.relief > whole.relief { split } else { whole }
+  runs = circuits.divide(wiring, loads, :whole_runs)
+  sound_runs = circuits.sound_runs(wiring, loads, runs)
+  survey = Survey.new(wiring, rig, sound_runs)
+  var best = fill_plan(wiring, loads, rig, survey, runs), tried: List<List<PartId>> = [runs.outlets]
+
+  // A sound run can either move, or stay put to offer its spare cable, so both are tried.
+  for kept_whole in [List<PartId>(), sound_runs] {
+    branches = circuits.divide(wiring, loads, :branches, kept_whole)
+    if tried.has(branches.outlets) { continue }
+    tried.push(branches.outlets)
+    split = fill_plan(wiring, loads, rig, survey, branches)
+    if split.relief > best.relief { best = split }
+  }
+
+  best
 }
 
 // How far a move takes a plug, nearest first. `same_kind` is from one box's outlet to another's, or
@@ -84,8 +94,14 @@ fn Candidate.rank(self) -> (Int, i128, Bool, Int, Int) {
 
 fn is_better(a: Candidate, b: Candidate) -> Bool { a.rank() < b.rank() }
 
-fn fill_plan(wiring: Wiring, loads: [PartLoad], take patch: Patch, rig: Rig) -> Found {
-  proved require patch.divides(wiring)
+fn fill_plan(
+  wiring: Wiring,
+  loads: [PartLoad],
+  rig: Rig,
+  survey: Survey,
+  take patch: Patch,
+) -> Found {
+  proved require patch.divides(wiring), survey.is_of(wiring, rig)
   claim result.is_for(wiring)
   claim every move in result.plan.moves { is_to_safe_sockets(move, wiring, result.patch, rig) }
 
@@ -93,7 +109,7 @@ fn fill_plan(wiring: Wiring, loads: [PartLoad], take patch: Patch, rig: Rig) -> 
   var guard = DropGuard.new(wiring, loads, patch.circuits, rig.tables.max_drop_percent)
   var excess = Excess.new(wiring, loads), plugs = plug_counts(wiring), total = i128(0)
   var queue = Heap<Candidate>()
-  for move in possible_moves(wiring, patch, plugs, rig) {
+  for move in possible_moves(wiring, patch, plugs, survey) {
     relief = excess.relief(plan, move)
     if relief > 0 {
       queue.push(Candidate { move, reach: reach(wiring, move), relief }, is_better)
@@ -131,13 +147,16 @@ fn has_free_socket(wiring: Wiring, plugs: [Int], outlet: PartId) -> Bool {
 }
 
 // Lists each move to a free socket that suits the circuit, and each swap that suits both.
-fn possible_moves(wiring: Wiring, patch: Patch, plugs: [Int], rig: Rig) -> List<Move> {
+fn possible_moves(wiring: Wiring, patch: Patch, plugs: [Int], survey: Survey) -> List<Move> {
   proved require patch.divides(wiring)
   claim every move in result { is_possible(move, wiring, patch) }
-  claim every move in result { is_to_safe_sockets(move, wiring, patch, rig) }
+  claim every rig: Rig {
+    if survey.is_of(wiring, rig) {
+      every move in result { is_to_safe_sockets(move, wiring, patch, rig) }
+    }
+  }
 
   var plugged_into = List.filled(wiring.tree.parts.size, List<Size>()), possible = List<Move>()
-  survey = Survey.new(wiring, rig)
   outlets = usable_outlets(wiring, patch, plugs)
   for number, circuit in patch.circuits {
     from = circuit.draw.at

@@ -153,3 +153,13 @@ test "a sound run with a spare cable can move whole while another run is split" 
   rig.show.cues = [cue("1", ["w", "x"]), cue("2", ["x", "y", "z"])]
   expect moves_for(rig, 20) == ["sound to pd/b2", "y to pd/c1"]
 }
+
+test "a never-lit run that makes way for a lamp is swapped whole" {
+  var rig = sample_rig(
+    [lamp("x", "heavy"), lamp("y", "heavy"), lamp("z", "unlit")],
+    [cable("heavy", "twofer", "pd/a1"), cable("unlit", "pin", "pd/a2")],
+  )
+  rig.boxes[0].outlets.truncate(2)
+  rig.show.cues = [cue("1", ["x", "y"])]
+  expect moves_for(rig, 100) == ["x swaps to pd/a2"]
+}
