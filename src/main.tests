@@ -942,3 +942,25 @@ test "a run that's too much by itself is split, though it has a spare cable" wit
     expect cure_in(report_on_100_amps(rig)) == ["Move front 1 from front twofer to distro/5"]
   })
 }
+
+test "a run that can move whole does, though another has to be split" with scenarios {
+  var rig = tempest_on_dimmers()
+  rig.boxes[0].outlets[0].breaker = each(8, 15, 5)
+  rig.cables[5].bundle = 6
+  with_examples(() => {
+    printed = report_on_100_amps(rig)
+    expect cure_in(printed) == [
+      "Move front run from distro/1 to distro/5",
+      "Patch channel 1 to distro/5",
+      "Move back 1 from back twofer to distro/6",
+      "Patch channel 3 to distro/6",
+    ]
+      or cure_in(printed) == [
+        "Move front run from distro/1 to distro/6",
+        "Patch channel 1 to distro/6",
+        "Move back 1 from back twofer to distro/5",
+        "Patch channel 3 to distro/5",
+      ]
+    expect report_on_100_amps(rig, "--trim") == printed
+  })
+}
