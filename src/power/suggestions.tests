@@ -176,10 +176,14 @@ fn expect_no_harm(before: Model, chosen: [Suggestion]) {
   for replug in chosen.flat_map(move => move.replugs) {
     (was, now) = (before.chain(replug.part), after.chain(replug.part))
     expect old_faults.all(fault => was.has(fault.part) or not now.has(fault.part))
-    if has_never_lit(before, replug) {
-      expect now.all(part => was.has(part) or after.load_at_full(replug.part) <= after.limit(part))
-    }
+    expect could_focus(before, replug)
   }
+}
+
+fn could_focus(before: Model, replug: Replug) -> Bool {
+  if not has_never_lit(before, replug) { return true }
+  (was, load) = (before.chain(replug.part), before.load_at_full(replug.part))
+  before.chain(replug.to).all(part => was.has(part) or load <= before.limit(part))
 }
 
 fn has_never_lit(plain: Model, replug: Replug) -> Bool {
@@ -407,6 +411,89 @@ test "a piece is only taken off a run that's too much by itself" {
   }
 
   expect pieces >= 100
+}
+
+// The overload with these moves made, added up over every part, phase and checked cue.
+fn overload_left(before: Model, moves: [Suggestion]) -> Int {
+  after = Model { ..before, rig: apply(before.rig, moves) }
+  var total = 0
+  for part in after.names() {
+    limit = after.limit(part)
+    for letter in after.letters(part).chars {
+      for cue, load in after.loads(part, "{letter}") {
+        if after.is_checked(cue) { total += max(load - limit, 0) }
+      }
+    }
+  }
+
+  total
+}
+
+// Whether all that feeds the new sockets has room, whichever of these moves are made.
+fn is_room_for(before: Model, moves: [Suggestion]) -> Bool {
+  for chosen in choices_among(moves) {
+    after = Model { ..before, rig: apply(before.rig, chosen) }
+    for replug in chosen.flat_map(move => move.replugs) {
+      if not could_focus(before, replug) { return false }
+      letter = before.letters(replug.to)
+      for part in before.chain(replug.to) {
+        was = before.loads(part, letter)
+        for cue, load in after.loads(part, letter) {
+          if load > max(before.limit(part), was[cue]) { return false }
+        }
+      }
+    }
+  }
+
+  true
+}
+
+// The moves, with the whole run going where `move` sends this piece, and no other that touches it.
+fn with_run_whole(
+  plain: Model,
+  moves: [Suggestion],
+  move: Suggestion,
+  piece: Replug,
+) -> List<Suggestion> {
+  run = plain.run_of(piece.part)
+  outlet = plain.chain(run)[1]
+  replugs = move.replugs.map(replug => if replug == piece {
+    Replug { part: run, from: outlet, to: piece.to }
+  } else {
+    Replug { ..replug, to: outlet }
+  })
+
+  moves.filter(
+    other => other.replugs.all(
+      replug => not (plain.chain(replug.from) + plain.chain(replug.to)).has(run)
+    )
+  ) + [Suggestion { ..move, replugs }]
+}
+
+// Returns how many pieces a made-up rig's moves take away from their runs.
+fn expect_no_needless_split(seed: u32) -> Int {
+  (branching, venue) = random_branching_rig(seed)
+  var rig = branching, pieces = 0
+  rig.tables.max_drop_percent = 99  // So only a lack of room can make a whole run's move unsafe.
+  plain = Model { rig, venue, range: random_range(seed, rig) }
+  advice = judge(rig, venue, plain.range).advice else return 0
+  for move in advice.moves {
+    for piece in move.replugs {
+      run = plain.run_of(piece.part)
+      if run == piece.part or plain.chain(piece.to).has(run) { continue }
+      instead = with_run_whole(plain, advice.moves, move, piece)
+      expect overload_left(plain, instead) > overload_left(plain, advice.moves)
+        or not is_room_for(plain, instead)
+      pieces += 1
+    }
+  }
+
+  pieces
+}
+
+test "no piece goes where its whole run could safely go instead and do as much good" {
+  set_time_limit(120s)
+  expect List.filled_by(1000, seed => expect_no_needless_split(u32(seed))).sum() >= 100
 }
 
 // Tries each whole run in each outlet that has its voltage and its number of phases.
