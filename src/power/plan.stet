@@ -146,11 +146,30 @@ pub fn Plan.add(edit self, move: Move) {
   claim @moves == old @moves + [move]
   claim @tree == old @tree and @circuits == old @circuits and @cue_count == old @cue_count
 
-  @ceilings = List.filled_by(@tree.parts.size, part => PartLoad {
+  parts = move.parts(@tree)
+  raised = parts.map(part => PartLoad {
     a: @ceiling_with(move, part, :a),
     b: @ceiling_with(move, part, :b),
     c: @ceiling_with(move, part, :c),
   })
+
+  for done, part in parts {
+    invariant @ceilings.size == @tree.parts.size and every id in 0..@tree.parts.size {
+      every phase: Phase {
+        @ceilings[id].on(phase).size == @cue_count and every cue in 0..@cue_count {
+          @ceilings[id].on(phase)[cue]
+            == (old @ceilings)[id].on(phase)[cue]
+              + if parts[..done].has(id) {
+                max(move.change(@tree, @circuits, id, phase, cue), 0)
+              } else {
+                0
+              }
+        }
+      }
+    }
+
+    @ceilings[part] = raised[done]
+  }
 
   @moves.push(move)
 }
