@@ -61,9 +61,7 @@ fn allowance(
 
 // Returns whether the move can join the plan, and if so, watches its circuits' new positions too.
 pub fn DropGuard.admit(edit self, wiring: Wiring, plan: Plan, move: Move) -> Bool {
-  var arrivals: List<Position> = [Position { circuit: move.circuit, outlet: move.to }]
-  if move.partner is some(circuit) { arrivals.push(Position { circuit, outlet: move.from }) }
-  if arrivals.any(position => @sags(position, wiring, plan, move)) { return false }
+  if arrivals(move).any(position => @sags(position, wiring, plan, move)) { return false }
 
   if @positions.find_where(position => @sags(position, wiring, plan, move)) is some(tight) {
     // A circuit that rules out one move tends to rule out many, so it's asked first next time.
@@ -71,8 +69,17 @@ pub fn DropGuard.admit(edit self, wiring: Wiring, plan: Plan, move: Move) -> Boo
     return false
   }
 
-  @positions.append(arrivals)
+  @watch(move)
   true
+}
+
+// Takes in a move that's already known to be safe.
+pub fn DropGuard.watch(edit self, move: Move) { @positions.append(arrivals(move)) }
+
+fn arrivals(move: Move) -> List<Position> {
+  var positions: List<Position> = [Position { circuit: move.circuit, outlet: move.to }]
+  if move.partner is some(circuit) { positions.push(Position { circuit, outlet: move.from }) }
+  positions
 }
 
 fn DropGuard.sags(self, position: Position, wiring: Wiring, plan: Plan, move: Move) -> Bool {

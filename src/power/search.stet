@@ -51,6 +51,21 @@ pub spec fn is_to_safe_sockets(move: Move, wiring: Wiring, patch: Patch, rig: Ri
     }
 }
 
+// What stays the same however the rig is divided.
+type Search { wiring: read Wiring, loads: [PartLoad], rig: read Rig, survey: Survey }
+  claim is_total(@loads, @wiring.tree, @wiring.draws, @wiring.cue_count)
+  claim @survey.is_of(@wiring, @rig)
+
+spec fn Search.may_offer(self, moves: [Move], patch: Patch) -> Bool {
+  every move in moves {
+    is_possible(move, @wiring, patch) and is_to_safe_sockets(move, @wiring, patch, @rig)
+  }
+}
+
+spec fn Search.may_return(self, found: Found) -> Bool {
+  found.is_for(@wiring) and @may_offer(found.plan.moves, found.patch)
+}
+
 // Runs are split into branches only if that does more good than moving them whole.
 pub fn best_plan(wiring: Wiring, loads: [PartLoad], rig: Rig) -> Found {
   proved require is_total(loads, wiring.tree, wiring.draws, wiring.cue_count)
@@ -59,19 +74,26 @@ pub fn best_plan(wiring: Wiring, loads: [PartLoad], rig: Rig) -> Found {
 
   runs = circuits.divide(wiring, loads, :whole_runs)
   sound_runs = circuits.sound_runs(wiring, loads, runs)
-  survey = Survey.new(wiring, rig, sound_runs)
-  var best = fill_plan(wiring, loads, rig, survey, runs), tried: List<List<PartId>> = [runs.outlets]
+  search = Search { wiring, loads, rig, survey: Survey.new(wiring, rig, sound_runs) }
+  var best = search.plan_for(runs), tried: List<List<PartId>> = [runs.outlets]
 
   // A sound run can either move, or stay put to offer its spare cable, so both are tried.
   for kept_whole in [List<PartId>(), sound_runs] {
     branches = circuits.divide(wiring, loads, :branches, kept_whole)
     if tried.has(branches.outlets) { continue }
     tried.push(branches.outlets)
-    split = fill_plan(wiring, loads, rig, survey, branches)
+    split = search.plan_for(branches)
     if split.relief > best.relief { best = split }
   }
 
   best
+}
+
+fn Search.plan_for(self, patch: Patch, settled: [Move] = []) -> Found {
+  proved require patch.divides(@wiring), @may_offer(settled, patch)
+  claim @may_return(result)
+
+  @fill_plan(patch, settled, @possible_moves(patch, patch.outlets))
 }
 
 // How far a move takes a plug, nearest first. `same_kind` is from one box's outlet to another's, or
@@ -94,22 +116,25 @@ fn Candidate.rank(self) -> (Int, i128, Bool, Int, Int) {
 
 fn is_better(a: Candidate, b: Candidate) -> Bool { a.rank() < b.rank() }
 
-fn fill_plan(
-  wiring: Wiring,
-  loads: [PartLoad],
-  rig: Rig,
-  survey: Survey,
-  take patch: Patch,
-) -> Found {
-  proved require patch.divides(wiring), survey.is_of(wiring, rig)
-  claim result.is_for(wiring)
-  claim every move in result.plan.moves { is_to_safe_sockets(move, wiring, result.patch, rig) }
+// Starts with the settled moves, which have to be safe together, and adds those offered that help.
+fn Search.fill_plan(self, take patch: Patch, settled: [Move], offered: [Move]) -> Found {
+  proved require patch.divides(@wiring), @may_offer(settled, patch), @may_offer(offered, patch)
+  claim @may_return(result)
 
+  wiring = @wiring
   var plan = Plan.new(wiring.tree, patch.circuits.map(circuit => circuit.draw), wiring.cue_count)
-  var guard = DropGuard.new(wiring, loads, patch.circuits, rig.tables.max_drop_percent)
-  var excess = Excess.new(wiring, loads), plugs = plug_counts(wiring), total = i128(0)
+  var guard = DropGuard.new(wiring, @loads, patch.circuits, @rig.tables.max_drop_percent)
+  var excess = Excess.new(wiring, @loads), plugs = plug_counts(wiring), total = i128(0)
+  for move in settled {
+    guard.watch(move)
+    plan.add(move)
+    total += excess.relief(plan, move)
+    excess.relieve(plan, move)
+    if move.partner is none { plugs[move.to] += 1 }
+  }
+
   var queue = Heap<Candidate>()
-  for move in possible_moves(wiring, patch, plugs, survey) {
+  for move in offered {
     relief = excess.relief(plan, move)
     if relief > 0 {
       queue.push(Candidate { move, reach: reach(wiring, move), relief }, is_better)
@@ -120,7 +145,7 @@ fn fill_plan(
   // is worked out again only when its move comes to the front.
   while queue.pop(is_better) is some(best) {
     invariant every each in queue.items() { is_possible(each.move, wiring, patch) }
-    invariant every each in queue.items() { is_to_safe_sockets(each.move, wiring, patch, rig) }
+    invariant every each in queue.items() { is_to_safe_sockets(each.move, wiring, patch, @rig) }
 
     move = best.move
     if move.partner is none and not has_free_socket(wiring, plugs, move.to) { continue }
@@ -146,29 +171,27 @@ fn has_free_socket(wiring: Wiring, plugs: [Int], outlet: PartId) -> Bool {
   wiring.hardware[outlet].sockets is some(sockets) and plugs[outlet] < sockets.count
 }
 
-// Lists each move to a free socket that suits the circuit, and each swap that suits both.
-fn possible_moves(wiring: Wiring, patch: Patch, plugs: [Int], survey: Survey) -> List<Move> {
-  proved require patch.divides(wiring)
-  claim every move in result { is_possible(move, wiring, patch) }
-  claim every rig: Rig {
-    if survey.is_of(wiring, rig) {
-      every move in result { is_to_safe_sockets(move, wiring, patch, rig) }
-    }
-  }
+// Lists each move to a free socket that suits the circuit, and each swap that suits both, where
+// every plug goes to one of these outlets.
+fn Search.possible_moves(self, patch: Patch, among: [PartId]) -> List<Move> {
+  proved require patch.divides(@wiring)
+  claim @may_offer(result, patch)
 
+  wiring = @wiring
   var plugged_into = List.filled(wiring.tree.parts.size, List<Size>()), possible = List<Move>()
-  outlets = usable_outlets(wiring, patch, plugs)
+  plugs = plug_counts(wiring)
+  outlets = usable_outlets(wiring, patch, plugs).filter(outlet => among.has(outlet))
   for number, circuit in patch.circuits {
     from = circuit.draw.at
     can_swap = outlets.has(from)
     for to in outlets {
-      if to == from or not survey.allows(wiring, circuit, to) { continue }
+      if to == from or not @survey.allows(wiring, circuit, to) { continue }
       if has_free_socket(wiring, plugs, to) and not empties_cable_beside(wiring, plugs, from, to) {
         possible.push(Move { circuit: number, from, to })
       }
 
       for partner in plugged_into[to] {
-        if can_swap and survey.allows(wiring, patch.circuits[partner], from) {
+        if can_swap and @survey.allows(wiring, patch.circuits[partner], from) {
           possible.push(Move { circuit: partner, from: to, to: from, partner: number })
         }
       }
