@@ -66,6 +66,9 @@ The checked cues are the dark state and the range that's asked for, or the whole
   that does more good than moving runs whole. A sound run isn't split up to balance the phases,
   whatever empty cables or never-lit lamps hang on it, but its spare cable may take another run's plug.
   Whether a run is too much, or is spare, goes by the whole show.
+- No piece is taken off a run if the whole run could safely move or swap to that socket instead, and do
+  as much good. The whole run's move replaces every move to or from that run, and has to be safe beside
+  the rest. Good is the overload that's removed, added up over every part, phase and checked cue.
 - A move takes no fixture past the drop limit, in the checked cues or in the show as a whole. So one
   that's past it only outside the range is still kept within it in the range.
 - No move uses a socket or current that another frees, and the search is greedy. So it can miss a

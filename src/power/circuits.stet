@@ -10,8 +10,20 @@ import ./wiring { Wiring }
 pub data Circuit { head: PartId, fixtures: List<PartId>, draw: Draw }
 
 // `outlets` are the parts that stay put and have sockets. `circuit_of` has the circuit that each
-// part is in, or none if it stays put.
-pub data Patch { circuits: List<Circuit>, outlets: List<PartId>, circuit_of: List<Size?> }
+// part is in, or none if it stays put. `kept_whole` has the heads of runs that are each one
+// circuit, however much they carry.
+pub data Patch {
+  circuits: List<Circuit>,
+  outlets: List<PartId>,
+  circuit_of: List<Size?>,
+  kept_whole: List<PartId>,
+}
+
+pub fn Patch.number_of(self, circuit: Circuit) -> Size {
+  claim @circuits.get(result)?.head == circuit.head
+
+  @circuits.find_where(each => each.head == circuit.head) else panic("the patch has that circuit")
+}
 
 pub spec fn Patch.stays(self, part: Int) -> Bool {
   0 <= part < @circuit_of.size and @circuit_of[part] is none
@@ -75,13 +87,12 @@ pub spec fn is_load_at(draw: Draw, wiring: Wiring, head: PartId) -> Bool {
 // too much on it, so that what hangs on the one can be moved to the other.
 pub type Scope = whole_runs | branches
 
-// `kept_whole` has the heads of runs that are each one circuit, whatever the scope.
 pub fn divide(wiring: Wiring, loads: [PartLoad], scope: Scope, kept_whole: [PartId] = []) -> Patch {
   proved require is_total(loads, wiring.tree, wiring.draws, wiring.cue_count)
   claim result.divides(wiring)
 
   stays = staying_parts(wiring, loads, scope, kept_whole)
-  var patch = Patch { circuits: [], outlets: [], circuit_of: [] }
+  var patch = Patch { circuits: [], outlets: [], circuit_of: [], kept_whole }
   for id, part in wiring.tree.parts {
     invariant patch.circuit_of.size == id and patch.is_right_so_far(wiring)
     invariant every done in 0..id { stays[done] == (patch.circuit_of[done] is none) }

@@ -1,6 +1,8 @@
 // Looks for moves that ease overloads. It's greedy, so it may miss a cure that exists, and it's the
 // Plan that decides what's safe.
-import ./circuits { Patch }
+part rejoining
+
+import ./circuits { Circuit, Patch }
 import ./connections { plug_counts }
 import ./drop_guard { DropGuard }
 import ./loads { PartLoad, is_total }
@@ -82,7 +84,7 @@ pub fn best_plan(wiring: Wiring, loads: [PartLoad], rig: Rig) -> Found {
     branches = circuits.divide(wiring, loads, :branches, kept_whole)
     if tried.has(branches.outlets) { continue }
     tried.push(branches.outlets)
-    split = search.plan_for(branches)
+    split = search.plan_with_splits(runs, branches)
     if split.relief > best.relief { best = split }
   }
 

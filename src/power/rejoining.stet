@@ -1,0 +1,65 @@
+// Puts a split run back together wherever the whole of it could go in place of a piece.
+part of search
+
+// A whole run frees the sockets of its other pieces, so the search goes on after any is rejoined.
+fn Search.plan_with_splits(self, runs: Patch, branches: Patch) -> Found {
+  proved require branches.divides(@wiring)
+  claim @may_return(result)
+
+  var found = @plan_for(branches)
+  loop {
+    invariant @may_return(found)
+
+    whole_before = found.patch.kept_whole.size
+    for run in runs.circuits {
+      invariant @may_return(found)
+
+      if @with_run_whole(found, run) is some(rejoined) { found = rejoined }
+    }
+
+    if found.patch.kept_whole.size == whole_before { return found }
+
+    // Choosing among the same moves again puts them in order, and drops any that no longer help.
+    found = @fill_plan(found.patch, [], @plan_for(found.patch, found.plan.moves).plan.moves)
+  }
+}
+
+// Returns the plan with the whole run sent to the socket of one of its pieces, if that's safe
+// beside the other moves, and does as much good.
+fn Search.with_run_whole(self, found: Found, run: Circuit) -> Found? {
+  proved require @may_return(found)
+  claim if result is some(rejoined) { @may_return(rejoined) }
+
+  sockets = sockets_of_pieces(found.plan, run.head)
+  if sockets.is_empty() { return none }
+
+  patch = circuits.divide(@wiring, @loads, :branches, found.patch.kept_whole + [run.head])
+  number = patch.circuit_of[run.head] else panic("a run that's kept whole is a circuit")
+  others = found.plan.moves.filter_map(move => renumbered(move, found.patch, patch))
+  instead = @possible_moves(patch, sockets + [run.draw.at]).filter(move => move.touches(number))
+  rejoined = @fill_plan(patch, others, instead)
+  if rejoined.relief >= found.relief { rejoined } else { none }
+}
+
+fn sockets_of_pieces(plan: Plan, run: PartId) -> List<PartId> {
+  var sockets = List<PartId>()
+  for move in plan.moves {
+    if plan.tree.reaches(run, move.from) { sockets.push(move.to) }
+    if move.partner is not none and plan.tree.reaches(run, move.to) { sockets.push(move.from) }
+  }
+
+  sockets
+}
+
+// The same move among another patch's circuits, or none if either end is now inside one of them.
+fn renumbered(move: Move, earlier: Patch, patch: Patch) -> Move? {
+  if patch.circuit_of[move.from] is not none or patch.circuit_of[move.to] is not none {
+    return none
+  }
+
+  Move {
+    ..move,
+    circuit: patch.number_of(earlier.circuits[move.circuit]),
+    partner: move.partner.map(partner => patch.number_of(earlier.circuits[partner])),
+  }
+}
