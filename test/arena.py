@@ -156,3 +156,23 @@ before = {(r["part"], r["phase"]): r["amps"] for r in judge(rig)[1]["overloads"]
 moved = make_moves(rig, verdict)
 assert all(r["amps"] <= before[r["part"], r["phase"]] for r in judge(rig)[1]["overloads"])
 print(f"{len(act)} cues fit after moving {len(moved)} plugs")
+
+# At each box, three runs are too much for their outlets, and two for their own cables.
+rig = make_rig()
+TABLES["cable_types"]["thin"] = {**TABLES["cable_types"]["twofer"], "amps": 8}
+weak = {f"{box['name']}/{n}" for box in rig["boxes"] for n in (0, 1, 2)}
+thin = {f"{box['name']} run {n}" for box in rig["boxes"] for n in (3, 4)}
+for box in rig["boxes"]:
+    box["breaker"] = 200
+    for outlet in box["outlets"][:3]:
+        outlet["breaker"] = 10
+
+for cable in rig["cables"]:
+    if cable["name"] in thin:
+        cable["type"] = "thin"
+
+code, verdict = judge(rig, amps_per_box=200)
+assert code == 1 and verdict["advice"]["then_fits"]
+sources = [plug["from"] for move in verdict["advice"]["moves"] for plug in move["replugs"]]
+assert sorted(sources) == sorted(weak | thin), sources
+print(f"{len(weak)} runs move whole, and {len(thin)} are split")

@@ -155,7 +155,8 @@ fn staying_parts(
   stays
 }
 
-fn peak(load: PartLoad) -> Milliamps {
+// The most that any phase carries in any cue.
+pub fn peak(load: PartLoad) -> Milliamps {
   (load.a + load.b + load.c).max() else panic("every show has its dark state")
 }
 

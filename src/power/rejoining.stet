@@ -31,14 +31,29 @@ fn Search.with_run_whole(self, found: Found, run: Circuit) -> Found? {
   claim if result is some(rejoined) { @may_return(rejoined) }
 
   sockets = sockets_of_pieces(found.plan, run.head)
-  if sockets.is_empty() { return none }
+  if not sockets.any(socket => @is_worth_trying(found, run, socket)) { return none }
 
   patch = circuits.divide(@wiring, @loads, :branches, found.patch.kept_whole + [run.head])
   number = patch.circuit_of[run.head] else panic("a run that's kept whole is a circuit")
   others = found.plan.moves.filter_map(move => renumbered(move, found.patch, patch))
   instead = @possible_moves(patch, sockets + [run.draw.at]).filter(move => move.touches(number))
   rejoined = @fill_plan(patch, others, instead)
-  if rejoined.relief >= found.relief { rejoined } else { none }
+  if rejoined.left.total() <= found.left.total() { rejoined } else { none }
+}
+
+// Trying a run whole takes a new plan, so this rules out the usual failures first. Its load may be
+// too much for an empty socket. Or it may bring back more overload in its own cables than is left
+// to remove on the way to its old socket and its new one.
+fn Search.is_worth_trying(self, found: Found, run: Circuit, socket: PartId) -> Bool {
+  tree = @wiring.tree
+  is_empty = found.plan.circuits.all(circuit => circuit.at != socket)
+  if is_empty and not tree.could_carry_to(run.head, socket, circuits.peak(@loads[run.head])) {
+    return false
+  }
+
+  lost = @excess.total_at(part => tree.reaches(run.head, part))
+    - found.left.total_at(part => tree.reaches(run.head, part))
+  lost <= found.left.total_at(part => tree.reaches(part, run.draw.at) or tree.reaches(part, socket))
 }
 
 fn sockets_of_pieces(plan: Plan, run: PartId) -> List<PartId> {

@@ -14,9 +14,8 @@ import ./survey { Survey, is_safe_socket }
 import ./tree { Milliamps, PartId }
 import ./wiring { Wiring }
 
-// The plan's circuits are the patch's. `relief` is the overload that it removes, added up over
-// every part, phase and checked cue.
-pub data Found { patch: Patch, plan: Plan, relief: i128 }
+// The plan's circuits are the patch's. `left` has the overloads that it doesn't remove.
+pub data Found { patch: Patch, plan: Plan, left: Excess }
 
 // Whether the plan is about this rig's own circuits, and sends each to an outlet that matches it.
 pub spec fn Found.is_for(self, wiring: Wiring) -> Bool {
@@ -54,7 +53,13 @@ pub spec fn is_to_safe_sockets(move: Move, wiring: Wiring, patch: Patch, rig: Ri
 }
 
 // What stays the same however the rig is divided.
-type Search { wiring: read Wiring, loads: [PartLoad], rig: read Rig, survey: Survey }
+type Search {
+  wiring: read Wiring,
+  loads: [PartLoad],
+  rig: read Rig,
+  survey: Survey,
+  excess: Excess,
+}
   claim is_total(@loads, @wiring.tree, @wiring.draws, @wiring.cue_count)
   claim @survey.is_of(@wiring, @rig)
 
@@ -76,16 +81,18 @@ pub fn best_plan(wiring: Wiring, loads: [PartLoad], rig: Rig) -> Found {
 
   runs = circuits.divide(wiring, loads, :whole_runs)
   sound_runs = circuits.sound_runs(wiring, loads, runs)
-  search = Search { wiring, loads, rig, survey: Survey.new(wiring, rig, sound_runs) }
+  survey = Survey.new(wiring, rig, sound_runs)
+  search = Search { wiring, loads, rig, survey, excess: Excess.new(wiring, loads) }
   var best = search.plan_for(runs), tried: List<List<PartId>> = [runs.outlets]
 
   // A sound run can either move, or stay put to offer its spare cable, so both are tried.
   for kept_whole in [List<PartId>(), sound_runs] {
+    if best.left.total() == 0 { break }
     branches = circuits.divide(wiring, loads, :branches, kept_whole)
     if tried.has(branches.outlets) { continue }
     tried.push(branches.outlets)
     split = search.plan_with_splits(runs, branches)
-    if split.relief > best.relief { best = split }
+    if split.left.total() < best.left.total() { best = split }
   }
 
   best
@@ -126,11 +133,10 @@ fn Search.fill_plan(self, take patch: Patch, settled: [Move], offered: [Move]) -
   wiring = @wiring
   var plan = Plan.new(wiring.tree, patch.circuits.map(circuit => circuit.draw), wiring.cue_count)
   var guard = DropGuard.new(wiring, @loads, patch.circuits, @rig.tables.max_drop_percent)
-  var excess = Excess.new(wiring, @loads), plugs = plug_counts(wiring), total = i128(0)
+  var excess = @excess, plugs = plug_counts(wiring)
   for move in settled {
     guard.watch(move)
     plan.add(move)
-    total += excess.relief(plan, move)
     excess.relieve(plan, move)
     if move.partner is none { plugs[move.to] += 1 }
   }
@@ -159,14 +165,13 @@ fn Search.fill_plan(self, take patch: Patch, settled: [Move], offered: [Move]) -
     } else if guard.admit(wiring, plan, move) {
       plan.add(move)
       excess.relieve(plan, move)
-      total += relief
 
       // The socket that it leaves stays taken, since the crew may skip this move.
       if move.partner is none { plugs[move.to] += 1 }
     }
   }
 
-  Found { patch, plan, relief: total }
+  Found { patch, plan, left: excess }
 }
 
 fn has_free_socket(wiring: Wiring, plugs: [Int], outlet: PartId) -> Bool {
@@ -228,7 +233,7 @@ fn empties_cable_beside(wiring: Wiring, plugs: [Int], from: PartId, to: PartId) 
 data Overrun { cue: Size, milliamps: Milliamps }
 
 // The overloads that are left in the checked cues once all of a plan's moves are made.
-type Excess { overruns: Map<(PartId, Phase), List<Overrun>> }
+pub type Excess { overruns: Map<(PartId, Phase), List<Overrun>> }
 
 fn Excess.new(wiring: Wiring, loads: [PartLoad]) -> Excess {
   var excess = Excess { overruns: Map() }
@@ -244,6 +249,19 @@ fn Excess.new(wiring: Wiring, loads: [PartLoad]) -> Excess {
   }
 
   excess
+}
+
+// The overload, added up over every part, phase and checked cue.
+fn Excess.total(self) -> i128 { @total_at(_ => true) }
+
+fn Excess.total_at(self, is_counted: fn(PartId) -> Bool) -> i128 {
+  var total = i128(0)
+  for (part, _), overruns in @overruns {
+    if not is_counted(part) { continue }
+    for overrun in overruns { total += overrun.milliamps }
+  }
+
+  total
 }
 
 fn Overrun.relief(self, plan: Plan, move: Move, direction: Int) -> Milliamps {
@@ -266,5 +284,7 @@ fn Excess.relieve(edit self, plan: Plan, move: Move) {
     for edit overrun in overruns {
       overrun.milliamps -= overrun.relief(plan, move, effect.direction)
     }
+
+    overruns.retain(overrun => overrun.milliamps > 0)
   }
 }
