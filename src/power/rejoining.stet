@@ -35,7 +35,7 @@ fn Search.with_run_whole(self, found: Found, run: Circuit) -> Found? {
 
   patch = circuits.divide(@wiring, @loads, :branches, found.patch.kept_whole + [run.head])
   number = patch.circuit_of[run.head] else panic("a run that's kept whole is a circuit")
-  others = found.plan.moves.filter_map(move => renumbered(move, found.patch, patch))
+  others = found.plan.moves.filter_map(move => @renumbered(move, found.patch, patch))
   instead = @possible_moves(patch, sockets + [run.draw.at]).filter(move => move.touches(number))
   rejoined = @fill_plan(patch, others, instead)
   if rejoined.left.total() <= found.left.total() { rejoined } else { none }
@@ -67,7 +67,9 @@ fn sockets_of_pieces(plan: Plan, run: PartId) -> List<PartId> {
 }
 
 // The same move among another patch's circuits, or none if either end is now inside one of them.
-fn renumbered(move: Move, earlier: Patch, patch: Patch) -> Move? {
+fn Search.renumbered(self, move: Move, earlier: Patch, patch: Patch) -> Move? {
+  claim if result is some(same) and @may_offer(move, earlier) { @may_offer(same, patch) }
+
   if patch.circuit_of[move.from] is not none or patch.circuit_of[move.to] is not none {
     return none
   }

@@ -63,14 +63,12 @@ type Search {
   claim is_total(@loads, @wiring.tree, @wiring.draws, @wiring.cue_count)
   claim @survey.is_of(@wiring, @rig)
 
-spec fn Search.may_offer(self, moves: [Move], patch: Patch) -> Bool {
-  every move in moves {
-    is_possible(move, @wiring, patch) and is_to_safe_sockets(move, @wiring, patch, @rig)
-  }
+spec fn Search.may_offer(self, move: Move, patch: Patch) -> Bool {
+  is_possible(move, @wiring, patch) and is_to_safe_sockets(move, @wiring, patch, @rig)
 }
 
 spec fn Search.may_return(self, found: Found) -> Bool {
-  found.is_for(@wiring) and @may_offer(found.plan.moves, found.patch)
+  found.is_for(@wiring) and every move in found.plan.moves { @may_offer(move, found.patch) }
 }
 
 // Runs are split into branches only if that does more good than moving them whole.
@@ -99,7 +97,7 @@ pub fn best_plan(wiring: Wiring, loads: [PartLoad], rig: Rig) -> Found {
 }
 
 fn Search.plan_for(self, patch: Patch, settled: [Move] = []) -> Found {
-  proved require patch.divides(@wiring), @may_offer(settled, patch)
+  proved require patch.divides(@wiring), every move in settled { @may_offer(move, patch) }
   claim @may_return(result)
 
   @fill_plan(patch, settled, @possible_moves(patch, patch.outlets))
@@ -127,7 +125,9 @@ fn is_better(a: Candidate, b: Candidate) -> Bool { a.rank() < b.rank() }
 
 // Starts with the settled moves, which have to be safe together, and adds those offered that help.
 fn Search.fill_plan(self, take patch: Patch, settled: [Move], offered: [Move]) -> Found {
-  proved require patch.divides(@wiring), @may_offer(settled, patch), @may_offer(offered, patch)
+  proved require patch.divides(@wiring),
+    every move in settled { @may_offer(move, patch) },
+    every move in offered { @may_offer(move, patch) }
   claim @may_return(result)
 
   wiring = @wiring
@@ -152,8 +152,7 @@ fn Search.fill_plan(self, take patch: Patch, settled: [Move], offered: [Move]) -
   // As the plan grows, a refused move never becomes safe, and no move's relief grows. So a relief
   // is worked out again only when its move comes to the front.
   while queue.pop(is_better) is some(best) {
-    invariant every each in queue.items() { is_possible(each.move, wiring, patch) }
-    invariant every each in queue.items() { is_to_safe_sockets(each.move, wiring, patch, @rig) }
+    invariant every each in queue.items() { @may_offer(each.move, patch) }
 
     move = best.move
     if move.partner is none and not has_free_socket(wiring, plugs, move.to) { continue }
@@ -182,22 +181,28 @@ fn has_free_socket(wiring: Wiring, plugs: [Int], outlet: PartId) -> Bool {
 // every plug goes to one of these outlets.
 fn Search.possible_moves(self, patch: Patch, among: [PartId]) -> List<Move> {
   proved require patch.divides(@wiring)
-  claim @may_offer(result, patch)
+  claim every move in result { @may_offer(move, patch) }
 
   wiring = @wiring
   var plugged_into = List.filled(wiring.tree.parts.size, List<Size>()), possible = List<Move>()
   plugs = plug_counts(wiring)
   outlets = usable_outlets(wiring, patch, plugs).filter(outlet => among.has(outlet))
   for number, circuit in patch.circuits {
+    invariant every move in possible { @may_offer(move, patch) }
+
     from = circuit.draw.at
     can_swap = outlets.has(from)
     for to in outlets {
+      invariant every move in possible { @may_offer(move, patch) }
+
       if to == from or not @survey.allows(wiring, circuit, to) { continue }
       if has_free_socket(wiring, plugs, to) and not empties_cable_beside(wiring, plugs, from, to) {
         possible.push(Move { circuit: number, from, to })
       }
 
       for partner in plugged_into[to] {
+        invariant every move in possible { @may_offer(move, patch) }
+
         if can_swap and @survey.allows(wiring, patch.circuits[partner], from) {
           possible.push(Move { circuit: partner, from: to, to: from, partner: number })
         }
