@@ -51,6 +51,11 @@ A circuit that has a never-lit fixture moves or swaps only to where each part th
 carry that circuit alone, with all of its fixtures at full, as at a focus call. Other circuits and voltage
 drop don't enter into that, and the verdict still counts such a fixture at idle.
 
+A run is split only if it's too much for some part by itself, and no piece goes to a socket where the whole
+run could safely go and do as much good. The advice is safe, but isn't always the best. It may miss a lone
+swap that would cure the rig, as when a lamp is just under the drop limit, or list a move that the others
+make needless.
+
 ## Trim the cues
 
 `--trim` lists each cue that's still overloaded with every move made, in show order. With a 25 A
@@ -262,6 +267,7 @@ Only tested:
 - That moves are found, help, and say what they ease and whether they stay at their box. That they go to
   free sockets, take no fixture past the limit for voltage drop, and pass over a dimmer that has a second
   socket or an empty cable, including one that the move empties.
+- That a sound run is never split, and that no piece is moved where its whole run would do as well.
 - That moves are only for the overloads in the range, and the names in the verdict's `range`.
 - That a move has no patch that it doesn't need, and the order of its patches.
 - That the cues to trim are in show order, each once, that `(dark)` is listed alone, and that the part
