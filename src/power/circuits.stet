@@ -156,7 +156,7 @@ fn staying_parts(
 }
 
 // The most that any phase carries in any cue.
-pub fn peak(load: PartLoad) -> Milliamps {
+fn peak(load: PartLoad) -> Milliamps {
   (load.a + load.b + load.c).max() else panic("every show has its dark state")
 }
 

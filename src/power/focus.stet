@@ -89,5 +89,7 @@ pub fn FocusLoads.allow(self, wiring: Wiring, head: PartId, outlet: PartId) -> B
   }
 
   load = @at_full[head] else return true
-  wiring.tree.could_carry_to(head, outlet, load)
+  tree = wiring.tree
+  tree.route(outlet)
+    .all(part => tree.reaches(part, head) or load <= tree.parts[part].weakest().milliamps)
 }

@@ -42,18 +42,27 @@ fn Search.with_run_whole(self, found: Found, run: Circuit) -> Found? {
 }
 
 // Trying a run whole takes a new plan, so this rules out the usual failures first. Its load may be
-// too much for an empty socket. Or it may bring back more overload in its own cables than is left
+// too much for the socket. Or it may bring back more overload in its own cables than is left
 // to remove on the way to its old socket and its new one.
 fn Search.is_worth_trying(self, found: Found, run: Circuit, socket: PartId) -> Bool {
   tree = @wiring.tree
-  is_empty = found.plan.circuits.all(circuit => circuit.at != socket)
-  if is_empty and not tree.could_carry_to(run.head, socket, circuits.peak(@loads[run.head])) {
-    return false
-  }
+  if tree.route(socket).any(part => @is_too_much_for(part, run)) { return false }
 
   lost = @excess.total_at(part => tree.reaches(run.head, part))
     - found.left.total_at(part => tree.reaches(run.head, part))
   lost <= found.left.total_at(part => tree.reaches(part, run.draw.at) or tree.reaches(part, socket))
+}
+
+// Whether the run alone, in some cue, is more than the part's limit and more than it carries now.
+fn Search.is_too_much_for(self, part: PartId, run: Circuit) -> Bool {
+  limit = @wiring.tree.parts[part].weakest().milliamps
+  for cue, current in run.draw.currents {
+    if current > limit and Phase.all.all(phase => current > @loads[part].on(phase)[cue]) {
+      return true
+    }
+  }
+
+  false
 }
 
 fn sockets_of_pieces(plan: Plan, run: PartId) -> List<PartId> {

@@ -170,15 +170,3 @@ pub fn Tree.dimmers(self, end: PartId) -> List<PartId> {
 
   @route(end).filter(part => @parts[part].is_dimmer)
 }
-
-// Whether each part that would newly feed `head` at this outlet could carry that much by itself.
-pub fn Tree.could_carry_to(self, head: PartId, outlet: PartId, load: Milliamps) -> Bool {
-  require head < @parts.size, outlet < @parts.size
-  claim result == every id, part in @parts {
-    if @feeds(id, outlet) and not @feeds(id, head) {
-      every rating in part.ratings { load <= rating.milliamps }
-    }
-  }
-
-  @route(outlet).all(part => @reaches(part, head) or load <= @parts[part].weakest().milliamps)
-}
