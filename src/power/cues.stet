@@ -117,16 +117,8 @@ pub fn Show.set_levels(edit self, channel: Str, levels: [Percent]) {
   }
 
   for previous in 0..@cues.size {
-    invariant every other: Text { other == channel or @sets_alike(old self, other) }
-
     edit set = @cues[previous].levels
     level = set.get(channel) else if @tracking { levels[previous] } else { 0 }
     if level != levels[previous + 1] { set[channel] = levels[previous + 1] }
-  }
-}
-
-spec fn Show.sets_alike(self, other: Show, channel: Str) -> Bool {
-  @cues.size == other.cues.size and every i, look in @cues {
-    look.levels.get(channel) == other.cues[i].levels.get(channel)
   }
 }

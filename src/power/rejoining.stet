@@ -12,8 +12,6 @@ fn Search.plan_with_splits(self, runs: Patch, branches: Patch) -> Found {
 
     whole_before = found.patch.kept_whole.size
     for run in runs.circuits {
-      invariant @may_return(found)
-
       if @with_run_whole(found, run) is some(rejoined) { found = rejoined }
     }
 

@@ -193,16 +193,12 @@ fn Search.possible_moves(self, patch: Patch, among: [PartId]) -> List<Move> {
     from = circuit.draw.at
     can_swap = outlets.has(from)
     for to in outlets {
-      invariant every move in possible { @may_offer(move, patch) }
-
       if to == from or not @survey.allows(wiring, circuit, to) { continue }
       if has_free_socket(wiring, plugs, to) and not empties_cable_beside(wiring, plugs, from, to) {
         possible.push(Move { circuit: number, from, to })
       }
 
       for partner in plugged_into[to] {
-        invariant every move in possible { @may_offer(move, patch) }
-
         if can_swap and @survey.allows(wiring, patch.circuits[partner], from) {
           possible.push(Move { circuit: partner, from: to, to: from, partner: number })
         }

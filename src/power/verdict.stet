@@ -199,6 +199,8 @@ pub proof fn no_range_hides_an_overload(
   if connect(rig, venue, range) returns wiring and connect(rig, venue) returns whole {
     // A range changes no load, so its worst cue is at least as bad as this one.
     prove wiring.tree == whole.tree and wiring.draws == whole.draws
+
+    // A reading names its part, and no other part has that name.
     a_name_picks_one_part(wiring, rig, venue)
     prove every listed: Reading {
       if listed.is_accurate(wiring, rig.show) and wiring.tree.parts.get(part)?.name == listed.part {
