@@ -1,5 +1,9 @@
 # Notes
 
+## Open questions
+- Should curing a voltage drop count when a whole run is weighed against a piece of it? Only overloads
+  do. So a run that's already past the drop limit may move whole, where splitting it would cure that too.
+
 ## Rules that must always hold
 The checked cues are the dark state and the range that's asked for, or the whole show if none is.
 

@@ -281,4 +281,5 @@ test/arena.py runs the built command on 1,000 fixtures and 500 cues, which takes
 Trimming all 500 takes under a second more. A range takes about as long as the whole show.
 test/daisy_chains.py runs it on two overloaded chains of 300 fixtures, which takes a few. The search for
 moves tries every pair of circuits in every overloaded cue, so 4,000 circuits in 500 cues, or 2,000 in
-1,500, can take a minute or two. One overloaded chain of 1,000 fixtures in 500 cues takes about a minute.
+1,500, can take a minute or two. One overloaded chain of 1,000 fixtures in 500 cues can take a few.
+Where 400 runs have to move whole and 100 have to be split, the search takes over half a minute.
