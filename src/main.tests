@@ -9,6 +9,16 @@ const example_rig: Str = embed "../examples/rig.json"
 const opera_house: Str = embed "../examples/opera-house.json"
 const town_hall: Str = embed "../examples/town-hall.json"
 
+// Runs the command on a machine of its own, whose only files are "rig" and "venue".
+pub fn run_on(rig: Str, venue: Str, flags: Str = "", files: Str = "rig venue") -> CommandResult {
+  var ran = CommandResult {}
+  scenarios.run(main, autostart: false, files: [("rig", rig.bytes), ("venue", venue.bytes)], () => {
+    ran = run_command("{files} {flags}")
+  })
+
+  ran
+}
+
 fn with_examples(scene: fn()) {
   files = [("rig", example_rig), ("opera", opera_house), ("hall", town_hall)]
   scenarios.run(main, autostart: false, files: files.map(x => (x.0, x.1.bytes)), scene)

@@ -1,0 +1,65 @@
+// The Tempest from examples/, at one stop of its tour. A test changes parts of it by name, and then
+// runs the real command on it.
+import json
+import server/scenarios { CommandResult }
+import ../main { run_on }
+import ../power/cues { Cue }
+import ../power/paperwork { Cable, Fixture, Outlet, Rig, Supply, Venue }
+
+pub const tempest: Str = embed "../../examples/rig.json"
+pub const opera_house: Str = embed "../../examples/opera-house.json"
+pub const town_hall: Str = embed "../../examples/town-hall.json"
+
+pub data Stop { rig: Rig, venue: Venue }
+
+fn tempest_at(venue: Str) -> Stop {
+  Stop { rig: json.decode_strict<Rig>(tempest), venue: json.decode_strict<Venue>(venue) }
+}
+
+pub fn at_opera_house() -> Stop { tempest_at(opera_house) }
+
+pub fn at_town_hall() -> Stop { tempest_at(town_hall) }
+
+pub fn Stop.company_switch(self) -> edit Supply { @venue.supplies[0] }
+
+pub fn Stop.cable(self, name: Str) -> edit Cable {
+  @rig.cables.first_where(cable => cable.name == name) else panic("no such cable")
+}
+
+pub fn Stop.outlet(self, name: Str) -> edit Outlet {
+  @rig.boxes[0].outlets.first_where(outlet => "distro/{outlet.name}" == name)
+    else panic("no such outlet")
+}
+
+pub fn Stop.fixture(self, name: Str) -> edit Fixture {
+  @rig.fixtures.first_where(fixture => fixture.name == name) else panic("no such fixture")
+}
+
+pub fn Stop.cue(self, name: Str) -> edit Cue {
+  @rig.show.cues.first_where(cue => cue.name == name) else panic("no such cue")
+}
+
+pub fn Stop.mark_dimmers(edit self, outlets: [Str]) {
+  for name in outlets { @outlet(name).dimmer = true }
+}
+
+pub fn Stop.run(self, flags: Str = "") -> CommandResult {
+  run_on(json.encode(@rig), json.encode(@venue), flags)
+}
+
+// Changes the first line of a rig's file that has both the name and `before`. This is for what a
+// Stop can't hold, such as a null or a misspelled field.
+pub fn retyped(name: Str, before: Str, after: Str, rig: Str = tempest) -> Text {
+  var lines = rig.lines().map(line => "{line}")
+  at = lines.find_where(line => line.contains("\"{name}\"") and line.contains(before))
+    else panic("no such line")
+  lines[at] = lines[at].replace(before, after)
+  lines.join("\n")
+}
+
+// What's printed for a rig that has to be found not to fit.
+pub fn Stop.misfit_report(self, flags: Str = "") -> Text {
+  ran = @run(flags)
+  expect ran.exit_code == 1
+  ran.stdout
+}
