@@ -5,13 +5,15 @@ part rejoining
 import ./circuits { Circuit, Patch }
 import ./connections { plug_counts }
 import ./drop_guard { DropGuard }
+import ./excess { Excess }
 import ./loads { PartLoad, is_total }
 import ./moves { Move }
 import ./paperwork { Rig }
 import ./phase { Phase }
 import ./plan { Plan }
+import ./ranking { Candidate, is_better, reach }
 import ./survey { Survey, is_safe_socket }
-import ./tree { Milliamps, PartId }
+import ./tree { PartId }
 import ./wiring { Wiring }
 
 // The plan's circuits are the patch's. `left` has the overloads that it doesn't remove.
@@ -102,26 +104,6 @@ fn Search.plan_for(self, patch: Patch, settled: [Move] = []) -> Found {
 
   @fill_plan(patch, settled, @possible_moves(patch, patch.outlets))
 }
-
-// How far a move takes a plug, nearest first. `same_kind` is from one box's outlet to another's, or
-// from the end of one cable to the end of another.
-pub type Reach = same_box | same_kind | elsewhere
-
-pub fn reach(wiring: Wiring, move: Move) -> Reach {
-  kind = wiring.hardware[move.from].kind
-  if kind != wiring.hardware[move.to].kind { return :elsewhere }
-  is_one_box =
-    kind is :outlet and wiring.tree.parts[move.from].parent == wiring.tree.parts[move.to].parent
-  if is_one_box { :same_box } else { :same_kind }
-}
-
-data Candidate { move: Move, reach: Reach, relief: i128 }
-
-fn Candidate.rank(self) -> (Int, i128, Bool, Int, Int) {
-  (Int(@reach), -@relief, @move.partner is not none, @move.circuit, @move.to)
-}
-
-fn is_better(a: Candidate, b: Candidate) -> Bool { a.rank() < b.rank() }
 
 // Starts with the settled moves, which have to be safe together, and adds those offered that help.
 fn Search.fill_plan(self, take patch: Patch, settled: [Move], offered: [Move]) -> Found {
@@ -228,64 +210,4 @@ fn empties_cable_beside(wiring: Wiring, plugs: [Int], from: PartId, to: PartId) 
   wiring.hardware[from].kind is :cable
     and plugs[from] == 1
     and wiring.tree.dimmers(to).any(dimmer => wiring.tree.reaches(dimmer, from))
-}
-
-// How far a part is over its limit in one cue.
-data Overrun { cue: Size, milliamps: Milliamps }
-
-// The overloads that are left in the checked cues once all of a plan's moves are made.
-pub type Excess { overruns: Map<(PartId, Phase), List<Overrun>> }
-
-fn Excess.new(wiring: Wiring, loads: [PartLoad]) -> Excess {
-  var excess = Excess { overruns: Map() }
-  for id, part in wiring.tree.parts {
-    limit = part.weakest().milliamps
-    for phase in Phase.all {
-      for cue, current in loads[id].on(phase) {
-        if current <= limit or not wiring.checked.has(cue) { continue }
-        excess.overruns.get_or_insert((id, phase), [])
-          .push(Overrun { cue, milliamps: current - limit })
-      }
-    }
-  }
-
-  excess
-}
-
-// The overload, added up over every part, phase and checked cue.
-fn Excess.total(self) -> i128 { @total_at(_ => true) }
-
-fn Excess.total_at(self, is_counted: fn(PartId) -> Bool) -> i128 {
-  var total = i128(0)
-  for (part, _), overruns in @overruns {
-    if not is_counted(part) { continue }
-    for overrun in overruns { total += overrun.milliamps }
-  }
-
-  total
-}
-
-fn Overrun.relief(self, plan: Plan, move: Move, direction: Int) -> Milliamps {
-  min(@milliamps, max(-direction * move.current(plan.circuits, @cue), 0))
-}
-
-fn Excess.relief(self, plan: Plan, move: Move) -> i128 {
-  var total = i128(0)
-  for effect in move.effects(plan.tree) {
-    overruns = @overruns.get((effect.part, effect.phase)) else continue
-    for overrun in overruns { total += overrun.relief(plan, move, effect.direction) }
-  }
-
-  total
-}
-
-fn Excess.relieve(edit self, plan: Plan, move: Move) {
-  for effect in move.effects(plan.tree) {
-    edit overruns = @overruns.get((effect.part, effect.phase)) else continue
-    for edit overrun in overruns {
-      overrun.milliamps -= overrun.relief(plan, move, effect.direction)
-    }
-
-    overruns.retain(overrun => overrun.milliamps > 0)
-  }
 }

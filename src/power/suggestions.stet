@@ -6,6 +6,7 @@ import ./paperwork { Cable, Fixture, Rig }
 import ./phase { Phase }
 import ./plan { Plan }
 import ./ranges { Span }
+import ./ranking { reach }
 import ./repatches { Repatch, covers }
 import ./safety { allow_for_focus, go_to_live_sockets, keep_their_dimming }
 import ./search { Found }
@@ -109,7 +110,7 @@ fn describe(
   eases = move.effects(wiring.tree)
     .filter(effect => eases_overload(found.plan, loads, wiring.checked, move, effect))
     .map(effect => Eased { part: wiring.name(effect.part), phase: effect.phase })
-  Suggestion { replugs, patches, stays_at_box: search.reach(wiring, move) is :same_box, eases }
+  Suggestion { replugs, patches, stays_at_box: reach(wiring, move) is :same_box, eases }
 }
 
 fn eases_overload(
