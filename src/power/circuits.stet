@@ -1,6 +1,7 @@
 // Divides a rig into the parts that stay where they are, and the circuits that plug into those.
 import ./connections { is_live_for, marks_sound_parts }
 import ./loads { Draw, PartLoad, is_total, load }
+import ./own_dimmer
 import ./phase { Phase }
 import ./ratings { Tables }
 import ./tree { Milliamps, PartId }
@@ -205,7 +206,7 @@ pub fn Circuit.suits(self, wiring: Wiring, is_sound: [Bool], outlet: PartId) -> 
     and now.phase_volts == there.phase_volts
     and wiring.hardware[@head].plug == wiring.hardware[outlet].sockets?.connector
     and @would_get_power(wiring, is_sound, outlet)
-    and @keeps_its_levels(wiring, outlet)
+    and own_dimmer.keeps_its_levels(wiring, @head, outlet)
 }
 
 // A fault that the circuit is behind already doesn't count, since it has to be mended either way.
@@ -214,14 +215,4 @@ fn Circuit.would_get_power(self, wiring: Wiring, is_sound: [Bool], outlet: PartI
   route = wiring.tree.route(outlet)
   route.all(part => wiring.feed(part).phases.has_all(needed))
     and route.all(part => is_sound[part] or wiring.tree.reaches(part, @head))
-}
-
-// A dimmed lamp would burn at full on plain power, and follow another's cues on a shared dimmer. So
-// it needs a dimmer with one socket all the way down, and nothing else may go on a dimmer. It's the
-// Plan that sees whether another circuit is on that dimmer.
-fn Circuit.keeps_its_levels(self, wiring: Wiring, outlet: PartId) -> Bool {
-  is_dimmed = wiring.tree.route(@head).any(part => wiring.tree.parts[part].is_dimmer)
-  route = wiring.tree.route(outlet)
-  dimmer = route.find_where(part => wiring.tree.parts[part].is_dimmer) else return not is_dimmed
-  is_dimmed and route[..dimmer + 1].all(part => wiring.hardware[part].sockets?.count == 1)
 }

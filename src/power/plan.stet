@@ -4,6 +4,7 @@
 // relies on another.
 import ./loads { Currents, Draw, PartLoad, add_upstream, is_complete, load }
 import ./moves { Move, after, are_independent, changes_add_up, circuits_go_where_sent }
+import ./own_dimmer
 import ./phase { Phase }
 import ./tree { PartId, Tree }
 
@@ -86,35 +87,7 @@ pub fn Plan.allows(self, move: Move) -> Bool {
   move.starts_from(@circuits)
     and not @moves.any(earlier => move.clashes_with(earlier))
     and move.parts(@tree).all(part => Phase.all.all(phase => @has_room(move, part, phase)))
-    and @tree.dimmers(move.to).all(dimmer => @is_vacant_for(move, dimmer))
-    and (move.partner is none
-      or @tree.dimmers(move.from).all(dimmer => @is_vacant_for(move, dimmer)))
-}
-
-// Whether a circuit that this move takes to the dimmer would be alone on it. A circuit that an
-// earlier move takes counts in both places, since the crew may skip that move.
-fn Plan.is_vacant_for(self, move: Move, dimmer: PartId) -> Bool {
-  claim if result {
-    every number, circuit in @circuits {
-      move.touches(number) or not @tree.feeds(dimmer, circuit.at)
-    }
-  }
-
-  claim if result and move.partner is not none {
-    not (@tree.feeds(dimmer, move.to) and @tree.feeds(dimmer, move.from))
-  }
-
-  claim if result {
-    every earlier in @moves { not @tree.feeds(dimmer, earlier.to) }
-  }
-
-  for number, circuit in @circuits {
-    if @tree.reaches(dimmer, circuit.at) and not move.touches(number) { return false }
-  }
-
-  is_swap_within =
-    move.partner is not none and @tree.reaches(dimmer, move.to) and @tree.reaches(dimmer, move.from)
-  not is_swap_within and not @moves.any(earlier => @tree.reaches(dimmer, earlier.to))
+    and own_dimmer.goes_to_vacant_dimmers(move, @moves, @tree, @circuits)
 }
 
 spec fn Plan.is_room_for(self, move: Move, part: Int, phase: Phase) -> Bool {

@@ -8,6 +8,7 @@ import ./drop_guard { DropGuard }
 import ./excess { Excess }
 import ./loads { PartLoad, is_total }
 import ./moves { Move }
+import ./own_dimmer
 import ./paperwork { Rig }
 import ./phase { Phase }
 import ./plan { Plan }
@@ -168,7 +169,8 @@ fn Search.possible_moves(self, patch: Patch, among: [PartId]) -> List<Move> {
   wiring = @wiring
   var plugged_into = List.filled(wiring.tree.parts.size, List<Size>()), possible = List<Move>()
   plugs = plug_counts(wiring)
-  outlets = usable_outlets(wiring, patch, plugs).filter(outlet => among.has(outlet))
+  outlets = own_dimmer.clear_of_empty_cables(wiring, plugs, patch.outlets)
+    .filter(outlet => among.has(outlet))
   for number, circuit in patch.circuits {
     invariant every move in possible { @may_offer(move, patch) }
 
@@ -176,7 +178,8 @@ fn Search.possible_moves(self, patch: Patch, among: [PartId]) -> List<Move> {
     can_swap = outlets.has(from)
     for to in outlets {
       if to == from or not @survey.allows(wiring, circuit, to) { continue }
-      if has_free_socket(wiring, plugs, to) and not empties_cable_beside(wiring, plugs, from, to) {
+      if has_free_socket(wiring, plugs, to)
+          and not own_dimmer.empties_cable_beside(wiring, plugs, from, to) {
         possible.push(Move { circuit: number, from, to })
       }
 
@@ -191,23 +194,4 @@ fn Search.possible_moves(self, patch: Patch, among: [PartId]) -> List<Move> {
   }
 
   possible
-}
-
-// An empty cable takes up its dimmer like any other circuit. The plan can't see one that stays put,
-// so this leaves out the other outlets on its dimmer.
-fn usable_outlets(wiring: Wiring, patch: Patch, plugs: [Int]) -> List<PartId> {
-  claim every outlet in result { patch.outlets.has(outlet) }
-
-  empty = patch.outlets.filter(part => wiring.hardware[part].kind is :cable and plugs[part] == 0)
-  patch.outlets.filter(
-    outlet => wiring.tree.dimmers(outlet)
-      .all(dimmer => empty.all(cable => cable == outlet or not wiring.tree.reaches(dimmer, cable)))
-  )
-}
-
-// Whether moving a plug would leave an empty cable on one of the dimmers that it goes to.
-fn empties_cable_beside(wiring: Wiring, plugs: [Int], from: PartId, to: PartId) -> Bool {
-  wiring.hardware[from].kind is :cable
-    and plugs[from] == 1
-    and wiring.tree.dimmers(to).any(dimmer => wiring.tree.reaches(dimmer, from))
 }
