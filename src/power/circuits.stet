@@ -1,9 +1,6 @@
 // Divides a rig into the parts that stay where they are, and the circuits that plug into those.
-import ./connections { is_live_for, marks_sound_parts }
 import ./loads { Draw, PartLoad, is_total, load }
-import ./own_dimmer
 import ./phase { Phase }
-import ./ratings { Tables }
 import ./tree { Milliamps, PartId }
 import ./wiring { Wiring }
 
@@ -189,30 +186,4 @@ pub spec fn Circuit.matches(self, wiring: Wiring, outlet: PartId) -> Bool {
     and wiring.phase_volts[@head] == wiring.phase_volts[outlet]
     and wiring.hardware[@head].plug == wiring.hardware[outlet].sockets?.connector
     and wiring.tree.is_dimmed(@head) == wiring.tree.is_dimmed(outlet)
-}
-
-// Whether a circuit's plug fits this outlet, and it would get the same kind of power there, so that
-// it would draw the same current. `is_sound` says which parts have no fault.
-pub fn Circuit.suits(self, wiring: Wiring, is_sound: [Bool], outlet: PartId) -> Bool {
-  claim if result { @matches(wiring, outlet) }
-  claim every tables: Tables {
-    if result and marks_sound_parts(is_sound, wiring, tables) {
-      is_live_for(@head, outlet, wiring, tables)
-    }
-  }
-
-  (now, there) = (wiring.feed(@head), wiring.feed(outlet))
-  now.phases.count == there.phases.count
-    and now.phase_volts == there.phase_volts
-    and wiring.hardware[@head].plug == wiring.hardware[outlet].sockets?.connector
-    and @would_get_power(wiring, is_sound, outlet)
-    and own_dimmer.keeps_its_levels(wiring, @head, outlet)
-}
-
-// A fault that the circuit is behind already doesn't count, since it has to be mended either way.
-fn Circuit.would_get_power(self, wiring: Wiring, is_sound: [Bool], outlet: PartId) -> Bool {
-  needed = wiring.feed(outlet).phases
-  route = wiring.tree.route(outlet)
-  route.all(part => wiring.feed(part).phases.has_all(needed))
-    and route.all(part => is_sound[part] or wiring.tree.reaches(part, @head))
 }

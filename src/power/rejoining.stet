@@ -34,7 +34,8 @@ fn Search.with_run_whole(self, found: Found, run: Circuit) -> Found? {
   patch = circuits.divide(@wiring, @loads, :branches, found.patch.kept_whole + [run.head])
   number = patch.circuit_of[run.head] else panic("a run that's kept whole is a circuit")
   others = found.plan.moves.filter_map(move => @renumbered(move, found.patch, patch))
-  instead = @possible_moves(patch, sockets + [run.draw.at]).filter(move => move.touches(number))
+  instead = @survey.possible_moves(@wiring, patch, sockets + [run.draw.at])
+    .filter(move => move.touches(number))
   rejoined = @fill_plan(patch, others, instead)
   if rejoined.left.total() <= found.left.total() { rejoined } else { none }
 }

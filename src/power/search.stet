@@ -3,17 +3,15 @@
 part rejoining
 
 import ./circuits { Circuit, Patch }
-import ./connections { plug_counts }
 import ./drop_guard { DropGuard }
 import ./excess { Excess }
 import ./loads { PartLoad, is_total }
 import ./moves { Move }
-import ./own_dimmer
 import ./paperwork { Rig }
 import ./phase { Phase }
 import ./plan { Plan }
 import ./ranking { Candidate, is_better, reach }
-import ./survey { Survey, is_safe_socket }
+import ./survey { Survey, has_free_socket, is_possible, is_to_safe_sockets }
 import ./tree { PartId }
 import ./wiring { Wiring }
 
@@ -30,29 +28,6 @@ pub spec fn is_plan_for(plan: Plan, wiring: Wiring, patch: Patch) -> Bool {
     and plan.cue_count == wiring.cue_count
     and plan.circuits == patch.circuits.map(circuit => circuit.draw)
     and every move in plan.moves { is_possible(move, wiring, patch) }
-}
-
-pub spec fn is_possible(move: Move, wiring: Wiring, patch: Patch) -> Bool {
-  opaque
-
-  patch.stays(move.to)
-    and patch.stays(move.from)
-    and patch.circuits.get(move.circuit) is some(circuit)
-    and circuit.matches(wiring, move.to)
-    and if move.partner is some(number) {
-      patch.circuits.get(number) is some(partner) and partner.matches(wiring, move.from)
-    }
-}
-
-pub spec fn is_to_safe_sockets(move: Move, wiring: Wiring, patch: Patch, rig: Rig) -> Bool {
-  opaque
-
-  patch.circuits.get(move.circuit) is some(circuit)
-    and is_safe_socket(circuit.head, move.to, wiring, rig)
-    and if move.partner is some(number) {
-      patch.circuits.get(number) is some(partner)
-        and is_safe_socket(partner.head, move.from, wiring, rig)
-    }
 }
 
 // What stays the same however the rig is divided.
@@ -103,7 +78,7 @@ fn Search.plan_for(self, patch: Patch, settled: [Move] = []) -> Found {
   proved require patch.divides(@wiring), every move in settled { @may_offer(move, patch) }
   claim @may_return(result)
 
-  @fill_plan(patch, settled, @possible_moves(patch, patch.outlets))
+  @fill_plan(patch, settled, @survey.possible_moves(@wiring, patch, patch.outlets))
 }
 
 // Starts with the settled moves, which have to be safe together, and adds those offered that help.
@@ -116,7 +91,7 @@ fn Search.fill_plan(self, take patch: Patch, settled: [Move], offered: [Move]) -
   wiring = @wiring
   var plan = Plan.new(wiring.tree, patch.circuits.map(circuit => circuit.draw), wiring.cue_count)
   var guard = DropGuard.new(wiring, @loads, patch.circuits, @rig.tables.max_drop_percent)
-  var excess = @excess, plugs = plug_counts(wiring)
+  var excess = @excess, plugs = @survey.plugs
   for move in settled {
     guard.watch(move)
     plan.add(move)
@@ -154,44 +129,4 @@ fn Search.fill_plan(self, take patch: Patch, settled: [Move], offered: [Move]) -
   }
 
   Found { patch, plan, left: excess }
-}
-
-fn has_free_socket(wiring: Wiring, plugs: [Int], outlet: PartId) -> Bool {
-  wiring.hardware[outlet].sockets is some(sockets) and plugs[outlet] < sockets.count
-}
-
-// Lists each move to a free socket that suits the circuit, and each swap that suits both, where
-// every plug goes to one of these outlets.
-fn Search.possible_moves(self, patch: Patch, among: [PartId]) -> List<Move> {
-  proved require patch.divides(@wiring)
-  claim every move in result { @may_offer(move, patch) }
-
-  wiring = @wiring
-  var plugged_into = List.filled(wiring.tree.parts.size, List<Size>()), possible = List<Move>()
-  plugs = plug_counts(wiring)
-  outlets = own_dimmer.clear_of_empty_cables(wiring, plugs, patch.outlets)
-    .filter(outlet => among.has(outlet))
-  for number, circuit in patch.circuits {
-    invariant every move in possible { @may_offer(move, patch) }
-
-    from = circuit.draw.at
-    can_swap = outlets.has(from)
-    for to in outlets {
-      if to == from or not @survey.allows(wiring, circuit, to) { continue }
-      if has_free_socket(wiring, plugs, to)
-          and not own_dimmer.empties_cable_beside(wiring, plugs, from, to) {
-        possible.push(Move { circuit: number, from, to })
-      }
-
-      for partner in plugged_into[to] {
-        if can_swap and @survey.allows(wiring, patch.circuits[partner], from) {
-          possible.push(Move { circuit: partner, from: to, to: from, partner: number })
-        }
-      }
-    }
-
-    plugged_into[from].push(number)
-  }
-
-  possible
 }

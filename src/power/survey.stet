@@ -1,12 +1,21 @@
-// Says where a circuit may be plugged in, whatever other moves are made.
-import ./circuits { Circuit }
-import ./connections { is_live_for, marks_sound_parts, sound_parts }
+// Says where each circuit may be plugged in, whatever other moves are made.
+import ./circuits { Circuit, Patch }
+import ./connections { is_live_for, marks_sound_parts, plug_counts, sound_parts }
 import ./focus { FocusLoads, could_be_focused }
+import ./moves { Move }
+import ./own_dimmer { clear_of_empty_cables, empties_cable_beside, keeps_its_levels }
 import ./paperwork { Rig }
+import ./ratings { Tables }
 import ./tree { PartId }
 import ./wiring { Wiring }
 
-pub type Survey { is_faultless: List<Bool>, is_in_sound_run: List<Bool>, focus: FocusLoads }
+// Each list has an item for each part.
+pub type Survey {
+  pub readonly plugs: List<Int>,
+  is_faultless: List<Bool>,
+  is_in_sound_run: List<Bool>,
+  focus: FocusLoads,
+}
 
 pub spec fn Survey.is_of(self, wiring: Wiring, rig: Rig) -> Bool {
   opaque
@@ -18,6 +27,7 @@ pub fn Survey.new(wiring: Wiring, rig: Rig, sound_runs: [PartId]) -> Survey {
   claim result.is_of(wiring, rig)
 
   Survey {
+    plugs: plug_counts(wiring),
     is_faultless: sound_parts(wiring, rig.tables),
     is_in_sound_run: List.filled_by(
       wiring.tree.parts.size,
@@ -27,18 +37,113 @@ pub fn Survey.new(wiring: Wiring, rig: Rig, sound_runs: [PartId]) -> Survey {
   }
 }
 
-pub spec fn is_safe_socket(head: Int, outlet: Int, wiring: Wiring, rig: Rig) -> Bool {
+pub spec fn is_possible(move: Move, wiring: Wiring, patch: Patch) -> Bool {
+  opaque
+
+  patch.stays(move.to)
+    and patch.stays(move.from)
+    and patch.circuits.get(move.circuit) is some(circuit)
+    and circuit.matches(wiring, move.to)
+    and if move.partner is some(number) {
+      patch.circuits.get(number) is some(partner) and partner.matches(wiring, move.from)
+    }
+}
+
+pub spec fn is_to_safe_sockets(move: Move, wiring: Wiring, patch: Patch, rig: Rig) -> Bool {
+  opaque
+
+  patch.circuits.get(move.circuit) is some(circuit)
+    and is_safe_socket(circuit.head, move.to, wiring, rig)
+    and if move.partner is some(number) {
+      patch.circuits.get(number) is some(partner)
+        and is_safe_socket(partner.head, move.from, wiring, rig)
+    }
+}
+
+spec fn is_safe_socket(head: Int, outlet: Int, wiring: Wiring, rig: Rig) -> Bool {
   is_live_for(head, outlet, wiring, rig.tables) and could_be_focused(head, outlet, wiring, rig)
 }
 
+// Lists each move to a free socket that suits the circuit, and each swap that suits both, where
+// every plug goes to one of these outlets.
+pub fn Survey.possible_moves(self, wiring: Wiring, patch: Patch, among: [PartId]) -> List<Move> {
+  proved require patch.divides(wiring)
+  claim every move in result { is_possible(move, wiring, patch) }
+  claim every rig: Rig {
+    if @is_of(wiring, rig) {
+      every move in result { is_to_safe_sockets(move, wiring, patch, rig) }
+    }
+  }
+
+  var plugged_into = List.filled(wiring.tree.parts.size, List<Size>()), possible = List<Move>()
+  outlets = clear_of_empty_cables(wiring, @plugs, patch.outlets).filter(outlet => among.has(outlet))
+  for number, circuit in patch.circuits {
+    invariant every move in possible { is_possible(move, wiring, patch) }
+    invariant every rig: Rig {
+      if @is_of(wiring, rig) {
+        every move in possible { is_to_safe_sockets(move, wiring, patch, rig) }
+      }
+    }
+
+    from = circuit.draw.at
+    can_swap = outlets.has(from)
+    for to in outlets {
+      if to == from or not @allows(wiring, circuit, to) { continue }
+      if has_free_socket(wiring, @plugs, to)
+          and not empties_cable_beside(wiring, @plugs, from, to) {
+        possible.push(Move { circuit: number, from, to })
+      }
+
+      for partner in plugged_into[to] {
+        if can_swap and @allows(wiring, patch.circuits[partner], from) {
+          possible.push(Move { circuit: partner, from: to, to: from, partner: number })
+        }
+      }
+    }
+
+    plugged_into[from].push(number)
+  }
+
+  possible
+}
+
+pub fn has_free_socket(wiring: Wiring, plugs: [Int], outlet: PartId) -> Bool {
+  wiring.hardware[outlet].sockets is some(sockets) and plugs[outlet] < sockets.count
+}
+
 // A sound run may stay put so that its spare cable can be used, but nothing is taken off it.
-pub fn Survey.allows(self, wiring: Wiring, circuit: Circuit, outlet: PartId) -> Bool {
+fn Survey.allows(self, wiring: Wiring, circuit: Circuit, outlet: PartId) -> Bool {
   claim if result { circuit.matches(wiring, outlet) }
   claim every rig: Rig {
     if result and @is_of(wiring, rig) { is_safe_socket(circuit.head, outlet, wiring, rig) }
   }
 
   not @is_in_sound_run[circuit.draw.at]
-    and circuit.suits(wiring, @is_faultless, outlet)
+    and fits_and_draws_the_same(wiring, circuit.head, outlet)
+    and @would_get_power(wiring, circuit.head, outlet)
+    and keeps_its_levels(wiring, circuit.head, outlet)
     and @focus.allow(wiring, circuit.head, outlet)
+}
+
+// Whether the plug fits this outlet, and would get the same kind of power there, so that it would
+// draw the same current.
+fn fits_and_draws_the_same(wiring: Wiring, head: PartId, outlet: PartId) -> Bool {
+  (now, there) = (wiring.feed(head), wiring.feed(outlet))
+  now.phases.count == there.phases.count
+    and now.phase_volts == there.phase_volts
+    and wiring.hardware[head].plug == wiring.hardware[outlet].sockets?.connector
+}
+
+// A fault that the circuit is behind already doesn't count, since it has to be mended either way.
+fn Survey.would_get_power(self, wiring: Wiring, head: PartId, outlet: PartId) -> Bool {
+  claim every tables: Tables {
+    if result and marks_sound_parts(@is_faultless, wiring, tables) {
+      is_live_for(head, outlet, wiring, tables)
+    }
+  }
+
+  needed = wiring.feed(outlet).phases
+  route = wiring.tree.route(outlet)
+  route.all(part => wiring.feed(part).phases.has_all(needed))
+    and route.all(part => @is_faultless[part] or wiring.tree.reaches(part, head))
 }

@@ -9,6 +9,7 @@ import ../safety {
 }
 import ../search { Found }
 import ../suggestions { Replug, Suggestion, are_planned, is_replugged }
+import ../survey { is_possible }
 import ../tree { PartId }
 import ../wiring { Wiring }
 import ./branches {
@@ -114,7 +115,7 @@ pub proof fn each_circuit_stays_or_is_sent(change: Replugging, found: Found, num
   circuits_go_where_sent(found.plan.circuits, made)
   prove found.patch.places(circuit.head, change.twins.before)
   if made.find_where(move => move.touches(number)) is some(at) {
-    prove search.is_possible(made[at], change.twins.before, found.patch)
+    prove is_possible(made[at], change.twins.before, found.patch)
   }
 }
 
