@@ -59,21 +59,17 @@ fn allowance(
   allowed
 }
 
-// Returns whether the move can join the plan, and if so, watches its circuits' new positions too.
-pub fn DropGuard.admit(edit self, wiring: Wiring, plan: Plan, move: Move) -> Bool {
+// Whether the move can join the plan. Asking changes only the order in which circuits are checked.
+pub fn DropGuard.allows(edit self, wiring: Wiring, plan: Plan, move: Move) -> Bool {
   if arrivals(move).any(position => @sags(position, wiring, plan, move)) { return false }
+  tight = @positions.find_where(position => @sags(position, wiring, plan, move)) else return true
 
-  if @positions.find_where(position => @sags(position, wiring, plan, move)) is some(tight) {
-    // A circuit that rules out one move tends to rule out many, so it's asked first next time.
-    @positions.insert(0, @positions.remove(tight))
-    return false
-  }
-
-  @watch(move)
-  true
+  // A circuit that rules out one move tends to rule out many, so it's asked first next time.
+  @positions.insert(0, @positions.remove(tight))
+  false
 }
 
-// Takes in a move that's already known to be safe.
+// Watches the new positions of a move's circuits too, once it has joined the plan.
 pub fn DropGuard.watch(edit self, move: Move) { @positions.append(arrivals(move)) }
 
 fn arrivals(move: Move) -> List<Position> {

@@ -15,8 +15,12 @@ fn answers(take rig: Rig, offers: [(Size, Text)], range: CueRange = CueRange {})
   for (circuit, outlet) in offers {
     to = wired.tree.parts.find_where(part => part.name == outlet) else panic("no such outlet")
     move = Move { circuit, from: found[circuit].draw.at, to }
-    is_admitted = guard.admit(wired, so_far, move)
-    if is_admitted { so_far.add(move) }
+    is_admitted = guard.allows(wired, so_far, move)
+    if is_admitted {
+      guard.watch(move)
+      so_far.add(move)
+    }
+
     admitted.push(is_admitted)
   }
 

@@ -1,6 +1,6 @@
 // Looks for moves that ease overloads. It's greedy, so it may miss a cure that exists, and it's the
 // Plan that decides what's safe.
-part rejoining
+part filling, rejoining
 
 import ./circuits { Circuit, Patch }
 import ./drop_guard { DropGuard }
@@ -79,54 +79,4 @@ fn Search.plan_for(self, patch: Patch, settled: [Move] = []) -> Found {
   claim @may_return(result)
 
   @fill_plan(patch, settled, @survey.possible_moves(@wiring, patch, patch.outlets))
-}
-
-// Starts with the settled moves, which have to be safe together, and adds those offered that help.
-fn Search.fill_plan(self, take patch: Patch, settled: [Move], offered: [Move]) -> Found {
-  proved require patch.divides(@wiring),
-    every move in settled { @may_offer(move, patch) },
-    every move in offered { @may_offer(move, patch) }
-  claim @may_return(result)
-
-  wiring = @wiring
-  var plan = Plan.new(wiring.tree, patch.circuits.map(circuit => circuit.draw), wiring.cue_count)
-  var guard = DropGuard.new(wiring, @loads, patch.circuits, @rig.tables.max_drop_percent)
-  var excess = @excess, plugs = @survey.plugs
-  for move in settled {
-    guard.watch(move)
-    plan.add(move)
-    excess.relieve(plan, move)
-    if move.partner is none { plugs[move.to] += 1 }
-  }
-
-  var queue = Heap<Candidate>()
-  for move in offered {
-    relief = excess.relief(plan, move)
-    if relief > 0 {
-      queue.push(Candidate { move, reach: reach(wiring, move), relief }, is_better)
-    }
-  }
-
-  // As the plan grows, a refused move never becomes safe, and no move's relief grows. So a relief
-  // is worked out again only when its move comes to the front.
-  while queue.pop(is_better) is some(best) {
-    invariant every each in queue.items() { @may_offer(each.move, patch) }
-
-    move = best.move
-    if move.partner is none and not has_free_socket(wiring, plugs, move.to) { continue }
-    if not plan.allows(move) { continue }
-
-    relief = excess.relief(plan, move)
-    if relief < best.relief {
-      if relief > 0 { queue.push(Candidate { ..best, relief }, is_better) }
-    } else if guard.admit(wiring, plan, move) {
-      plan.add(move)
-      excess.relieve(plan, move)
-
-      // The socket that it leaves stays taken, since the crew may skip this move.
-      if move.partner is none { plugs[move.to] += 1 }
-    }
-  }
-
-  Found { patch, plan, left: excess }
 }
