@@ -1,4 +1,8 @@
 // Divides a rig into the parts that stay where they are, and the circuits that plug into those.
+//
+// Supplies, boxes and their feeds always stay put. What plugs into them is a run, which is one
+// circuit unless it's opened. Then each of its cables that's spare or overfull stays put too, with
+// all that feeds it, so that a piece can be taken off an overfull cable or plugged into a spare.
 import ./loads { Draw, PartLoad, is_total, load }
 import ./phase { Phase }
 import ./tree { Milliamps, PartId }
@@ -8,13 +12,12 @@ import ./wiring { Wiring }
 pub data Circuit { head: PartId, fixtures: List<PartId>, draw: Draw }
 
 // `outlets` are the parts that stay put and have sockets. `circuit_of` has the circuit that each
-// part is in, or none if it stays put. `kept_whole` has the heads of runs that are each one
-// circuit, however much they carry.
+// part is in, or none if it stays put. `opened` has the heads of the runs that are opened.
 pub data Patch {
   circuits: List<Circuit>,
   outlets: List<PartId>,
   circuit_of: List<Size?>,
-  kept_whole: List<PartId>,
+  opened: List<PartId>,
 }
 
 pub fn Patch.number_of(self, circuit: Circuit) -> Size {
@@ -81,16 +84,12 @@ pub spec fn is_load_at(draw: Draw, wiring: Wiring, head: PartId) -> Bool {
   }
 }
 
-// Boxes and their feeds always stay put. With `branches`, so does a cable that's unused or that has
-// too much on it, so that what hangs on the one can be moved to the other.
-pub type Scope = whole_runs | branches
-
-pub fn divide(wiring: Wiring, loads: [PartLoad], scope: Scope, kept_whole: [PartId] = []) -> Patch {
+pub fn divide(wiring: Wiring, loads: [PartLoad], opened: [PartId] = []) -> Patch {
   proved require is_total(loads, wiring.tree, wiring.draws, wiring.cue_count)
   claim result.divides(wiring)
 
-  stays = staying_parts(wiring, loads, scope, kept_whole)
-  var patch = Patch { circuits: [], outlets: [], circuit_of: [], kept_whole }
+  stays = staying_parts(wiring, loads, opened)
+  var patch = Patch { circuits: [], outlets: [], circuit_of: [], opened }
   for id, part in wiring.tree.parts {
     invariant patch.circuit_of.size == id and patch.is_right_so_far(wiring)
     invariant every done in 0..id { stays[done] == (patch.circuit_of[done] is none) }
@@ -121,12 +120,7 @@ fn circuit_at(wiring: Wiring, loads: [PartLoad], head: PartId, source: PartId) -
   Circuit { head, fixtures: [], draw: Draw { at: source, currents: loads[head].on(phase) } }
 }
 
-fn staying_parts(
-  wiring: Wiring,
-  loads: [PartLoad],
-  scope: Scope,
-  kept_whole: [PartId],
-) -> List<Bool> {
+fn staying_parts(wiring: Wiring, loads: [PartLoad], opened: [PartId]) -> List<Bool> {
   claim result.size == wiring.tree.parts.size
   claim every id, stays in result { not (stays and is_loose_fixture(wiring, id)) }
   claim every id, part in wiring.tree.parts {
@@ -137,13 +131,12 @@ fn staying_parts(
     }
   }
 
+  is_in_opened_run = wiring.tree.fed_by(opened)
   var stays = List.filled(wiring.tree.parts.size, false)
   for id, part in reverse wiring.tree.parts {
     stays[id] = stays[id] or match wiring.hardware[id].kind {
       :supply | :box | :outlet => true
-      :cable => scope is :branches
-        and (peak(loads[id]) == 0 or is_overfull(wiring, id, loads[id]))
-        and not kept_whole.any(run => wiring.tree.reaches(run, id))
+      :cable => is_in_opened_run[id] and is_spare_or_overfull(wiring, id, loads[id])
       :fixture(_, _) => false
     }
 
@@ -154,8 +147,10 @@ fn staying_parts(
 }
 
 // The most that any phase carries in any cue.
-fn peak(load: PartLoad) -> Milliamps {
-  (load.a + load.b + load.c).max() else panic("every show has its dark state")
+fn peak(load: PartLoad) -> Milliamps { max(highest(load.a), max(highest(load.b), highest(load.c))) }
+
+fn highest(currents: [Milliamps]) -> Milliamps {
+  currents.max() else panic("every show has its dark state")
 }
 
 // A cable is overfull if its own load is too much for the weakest part between it and the supply.
@@ -164,17 +159,34 @@ fn is_overfull(wiring: Wiring, cable: PartId, load: PartLoad) -> Bool {
   wiring.tree.route(cable).any(part => most > wiring.tree.parts[part].weakest().milliamps)
 }
 
+// A cable is spare if it carries nothing in any cue.
+fn is_spare_or_overfull(wiring: Wiring, cable: PartId, load: PartLoad) -> Bool {
+  peak(load) == 0 or is_overfull(wiring, cable, load)
+}
+
+// Given the whole runs, returns the heads of those that opening would change.
+pub fn openable_runs(wiring: Wiring, loads: [PartLoad], runs: Patch) -> List<PartId> {
+  runs_with_cable(wiring, runs, cable => is_spare_or_overfull(wiring, cable, loads[cable])).keys()
+}
+
 // Given the whole runs, returns the heads of those that have fixtures and no overfull cable.
 pub fn sound_runs(wiring: Wiring, loads: [PartLoad], runs: Patch) -> List<PartId> {
-  var heads = runs.circuits.map(run => if run.fixtures.is_empty() { none } else { some(run.head) })
+  overfull = runs_with_cable(wiring, runs, cable => is_overfull(wiring, cable, loads[cable]))
+  runs.circuits.filter_map(run => if run.fixtures.is_empty() or overfull.has(run.head) {
+    none
+  } else {
+    some(run.head)
+  })
+}
+
+fn runs_with_cable(wiring: Wiring, runs: Patch, is_wanted: fn(PartId) -> Bool) -> Set<PartId> {
+  var heads = Set<PartId>()
   for id, circuit in runs.circuit_of {
     run = circuit else continue
-    if wiring.hardware[id].kind is :cable and is_overfull(wiring, id, loads[id]) {
-      heads[run] = none
-    }
+    if wiring.hardware[id].kind is :cable and is_wanted(id) { heads.add(runs.circuits[run].head) }
   }
 
-  heads.filter_map(head => head)
+  heads
 }
 
 // Whether the outlet has this circuit's connector, voltage and number of phases, and is dimmed just

@@ -3,9 +3,11 @@ import ./paperwork { Rig, Venue }
 import ./random_rig { random_rig }
 import ./sample_rig { cable, lamp, led, sample_rig, sample_venue }
 
-fn divided(rig: Rig, venue: Venue, scope: Scope) -> (Wiring, Patch) {
+fn divided(rig: Rig, venue: Venue, opens_runs: Bool) -> (Wiring, Patch) {
   wired = wiring.connect(rig, venue)
-  (wired, divide(wired, add_upstream(wired.tree, wired.draws, wired.cue_count), scope))
+  totals = add_upstream(wired.tree, wired.draws, wired.cue_count)
+  runs = divide(wired, totals)
+  (wired, if opens_runs { divide(wired, totals, runs.circuits.map(run => run.head)) } else { runs })
 }
 
 test "only a run that has too much on it is split into branches" {
@@ -17,18 +19,36 @@ test "only a run that has too much on it is split into branches" {
       cable("spare", "pin", "pd/b1"),
     ],
   )
-  (scope, heads) = each((Scope.whole_runs, "heavy light spare"), (Scope.branches, "x y light"))
-  (wired, patch) = divided(rig, sample_venue(), scope)
+  (opens_runs, heads) = each((false, "heavy light spare"), (true, "x y light"))
+  (wired, patch) = divided(rig, sample_venue(), opens_runs)
   expect patch.circuits.map(circuit => wired.name(circuit.head)).join(" ") == heads
-  expect patch.outlets.any(outlet => wired.name(outlet) == "spare") == (scope is :branches)
+  expect patch.outlets.any(outlet => wired.name(outlet) == "spare") == opens_runs
+}
+
+test "a run is openable if it has a spare or overfull cable, and sound if it's used and not overfull" {
+  rig = sample_rig(
+    [lamp("w", "heavy"), lamp("x", "heavy"), led("y", "light"), led("z", "roomy")],
+    [
+      cable("heavy", "twofer", "pd/a1"),
+      cable("light", "twofer", "pd/a2"),
+      cable("empty", "pin", "pd/b1"),
+      cable("roomy", "twofer", "pd/b2"),
+      cable("spare", "pin", "roomy"),
+    ],
+  )
+  (wired, runs) = divided(rig, sample_venue(), false)
+  totals = add_upstream(wired.tree, wired.draws, wired.cue_count)
+  expect openable_runs(wired, totals, runs).map(run => wired.name(run))
+    == ["heavy", "empty", "roomy"]
+  expect sound_runs(wired, totals, runs).map(run => wired.name(run)) == ["light", "roomy"]
 }
 
 test "the circuits hold each fixture once, and load the rest of the rig just as the fixtures do" (
   seed: u32,
-  scope: Scope,
+  opens_runs: Bool,
 ) {
   (rig, venue) = random_rig(seed)
-  (wired, patch) = divided(rig, venue, scope)
+  (wired, patch) = divided(rig, venue, opens_runs)
   expect patch.circuits.flat_map(circuit => circuit.fixtures).sorted()
     == wired.draws.map(draw => draw.at).sorted()
 

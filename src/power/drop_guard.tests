@@ -9,7 +9,7 @@ fn answers(take rig: Rig, offers: [(Size, Text)], range: CueRange = CueRange {})
   rig.cables[0].length = 300
   wired = wiring.connect(rig, sample_venue(), range)
   totals = loads.add_upstream(wired.tree, wired.draws, wired.cue_count)
-  found = circuits.divide(wired, totals, :whole_runs).circuits
+  found = circuits.divide(wired, totals).circuits
   var so_far = Plan.new(wired.tree, found.map(circuit => circuit.draw), wired.cue_count)
   var guard = DropGuard.new(wired, totals, found, 5), admitted = List<Bool>()
   for (circuit, outlet) in offers {

@@ -2,20 +2,20 @@
 part of search
 
 // A whole run frees the sockets of its other pieces, so the search goes on after any is rejoined.
-fn Search.plan_with_splits(self, runs: Patch, branches: Patch) -> Found {
-  proved require branches.divides(@wiring)
+fn Search.plan_with_splits(self, runs: Patch, pieces: Patch) -> Found {
+  proved require pieces.divides(@wiring)
   claim @may_return(result)
 
-  var found = @plan_for(branches)
+  var found = @plan_for(pieces)
   loop {
     invariant @may_return(found)
 
-    whole_before = found.patch.kept_whole.size
+    opened_before = found.patch.opened.size
     for run in runs.circuits {
       if @with_run_whole(found, run) is some(rejoined) { found = rejoined }
     }
 
-    if found.patch.kept_whole.size == whole_before { return found }
+    if found.patch.opened.size == opened_before { return found }
 
     // Choosing among the same moves again puts them in order, and drops any that no longer help.
     found = @fill_plan(found.patch, [], @plan_for(found.patch, found.plan.moves).plan.moves)
@@ -31,8 +31,8 @@ fn Search.with_run_whole(self, found: Found, run: Circuit) -> Found? {
   sockets = sockets_of_pieces(found.plan, run.head)
   if not sockets.any(socket => @is_worth_trying(found, run, socket)) { return none }
 
-  patch = circuits.divide(@wiring, @loads, :branches, found.patch.kept_whole + [run.head])
-  number = patch.circuit_of[run.head] else panic("a run that's kept whole is a circuit")
+  patch = circuits.divide(@wiring, @loads, found.patch.opened.filter(head => head != run.head))
+  number = patch.circuit_of[run.head] else panic("a run that isn't opened is a circuit")
   others = found.plan.moves.filter_map(move => @renumbered(move, found.patch, patch))
   instead = @survey.possible_moves(@wiring, patch, sockets + [run.draw.at])
     .filter(move => move.touches(number))

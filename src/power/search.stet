@@ -49,29 +49,32 @@ spec fn Search.may_return(self, found: Found) -> Bool {
   found.is_for(@wiring) and every move in found.plan.moves { @may_offer(move, found.patch) }
 }
 
-// Runs are split into branches only if that does more good than moving them whole.
+// Runs are split only if that does more good than moving them whole.
 pub fn best_plan(wiring: Wiring, loads: [PartLoad], rig: Rig) -> Found {
   proved require is_total(loads, wiring.tree, wiring.draws, wiring.cue_count)
   claim result.is_for(wiring)
   claim every move in result.plan.moves { is_to_safe_sockets(move, wiring, result.patch, rig) }
 
-  runs = circuits.divide(wiring, loads, :whole_runs)
+  runs = circuits.divide(wiring, loads)
   sound_runs = circuits.sound_runs(wiring, loads, runs)
   survey = Survey.new(wiring, rig, sound_runs)
   search = Search { wiring, loads, rig, survey, excess: Excess.new(wiring, loads) }
-  var best = search.plan_for(runs), tried: List<List<PartId>> = [runs.outlets]
-
-  // A sound run can either move, or stay put to offer its spare cable, so both are tried.
-  for kept_whole in [List<PartId>(), sound_runs] {
+  var best = search.plan_for(runs)
+  for opened in ways_to_open(circuits.openable_runs(wiring, loads, runs), sound_runs) {
     if best.left.total() == 0 { break }
-    branches = circuits.divide(wiring, loads, :branches, kept_whole)
-    if tried.has(branches.outlets) { continue }
-    tried.push(branches.outlets)
-    split = search.plan_with_splits(runs, branches)
+    split = search.plan_with_splits(runs, circuits.divide(wiring, loads, opened))
     if split.left.total() < best.left.total() { best = split }
   }
 
   best
+}
+
+// Lists the sets of runs that are worth opening, each once. A sound run can be opened to offer its
+// spare cable, or stay whole so that it can move, so both are tried.
+fn ways_to_open(openable: List<PartId>, sound_runs: [PartId]) -> List<List<PartId>> {
+  if openable.is_empty() { return [] }
+  unsound = openable.filter(run => not sound_runs.has(run))
+  if unsound.is_empty() or unsound == openable { [openable] } else { [openable, unsound] }
 }
 
 fn Search.plan_for(self, patch: Patch, settled: [Move] = []) -> Found {

@@ -29,10 +29,7 @@ pub fn Survey.new(wiring: Wiring, rig: Rig, sound_runs: [PartId]) -> Survey {
   Survey {
     plugs: plug_counts(wiring),
     is_faultless: sound_parts(wiring, rig.tables),
-    is_in_sound_run: List.filled_by(
-      wiring.tree.parts.size,
-      part => sound_runs.any(run => wiring.tree.reaches(run, part)),
-    ),
+    is_in_sound_run: wiring.tree.fed_by(sound_runs),
     focus: FocusLoads.new(wiring, rig),
   }
 }

@@ -1,12 +1,16 @@
-import ./circuits { Scope }
 import ./loads { add_upstream }
 import ./paperwork { Supply, Venue }
 import ./sample_rig { cable, lamp, led, sample_rig, sample_venue }
 
 // The outlets where the circuit of this number may be plugged in.
-fn suited(rig: Rig, venue: Venue, number: Size, scope: Scope = :whole_runs) -> List<Text> {
+fn suited(rig: Rig, venue: Venue, number: Size, opens_runs: Bool = false) -> List<Text> {
   wired = wiring.connect(rig, venue)
-  patch = circuits.divide(wired, add_upstream(wired.tree, wired.draws, wired.cue_count), scope)
+  totals = add_upstream(wired.tree, wired.draws, wired.cue_count)
+  var patch = circuits.divide(wired, totals)
+  if opens_runs {
+    patch = circuits.divide(wired, totals, circuits.openable_runs(wired, totals, patch))
+  }
+
   survey = Survey.new(wired, rig, [])
   patch.outlets
     .filter(outlet => survey.allows(wired, patch.circuits[number], outlet))
@@ -42,5 +46,5 @@ test "a dimmed circuit suits a spare run on a dimmer, but not a spare twofer" {
     [cable("run", "pin", "pd/a2"), cable("twofer", "twofer", "pd/b1")],
   )
   for number in 0..3 { rig.boxes[0].outlets[number].dimmer = true }
-  expect suited(rig, sample_venue(), 0, :branches) == ["pd/a1", "pd/a2", "run", "pd/b1"]
+  expect suited(rig, sample_venue(), 0, opens_runs: true) == ["pd/a1", "pd/a2", "run", "pd/b1"]
 }

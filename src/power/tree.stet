@@ -146,6 +146,16 @@ pub fn Tree.reaches(self, part: PartId, end: PartId) -> Bool {
   part <= end < @branch_ends[part]
 }
 
+// Returns whether each part is one of these, or is fed through one.
+pub fn Tree.fed_by(self, heads: [PartId]) -> List<Bool> {
+  var is_fed = List.filled(@parts.size, false)
+  for head in heads {
+    for part in head..@branch_ends[head] { is_fed[part] = true }
+  }
+
+  is_fed
+}
+
 proof fn a_part_feeds_its_branch(tree: Tree, end: PartId) {
   require end < tree.parts.size
   decreases end
