@@ -3,7 +3,7 @@ import ./loads { PartLoad }
 import ./moves { Move }
 import ./phase { Phase }
 import ./plan { Plan }
-import ./tree { Milliamps, PartId }
+import ./tree { Milliamps, PartId, Tree }
 import ./wiring { Wiring }
 
 // How far a part is over its limit in one cue.
@@ -31,7 +31,17 @@ pub fn Excess.new(wiring: Wiring, loads: [PartLoad]) -> Excess {
 // The overload, added up over every part, phase and checked cue.
 pub fn Excess.total(self) -> i128 { @total_at(_ => true) }
 
-pub fn Excess.total_at(self, is_counted: fn(PartId) -> Bool) -> i128 {
+// The same, for just this part and all that it feeds.
+pub fn Excess.total_within(self, tree: Tree, head: PartId) -> i128 {
+  @total_at(part => tree.reaches(head, part))
+}
+
+// The same, for just these parts and all that feeds them.
+pub fn Excess.total_on_the_way_to(self, tree: Tree, ends: [PartId]) -> i128 {
+  @total_at(part => ends.any(end => tree.reaches(part, end)))
+}
+
+fn Excess.total_at(self, is_counted: fn(PartId) -> Bool) -> i128 {
   var total = i128(0)
   for (part, _), overruns in @overruns {
     if not is_counted(part) { continue }

@@ -17,9 +17,26 @@ fn Search.plan_with_splits(self, runs: Patch, pieces: Patch) -> Found {
 
     if found.patch.opened.size == opened_before { return found }
 
-    // Choosing among the same moves again puts them in order, and drops any that no longer help.
-    found = @fill_plan(found.patch, [], @plan_for(found.patch, found.plan.moves).plan.moves)
+    found = @with_more_moves(found)
+    found = @chosen_again(found)
   }
+}
+
+// Keeps the plan's moves, and adds any others that help.
+fn Search.with_more_moves(self, take found: Found) -> Found {
+  proved require @may_return(found)
+  claim @may_return(result)
+
+  offered = @survey.possible_moves(@wiring, found.patch, found.patch.outlets)
+  @fill_plan(found.patch, found.plan.moves, offered)
+}
+
+// Choosing among the same moves again puts them in order, and drops any that no longer help.
+fn Search.chosen_again(self, take found: Found) -> Found {
+  proved require @may_return(found)
+  claim @may_return(result)
+
+  @fill_plan(found.patch, [], found.plan.moves)
 }
 
 // Returns the plan with the whole run sent to the socket of one of its pieces, if that's safe
@@ -40,20 +57,15 @@ fn Search.with_run_whole(self, found: Found, run: Circuit) -> Found? {
   if rejoined.left.total() <= found.left.total() { rejoined } else { none }
 }
 
-// Trying a run whole takes a new plan, so this rules out the usual failures first. Its load may be
-// too much for the socket. Or it may bring back more overload in its own cables than is left
-// to remove on the way to its old socket and its new one.
+// Trying a run whole takes a new plan, so this rules out the usual failures first.
 fn Search.is_worth_trying(self, found: Found, run: Circuit, socket: PartId) -> Bool {
-  tree = @wiring.tree
-  if tree.route(socket).any(part => @is_too_much_for(part, run)) { return false }
-
-  lost = @excess.total_at(part => tree.reaches(run.head, part))
-    - found.left.total_at(part => tree.reaches(run.head, part))
-  lost <= found.left.total_at(part => tree.reaches(part, run.draw.at) or tree.reaches(part, socket))
+  not @wiring.tree.route(socket).any(part => @would_overload(run, part))
+    and @could_do_as_much_good(found, run, socket)
 }
 
 // Whether the run alone, in some cue, is more than the part's limit and more than it carries now.
-fn Search.is_too_much_for(self, part: PartId, run: Circuit) -> Bool {
+// No plan could then put the run on that part.
+fn Search.would_overload(self, run: Circuit, part: PartId) -> Bool {
   limit = @wiring.tree.parts[part].weakest().milliamps
   for cue, current in run.draw.currents {
     if current > limit and Phase.all.all(phase => current > @loads[part].on(phase)[cue]) {
@@ -62,6 +74,14 @@ fn Search.is_too_much_for(self, part: PartId, run: Circuit) -> Bool {
   }
 
   false
+}
+
+// Rejoining a run brings back the overload that splitting it removed from its own parts. To make up
+// for that, it can at best remove what's left on the way to its old socket and its new one.
+fn Search.could_do_as_much_good(self, found: Found, run: Circuit, socket: PartId) -> Bool {
+  tree = @wiring.tree
+  brought_back = @excess.total_within(tree, run.head) - found.left.total_within(tree, run.head)
+  brought_back <= found.left.total_on_the_way_to(tree, [run.draw.at, socket])
 }
 
 fn sockets_of_pieces(plan: Plan, run: PartId) -> List<PartId> {

@@ -1,5 +1,8 @@
 // Looks for moves that ease overloads. It's greedy, so it may miss a cure that exists, and it's the
 // Plan that decides what's safe.
+//
+// This file picks which divisions of the rig to search. For each, the Survey lists the possible
+// moves, filling.stet chooses among them, and rejoining.stet undoes the splits that weren't needed.
 part filling, rejoining
 
 import ./circuits { Circuit, Patch }
@@ -77,9 +80,9 @@ fn ways_to_open(openable: List<PartId>, sound_runs: [PartId]) -> List<List<PartI
   if unsound.is_empty() or unsound == openable { [openable] } else { [openable, unsound] }
 }
 
-fn Search.plan_for(self, patch: Patch, settled: [Move] = []) -> Found {
-  proved require patch.divides(@wiring), every move in settled { @may_offer(move, patch) }
+fn Search.plan_for(self, patch: Patch) -> Found {
+  proved require patch.divides(@wiring)
   claim @may_return(result)
 
-  @fill_plan(patch, settled, @survey.possible_moves(@wiring, patch, patch.outlets))
+  @fill_plan(patch, [], @survey.possible_moves(@wiring, patch, patch.outlets))
 }
