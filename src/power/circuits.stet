@@ -13,26 +13,27 @@ pub data Circuit { head: PartId, fixtures: List<PartId>, draw: Draw }
 
 // `outlets` are the parts that stay put and have sockets. `circuit_of` has the circuit that each
 // part is in, or none if it stays put. `opened` has the heads of the runs that are opened.
-pub data Patch {
+pub data Division {
   circuits: List<Circuit>,
   outlets: List<PartId>,
   circuit_of: List<Size?>,
   opened: List<PartId>,
 }
 
-pub fn Patch.number_of(self, circuit: Circuit) -> Size {
+pub fn Division.number_of(self, circuit: Circuit) -> Size {
   claim @circuits.get(result)?.head == circuit.head
 
-  @circuits.find_where(each => each.head == circuit.head) else panic("the patch has that circuit")
+  @circuits.find_where(each => each.head == circuit.head)
+    else panic("the division has that circuit")
 }
 
-pub spec fn Patch.stays(self, part: Int) -> Bool {
+pub spec fn Division.stays(self, part: Int) -> Bool {
   0 <= part < @circuit_of.size and @circuit_of[part] is none
 }
 
 // Whether each circuit is a whole branch of cables and fixtures, which hangs on a part that stays
 // put, and draws what its head carries.
-pub spec fn Patch.divides(self, wiring: Wiring) -> Bool {
+pub spec fn Division.divides(self, wiring: Wiring) -> Bool {
   @circuit_of.size == wiring.tree.parts.size
     and @is_right_so_far(wiring)
     and every part in 0..wiring.tree.parts.size {
@@ -49,7 +50,7 @@ spec fn is_loose_fixture(wiring: Wiring, id: Int) -> Bool {
     }
 }
 
-spec fn Patch.is_right_so_far(self, wiring: Wiring) -> Bool {
+spec fn Division.is_right_so_far(self, wiring: Wiring) -> Bool {
   every part in 0..@circuit_of.size { @places(part, wiring) }
     and every outlet in @outlets { @stays(outlet) }
     and every number, circuit in @circuits {
@@ -59,7 +60,7 @@ spec fn Patch.is_right_so_far(self, wiring: Wiring) -> Bool {
     }
 }
 
-pub spec fn Patch.places(self, id: Int, wiring: Wiring) -> Bool {
+pub spec fn Division.places(self, id: Int, wiring: Wiring) -> Bool {
   part = wiring.tree.parts.get(id) else return false
   if id >= @circuit_of.size { return false }
   source = part.parent else return @stays(id)
@@ -84,30 +85,33 @@ pub spec fn is_load_at(draw: Draw, wiring: Wiring, head: PartId) -> Bool {
   }
 }
 
-pub fn divide(wiring: Wiring, loads: [PartLoad], opened: [PartId] = []) -> Patch {
+pub fn divide(wiring: Wiring, loads: [PartLoad], opened: [PartId] = []) -> Division {
   proved require is_total(loads, wiring.tree, wiring.draws, wiring.cue_count)
   claim result.divides(wiring)
 
   stays = staying_parts(wiring, loads, opened)
-  var patch = Patch { circuits: [], outlets: [], circuit_of: [], opened }
+  var division = Division { circuits: [], outlets: [], circuit_of: [], opened }
   for id, part in wiring.tree.parts {
-    invariant patch.circuit_of.size == id and patch.is_right_so_far(wiring)
-    invariant every done in 0..id { stays[done] == (patch.circuit_of[done] is none) }
+    invariant division.circuit_of.size == id and division.is_right_so_far(wiring)
+    invariant every done in 0..id { stays[done] == (division.circuit_of[done] is none) }
 
     if stays[id] {
-      patch.circuit_of.push(none)
-      if wiring.hardware[id].sockets is not none { patch.outlets.push(id) }
+      division.circuit_of.push(none)
+      if wiring.hardware[id].sockets is not none { division.outlets.push(id) }
       continue
     }
 
     source = part.parent else panic("a supply stays put")
-    circuit = patch.circuit_of[source] else patch.circuits.size
-    patch.circuit_of.push(circuit)
-    if stays[source] { patch.circuits.push(circuit_at(wiring, loads, id, source)) }
-    if wiring.hardware[id].kind is :fixture(_, _) { patch.circuits[circuit].fixtures.push(id) }
+    circuit = division.circuit_of[source] else division.circuits.size
+    division.circuit_of.push(circuit)
+    if stays[source] {
+      division.circuits.push(circuit_at(wiring, loads, id, source))
+    }
+
+    if wiring.hardware[id].kind is :fixture(_, _) { division.circuits[circuit].fixtures.push(id) }
   }
 
-  patch
+  division
 }
 
 fn circuit_at(wiring: Wiring, loads: [PartLoad], head: PartId, source: PartId) -> Circuit {
@@ -165,12 +169,12 @@ fn is_spare_or_overfull(wiring: Wiring, cable: PartId, load: PartLoad) -> Bool {
 }
 
 // Given the whole runs, returns the heads of those that opening would change.
-pub fn openable_runs(wiring: Wiring, loads: [PartLoad], runs: Patch) -> List<PartId> {
+pub fn openable_runs(wiring: Wiring, loads: [PartLoad], runs: Division) -> List<PartId> {
   runs_with_cable(wiring, runs, cable => is_spare_or_overfull(wiring, cable, loads[cable])).keys()
 }
 
 // Given the whole runs, returns the heads of those that have fixtures and no overfull cable.
-pub fn sound_runs(wiring: Wiring, loads: [PartLoad], runs: Patch) -> List<PartId> {
+pub fn sound_runs(wiring: Wiring, loads: [PartLoad], runs: Division) -> List<PartId> {
   overfull = runs_with_cable(wiring, runs, cable => is_overfull(wiring, cable, loads[cable]))
   runs.circuits.filter_map(run => if run.fixtures.is_empty() or overfull.has(run.head) {
     none
@@ -179,7 +183,7 @@ pub fn sound_runs(wiring: Wiring, loads: [PartLoad], runs: Patch) -> List<PartId
   })
 }
 
-fn runs_with_cable(wiring: Wiring, runs: Patch, is_wanted: fn(PartId) -> Bool) -> Set<PartId> {
+fn runs_with_cable(wiring: Wiring, runs: Division, is_wanted: fn(PartId) -> Bool) -> Set<PartId> {
   var heads = Set<PartId>()
   for id, circuit in runs.circuit_of {
     run = circuit else continue

@@ -3,7 +3,7 @@ import ./paperwork { Rig, Venue }
 import ./random_rig { random_rig }
 import ./sample_rig { cable, lamp, led, sample_rig, sample_venue }
 
-fn divided(rig: Rig, venue: Venue, opens_runs: Bool) -> (Wiring, Patch) {
+fn divided(rig: Rig, venue: Venue, opens_runs: Bool) -> (Wiring, Division) {
   wired = wiring.connect(rig, venue)
   totals = add_upstream(wired.tree, wired.draws, wired.cue_count)
   runs = divide(wired, totals)
@@ -20,9 +20,9 @@ test "only a run that has too much on it is split into branches" {
     ],
   )
   (opens_runs, heads) = each((false, "heavy light spare"), (true, "x y light"))
-  (wired, patch) = divided(rig, sample_venue(), opens_runs)
-  expect patch.circuits.map(circuit => wired.name(circuit.head)).join(" ") == heads
-  expect patch.outlets.any(outlet => wired.name(outlet) == "spare") == opens_runs
+  (wired, division) = divided(rig, sample_venue(), opens_runs)
+  expect division.circuits.map(circuit => wired.name(circuit.head)).join(" ") == heads
+  expect division.outlets.any(outlet => wired.name(outlet) == "spare") == opens_runs
 }
 
 test "a run is openable if it has a spare or overfull cable, and sound if it's used and not overfull" {
@@ -48,15 +48,15 @@ test "the circuits hold each fixture once, and load the rest of the rig just as 
   opens_runs: Bool,
 ) {
   (rig, venue) = random_rig(seed)
-  (wired, patch) = divided(rig, venue, opens_runs)
-  expect patch.circuits.flat_map(circuit => circuit.fixtures).sorted()
+  (wired, division) = divided(rig, venue, opens_runs)
+  expect division.circuits.flat_map(circuit => circuit.fixtures).sorted()
     == wired.draws.map(draw => draw.at).sorted()
 
   by_fixture = add_upstream(wired.tree, wired.draws, wired.cue_count)
   by_circuit =
-    add_upstream(wired.tree, patch.circuits.map(circuit => circuit.draw), wired.cue_count)
+    add_upstream(wired.tree, division.circuits.map(circuit => circuit.draw), wired.cue_count)
   for part in 0..wired.tree.parts.size {
-    is_in_circuit = patch.circuits.any(circuit => wired.tree.route(part).has(circuit.head))
+    is_in_circuit = division.circuits.any(circuit => wired.tree.route(part).has(circuit.head))
     expect is_in_circuit or by_circuit[part] == by_fixture[part]
   }
 }

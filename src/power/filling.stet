@@ -4,10 +4,10 @@ part of search
 // A plan that's being filled, with all that has to be kept in step with its moves.
 type Draft { plan: Plan, guard: DropGuard, left: Excess, plugs: List<Int> }
 
-fn Search.new_draft(self, patch: Patch) -> Draft {
+fn Search.new_draft(self, division: Division) -> Draft {
   Draft {
-    plan: Plan.new(@wiring.tree, patch.circuits.map(circuit => circuit.draw), @wiring.cue_count),
-    guard: DropGuard.new(@wiring, @loads, patch.circuits, @rig.tables.max_drop_percent),
+    plan: Plan.new(@wiring.tree, division.circuits.map(circuit => circuit.draw), @wiring.cue_count),
+    guard: DropGuard.new(@wiring, @loads, division.circuits, @rig.tables.max_drop_percent),
     left: @excess,
     plugs: @survey.plugs,
   }
@@ -23,13 +23,13 @@ fn Draft.add(edit self, move: Move) {
 }
 
 // Starts with the settled moves, which have to be safe together, and adds those offered that help.
-fn Search.fill_plan(self, take patch: Patch, settled: [Move], offered: [Move]) -> Found {
-  proved require patch.divides(@wiring),
-    every move in settled { @may_offer(move, patch) },
-    every move in offered { @may_offer(move, patch) }
+fn Search.fill_plan(self, take division: Division, settled: [Move], offered: [Move]) -> Found {
+  proved require division.divides(@wiring),
+    every move in settled { @may_offer(move, division) },
+    every move in offered { @may_offer(move, division) }
   claim @may_return(result)
 
-  var draft = @new_draft(patch)
+  var draft = @new_draft(division)
   for move in settled { draft.add(move) }
 
   var queue = Heap<Candidate>()
@@ -43,7 +43,7 @@ fn Search.fill_plan(self, take patch: Patch, settled: [Move], offered: [Move]) -
   // As the plan grows, a refused move never becomes safe, and no move's relief grows. So a relief
   // is worked out again only when its move comes to the front.
   while queue.pop(is_better) is some(best) {
-    invariant every each in queue.items() { @may_offer(each.move, patch) }
+    invariant every each in queue.items() { @may_offer(each.move, division) }
 
     move = best.move
     if move.partner is none and not has_free_socket(@wiring, draft.plugs, move.to) { continue }
@@ -57,5 +57,5 @@ fn Search.fill_plan(self, take patch: Patch, settled: [Move], offered: [Move]) -
     }
   }
 
-  Found { patch, plan: draft.plan, left: draft.left }
+  Found { division, plan: draft.plan, left: draft.left }
 }

@@ -2,7 +2,7 @@
 part of search
 
 // A whole run frees the sockets of its other pieces, so the search goes on after any is rejoined.
-fn Search.plan_with_splits(self, runs: Patch, pieces: Patch) -> Found {
+fn Search.plan_with_splits(self, runs: Division, pieces: Division) -> Found {
   proved require pieces.divides(@wiring)
   claim @may_return(result)
 
@@ -10,12 +10,12 @@ fn Search.plan_with_splits(self, runs: Patch, pieces: Patch) -> Found {
   loop {
     invariant @may_return(found)
 
-    opened_before = found.patch.opened.size
+    opened_before = found.division.opened.size
     for run in runs.circuits {
       if @with_run_whole(found, run) is some(rejoined) { found = rejoined }
     }
 
-    if found.patch.opened.size == opened_before { return found }
+    if found.division.opened.size == opened_before { return found }
 
     found = @with_more_moves(found)
     found = @chosen_again(found)
@@ -27,8 +27,8 @@ fn Search.with_more_moves(self, take found: Found) -> Found {
   proved require @may_return(found)
   claim @may_return(result)
 
-  offered = @survey.possible_moves(@wiring, found.patch, found.patch.outlets)
-  @fill_plan(found.patch, found.plan.moves, offered)
+  offered = @survey.possible_moves(@wiring, found.division, found.division.outlets)
+  @fill_plan(found.division, found.plan.moves, offered)
 }
 
 // Choosing among the same moves again puts them in order, and drops any that no longer help.
@@ -36,7 +36,7 @@ fn Search.chosen_again(self, take found: Found) -> Found {
   proved require @may_return(found)
   claim @may_return(result)
 
-  @fill_plan(found.patch, [], found.plan.moves)
+  @fill_plan(found.division, [], found.plan.moves)
 }
 
 // Returns the plan with the whole run sent to the socket of one of its pieces, if that's safe
@@ -48,12 +48,13 @@ fn Search.with_run_whole(self, found: Found, run: Circuit) -> Found? {
   sockets = sockets_of_pieces(found.plan, run.head)
   if not sockets.any(socket => @is_worth_trying(found, run, socket)) { return none }
 
-  patch = circuits.divide(@wiring, @loads, found.patch.opened.filter(head => head != run.head))
-  number = patch.circuit_of[run.head] else panic("a run that isn't opened is a circuit")
-  others = found.plan.moves.filter_map(move => @renumbered(move, found.patch, patch))
-  instead = @survey.possible_moves(@wiring, patch, sockets + [run.draw.at])
+  division =
+    circuits.divide(@wiring, @loads, found.division.opened.filter(head => head != run.head))
+  number = division.circuit_of[run.head] else panic("a run that isn't opened is a circuit")
+  others = found.plan.moves.filter_map(move => @renumbered(move, found.division, division))
+  instead = @survey.possible_moves(@wiring, division, sockets + [run.draw.at])
     .filter(move => move.touches(number))
-  rejoined = @fill_plan(patch, others, instead)
+  rejoined = @fill_plan(division, others, instead)
   if rejoined.left.total() <= found.left.total() { rejoined } else { none }
 }
 
@@ -94,17 +95,17 @@ fn sockets_of_pieces(plan: Plan, run: PartId) -> List<PartId> {
   sockets
 }
 
-// The same move among another patch's circuits, or none if either end is now inside one of them.
-fn Search.renumbered(self, move: Move, earlier: Patch, patch: Patch) -> Move? {
-  claim if result is some(same) and @may_offer(move, earlier) { @may_offer(same, patch) }
+// The same move among another division's circuits, or none if either end is now inside one of them.
+fn Search.renumbered(self, move: Move, earlier: Division, division: Division) -> Move? {
+  claim if result is some(same) and @may_offer(move, earlier) { @may_offer(same, division) }
 
-  if patch.circuit_of[move.from] is not none or patch.circuit_of[move.to] is not none {
+  if division.circuit_of[move.from] is not none or division.circuit_of[move.to] is not none {
     return none
   }
 
   Move {
     ..move,
-    circuit: patch.number_of(earlier.circuits[move.circuit]),
-    partner: move.partner.map(partner => patch.number_of(earlier.circuits[partner])),
+    circuit: division.number_of(earlier.circuits[move.circuit]),
+    partner: move.partner.map(partner => division.number_of(earlier.circuits[partner])),
   }
 }

@@ -5,7 +5,7 @@
 // moves, filling.stet chooses among them, and rejoining.stet undoes the splits that weren't needed.
 part filling, rejoining
 
-import ./circuits { Circuit, Patch }
+import ./circuits { Circuit, Division }
 import ./drop_guard { DropGuard }
 import ./excess { Excess }
 import ./loads { PartLoad, is_total }
@@ -18,19 +18,19 @@ import ./survey { Survey, has_free_socket, is_possible, is_to_safe_sockets }
 import ./tree { PartId }
 import ./wiring { Wiring }
 
-// The plan's circuits are the patch's. `left` has the overloads that it doesn't remove.
-pub data Found { patch: Patch, plan: Plan, left: Excess }
+// The plan's circuits are the division's. `left` has the overloads that it doesn't remove.
+pub data Found { division: Division, plan: Plan, left: Excess }
 
 // Whether the plan is about this rig's own circuits, and sends each to an outlet that matches it.
 pub spec fn Found.is_for(self, wiring: Wiring) -> Bool {
-  @patch.divides(wiring) and is_plan_for(@plan, wiring, @patch)
+  @division.divides(wiring) and is_plan_for(@plan, wiring, @division)
 }
 
-pub spec fn is_plan_for(plan: Plan, wiring: Wiring, patch: Patch) -> Bool {
+pub spec fn is_plan_for(plan: Plan, wiring: Wiring, division: Division) -> Bool {
   plan.tree == wiring.tree
     and plan.cue_count == wiring.cue_count
-    and plan.circuits == patch.circuits.map(circuit => circuit.draw)
-    and every move in plan.moves { is_possible(move, wiring, patch) }
+    and plan.circuits == division.circuits.map(circuit => circuit.draw)
+    and every move in plan.moves { is_possible(move, wiring, division) }
 }
 
 // What stays the same however the rig is divided.
@@ -44,19 +44,19 @@ type Search {
   claim is_total(@loads, @wiring.tree, @wiring.draws, @wiring.cue_count)
   claim @survey.is_of(@wiring, @rig)
 
-spec fn Search.may_offer(self, move: Move, patch: Patch) -> Bool {
-  is_possible(move, @wiring, patch) and is_to_safe_sockets(move, @wiring, patch, @rig)
+spec fn Search.may_offer(self, move: Move, division: Division) -> Bool {
+  is_possible(move, @wiring, division) and is_to_safe_sockets(move, @wiring, division, @rig)
 }
 
 spec fn Search.may_return(self, found: Found) -> Bool {
-  found.is_for(@wiring) and every move in found.plan.moves { @may_offer(move, found.patch) }
+  found.is_for(@wiring) and every move in found.plan.moves { @may_offer(move, found.division) }
 }
 
 // Runs are split only if that does more good than moving them whole.
 pub fn best_plan(wiring: Wiring, loads: [PartLoad], rig: Rig) -> Found {
   proved require is_total(loads, wiring.tree, wiring.draws, wiring.cue_count)
   claim result.is_for(wiring)
-  claim every move in result.plan.moves { is_to_safe_sockets(move, wiring, result.patch, rig) }
+  claim every move in result.plan.moves { is_to_safe_sockets(move, wiring, result.division, rig) }
 
   runs = circuits.divide(wiring, loads)
   sound_runs = circuits.sound_runs(wiring, loads, runs)
@@ -80,9 +80,9 @@ fn ways_to_open(openable: List<PartId>, sound_runs: [PartId]) -> List<List<PartI
   if unsound.is_empty() or unsound == openable { [openable] } else { [openable, unsound] }
 }
 
-fn Search.plan_for(self, patch: Patch) -> Found {
-  proved require patch.divides(@wiring)
+fn Search.plan_for(self, division: Division) -> Found {
+  proved require division.divides(@wiring)
   claim @may_return(result)
 
-  @fill_plan(patch, [], @survey.possible_moves(@wiring, patch, patch.outlets))
+  @fill_plan(division, [], @survey.possible_moves(@wiring, division, division.outlets))
 }

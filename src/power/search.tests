@@ -7,7 +7,7 @@ fn moves_for(rig: Rig, breaker: RatedAmps) -> List<Text> {
   found = best_plan(wired, loads.add_upstream(wired.tree, wired.draws, wired.cue_count), rig)
   found.plan.moves.map(move => {
     verb = if move.partner is none { "to" } else { "swaps to" }
-    "{wired.name(found.patch.circuits[move.circuit].head)} {verb} {wired.name(move.to)}"
+    "{wired.name(found.division.circuits[move.circuit].head)} {verb} {wired.name(move.to)}"
   })
 }
 

@@ -1,5 +1,5 @@
 // Puts the moves that the search finds in the paperwork's terms.
-import ./circuits { Patch }
+import ./circuits { Division }
 import ./loads { PartLoad, add_upstream }
 import ./moves { Effect, Move }
 import ./paperwork { Cable, Fixture, Rig }
@@ -32,14 +32,14 @@ pub spec fn Replug.names(self, part: Int, from: Int, to: Int, tree: Tree) -> Boo
 }
 
 // Whether the suggestion tells the crew to make just this move.
-pub spec fn Suggestion.names(self, move: Move, patch: Patch, tree: Tree) -> Bool {
+pub spec fn Suggestion.names(self, move: Move, division: Division, tree: Tree) -> Bool {
   opaque
 
-  circuit = patch.circuits.get(move.circuit) else return false
+  circuit = division.circuits.get(move.circuit) else return false
   first = @replugs.first() else return false
   if not first.names(circuit.head, move.from, move.to, tree) { return false }
   number = move.partner else return @replugs.size == 1
-  partner = patch.circuits.get(number) else return false
+  partner = division.circuits.get(number) else return false
   @replugs.size == 2 and @replugs[1].names(partner.head, move.to, move.from, tree)
 }
 
@@ -49,7 +49,7 @@ pub spec fn are_planned(moves: [Suggestion], found: Found, wiring: Wiring) -> Bo
 
   found.is_for(wiring)
     and moves.size == found.plan.moves.size
-    and every i, move in moves { move.names(found.plan.moves[i], found.patch, wiring.tree) }
+    and every i, move in moves { move.names(found.plan.moves[i], found.division, wiring.tree) }
 }
 
 // Whether there's a patch for each dimmer that the move brings a fixture to, and no other.
@@ -95,11 +95,11 @@ fn describe(
   found: Found,
   move: Move,
 ) -> Suggestion {
-  claim result.names(move, found.patch, wiring.tree)
+  claim result.names(move, found.division, wiring.tree)
   claim result.has_its_patches(wiring, fixtures)
 
   (from, to) = (wiring.name(move.from), wiring.name(move.to))
-  circuits = found.patch.circuits
+  circuits = found.division.circuits
   var replugs: List<Replug> = [Replug { part: wiring.name(circuits[move.circuit].head), from, to }]
   var patches = repatches.needed(wiring, fixtures, circuits[move.circuit].head, move.to)
   if move.partner is some(partner) {

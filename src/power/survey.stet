@@ -1,5 +1,5 @@
 // Says where each circuit may be plugged in, whatever other moves are made.
-import ./circuits { Circuit, Patch }
+import ./circuits { Circuit, Division }
 import ./connections { is_live_for, marks_sound_parts, plug_counts, sound_parts }
 import ./focus { FocusLoads, could_be_focused }
 import ./moves { Move }
@@ -34,25 +34,25 @@ pub fn Survey.new(wiring: Wiring, rig: Rig, sound_runs: [PartId]) -> Survey {
   }
 }
 
-pub spec fn is_possible(move: Move, wiring: Wiring, patch: Patch) -> Bool {
+pub spec fn is_possible(move: Move, wiring: Wiring, division: Division) -> Bool {
   opaque
 
-  patch.stays(move.to)
-    and patch.stays(move.from)
-    and patch.circuits.get(move.circuit) is some(circuit)
+  division.stays(move.to)
+    and division.stays(move.from)
+    and division.circuits.get(move.circuit) is some(circuit)
     and circuit.matches(wiring, move.to)
     and if move.partner is some(number) {
-      patch.circuits.get(number) is some(partner) and partner.matches(wiring, move.from)
+      division.circuits.get(number) is some(partner) and partner.matches(wiring, move.from)
     }
 }
 
-pub spec fn is_to_safe_sockets(move: Move, wiring: Wiring, patch: Patch, rig: Rig) -> Bool {
+pub spec fn is_to_safe_sockets(move: Move, wiring: Wiring, division: Division, rig: Rig) -> Bool {
   opaque
 
-  patch.circuits.get(move.circuit) is some(circuit)
+  division.circuits.get(move.circuit) is some(circuit)
     and is_safe_socket(circuit.head, move.to, wiring, rig)
     and if move.partner is some(number) {
-      patch.circuits.get(number) is some(partner)
+      division.circuits.get(number) is some(partner)
         and is_safe_socket(partner.head, move.from, wiring, rig)
     }
 }
@@ -63,22 +63,28 @@ spec fn is_safe_socket(head: Int, outlet: Int, wiring: Wiring, rig: Rig) -> Bool
 
 // Lists each move to a free socket that suits the circuit, and each swap that suits both, where
 // every plug goes to one of these outlets.
-pub fn Survey.possible_moves(self, wiring: Wiring, patch: Patch, among: [PartId]) -> List<Move> {
-  proved require patch.divides(wiring)
-  claim every move in result { is_possible(move, wiring, patch) }
+pub fn Survey.possible_moves(
+  self,
+  wiring: Wiring,
+  division: Division,
+  among: [PartId],
+) -> List<Move> {
+  proved require division.divides(wiring)
+  claim every move in result { is_possible(move, wiring, division) }
   claim every rig: Rig {
     if @is_of(wiring, rig) {
-      every move in result { is_to_safe_sockets(move, wiring, patch, rig) }
+      every move in result { is_to_safe_sockets(move, wiring, division, rig) }
     }
   }
 
   var plugged_into = List.filled(wiring.tree.parts.size, List<Size>()), possible = List<Move>()
-  outlets = clear_of_empty_cables(wiring, @plugs, patch.outlets).filter(outlet => among.has(outlet))
-  for number, circuit in patch.circuits {
-    invariant every move in possible { is_possible(move, wiring, patch) }
+  outlets =
+    clear_of_empty_cables(wiring, @plugs, division.outlets).filter(outlet => among.has(outlet))
+  for number, circuit in division.circuits {
+    invariant every move in possible { is_possible(move, wiring, division) }
     invariant every rig: Rig {
       if @is_of(wiring, rig) {
-        every move in possible { is_to_safe_sockets(move, wiring, patch, rig) }
+        every move in possible { is_to_safe_sockets(move, wiring, division, rig) }
       }
     }
 
@@ -92,7 +98,7 @@ pub fn Survey.possible_moves(self, wiring: Wiring, patch: Patch, among: [PartId]
       }
 
       for partner in plugged_into[to] {
-        if can_swap and @allows(wiring, patch.circuits[partner], from) {
+        if can_swap and @allows(wiring, division.circuits[partner], from) {
           possible.push(Move { circuit: partner, from: to, to: from, partner: number })
         }
       }

@@ -6,14 +6,14 @@ import ./sample_rig { cable, lamp, led, sample_rig, sample_venue }
 fn suited(rig: Rig, venue: Venue, number: Size, opens_runs: Bool = false) -> List<Text> {
   wired = wiring.connect(rig, venue)
   totals = add_upstream(wired.tree, wired.draws, wired.cue_count)
-  var patch = circuits.divide(wired, totals)
+  var division = circuits.divide(wired, totals)
   if opens_runs {
-    patch = circuits.divide(wired, totals, circuits.openable_runs(wired, totals, patch))
+    division = circuits.divide(wired, totals, circuits.openable_runs(wired, totals, division))
   }
 
   survey = Survey.new(wired, rig, [])
-  patch.outlets
-    .filter(outlet => survey.allows(wired, patch.circuits[number], outlet))
+  division.outlets
+    .filter(outlet => survey.allows(wired, division.circuits[number], outlet))
     .map(outlet => wired.name(outlet))
 }
 

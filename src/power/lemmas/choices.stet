@@ -29,7 +29,7 @@ pub spec fn picked(found: Found, chosen: [Suggestion]) -> [Move] {
   opaque
 
   found.plan.moves.filter(move => any each in chosen {
-    each.names(move, found.patch, found.plan.tree)
+    each.names(move, found.division, found.plan.tree)
   })
 }
 
@@ -37,10 +37,10 @@ pub spec fn picked(found: Found, chosen: [Suggestion]) -> [Move] {
 pub spec fn follows(change: Replugging, found: Found) -> Bool {
   change.has_both_trees()
     and found.is_for(change.twins.before)
-    and change.twins.patch == found.patch
+    and change.twins.division == found.division
     and change.twins.placed == after(found.plan.circuits, picked(found, change.chosen))
     and every each in change.chosen {
-      any move in found.plan.moves { each.names(move, found.patch, found.plan.tree) }
+      any move in found.plan.moves { each.names(move, found.division, found.plan.tree) }
     }
 }
 
@@ -49,12 +49,12 @@ proof fn picks_each_once(found: Found, chosen: [Suggestion]) {
   claim are_independent(made) and has_no_repeats(made)
   claim every move in made {
     found.plan.moves.has(move)
-      and any each in chosen { each.names(move, found.patch, found.plan.tree) }
+      and any each in chosen { each.names(move, found.division, found.plan.tree) }
   }
 
   claim every move in found.plan.moves {
     every each in chosen {
-      if each.names(move, found.patch, found.plan.tree) { made.has(move) }
+      if each.names(move, found.division, found.plan.tree) { made.has(move) }
     }
   }
 }
@@ -72,7 +72,7 @@ proof fn circuits_keep_their_currents(circuits: List<Draw>, made: [Move]) {
 
 // Whether the replug takes this circuit to where it's placed.
 pub spec fn sends(replug: Replug, number: Int, twins: Twins) -> Bool {
-  circuit = twins.patch.circuits.get(number) else return false
+  circuit = twins.division.circuits.get(number) else return false
   placed = twins.placed.get(number) else return false
   twins.before.tree.parts.get(circuit.head)?.name == replug.part
     and twins.before.tree.parts.get(placed.at)?.name == replug.to
@@ -81,7 +81,7 @@ pub spec fn sends(replug: Replug, number: Int, twins: Twins) -> Bool {
 pub proof fn each_replug_sends_a_circuit(change: Replugging, found: Found, named: Suggestion) {
   require follows(change, found), change.chosen.has(named)
   claim every replug in named.replugs {
-    any number in 0..found.patch.circuits.size {
+    any number in 0..found.division.circuits.size {
       sends(replug, number, change.twins)
         and any move in picked(found, change.chosen) { move.touches(number) }
     }
@@ -90,7 +90,7 @@ pub proof fn each_replug_sends_a_circuit(change: Replugging, found: Found, named
   made = picked(found, change.chosen)
   picks_each_once(found, change.chosen)
   circuits_go_where_sent(found.plan.circuits, made)
-  if found.plan.moves.find_where(move => named.names(move, found.patch, found.plan.tree))
+  if found.plan.moves.find_where(move => named.names(move, found.division, found.plan.tree))
       is some(at) {
     move = found.plan.moves[at]
     prove made.has(move) and sends(named.replugs[0], move.circuit, change.twins)
@@ -99,12 +99,12 @@ pub proof fn each_replug_sends_a_circuit(change: Replugging, found: Found, named
 }
 
 pub proof fn each_circuit_stays_or_is_sent(change: Replugging, found: Found, number: Size) {
-  require follows(change, found), number < found.patch.circuits.size
+  require follows(change, found), number < found.division.circuits.size
 
-  spec circuit = found.patch.circuits[number]
-  claim change.twins.placed.size == found.patch.circuits.size
+  spec circuit = found.division.circuits[number]
+  claim change.twins.placed.size == found.division.circuits.size
   spec outlet = change.twins.placed[number].at
-  claim found.patch.stays(outlet)
+  claim found.division.stays(outlet)
   claim outlet == circuit.draw.at
     or (circuit.matches(change.twins.before, outlet) and any each in change.chosen {
       any replug in each.replugs { sends(replug, number, change.twins) }
@@ -113,9 +113,9 @@ pub proof fn each_circuit_stays_or_is_sent(change: Replugging, found: Found, num
   made = picked(found, change.chosen)
   picks_each_once(found, change.chosen)
   circuits_go_where_sent(found.plan.circuits, made)
-  prove found.patch.places(circuit.head, change.twins.before)
+  prove found.division.places(circuit.head, change.twins.before)
   if made.find_where(move => move.touches(number)) is some(at) {
-    prove is_possible(made[at], change.twins.before, found.patch)
+    prove is_possible(made[at], change.twins.before, found.division)
   }
 }
 
@@ -125,12 +125,12 @@ proof fn a_part_is_sent_to_its_new_source(change: Replugging, found: Found, id: 
 
   twins = change.twins
   a_name_picks_one_part(twins.before, change.rig, change.venue)
-  prove found.patch.places(id, twins.before)
+  prove found.division.places(id, twins.before)
   prove every each in change.chosen {
     every replug in each.replugs {
       if replug.part == twins.before.tree.parts[id].name {
-        found.patch.circuit_of[id] is some(number)
-          and found.patch.circuits[number].head == id
+        found.division.circuit_of[id] is some(number)
+          and found.division.circuits[number].head == id
           and sends(replug, number, twins)
       }
     }
@@ -138,7 +138,7 @@ proof fn a_part_is_sent_to_its_new_source(change: Replugging, found: Found, id: 
     each_replug_sends_a_circuit(change, found, each)
   }
 
-  if found.patch.circuit_of[id] is some(number) {
+  if found.division.circuit_of[id] is some(number) {
     each_circuit_stays_or_is_sent(change, found, number)
   }
 }
@@ -149,11 +149,11 @@ pub proof fn the_circuits_are_placed(change: Replugging, found: Found) {
     and change.twins.are_matched()
     and change.twins.have_same_draws()
 
-  Twins { before, patch, placed, .. } = change.twins
-  a_rig_is_divided(before, patch, change.rig, change.venue)
+  Twins { before, division, placed, .. } = change.twins
+  a_rig_is_divided(before, division, change.rig, change.venue)
   circuits_keep_their_currents(found.plan.circuits, picked(found, change.chosen))
-  prove every number, circuit in patch.circuits {
-    patch.stays(placed[number].at)
+  prove every number, circuit in division.circuits {
+    division.stays(placed[number].at)
       and (placed[number].at == circuit.draw.at or circuit.matches(before, placed[number].at))
   } by {
     each_circuit_stays_or_is_sent(change, found, number)
@@ -176,7 +176,7 @@ proof fn a_part_is_no_worse(change: Replugging, found: Found, id: PartId, phase:
   twins = change.twins
   the_circuits_are_placed(change, found)
   a_twin_has_the_same_ratings(change, id)
-  if twins.patch.circuit_of[id] is some(number) {
+  if twins.division.circuit_of[id] is some(number) {
     prove every was: Phase {
       if twins.before.tree.parts[id].phases.has(was) {
         loads.load(twins.after.tree, twins.after.draws, twins.of(id), phase, cue)
@@ -192,7 +192,7 @@ proof fn a_part_is_no_worse(change: Replugging, found: Found, id: PartId, phase:
   } else {
     picks_each_once(found, change.chosen)
     any_choice_is_safe(found.plan, picked(found, change.chosen), id, phase, cue)
-    circuits_stand_for_fixtures(twins.before, twins.patch, id, phase, cue)
+    circuits_stand_for_fixtures(twins.before, twins.division, id, phase, cue)
     a_staying_part_keeps_its_route(twins, id)
     a_staying_part_carries_the_placed_circuits(twins, id, phase, cue)
   }
@@ -200,20 +200,23 @@ proof fn a_part_is_no_worse(change: Replugging, found: Found, id: PartId, phase:
 
 proof fn a_moved_circuit_has_its_own_dimmer(change: Replugging, found: Found, number: Size) {
   require follows(change, found),
-    number < found.patch.circuits.size,
+    number < found.division.circuits.size,
     any move in picked(found, change.chosen) { move.touches(number) }
-  claim has_its_own_dimmer(change.twins.after, change.twins.of(found.patch.circuits[number].head))
+  claim has_its_own_dimmer(
+    change.twins.after,
+    change.twins.of(found.division.circuits[number].head),
+  )
 
   twins = change.twins
-  head = found.patch.circuits[number].head
+  head = found.division.circuits[number].head
   the_circuits_are_placed(change, found)
   picks_each_once(found, change.chosen)
   prove every draw in twins.before.draws {
     twins.after.tree.feeds(twins.of(head), twins.of(draw.at))
       or not twins.after.tree.are_on_one_dimmer(twins.of(head), twins.of(draw.at))
   } by {
-    other = circuit_with(twins.patch, draw)
-    hangs_on_its_outlet(twins.before, twins.patch, draw.at, other)
+    other = circuit_with(twins.division, draw)
+    hangs_on_its_outlet(twins.before, twins.division, draw.at, other)
     a_circuit_takes_its_new_route(twins, draw.at, other)
     if other != number {
       any_choice_keeps_dimmers_apart(found.plan, picked(found, change.chosen), number, other)
@@ -245,7 +248,7 @@ proof fn a_choice_is_safe(change: Replugging, found: Found) {
   }
 
   a_name_picks_one_part(twins.after, change.moved, change.venue)
-  prove every number, circuit in found.patch.circuits {
+  prove every number, circuit in found.division.circuits {
     if any move in picked(found, change.chosen) { move.touches(number) } {
       twins.has_twin(circuit.head) and has_its_own_dimmer(twins.after, twins.of(circuit.head))
     }
@@ -287,7 +290,7 @@ pub proof fn planned_moves_are_safe(
     }
   } by {
     placed = after(found.plan.circuits, picked(found, chosen))
-    twins = Twins { before, after: rewired, patch: found.patch, placed }
+    twins = Twins { before, after: rewired, division: found.division, placed }
     a_choice_is_safe(Replugging { rig, moved, venue, chosen, twins }, found)
   }
 }

@@ -31,8 +31,8 @@ proof fn has_the_dimmers_of_its_outlet(
     id < twins.before.tree.parts.size
 
   spec part = twins.before.tree.parts[id]
-  spec number = circuit_with(twins.patch, twins.before.draws[fixture])
-  claim number < twins.placed.size and number < twins.patch.circuits.size
+  spec number = circuit_with(twins.division, twins.before.draws[fixture])
+  claim number < twins.placed.size and number < twins.division.circuits.size
   claim is_dimmed_by(twins.after, fixture, part.name)
     == (part.is_dimmer and twins.before.tree.feeds(id, twins.placed[number].at))
 
@@ -40,8 +40,8 @@ proof fn has_the_dimmers_of_its_outlet(
   a_name_picks_one_part(twins.after, change.moved, change.venue)
   a_part_has_a_twin(change, id)
   a_circuit_takes_its_new_route(twins, twins.before.draws[fixture].at, number)
-  prove twins.patch.places(id, twins.before)
-  prove if part.is_dimmer { twins.patch.stays(id) }
+  prove twins.division.places(id, twins.before)
+  prove if part.is_dimmer { twins.division.stays(id) }
 }
 
 proof fn a_new_dimmer_is_patched(change: Replugging, found: Found, fixture: Size, id: PartId) {
@@ -61,14 +61,14 @@ proof fn a_new_dimmer_is_patched(change: Replugging, found: Found, fixture: Size
   }
 
   draw = twins.before.draws[fixture]
-  number = circuit_with(twins.patch, draw)
+  number = circuit_with(twins.division, draw)
   the_circuits_are_placed(change, found)
   a_name_picks_one_part(twins.before, change.rig, change.venue)
   has_the_dimmers_of_its_outlet(change, found, fixture, id)
-  hangs_on_its_outlet(twins.before, twins.patch, draw.at, number)
-  hangs_on_its_outlet(twins.before, twins.patch, twins.patch.circuits[number].head, number)
+  hangs_on_its_outlet(twins.before, twins.division, draw.at, number)
+  hangs_on_its_outlet(twins.before, twins.division, twins.division.circuits[number].head, number)
   each_circuit_stays_or_is_sent(change, found, number)
-  all_above_stays(twins.before, twins.patch, twins.placed[number].at)
+  all_above_stays(twins.before, twins.division, twins.placed[number].at)
 }
 
 proof fn a_patch_is_for_a_fixture_on_its_dimmer(
@@ -90,19 +90,19 @@ proof fn a_patch_is_for_a_fixture_on_its_dimmer(
   a_name_picks_one_part(twins.before, change.rig, change.venue)
   each_replug_sends_a_circuit(change, found, move)
   prove every draw in twins.before.draws {
-    every number, circuit in twins.patch.circuits {
+    every number, circuit in twins.division.circuits {
       if twins.before.tree.feeds(circuit.head, draw.at) {
-        circuit_with(twins.patch, draw) == number
+        circuit_with(twins.division, draw) == number
       }
     }
   } by {
-    hangs_on_its_outlet(twins.before, twins.patch, draw.at, circuit_with(twins.patch, draw))
+    hangs_on_its_outlet(twins.before, twins.division, draw.at, circuit_with(twins.division, draw))
   }
 
   prove every fixture, draw in twins.before.draws {
     every id, part in twins.before.tree.parts {
       if part.is_dimmer
-          and twins.before.tree.feeds(id, twins.placed[circuit_with(twins.patch, draw)].at) {
+          and twins.before.tree.feeds(id, twins.placed[circuit_with(twins.division, draw)].at) {
         is_dimmed_by(twins.after, fixture, part.name)
       }
     }
@@ -176,7 +176,7 @@ pub proof fn planned_moves_keep_their_channels(
     }
   } by {
     placed = after(found.plan.circuits, picked(found, chosen))
-    twins = Twins { before, after: rewired, patch: found.patch, placed }
+    twins = Twins { before, after: rewired, division: found.division, placed }
     a_choice_is_repatched(Replugging { rig, moved, venue, chosen, twins }, found)
   }
 }

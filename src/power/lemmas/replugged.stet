@@ -25,11 +25,11 @@ pub spec fn Replugging.has_both_trees(self) -> Bool {
 
 // Whether the suggestions put each circuit where it's `placed`, and move nothing else.
 pub spec fn Replugging.places_the_circuits(self) -> Bool {
-  Twins { before, patch, placed, .. } = @twins
-  is_divided(before, patch)
-    and placed.size == patch.circuits.size
-    and every number, circuit in patch.circuits {
-      patch.stays(placed[number].at)
+  Twins { before, division, placed, .. } = @twins
+  is_divided(before, division)
+    and placed.size == division.circuits.size
+    and every number, circuit in division.circuits {
+      division.stays(placed[number].at)
         and placed[number].currents == circuit.draw.currents
         and (placed[number].at == circuit.draw.at or circuit.matches(before, placed[number].at))
     }
@@ -125,8 +125,8 @@ proof fn a_fixture_draws_the_same(change: Replugging, number: Size) {
     and twins.after.is_draw_of(now, moved.fixtures[number], moved)
   prove now.at == twins.of(was.at)
   the_twins_are_matched(change)
-  hangs_on_its_outlet(twins.before, twins.patch, was.at, circuit_with(twins.patch, was))
-  a_circuit_takes_its_new_route(twins, was.at, circuit_with(twins.patch, was))
+  hangs_on_its_outlet(twins.before, twins.division, was.at, circuit_with(twins.division, was))
+  a_circuit_takes_its_new_route(twins, was.at, circuit_with(twins.division, was))
   prove twins.after.tree.parts[now.at].phases.count == twins.before.tree.parts[was.at].phases.count
     and twins.after.phase_volts[now.at] == twins.before.phase_volts[was.at]
 }
@@ -182,8 +182,8 @@ pub proof fn dimmers_are_those_of_the_new_outlets(
   spec twins = change.twins
 
   require change.has_both_trees(), twins.are_matched()
-  require one < twins.patch.circuit_of.size, twins.patch.circuit_of[one] == first
-  require other < twins.patch.circuit_of.size, twins.patch.circuit_of[other] == second
+  require one < twins.division.circuit_of.size, twins.division.circuit_of[one] == first
+  require other < twins.division.circuit_of.size, twins.division.circuit_of[other] == second
 
   claim if twins.after.tree.are_on_one_dimmer(twins.of(one), twins.of(other)) {
     twins.before.tree.are_on_one_dimmer(twins.placed[first].at, twins.placed[second].at)
@@ -192,10 +192,12 @@ pub proof fn dimmers_are_those_of_the_new_outlets(
   a_circuit_takes_its_new_route(twins, one, first)
   a_circuit_takes_its_new_route(twins, other, second)
   prove every id, part in twins.before.tree.parts {
-    if twins.after.tree.parts[twins.of(id)].is_dimmer { part.is_dimmer and twins.patch.stays(id) }
+    if twins.after.tree.parts[twins.of(id)].is_dimmer {
+      part.is_dimmer and twins.division.stays(id)
+    }
   } by {
     a_part_has_a_twin(change, id)
-    prove twins.patch.places(id, twins.before)
+    prove twins.division.places(id, twins.before)
   }
 
   prove every twin in 0..twins.after.tree.parts.size {

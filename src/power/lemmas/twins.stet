@@ -1,6 +1,6 @@
 // Compares a rig's tree with the one that's built once some circuits have moved. The two number
 // their parts differently, so each part is matched with its twin of the same name.
-import ../circuits { Patch }
+import ../circuits { Division }
 import ../loads { Draw, load }
 import ../phase { Phase }
 import ../tree { PartId }
@@ -10,8 +10,8 @@ import ./branches {
   load_through,
 }
 
-// `placed` has each of the patch's circuits at its new outlet, as a part of `before`.
-pub spec data Twins { before: Wiring, after: Wiring, patch: Patch, placed: List<Draw> }
+// `placed` has each of the division's circuits at its new outlet, as a part of `before`.
+pub spec data Twins { before: Wiring, after: Wiring, division: Division, placed: List<Draw> }
 
 pub spec fn Twins.of(self, id: Int) -> Int {
   opaque
@@ -22,9 +22,9 @@ pub spec fn Twins.of(self, id: Int) -> Int {
 
 // The part of `before` that feeds this one once the circuits have moved.
 pub spec fn Twins.new_source(self, id: PartId) -> PartId? {
-  if id < @patch.circuit_of.size
-      and @patch.circuit_of[id] is some(number)
-      and @patch.circuits.get(number)?.head == id {
+  if id < @division.circuit_of.size
+      and @division.circuit_of[id] is some(number)
+      and @division.circuits.get(number)?.head == id {
     return @placed.get(number)?.at
   }
 
@@ -52,10 +52,10 @@ pub spec fn Twins.is_rehung(self, id: PartId) -> Bool {
 }
 
 pub spec fn Twins.are_matched(self) -> Bool {
-  is_divided(@before, @patch)
-    and @placed.size == @patch.circuits.size
+  is_divided(@before, @division)
+    and @placed.size == @division.circuits.size
     and every number, circuit in @placed {
-      @patch.stays(circuit.at) and circuit.currents == @patch.circuits[number].draw.currents
+      @division.stays(circuit.at) and circuit.currents == @division.circuits[number].draw.currents
     }
     and every id in 0..@before.tree.parts.size {
       @has_twin(id)
@@ -73,7 +73,7 @@ pub spec fn Twins.have_same_draws(self) -> Bool {
 }
 
 pub proof fn a_staying_part_keeps_its_route(twins: Twins, end: PartId) {
-  require twins.are_matched(), twins.patch.stays(end)
+  require twins.are_matched(), twins.division.stays(end)
   decreases end
   claim has_same_feed(twins.before, end, twins.after, twins.of(end))
   claim every part in 0..twins.before.tree.parts.size {
@@ -87,25 +87,25 @@ pub proof fn a_staying_part_keeps_its_route(twins: Twins, end: PartId) {
 
 pub proof fn a_circuit_takes_its_new_route(twins: Twins, end: PartId, number: Size) {
   require twins.are_matched(),
-    end < twins.patch.circuit_of.size,
-    twins.patch.circuit_of[end] == number
+    end < twins.division.circuit_of.size,
+    twins.division.circuit_of[end] == number
   decreases end
   claim number < twins.placed.size
   claim has_same_feed(twins.before, twins.placed[number].at, twins.after, twins.of(end))
   claim every part in 0..twins.before.tree.parts.size {
     twins.after.tree.feeds(twins.of(part), twins.of(end)) == twins.before.tree.feeds(
       part,
-      if twins.patch.stays(part) { twins.placed[number].at } else { end },
+      if twins.division.stays(part) { twins.placed[number].at } else { end },
     )
   }
 
-  prove twins.patch.places(end, twins.before) and twins.is_rehung(end)
+  prove twins.division.places(end, twins.before) and twins.is_rehung(end)
 
   if twins.before.tree.parts[end].parent is some(source) {
-    if twins.patch.stays(source) {
+    if twins.division.stays(source) {
       a_staying_part_keeps_its_route(twins, twins.placed[number].at)
-      branches.all_above_stays(twins.before, twins.patch, source)
-      branches.all_above_stays(twins.before, twins.patch, twins.placed[number].at)
+      branches.all_above_stays(twins.before, twins.division, source)
+      branches.all_above_stays(twins.before, twins.division, twins.placed[number].at)
     } else {
       a_circuit_takes_its_new_route(twins, source, number)
     }
@@ -121,19 +121,19 @@ pub proof fn a_staying_part_carries_the_placed_circuits(
 ) {
   require twins.are_matched(),
     twins.have_same_draws(),
-    twins.patch.stays(part),
+    twins.division.stays(part),
     cue < twins.before.cue_count
   claim load(twins.after.tree, twins.after.draws, twins.of(part), phase, cue)
     == load(twins.before.tree, twins.placed, part, phase, cue)
 
-  Twins { before, after, patch, placed } = twins
-  circuits_count_each_fixture(before, patch, placed, part, phase, cue)
+  Twins { before, after, division, placed } = twins
+  circuits_count_each_fixture(before, division, placed, part, phase, cue)
   prove every draw in before.draws {
-    placed.get(circuit_with(patch, draw)) is some(circuit)
+    placed.get(circuit_with(division, draw)) is some(circuit)
       and before.tree.carries(part, phase, circuit.at)
         == after.tree.carries(twins.of(part), phase, twins.of(draw.at))
   } by {
-    a_circuit_takes_its_new_route(twins, draw.at, circuit_with(patch, draw))
+    a_circuit_takes_its_new_route(twins, draw.at, circuit_with(division, draw))
   }
 }
 
@@ -148,8 +148,8 @@ pub proof fn a_circuit_takes_its_load_along(
 ) {
   require twins.are_matched(),
     twins.have_same_draws(),
-    part < twins.patch.circuit_of.size,
-    twins.patch.circuit_of[part] == number
+    part < twins.division.circuit_of.size,
+    twins.division.circuit_of[part] == number
   require twins.before.tree.parts[part].phases.has(was)
   claim load(twins.after.tree, twins.after.draws, twins.of(part), phase, cue)
     == if twins.after.tree.parts[twins.of(part)].phases.has(phase) {
@@ -158,15 +158,15 @@ pub proof fn a_circuit_takes_its_load_along(
       0
     }
 
-  Twins { before, after, patch, .. } = twins
+  Twins { before, after, division, .. } = twins
   is_live = after.tree.parts[twins.of(part)].phases.has(phase)
-  hangs_on_its_outlet(before, patch, part, number)
+  hangs_on_its_outlet(before, division, part, number)
   a_circuit_takes_its_new_route(twins, part, number)
   prove every draw in before.draws {
     after.tree.carries(twins.of(part), phase, twins.of(draw.at))
       == (is_live and before.tree.carries(part, was, draw.at))
   } by {
-    hangs_on_its_outlet(before, patch, draw.at, circuit_with(patch, draw))
-    a_circuit_takes_its_new_route(twins, draw.at, circuit_with(patch, draw))
+    hangs_on_its_outlet(before, division, draw.at, circuit_with(division, draw))
+    a_circuit_takes_its_new_route(twins, draw.at, circuit_with(division, draw))
   }
 }
