@@ -945,7 +945,7 @@ test "a spare cable doesn't get a sound run split, nor does a never-lit lamp" wi
   })
 }
 
-test "a run that's too much by itself is split, though it has a spare cable" with scenarios {
+test "an overfull run is split, though it has a spare cable" with scenarios {
   var rig = tempest_with_spare_on("front twofer")
   rig.cables[1].bundle = 6
   with_examples(() => {

@@ -10,7 +10,7 @@ fn divided(rig: Rig, venue: Venue, opens_runs: Bool) -> (Wiring, Division) {
   (wired, if opens_runs { divide(wired, totals, runs.circuits.map(run => run.head)) } else { runs })
 }
 
-test "only a run that has too much on it is split into branches" {
+test "only an overfull run is split into pieces" {
   rig = sample_rig(
     [lamp("x", "heavy"), lamp("y", "heavy"), led("z", "light")],
     [

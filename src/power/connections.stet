@@ -181,14 +181,14 @@ pub fn faults(wiring: Wiring, tables: Tables) -> List<Fault> {
   found
 }
 
-pub spec fn marks_sound_parts(is_sound: [Bool], wiring: Wiring, tables: Tables) -> Bool {
-  is_sound.size == wiring.tree.parts.size
-    and every part, mark in is_sound { mark == is_well_connected(wiring, tables, part) }
+pub spec fn marks_well_connected(marks: [Bool], wiring: Wiring, tables: Tables) -> Bool {
+  marks.size == wiring.tree.parts.size
+    and every part, mark in marks { mark == is_well_connected(wiring, tables, part) }
 }
 
-// Returns whether each part is free of faults.
-pub fn sound_parts(wiring: Wiring, tables: Tables) -> List<Bool> {
-  claim marks_sound_parts(result, wiring, tables)
+// Returns whether each part is well connected.
+pub fn well_connected_parts(wiring: Wiring, tables: Tables) -> List<Bool> {
+  claim marks_well_connected(result, wiring, tables)
 
   plugs = plug_counts(wiring)
   List.filled_by(plugs.size, part => flaws_of(wiring, tables, part, plugs[part]).is_empty())

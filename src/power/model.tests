@@ -210,7 +210,7 @@ pub fn Model.limit(self, name: Str) -> Int {
 }
 
 // Whether any of a run's cables carries more, in any cue, than some part that feeds it could.
-pub fn Model.is_too_much(self, run: Str) -> Bool {
+pub fn Model.is_overfull(self, run: Str) -> Bool {
   for cable in @rig.cables.filter(each => @chain(each.name).has(run)) {
     for load in @loads(cable.name, @letters(cable.name).first_bytes(1)) {
       if @chain(cable.name).any(part => load > @limit(part)) { return true }

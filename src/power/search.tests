@@ -128,7 +128,7 @@ test "a pack of dimmers takes only one circuit if it's fed by a dimmer" {
   expect moves_for(rig, 15) == ["x to pack/1", "y to pack/2"]
 }
 
-test "a spare cable on a sound run can take a lamp from a run that's too much" {
+test "a spare cable on a sound run can take a lamp from an overfull run" {
   var rig = sample_rig(
     [lamp("x", "heavy"), lamp("y", "heavy"), led("z", "light")],
     [

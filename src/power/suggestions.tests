@@ -396,12 +396,12 @@ fn expect_no_sound_run_split(made_up: (Rig, Venue)) -> Int {
   pieces = advice.moves
     .flat_map(move => move.replugs)
     .filter(replug => plain.run_of(replug.part) != replug.part)
-  for piece in pieces { expect plain.is_too_much(plain.run_of(piece.part)) }
+  for piece in pieces { expect plain.is_overfull(plain.run_of(piece.part)) }
 
   pieces.size
 }
 
-test "a piece is only taken off a run that's too much by itself" {
+test "a piece is only taken off an overfull run" {
   set_time_limit(120s)
   var pieces = 0
   for seed in 0..1000 {

@@ -1,6 +1,6 @@
 // Says where each circuit may be plugged in, whatever other moves are made.
 import ./circuits { Circuit, Division }
-import ./connections { is_live_for, marks_sound_parts, plug_counts, sound_parts }
+import ./connections { is_live_for, marks_well_connected, plug_counts, well_connected_parts }
 import ./focus { FocusLoads, could_be_focused }
 import ./moves { Move }
 import ./own_dimmer { clear_of_empty_cables, empties_cable_beside, keeps_its_levels }
@@ -12,7 +12,7 @@ import ./wiring { Wiring }
 // Each list has an item for each part.
 pub type Survey {
   pub readonly plugs: List<Int>,
-  is_faultless: List<Bool>,
+  is_well_connected: List<Bool>,
   is_in_sound_run: List<Bool>,
   focus: FocusLoads,
 }
@@ -20,7 +20,7 @@ pub type Survey {
 pub spec fn Survey.is_of(self, wiring: Wiring, rig: Rig) -> Bool {
   opaque
 
-  marks_sound_parts(@is_faultless, wiring, rig.tables) and @focus.are_of(wiring, rig)
+  marks_well_connected(@is_well_connected, wiring, rig.tables) and @focus.are_of(wiring, rig)
 }
 
 pub fn Survey.new(wiring: Wiring, rig: Rig, sound_runs: [PartId]) -> Survey {
@@ -28,7 +28,7 @@ pub fn Survey.new(wiring: Wiring, rig: Rig, sound_runs: [PartId]) -> Survey {
 
   Survey {
     plugs: plug_counts(wiring),
-    is_faultless: sound_parts(wiring, rig.tables),
+    is_well_connected: well_connected_parts(wiring, rig.tables),
     is_in_sound_run: wiring.tree.fed_by(sound_runs),
     focus: FocusLoads.new(wiring, rig),
   }
@@ -140,7 +140,7 @@ fn fits_and_draws_the_same(wiring: Wiring, head: PartId, outlet: PartId) -> Bool
 // A fault that the circuit is behind already doesn't count, since it has to be mended either way.
 fn Survey.would_get_power(self, wiring: Wiring, head: PartId, outlet: PartId) -> Bool {
   claim every tables: Tables {
-    if result and marks_sound_parts(@is_faultless, wiring, tables) {
+    if result and marks_well_connected(@is_well_connected, wiring, tables) {
       is_live_for(head, outlet, wiring, tables)
     }
   }
@@ -148,5 +148,5 @@ fn Survey.would_get_power(self, wiring: Wiring, head: PartId, outlet: PartId) ->
   needed = wiring.feed(outlet).phases
   route = wiring.tree.route(outlet)
   route.all(part => wiring.feed(part).phases.has_all(needed))
-    and route.all(part => @is_faultless[part] or wiring.tree.reaches(part, head))
+    and route.all(part => @is_well_connected[part] or wiring.tree.reaches(part, head))
 }

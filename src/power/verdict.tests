@@ -183,7 +183,7 @@ fn channel_of(fixture: Fixture) -> Text {
 }
 
 // Gives a fixture of a made-up rig another's channel or none, and returns whether that's refused.
-fn try_repatching(seed: u32) -> Bool {
+fn try_changing_a_channel(seed: u32) -> Bool {
   (dimmed, venue) = random_dimmed_rig(seed)
   var rig = dimmed
   rig.fixtures[0].channel = rig.fixtures.get(Int(seed) % (rig.fixtures.size + 1))?.channel
@@ -210,11 +210,12 @@ fn try_repatching(seed: u32) -> Bool {
 }
 
 test "a rig is refused just when two fixtures on a dimmer disagree, and they're named" (seed: u32) {
-  _ = try_repatching(seed)
+  _ = try_changing_a_channel(seed)
 }
 
-test "some repatched rigs are refused, and some are judged" {
-  refusals = List.filled_by(300, seed => try_repatching(u32(seed))).count(is_refused => is_refused)
+test "some rigs with a changed channel are refused, and some are judged" {
+  refusals =
+    List.filled_by(300, seed => try_changing_a_channel(u32(seed))).count(is_refused => is_refused)
   expect 30 <= refusals <= 270
 }
 
