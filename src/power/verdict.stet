@@ -1,5 +1,6 @@
 // The library's entry point: judges whether a rig fits a venue's power.
 import json { Json }
+import ./channels { has_clear_cues, has_no_blank_channel, protects_real_channels }
 import ./connections { Fault, are_the_faults, has_no_faults }
 import ./lemmas/choices { planned_moves_are_safe }
 import ./lemmas/repatched { planned_moves_keep_their_channels }
@@ -23,7 +24,7 @@ import ./trim_search { CueToTrim, are_the_cues_to_trim, cues_to_trim }
 import ./trims { Trim }
 import ./units { DropLimit, DropPercent }
 import ./voltage_drop { WorstDrop, loses_at_most }
-import ./wiring { Wiring, connect, has_clear_cues, has_no_blank_channel, protects_real_channels }
+import ./wiring { Wiring, connect }
 
 // A fixture that loses too much voltage, in its worst cue.
 pub data Drop { fixture: Text, cue: Text, percent: DropPercent, limit: DropLimit }

@@ -1,7 +1,7 @@
 import ./paperwork { DistributionBox }
-import ./sample_rig { cable, cue, lamp, led, outlet, sample_rig, sample_venue }
+import ./sample_rig { cable, lamp, led, outlet, sample_rig, sample_venue }
 
-fn refusal(rig: Rig) -> Text {
+pub fn refusal(rig: Rig) -> Text {
   _ = connect(rig, sample_venue()) catch e { return "{e}" }
   "accepted"
 }
@@ -48,22 +48,4 @@ test "a part's name can be used only once" {
   name = each("main", "feeder", "pd", "pd/a1", "key")
   expect refusal(sample_rig([lamp("key", "pd/a1"), lamp(name, "pd/b1")]))
     == "\"{name}\": that name is used twice"
-}
-
-test "a cue can't repeat a name, or set a channel that no fixture has" {
-  var rig = sample_rig([lamp("key", "pd/a1")])
-  rig.show.cues.push(cue("full", []))
-  expect refusal(rig) == `"full": that name is used twice`
-  rig.show.cues[1] = cue("2", ["kye"])
-  expect refusal(rig) == `"2": this cue sets channel "kye", which no fixture has`
-}
-
-test "a blank channel is blamed on its fixture, and not on the cue that misses it" {
-  var rig = sample_rig([lamp("key", "pd/a1")])
-  rig.fixtures[0].channel = each("", "   ", "\t", "\u{a0}")
-  expect connect(rig, sample_venue()) fails Mistake { item: "key", problem: :blank_channel }
-}
-
-test "a channel may have spaces in its name" {
-  expect refusal(sample_rig([lamp(" key light ", "pd/a1")])) == "accepted"
 }

@@ -1,5 +1,6 @@
 // Shows that writing trims into a rig, and joining it again, gives the loads that the search for
 // trims worked out. Parts of the two trees are matched by name.
+import ../channels { has_clear_cues }
 import ../loads { load }
 import ../looks { Look }
 import ../paperwork { Rig, Venue }
@@ -10,7 +11,7 @@ import ../safety { are_just_enough, say_which_cues_fit }
 import ../tree { PartId }
 import ../trim_search { CueToTrim, are_the_cues_to_trim }
 import ../trims { Trim, chosen_percent, is_trimmed }
-import ../wiring { Wiring, has_clear_cues }
+import ../wiring { Wiring }
 import ./branches { has_same_feed }
 import ./replugged { a_name_picks_one_part }
 
