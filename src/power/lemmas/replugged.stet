@@ -121,8 +121,8 @@ proof fn a_fixture_draws_the_same(change: Replugging, number: Size) {
   claim now.at == change.twins.of(was.at) and now.currents == was.currents
 
   Replugging { rig, moved, venue, twins, .. } = change
-  prove twins.before.is_draw_of(was, rig.fixtures[number], rig)
-    and twins.after.is_draw_of(now, moved.fixtures[number], moved)
+  prove twins.before.layout().is_draw_of(was, rig.fixtures[number], rig)
+    and twins.after.layout().is_draw_of(now, moved.fixtures[number], moved)
   prove now.at == twins.of(was.at)
   the_twins_are_matched(change)
   hangs_on_its_outlet(twins.before, twins.division, was.at, circuit_with(twins.division, was))

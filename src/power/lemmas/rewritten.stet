@@ -90,8 +90,8 @@ proof fn a_fixture_draws_its_trimmed_current(change: Rewriting, number: Size, cu
   claim change.are_twins(was.at, now.at) and now.in_cue(cue) == change.look(cue).current(number)
 
   Rewriting { rig, trimmed, before, after, .. } = change
-  prove before.is_draw_of(was, rig.fixtures[number], rig)
-    and after.is_draw_of(now, rig.fixtures[number], trimmed)
+  prove before.layout().is_draw_of(was, rig.fixtures[number], rig)
+    and after.layout().is_draw_of(now, rig.fixtures[number], trimmed)
   twins_have_one_route(change, was.at, now.at)
 }
 

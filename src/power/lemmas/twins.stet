@@ -60,7 +60,7 @@ pub spec fn Twins.are_matched(self) -> Bool {
     and every id in 0..@before.tree.parts.size {
       @has_twin(id)
         and @is_rehung(id)
-        and @before.is_fed_as_listed(id)
+        and @before.layout().is_fed_as_listed(id)
         and every other in 0..id { @of(other) != @of(id) }
     }
 }
