@@ -2,11 +2,12 @@
 import printf
 import unicode
 import ./power/cues { Show }
+import ./power/drops { Drop }
 import ./power/readings { Reading }
 import ./power/repatches { Repatch }
 import ./power/suggestions { Suggestion }
 import ./power/trim_search { CueToTrim }
-import ./power/verdict { Advice, Drop, Trimming, Verdict }
+import ./power/verdict { Advice, Trimming, Verdict }
 
 pub fn text(verdict: Verdict, show: Show, lists_every_load: Bool) -> Text {
   faults = verdict.faults.map(fault => "{fault.part}: {fault.flaw}")

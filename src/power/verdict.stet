@@ -2,11 +2,12 @@
 import json { Json }
 import ./channels { has_clear_cues, has_no_blank_channel, protects_real_channels }
 import ./connections { Fault, are_the_faults, has_no_faults }
+import ./drops { Drop, are_the_drops, excessive_drops, has_no_drops }
 import ./lemmas/choices { planned_moves_are_safe }
 import ./lemmas/repatched { planned_moves_keep_their_channels }
 import ./lemmas/replugged { a_name_picks_one_part }
 import ./lemmas/rewritten { found_trims_are_just_enough }
-import ./loads { PartLoad, add_upstream, is_total, load }
+import ./loads { add_upstream, load }
 import ./paperwork { Rig, Venue }
 import ./phase { Phase }
 import ./ranges { CueRange, Ends }
@@ -22,12 +23,7 @@ import ./suggestions { Suggestion, are_planned, is_replugged }
 import ./tree { PartId }
 import ./trim_search { CueToTrim, are_the_cues_to_trim, cues_to_trim }
 import ./trims { Trim }
-import ./units { DropLimit, DropPercent }
-import ./voltage_drop { WorstDrop, loses_at_most }
 import ./wiring { Wiring, connect }
-
-// A fixture that loses too much voltage, in its worst cue.
-pub data Drop { fixture: Text, cue: Text, percent: DropPercent, limit: DropLimit }
 
 // Moves that would help, and how things would stand after all of them. It's safe to make only some.
 pub data Advice {
@@ -87,12 +83,6 @@ pub fn Verdict.with_moves_made(self, rig: Rig) -> Rig {
 // voltage, in every checked cue.
 pub spec fn does_fit(wiring: Wiring, rig: Rig) -> Bool {
   has_no_overloads(wiring) and has_no_faults(wiring, rig.tables) and has_no_drops(wiring, rig)
-}
-
-spec fn has_no_drops(wiring: Wiring, rig: Rig) -> Bool {
-  every draw in wiring.draws {
-    loses_at_most(wiring, draw.at, rig.tables.max_drop_percent.units)
-  }
 }
 
 pub spec fn Verdict.is_right(self, wiring: Wiring, rig: Rig) -> Bool {
@@ -319,56 +309,6 @@ fn judge_wiring(wiring: Wiring, rig: Rig, venue: Str) -> Verdict {
     drops,
     never_lit: never_lit(rig),
     readings: readings.all(wiring, rig.show, loads),
-  }
-}
-
-// Whether these drops name each fixture that loses too much, with its worst cue, and no other.
-spec fn are_the_drops(listed: [Drop], wiring: Wiring, rig: Rig) -> Bool {
-  every draw in wiring.draws {
-    loses_at_most(wiring, draw.at, rig.tables.max_drop_percent.units)
-      or any drop in listed { drop.is_true_of(draw.at, wiring, rig) }
-  }
-    and every drop in listed {
-      any draw in wiring.draws { drop.is_true_of(draw.at, wiring, rig) }
-    }
-}
-
-spec fn Drop.is_true_of(self, fixture: PartId, wiring: Wiring, rig: Rig) -> Bool {
-  part = wiring.tree.parts.get(fixture) else return false
-  @fixture == part.name
-    and @limit == rig.tables.max_drop_percent
-    and not loses_at_most(wiring, fixture, @limit.units)
-    and any worst: WorstDrop {
-      worst.is_accurate(wiring, fixture)
-        and @percent == worst.percent
-        and rig.show.is_named(worst.cue, @cue)
-    }
-}
-
-fn excessive_drops(wiring: Wiring, rig: Rig, loads: [PartLoad]) -> List<Drop> {
-  proved require is_total(loads, wiring.tree, wiring.draws, wiring.cue_count)
-  claim are_the_drops(result, wiring, rig)
-  claim result.is_empty() == has_no_drops(wiring, rig)
-
-  wiring.draws.filter_map(draw => excessive_drop(wiring, rig, loads, draw.at))
-}
-
-fn excessive_drop(wiring: Wiring, rig: Rig, loads: [PartLoad], fixture: PartId) -> Drop? {
-  proved require is_total(loads, wiring.tree, wiring.draws, wiring.cue_count)
-  claim if result is some(drop) {
-    drop.is_true_of(fixture, wiring, rig)
-  } else {
-    loses_at_most(wiring, fixture, rig.tables.max_drop_percent.units)
-  }
-
-  limit = rig.tables.max_drop_percent
-  worst = voltage_drop.worst_at(wiring, fixture, loads)
-  if worst.percent <= limit { return none }
-  Drop {
-    fixture: wiring.name(fixture),
-    cue: rig.show.cue_name(worst.cue),
-    percent: worst.percent,
-    limit,
   }
 }
 
