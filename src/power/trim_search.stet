@@ -16,6 +16,9 @@ pub data CueToTrim { cue: Text, percent: TrimPercent?, part: Text, phase: Phase 
 
 pub fn CueToTrim.trim(self) -> Trim? { Trim { cue: @cue, percent: try @percent } }
 
+// Callers ask a Trimming for these, but they're needed before there is one, to see what they leave.
+pub fn trims_in(listed: [CueToTrim]) -> List<Trim> { listed.filter_map(line => line.trim()) }
+
 // Whether this cue fits at just the percents up to the one given, and the overload that's named is
 // the first at one percent more.
 pub spec fn CueToTrim.is_true_of(self, cue: Int, wiring: Wiring, rig: Rig) -> Bool {

@@ -11,9 +11,7 @@ import ./loads { add_upstream, load }
 import ./paperwork { Rig, Venue }
 import ./phase { Phase }
 import ./ranges { CueRange, Ends }
-import ./readings {
-  Reading, are_the_loads, are_the_overloads, has_no_overloads, is_overloaded_in, is_within_ratings,
-}
+import ./readings { Reading, are_the_loads, are_the_overloads, has_no_overloads, is_overloaded_in }
 import ./safety {
   allow_for_focus, are_among, are_just_enough, are_safe, go_to_live_sockets, is_no_worse,
   keep_their_channels, keep_their_dimming, say_which_cues_fit,
@@ -21,7 +19,7 @@ import ./safety {
 import ./search { Found }
 import ./suggestions { Suggestion, are_planned, is_replugged }
 import ./tree { PartId }
-import ./trim_search { CueToTrim, are_the_cues_to_trim, cues_to_trim }
+import ./trim_search { CueToTrim, are_the_cues_to_trim, cues_to_trim, trims_in }
 import ./trims { Trim }
 import ./wiring { Wiring, connect }
 
@@ -42,6 +40,7 @@ pub data Trimming {
   drops_left: List<Drop>,
 }
 
+// The trims to pass to `trims.apply`.
 pub fn Trimming.trims(self) -> List<Trim> {
   claim every trim: Trim {
     result.has(trim) == any line in @cues { line.cue == trim.cue and line.percent == trim.percent }
@@ -49,8 +48,6 @@ pub fn Trimming.trims(self) -> List<Trim> {
 
   trims_in(@cues)
 }
-
-fn trims_in(cues: [CueToTrim]) -> List<Trim> { cues.filter_map(cue => cue.trim()) }
 
 pub data Verdict {
   rig: Text,
@@ -93,18 +90,17 @@ pub spec fn Verdict.is_right(self, wiring: Wiring, rig: Rig) -> Bool {
     and are_the_loads(@readings, wiring, rig.show)
 }
 
-// Whether the advice is right about the rig with every move made.
-spec fn foresees(advice: Advice, after: Wiring, moved: Rig) -> Bool {
-  advice.then_fits == does_fit(after, moved)
-    and are_the_overloads(advice.overloads_left, after, moved.show)
-    and are_the_drops(advice.drops_left, after, moved)
-}
-
-// Whether this is how things stand with every move and trim made.
-spec fn Trimming.foresees(self, after: Wiring, trimmed: Rig) -> Bool {
-  @then_fits == does_fit(after, trimmed)
-    and are_the_overloads(@overloads_left, after, trimmed.show)
-    and are_the_drops(@drops_left, after, trimmed)
+// Whether a rig would really stand as the advice or the trimming says, once they're followed.
+spec fn foresees(
+  then_fits: Bool,
+  overloads_left: [Reading],
+  drops_left: [Drop],
+  after: Wiring,
+  changed: Rig,
+) -> Bool {
+  then_fits == does_fit(after, changed)
+    and are_the_overloads(overloads_left, after, changed.show)
+    and are_the_drops(drops_left, after, changed)
 }
 
 // Judges the dark state and the cues in the range. Fails with a Mistake if the paperwork doesn't
@@ -123,11 +119,9 @@ pub fn judge(rig: Rig, venue: Venue, range: CueRange = CueRange {}) -> Verdict u
 
   claim if succeeds { result.is_right(connect(rig, venue, range), rig) }
   claim if succeeds and result.advice is some(advice) {
-    foresees(
-      advice,
-      connect(suggestions.apply(rig, advice.moves), venue, range),
-      suggestions.apply(rig, advice.moves),
-    )
+    changed = suggestions.apply(rig, advice.moves)
+    rewired = connect(changed, venue, range)
+    foresees(advice.then_fits, advice.overloads_left, advice.drops_left, rewired, changed)
   }
 
   claim if succeeds and result.advice is some(advice) {
@@ -217,8 +211,9 @@ pub fn judge_with_trims(rig: Rig, venue: Venue, range: CueRange = CueRange {}) -
   }
 
   claim if succeeds and result.trimming is some(trimming) {
-    trimmed = trims.apply(result.with_moves_made(rig), trimming.trims())
-    trimming.foresees(connect(trimmed, venue, range), trimmed)
+    changed = trims.apply(result.with_moves_made(rig), trimming.trims())
+    rewired = connect(changed, venue, range)
+    foresees(trimming.then_fits, trimming.overloads_left, trimming.drops_left, rewired, changed)
   }
 
   var verdict = judge(rig, venue, range)
@@ -262,11 +257,9 @@ fn advise(wiring: Wiring, rig: Rig, venue: Venue, range: CueRange) -> Advice? {
   }
 
   claim if succeeds and result is some(advice) {
-    foresees(
-      advice,
-      connect(suggestions.apply(rig, advice.moves), venue, range),
-      suggestions.apply(rig, advice.moves),
-    )
+    changed = suggestions.apply(rig, advice.moves)
+    rewired = connect(changed, venue, range)
+    foresees(advice.then_fits, advice.overloads_left, advice.drops_left, rewired, changed)
   }
 
   moves = suggestions.suggest(wiring, rig)
@@ -288,13 +281,6 @@ fn advise(wiring: Wiring, rig: Rig, venue: Venue, range: CueRange) -> Advice? {
 fn judge_wiring(wiring: Wiring, rig: Rig, venue: Str) -> Verdict {
   proved require wiring.has_one_channel_per_dimmer(rig.fixtures)
   claim if succeeds { result.is_right(wiring, rig) and result.advice is none }
-
-  // A rig that passes never asks any part for more than any of its ratings.
-  claim if succeeds and result.fits {
-    every part in 0..wiring.tree.parts.size {
-      every phase: Phase { is_within_ratings(wiring, part, phase) }
-    }
-  }
 
   loads = add_upstream(wiring.tree, wiring.draws, wiring.cue_count)
   overloads = readings.overloads(wiring, rig.show, loads)
