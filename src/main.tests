@@ -100,30 +100,6 @@ test "--json prints the verdict as data" with scenarios {
   })
 }
 
-test "paperwork that can't be judged exits with 2" with scenarios {
-  with_examples(() => {
-    expect run_command("rig nowhere") == refused(`"nowhere": no such file or folder`)
-    expect run_changed(`"length": 75`, `"length": -1`)
-      == refused(`in the rig: "cables[1].length": must be more than 0 and at most 100000`)
-    expect run_changed(`"bundle": 3`, `"bundel": 3`) == refused(
-      `in the rig: "cables[1]": line 45: bundel isn't allowed here. Did you mean bundle?`
-    )
-    expect run_changed("distro/3", "distro/33")
-      == refused(`"cyc": it's fed from "distro/33", which isn't in the rig or the venue`)
-  })
-}
-
-test "a part that the tables don't cover is refused" with scenarios {
-  with_examples(() => {
-    expect run_changed(`"bundle": 3`, `"bundle": 300`)
-      == refused(`"front run": its derating table doesn't reach a bundle of 300`)
-    expect run_changed(`"ambient_c": 38`, `"ambient_c": 380`)
-      == refused(`"back run": its derating table doesn't reach 380 °C`)
-    expect run_changed(`"derating": "`, `"derating": "no `)
-      == refused(`"feeder": the rating tables have no derating "no rubber"`)
-  })
-}
-
 test "a wrong command line exits with 2" with scenarios {
   with_examples(() => { expect run_command("rig").exit_code == 2 })
 }
@@ -144,34 +120,10 @@ test "the report gives both plugs of a swap, and warns of a move that leaves its
   )
 }
 
-test "a field, a channel or a table's entry that's given twice is refused" with scenarios {
-  (once, twice) = each(
-    (`"length": 75`, `"length": 75, "length": 1`),
-    (`"5": 100`, `"5": 100, "5": 0`),
-    (`"connectors": {`, `"connectors": {"edison": {"amps": 1, "phases": [1]},`),
-  )
-  with_examples(() => {
-    ran = run_changed(once, twice)
-    expect ran.exit_code == 2 and ran.stderr.ends_with("appears twice\n")
-  })
-}
-
 test "a name can't add a line to the report" with scenarios {
   with_examples(() => {
     expect run_changed("The Tempest", `The\nTempest`).stdout.lines().size == 1
   })
-}
-
-test "a rig with one character changed is refused or judged, and never crashes" (
-  position: u16,
-  byte: u8,
-) {
-  var damaged = copy example_rig.bytes
-  damaged[Int(position) % damaged.size] = byte
-  rig = json.decode_strict<Rig>(damaged) catch _ { return }
-  venue = json.decode_strict<Venue>(town_hall)
-  found = judge(rig, venue) catch _ { return }
-  expect report.text(found, rig.show, true).contains("DOES NOT FIT") == not found.fits
 }
 
 fn tempest_with_dimmer() -> Rig {
@@ -268,36 +220,6 @@ test "a dimmer's fixtures may lack a channel only if they all do" with scenarios
     rig.fixtures[0].channel = none
     rig.show.cues = []
     expect first_outlet_at_opera(rig) == "exit 0: A 13.612 16.000 (dark)"
-  })
-}
-
-// With its profiles dimmed in these cues, The Tempest is close to the limit of a 38 A supply.
-// `curve` is the JSON that takes the place of the profile's own.
-fn run_near_the_limit(curve: Str) -> CommandResult {
-  rig = example_rig
-    .replace(`"1": 75`, `"1": 50`)
-    .replace(`"1": 100, "2": 100`, `"1": 85, "2": 85`)
-    .replace(`, "curve": [0, 47, 69, 86, 100]`, curve)
-  write_file("changed", rig)
-  write_file("small", town_hall.replace("40", "38"))
-  run_command("changed small --all")
-}
-
-test "a filament with no curve is refused" with scenarios {
-  with_examples(() => {
-    expect run_near_the_limit("")
-      == refused(`"750 W profile": this fixture type has lamp_volts, so it needs a curve`)
-  })
-}
-
-test "a filament is judged by the curve that's written out, even a straight one" with scenarios {
-  (curve, exit_code, amps) = each(("[0, 47, 69, 86, 100]", 1, "31.318"), ("[0, 100]", 0, "29.522"))
-  with_examples(() => {
-    ran = run_near_the_limit(", \"curve\": {curve}")
-    expect ran.exit_code == exit_code
-    expect ran.stdout.lines().any(
-      line => line.words().list().join(" ").starts_with("company switch A {amps} 30.400 3 masque")
-    )
   })
 }
 
@@ -448,24 +370,6 @@ test "--json gives the drops that are left, even if there are none" with scenari
     left = json.parse(run_command("changed hall --json").stdout).at("advice").at("drops_left")
     expect left.item(1).at("fixture").text() == "front 2"
       and left.item(1).at("percent").float() == 9.03
-  })
-}
-
-fn run_protecting(channels: Str, flags: Str) -> CommandResult {
-  write_file(
-    "changed",
-    example_rig.replace(`"tracking"`, "\"protected\": {channels}, \"tracking\""),
-  )
-  run_command("changed opera {flags}")
-}
-
-test "a protected channel has to be a fixture's, and be listed once" with scenarios {
-  flags = each("", "--trim")
-  with_examples(() => {
-    expect run_protecting(`["9"]`, flags)
-      == refused(`"9": this channel is protected, but no fixture has it`)
-    expect run_protecting(`["1", "1"]`, flags) == refused(`"1": this channel is protected twice`)
-    expect run_protecting(`["3", "1"]`, flags) == run_command("rig opera")
   })
 }
 
@@ -783,29 +687,6 @@ test "no move gives a range a drop that the show has only outside it" with scena
     ran = run_command(`changed small --from "2 island" --to "2 island"`)
     expect ran.exit_code == 1
       and ran.stdout.ends_with("\nNo safe move was found that would help.\n")
-  })
-}
-
-test "a blank channel is refused, even if a cue sets it" with scenarios {
-  var rig = json.decode_strict<Rig>(example_rig)
-  blank: Text = each("", " ")
-  rig.fixtures[1].channel = blank
-  if each(false, true) { rig.show.cues[2].levels[blank] = 100 }
-  with_examples(() => {
-    expect run_at_hall(rig, 40, "")
-      == refused(`"front 2": its channel is blank, so name one, or leave it out for always at full`)
-  })
-}
-
-test "a channel that's null or left out is always at full" with scenarios {
-  front_2 = `"front 2", "type": "750 W profile", "from": "front twofer"`
-  rig = example_rig.replace(front_2 + `, "channel": "1"`, front_2 + each("", `, "channel": null`))
-  with_examples(() => {
-    write_file("changed", rig)
-    ran = run_command("changed hall")
-    expect ran.exit_code == 1
-    expect rows_for("company switch", ran.stdout)
-      == ["A 33.602 32.000 3 masque 40 A breaker at 80%"]
   })
 }
 

@@ -1,4 +1,9 @@
 // Picks out pieces of what the command prints.
+import server/scenarios { CommandResult }
+
+pub fn refused(message: Str) -> CommandResult {
+  CommandResult { exit_code: 2, stderr: "rigcheck: {message}\n" }
+}
 
 // The report's rows for a part, with one space between their words.
 pub fn rows_for(part: Str, report: Str) -> List<Text> {

@@ -4,8 +4,7 @@ import ./printed { advice_in }
 import ./stop { at_town_hall }
 
 test "a run moves whole, even if splitting it would cure its drop too" with scenarios {
-  var stop = at_town_hall()
-  stop.company_switch().breaker = 100
+  var stop = at_town_hall(breaker: 100)
   stop.mark_dimmers(["distro/1", "distro/2", "distro/4", "distro/5", "distro/6"])
   stop.outlet("distro/1").breaker = 15
   stop.cable("back run").bundle = 6

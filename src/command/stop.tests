@@ -5,6 +5,7 @@ import server/scenarios { CommandResult }
 import ../main { run_on }
 import ../power/cues { Cue }
 import ../power/paperwork { Cable, Fixture, Outlet, Rig, Supply, Venue }
+import ../power/units { RatedAmps }
 
 pub const tempest: Str = embed "../../examples/rig.json"
 pub const opera_house: Str = embed "../../examples/opera-house.json"
@@ -18,7 +19,12 @@ fn tempest_at(venue: Str) -> Stop {
 
 pub fn at_opera_house() -> Stop { tempest_at(opera_house) }
 
-pub fn at_town_hall() -> Stop { tempest_at(town_hall) }
+// `breaker` takes the place of the company switch's own.
+pub fn at_town_hall(breaker: RatedAmps? = none) -> Stop {
+  var stop = tempest_at(town_hall)
+  if breaker is some(amps) { stop.company_switch().breaker = amps }
+  stop
+}
 
 pub fn Stop.company_switch(self) -> edit Supply { @venue.supplies[0] }
 
