@@ -132,97 +132,6 @@ fn tempest_with_dimmer() -> Rig {
   rig
 }
 
-test "no swap is suggested onto a dimmer that has too many plugs" with scenarios {
-  var rig = tempest_with_dimmer()
-  rig.cables.truncate(1)
-  rig.boxes[0].outlets.truncate(2)
-  rig.boxes[0].outlets[1].dimmer = true
-  rig.fixtures = [
-    Fixture { name: "x", kind: "750 W profile", from: "distro/1", channel: "1" },
-    Fixture { name: "y", kind: "750 W profile", from: "distro/1", channel: "1" },
-    Fixture { name: "z", kind: "750 W profile", from: "distro/2", channel: "2" },
-  ]
-  rig.show.cues = [Cue { name: "look", levels: Map.of_pairs([("1", 100), ("2", 10)]) }]
-  expected = """
-    The Tempest at Opera House: DOES NOT FIT
-
-    Overloads
-      Part            Phase    Amps   Limit  Worst cue  Limited by
-      company switch  A      13.612  12.000  look       15 A breaker at 80%
-
-    Connections
-      distro/1: it has 1 socket, and needs 2
-
-    No safe move was found that would help.
-
-    """
-  with_examples(() => {
-    write_file("dimmed", json.encode(rig))
-    write_file("small", opera_house.replace("100", "15"))
-    expect run_command("dimmed small") == CommandResult { exit_code: 1, stdout: expected }
-  })
-}
-
-// The side lights are plugged into the front lights' dimmer, and each pair has a cue of its own.
-fn tempest_with_shared_dimmer() -> Rig {
-  var rig = tempest_with_dimmer()
-  rig.boxes[0].outlets[0].sockets = 2
-  rig.cables[3].from = "distro/1"
-  rig.show.cues = [cue("front", ["1"]), cue("side", ["2"])]
-  rig
-}
-
-fn run_at_opera(rig: Rig) -> CommandResult {
-  write_file("dimmed", json.encode(rig))
-  run_command("dimmed opera --all")
-}
-
-// The exit code, and the phase, amps, limit and worst cue of distro/1.
-fn first_outlet_at_opera(rig: Rig) -> Text {
-  ran = run_at_opera(rig)
-  row = ran.stdout.lines().first_where(line => line.starts_with("  distro/1 ")) else panic("no row")
-  "exit {ran.exit_code}: {row.words().list()[1..5].join(" ")}"
-}
-
-test "two channels on one dimmer are refused" with scenarios {
-  with_examples(() => {
-    expect run_at_opera(tempest_with_shared_dimmer()) == refused(
-      `"distro/1": this dimmer has one output, but "front 1" has channel "1" and "side 1" has channel "2"`
-    )
-  })
-}
-
-test "one channel on a shared dimmer shows its overload" with scenarios {
-  var rig = tempest_with_shared_dimmer()
-  for side in [2, 3] { rig.fixtures[side].channel = "1" }
-  rig.show.cues.truncate(1)
-  with_examples(() => {
-    expect first_outlet_at_opera(rig) == "exit 1: A 27.224 16.000 front"
-  })
-}
-
-test "two channels may share plain power" with scenarios {
-  var rig = tempest_with_shared_dimmer()
-  rig.boxes[0].outlets[0].dimmer = false
-  with_examples(() => {
-    expect first_outlet_at_opera(rig) == "exit 0: A 13.612 16.000 front"
-  })
-}
-
-test "a dimmer's fixtures may lack a channel only if they all do" with scenarios {
-  with_examples(() => {
-    var rig = tempest_with_dimmer()
-    rig.fixtures[1].channel = none
-    expect run_at_opera(rig) == refused(
-      `"distro/1": this dimmer has one output, but "front 1" has channel "1" and "front 2" has no channel`
-    )
-
-    rig.fixtures[0].channel = none
-    rig.show.cues = []
-    expect first_outlet_at_opera(rig) == "exit 0: A 13.612 16.000 (dark)"
-  })
-}
-
 // The profiles' outlets are dimmers, and so are the two that are spare.
 fn tempest_on_dimmers() -> Rig {
   var rig = json.decode_strict<Rig>(example_rig)
@@ -244,47 +153,6 @@ fn patches_at_hall(rig: Rig) -> Text {
   write_file("changed", json.encode(rig))
   printed = json.parse(run_command("changed hall --json").stdout)
   json.encode(printed.at("advice").at("moves").item(0).at("patches").tree())
-}
-
-test "a move between dimmers says to patch the channel" with scenarios {
-  expected = """
-      Move front run from distro/1 to distro/5
-        Patch channel 1 to distro/5
-        Eases company switch phase A
-
-    With every move made, the rig fits.
-
-    """
-  with_examples(() => {
-    expect advice_at_hall(tempest_on_dimmers()) == expected
-    expect patches_at_hall(tempest_on_dimmers()) == `[{"dimmer":"distro/5","channel":"1"}]`
-  })
-}
-
-test "a move of fixtures that have no channel says to set the dimmer to full" with scenarios {
-  var rig = tempest_on_dimmers()
-  for front in [0, 1] { rig.fixtures[front].channel = none }
-  for edit look in rig.show.cues { look.levels.retain((channel, _) => channel != "1") }
-  with_examples(() => {
-    expect advice_at_hall(rig).starts_with(
-      "  Move front run from distro/1 to distro/6\n    Set distro/6 to full\n    Eases"
-    )
-    expect patches_at_hall(rig) == `[{"dimmer":"distro/6"}]`
-  })
-}
-
-test "a swap between dimmers says to patch both, in the order of its plugs" with scenarios {
-  var rig = tempest_on_dimmers()
-  rig.boxes[0].outlets.remove_range(4, 6)
-  rig.fixtures.retain(fixture => fixture.name != "back 2")
-  expected = """
-      Swap front run from distro/1 to distro/2, and back run from distro/2 to distro/1
-        Patch channel 1 to distro/2
-        Patch channel 3 to distro/1
-        Eases company switch phase A
-
-    """
-  with_examples(() => { expect advice_at_hall(rig).starts_with(expected) })
 }
 
 test "the report lists the drops that a move doesn't cure" with scenarios {
@@ -753,48 +621,6 @@ test "lamps that are lit only outside the range are swapped as lit ones" with sc
   rig.show.cues[0].levels["3"] = 10
   with_examples(() => {
     expect cure_in(report_on_100_amps(rig, `--from "2 island"`)) == front_and_back_swapped
-  })
-}
-
-// Front run is on a dimmer, and its one lamp is too much for the cable.
-fn tempest_with_large_front_lamp() -> Rig {
-  var rig = tempest_with_dimmer()
-  rig.cables[1].bundle = 6
-  rig.fixtures.retain(fixture => fixture.name != "front 2")
-  rig.tables.fixture_types["large"] = rig.tables.fixture_types["750 W profile"]
-  rig.tables.fixture_types["large"].watts = 1500
-  rig.fixtures[0].kind = "large"
-  rig
-}
-
-test "a lamp isn't moved to a spare on the dimmer of the cable that it empties" with scenarios {
-  var rig = tempest_with_large_front_lamp()
-  rig.cables.push(cable("spare", "12/3", "distro/1"))
-  with_examples(() => {
-    printed = report_on_100_amps(rig)
-    expect printed.contains(no_move)
-    expect rows_for("front run", printed)[0].starts_with("A 13.611 12.500 ")
-    expect printed.contains("\n  distro/1: it has 1 socket, and needs 2\n")
-  })
-}
-
-test "a lamp moves within a pack of dimmers only if no dimmer feeds the pack" with scenarios {
-  var rig = tempest_with_large_front_lamp()
-  rig.cables[1].from = "pack/1"
-  rig.boxes.push(DistributionBox {
-    name: "pack",
-    from: "distro/1",
-    plug: "stage pin",
-    amps: 20,
-    outlets: ["1", "2"].map(name => Outlet { name, socket: "stage pin", dimmer: true }),
-  })
-
-  with_examples(() => {
-    expect report_on_100_amps(rig).contains(no_move)
-
-    rig.boxes[0].outlets[0].dimmer = false
-    expect cure_in(report_on_100_amps(rig))
-      == ["Move front 1 from front twofer to pack/2", "Patch channel 1 to pack/2"]
   })
 }
 

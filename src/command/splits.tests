@@ -1,11 +1,10 @@
 // When a run moves whole, and when a piece is taken off it.
 import server/scenarios
 import ./printed { advice_in }
-import ./stop { at_town_hall }
+import ./stop { at_town_hall, on_dimmers_at_town_hall }
 
 test "a run moves whole, even if splitting it would cure its drop too" with scenarios {
-  var stop = at_town_hall(breaker: 100)
-  stop.mark_dimmers(["distro/1", "distro/2", "distro/4", "distro/5", "distro/6"])
+  var stop = on_dimmers_at_town_hall(breaker: 100)
   stop.outlet("distro/1").breaker = 15
   stop.cable("back run").bundle = 6
   stop.cable("front run").length = 120

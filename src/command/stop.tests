@@ -26,6 +26,13 @@ pub fn at_town_hall(breaker: RatedAmps? = none) -> Stop {
   stop
 }
 
+// The profiles' outlets are dimmers, and so are the two that are spare.
+pub fn on_dimmers_at_town_hall(breaker: RatedAmps? = none) -> Stop {
+  var stop = at_town_hall(breaker)
+  stop.mark_dimmers(["distro/1", "distro/2", "distro/4", "distro/5", "distro/6"])
+  stop
+}
+
 pub fn Stop.company_switch(self) -> edit Supply { @venue.supplies[0] }
 
 pub fn Stop.cable(self, name: Str) -> edit Cable {
@@ -47,6 +54,14 @@ pub fn Stop.cue(self, name: Str) -> edit Cue {
 
 pub fn Stop.mark_dimmers(edit self, outlets: [Str]) {
   for name in outlets { @outlet(name).dimmer = true }
+}
+
+pub fn Stop.remove_outlets(edit self, outlets: [Str]) {
+  @rig.boxes[0].outlets.retain(outlet => not outlets.has("distro/{outlet.name}"))
+}
+
+pub fn Stop.remove_fixture(edit self, name: Str) {
+  @rig.fixtures.retain(fixture => fixture.name != name)
 }
 
 pub fn Stop.run(self, flags: Str = "") -> CommandResult {

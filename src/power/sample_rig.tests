@@ -26,6 +26,11 @@ pub fn cue(name: Str, at_full: [Text]) -> Cue {
   Cue { name, levels: Map.of(at_full, channel => (channel, Percent(100))) }
 }
 
+// Takes a channel out of every cue.
+pub fn take_out_channel(edit show: Show, channel: Str) {
+  for edit look in show.cues { look.levels.retain((each, _) => each != channel) }
+}
+
 // A feeder and a box named "pd", with these things plugged in, and one cue that has them all at
 // full.
 pub fn sample_rig(fixtures: List<Fixture>, cables: List<Cable> = []) -> Rig {
