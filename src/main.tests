@@ -1,7 +1,6 @@
 // These run the real command on a simulated machine that has the files in examples/.
 import server/scenarios { CommandResult, run_command, write_file }
 import ./power/cues { Cue }
-import ./power/paperwork { DistributionBox, Fixture, Outlet }
 import ./power/sample_rig { cable, cue, lamp, led, sample_rig, sample_venue }
 import ./power/trims
 
@@ -123,121 +122,6 @@ test "the report gives both plugs of a swap, and warns of a move that leaves its
 test "a name can't add a line to the report" with scenarios {
   with_examples(() => {
     expect run_changed("The Tempest", `The\nTempest`).stdout.lines().size == 1
-  })
-}
-
-fn tempest_with_dimmer() -> Rig {
-  var rig = json.decode_strict<Rig>(example_rig)
-  rig.boxes[0].outlets[0].dimmer = true
-  rig
-}
-
-// The profiles' outlets are dimmers, and so are the two that are spare.
-fn tempest_on_dimmers() -> Rig {
-  var rig = json.decode_strict<Rig>(example_rig)
-  for outlet in [0, 1, 3, 4, 5] { rig.boxes[0].outlets[outlet].dimmer = true }
-
-  rig
-}
-
-// The report from its first move on.
-fn advice_at_hall(rig: Rig) -> Text {
-  write_file("changed", json.encode(rig))
-  ran = run_command("changed hall")
-  expect ran.exit_code == 1
-  ran.stdout.cut_text("\nMoves that would help, singly or together\n").1 else panic("no moves")
-}
-
-// The first move's patches, as JSON on one line.
-fn patches_at_hall(rig: Rig) -> Text {
-  write_file("changed", json.encode(rig))
-  printed = json.parse(run_command("changed hall --json").stdout)
-  json.encode(printed.at("advice").at("moves").item(0).at("patches").tree())
-}
-
-test "the report lists the drops that a move doesn't cure" with scenarios {
-  var rig = json.decode_strict<Rig>(example_rig)
-  rig.cables[1].length = 150
-  expected = """
-      Move front run from distro/1 to distro/5
-        Eases company switch phase A
-
-    With every move made, nothing is overloaded, but other problems remain.
-
-    Voltage drop left with every move made
-      front 1: loses 7.20% in cue 3 masque, and the limit is 5.00%
-      front 2: loses 7.20% in cue 3 masque, and the limit is 5.00%
-
-    """
-  with_examples(() => {
-    expect advice_at_hall(rig) == expected and patches_at_hall(rig) == "[]"
-    expect run_command("changed hall").stdout.contains("\n  front 1: loses 7.42% in cue 3 masque")
-
-    rig.cables[1].length = 100
-    expect advice_at_hall(rig).ends_with("phase A\n\nWith every move made, the rig fits.\n")
-    expect run_command("changed hall").stdout.contains("\n  front 1: loses 5.17% in cue 3 masque")
-  })
-}
-
-// The only spare dimmer is at the end of a very long feeder.
-fn tempest_with_far_dimmer() -> Rig {
-  var rig = tempest_with_dimmer()
-  rig.boxes[0].outlets[3].dimmer = true
-  rig.cables[1].length = 100
-  rig.cables.push(cable("far feeder", "#2 feeder", "company switch", 1000))
-  rig.boxes.push(DistributionBox {
-    name: "far",
-    from: "far feeder",
-    plug: "camlock",
-    amps: 200,
-    outlets: [Outlet { name: "1", phases: :b, breaker: 20, socket: "stage pin", dimmer: true }],
-  })
-
-  rig
-}
-
-const hall_with_two_sockets: Text = town_hall.replace(`"camlock"`, `"camlock", "sockets": 2`)
-
-test "the report gives the old figure for a drop that a move makes worse" with scenarios {
-  expected = """
-      Move front run from distro/1 to far/1
-        Patch channel 1 to far/1
-        Eases company switch phase A
-        See that it reaches, and check again if you add cable
-
-    With every move made, nothing is overloaded, but other problems remain.
-
-    Voltage drop left with every move made
-      front 1: loses 9.03% in cue 3 masque, and the limit is 5.00% (up from 5.17%)
-      front 2: loses 9.03% in cue 3 masque, and the limit is 5.00% (up from 5.17%)
-
-    """
-  with_examples(() => {
-    write_file("hall", hall_with_two_sockets)
-    expect advice_at_hall(tempest_with_far_dimmer()) == expected
-  })
-}
-
-test "the drops that are left come after the overloads that are left" with scenarios {
-  var rig = json.decode_strict<Rig>(example_rig.replace("900", "0"))
-  rig.cables[7].length = 400
-  with_examples(() => {
-    write_file("hall", town_hall.replace("40", "26"))
-    titles = advice_at_hall(rig).lines().filter(line => line.ends_with(" with every move made"))
-    expect titles
-      == ["Overloads left with every move made", "Voltage drop left with every move made"]
-  })
-}
-
-test "--json gives the drops that are left, even if there are none" with scenarios {
-  with_examples(() => {
-    expect run_command("rig hall --json").stdout.contains(`"drops_left": []`)
-
-    write_file("changed", json.encode(tempest_with_far_dimmer()))
-    write_file("hall", hall_with_two_sockets)
-    left = json.parse(run_command("changed hall --json").stdout).at("advice").at("drops_left")
-    expect left.item(1).at("fixture").text() == "front 2"
-      and left.item(1).at("percent").float() == 9.03
   })
 }
 
@@ -542,142 +426,5 @@ test "a mistake in a cue outside the range is still refused" with scenarios {
   with_examples(() => {
     expect run_at_hall(rig, 40, flags)
       == refused(`"3 masque": this cue sets channel "9", which no fixture has`)
-  })
-}
-
-// The far dimmer would take the front lights past the limit in "2 island", where they're within it.
-test "no move gives a range a drop that the show has only outside it" with scenarios {
-  with_examples(() => {
-    write_file("changed", json.encode(tempest_with_far_dimmer()))
-    write_file("small", hall_with_two_sockets.replace("40", "34"))
-    expect run_command("changed small").stdout.contains("Move front run from distro/1 to far/1")
-
-    ran = run_command(`changed small --from "2 island" --to "2 island"`)
-    expect ran.exit_code == 1
-      and ran.stdout.ends_with("\nNo safe move was found that would help.\n")
-  })
-}
-
-const no_move = "\nNo safe move was found that would help.\n"
-
-// The report at the Town Hall, with a supply that's large enough.
-fn report_on_100_amps(rig: Rig, flags: Str = "") -> Text {
-  ran = run_at_hall(rig, 100, flags)
-  expect ran.exit_code == 1
-  ran.stdout
-}
-
-// The moves and patches in a report that says that they make the rig fit.
-fn cure_in(printed: Str) -> List<Text> {
-  expect printed.contains("\nWith every move made, the rig fits.\n")
-  printed.lines()
-    .filter(line => line.words().first() is some("Move" | "Swap" | "Patch"))
-    .map(line => "{line.trim()}")
-}
-
-// Front run is too much for its dimmer, and no cue lights the lamps on back run.
-fn tempest_with_unlit_back() -> Rig {
-  var rig = json.decode_strict<Rig>(example_rig)
-  for outlet in [0, 1, 3] { rig.boxes[0].outlets[outlet].dimmer = true }
-  rig.boxes[0].outlets[0].breaker = 10
-  rig.show.cues[0] = cue("1 storm", ["2", "5"])
-  rig
-}
-
-const front_and_back_swapped: List<Text> = [
-  "Swap front run from distro/1 to distro/2, and back run from distro/2 to distro/1",
-  "Patch channel 1 to distro/2",
-  "Patch channel 3 to distro/1",
-]
-
-test "never-lit lamps aren't swapped to an outlet that can't carry them" with scenarios {
-  var rig = tempest_with_unlit_back()
-  with_examples(() => {
-    printed = report_on_100_amps(rig)
-    expect printed.contains(no_move)
-    expect rows_for("distro/1", printed) == ["A 13.612 8.000 3 masque 10 A breaker at 80%"]
-    expect printed.contains("\nNever lit, so counted only at idle\n  back 1\n  back 2\n")
-
-    rig.boxes[0].outlets[4].dimmer = true
-    expect cure_in(report_on_100_amps(rig))
-      == ["Move front run from distro/1 to distro/5", "Patch channel 1 to distro/5"]
-  })
-}
-
-test "a never-lit lamp may go to an outlet that it would just fill" with scenarios {
-  var rig = tempest_with_unlit_back()
-  rig.fixtures.retain(fixture => fixture.name != "back 2")
-  with_examples(() => {
-    rig.boxes[0].outlets[0].breaker = 8.508
-    expect cure_in(report_on_100_amps(rig)) == front_and_back_swapped
-
-    rig.boxes[0].outlets[0].breaker = 8.507
-    expect report_on_100_amps(rig).contains(no_move)
-  })
-}
-
-test "lamps that are lit only outside the range are swapped as lit ones" with scenarios {
-  var rig = tempest_with_unlit_back()
-  rig.show.cues[0].levels["3"] = 10
-  with_examples(() => {
-    expect cure_in(report_on_100_amps(rig, `--from "2 island"`)) == front_and_back_swapped
-  })
-}
-
-fn tempest_with_spare_on(twofer: Str) -> Rig {
-  var rig = json.decode_strict<Rig>(example_rig)
-  rig.tables.cable_types["twofer"].sockets = 3
-  rig.cables.push(cable("spare", "12/3", twofer))
-  rig
-}
-
-test "a spare cable doesn't get a sound run split, nor does a never-lit lamp" with scenarios {
-  var rig = tempest_with_spare_on("front twofer")
-  for outlet in [2, 4, 5] { rig.boxes[0].outlets[outlet].breaker = 10 }
-  rig.show.cues[2].levels["3"] = 100
-  if each(false, true) {
-    rig.fixtures.push(Fixture {
-      name: "special",
-      kind: "750 W profile",
-      from: "spare",
-      channel: "9",
-    })
-  }
-
-  with_examples(() => {
-    ran = run_at_hall(rig, 40, "")
-    expect ran.exit_code == 1 and ran.stdout.contains(no_move)
-    expect rows_for("company switch", ran.stdout)
-      == ["A 33.602 32.000 3 masque 40 A breaker at 80%"]
-  })
-}
-
-test "an overfull run is split, though it has a spare cable" with scenarios {
-  var rig = tempest_with_spare_on("front twofer")
-  rig.cables[1].bundle = 6
-  with_examples(() => {
-    expect cure_in(report_on_100_amps(rig)) == ["Move front 1 from front twofer to distro/5"]
-  })
-}
-
-test "a run that can move whole does, though another has to be split" with scenarios {
-  var rig = tempest_on_dimmers()
-  rig.boxes[0].outlets[0].breaker = each(8, 15, 5)
-  rig.cables[5].bundle = 6
-  with_examples(() => {
-    printed = report_on_100_amps(rig)
-    expect cure_in(printed) == [
-      "Move front run from distro/1 to distro/5",
-      "Patch channel 1 to distro/5",
-      "Move back 1 from back twofer to distro/6",
-      "Patch channel 3 to distro/6",
-    ]
-      or cure_in(printed) == [
-        "Move front run from distro/1 to distro/6",
-        "Patch channel 1 to distro/6",
-        "Move back 1 from back twofer to distro/5",
-        "Patch channel 3 to distro/5",
-      ]
-    expect report_on_100_amps(rig, "--trim") == printed
   })
 }

@@ -64,6 +64,13 @@ pub fn Stop.remove_fixture(edit self, name: Str) {
   @rig.fixtures.retain(fixture => fixture.name != name)
 }
 
+// The hazer stays plugged in, but draws nothing.
+pub fn Stop.unload_hazer(edit self) {
+  edit hazer = @rig.tables.fixture_types["hazer"]
+  hazer.idle_watts = 0
+  hazer.watts = 0
+}
+
 pub fn Stop.run(self, flags: Str = "") -> CommandResult {
   run_on(json.encode(@rig), json.encode(@venue), flags)
 }
