@@ -32,3 +32,7 @@ pub fn cure_in(report: Str) -> List<Text> {
 pub fn patches_in(verdict: Str) -> Text {
   json.encode(json.parse(verdict).at("advice").at("moves").item(0).at("patches").tree())
 }
+
+pub fn sections_in(report: Str) -> List<Text> {
+  report.split_text("\n\n").map(section => "{section}")
+}

@@ -5,6 +5,7 @@ import server/scenarios { CommandResult }
 import ../main { run_on }
 import ../power/cues { Cue }
 import ../power/paperwork { Cable, Fixture, Outlet, Rig, Supply, Venue }
+import ../power/sample_rig { cue }
 import ../power/units { RatedAmps }
 
 pub const tempest: Str = embed "../../examples/rig.json"
@@ -30,6 +31,26 @@ pub fn at_town_hall(breaker: RatedAmps? = none) -> Stop {
 pub fn on_dimmers_at_town_hall(breaker: RatedAmps? = none) -> Stop {
   var stop = at_town_hall(breaker)
   stop.mark_dimmers(["distro/1", "distro/2", "distro/4", "distro/5", "distro/6"])
+  stop
+}
+
+// The Town Hall's one move is made already.
+pub fn replugged_at_town_hall(breaker: RatedAmps) -> Stop {
+  var stop = at_town_hall(breaker)
+  stop.cable("front run").from = "distro/5"
+  stop
+}
+
+// A show that tracks takes the place of The Tempest's own.
+pub fn tracking_at_town_hall(breaker: RatedAmps? = none) -> Stop {
+  var stop = at_town_hall(breaker)
+  stop.rig.show.tracking = true
+  stop.rig.show.cues = [
+    cue("dawn", ["1", "5"]),
+    cue("noon", ["2", "3", "4"]),
+    cue("hold", []),
+    Cue { name: "dusk", levels: Map.of_pairs([("2", 0), ("3", 0)]) },
+  ]
   stop
 }
 
