@@ -1,8 +1,25 @@
 import ./power/model { Model }
+import ./power/sample_rig { cable, lamp, led, sample_rig, sample_venue }
 import ./power/suggestions
 import ./power/units { DropPercent }
 import ./power/varied_rig { random_miswired_rig }
 import ./power/verdict { judge }
+
+test "the report gives both plugs of a swap, and warns of a move that leaves its box" {
+  var rig = sample_rig([lamp("x", "pd/a1"), lamp("y", "pd/a2"), led("z", "pd/b1")])
+  rig.boxes[0].outlets.truncate(3)
+  expect text(judge(rig, sample_venue(20)), rig.show, false).contains(
+    "\n  Swap x from pd/a1 to pd/b1, and z from pd/b1 to pd/a1\n    Eases main phase A\n\n"
+  )
+
+  rig = sample_rig(
+    [lamp("x", "twofer"), lamp("y", "twofer")],
+    [cable("twofer", "twofer", "pd/a1"), cable("spare", "pin", "pd/c1")],
+  )
+  expect text(judge(rig, sample_venue()), rig.show, false).contains(
+    "\n    Eases pd/a1 phase A\n    See that it reaches, and check again if you add cable\n"
+  )
+}
 
 // Checks a made-up rig's report against the model, and returns its lines on the drops that are
 // left.
