@@ -6,13 +6,44 @@ import ./phase { Phase }
 import ./random_rig { random_branching_rig, random_dimmed_rig, random_range, random_rig }
 import ./ranges { CueRange }
 import ./repatches { Repatch }
-import ./sample_rig { cable }
+import ./sample_rig { cable, take_out_channel }
 import ./suggestions { Eased, Replug, Suggestion, apply }
 import ./varied_rig { random_miswired_rig, random_varied_rig }
 import ./verdict { judge }
 
-fn expect_no_harm(before: Model, chosen: [Suggestion]) {
-  after = Model { ..before, rig: apply(before.rig, chosen) }
+pub fn choices_among(moves: [Suggestion]) -> List<List<Suggestion>> {
+  var choices: List<List<Suggestion>> = [[]]
+  for move in moves { choices += choices.map(choice => choice + [move]) }
+
+  choices[1..]
+}
+
+// Some of a verdict's moves, and the rig before and after they're made.
+data Choice { chosen: List<Suggestion>, before: Model, after: Model }
+
+// Checks every choice among a made-up rig's moves, and returns the moves.
+fn try_every_choice<E>(
+  made_up: (Rig, Venue),
+  check: fn(Choice) fails E,
+  range: CueRange = CueRange {},
+) -> List<Suggestion> {
+  (rig, venue) = made_up
+  before = Model { rig, venue, range }
+  advice = judge(rig, venue, range).advice else return []
+  for chosen in choices_among(advice.moves) {
+    check(Choice { chosen, before, after: Model { ..before, rig: apply(rig, chosen) } })
+  }
+
+  advice.moves
+}
+
+fn expect_safe_help(choice: Choice) {
+  (chosen, before, after) = (choice.chosen, choice.before, choice.after)
+  for move in chosen {
+    expect not move.eases.is_empty()
+    expect move.stays_at_box == (move.replugs[0].from.cut('/').0 == move.replugs[0].to.cut('/').0)
+  }
+
   eased = chosen.flat_map(move => move.eases)
   for part in before.names() {
     limit = before.limit(part)
@@ -73,34 +104,13 @@ fn is_left_from(fault: Fault, earlier: Fault) -> Bool {
   }
 }
 
-pub fn choices_among(moves: [Suggestion]) -> List<List<Suggestion>> {
-  var choices: List<List<Suggestion>> = [[]]
-  for move in moves { choices += choices.map(choice => choice + [move]) }
-
-  choices[1..]
-}
-
-// Tries every choice among a made-up rig's moves, and returns the moves.
-fn try_every_choice(made_up: (Rig, Venue), range: CueRange = CueRange {}) -> List<Suggestion> {
-  (rig, venue) = made_up
-  advice = judge(rig, venue, range).advice else return []
-  for move in advice.moves {
-    expect not move.eases.is_empty()
-    expect move.stays_at_box == (move.replugs[0].from.cut('/').0 == move.replugs[0].to.cut('/').0)
-  }
-
-  for chosen in choices_among(advice.moves) { expect_no_harm(Model { rig, venue, range }, chosen) }
-
-  advice.moves
-}
-
 test "any choice of moves helps, and adds no overload, drop or fault" (seed: u32) {
-  _ = try_every_choice(random_rig(seed))
+  _ = try_every_choice(random_rig(seed), expect_safe_help)
 }
 
 test "the made-up rigs call for swaps, distant moves and several moves at once" {
   set_time_limit(120s)
-  plans = List.filled_by(300, seed => try_every_choice(random_rig(u32(seed))))
+  plans = List.filled_by(300, seed => try_every_choice(random_rig(u32(seed)), expect_safe_help))
   expect plans.count(plan => plan.size > 1) >= 10
   expect plans.count(plan => plan.any(move => move.replugs.size == 2)) >= 10
   expect plans.count(plan => plan.any(move => not move.stays_at_box)) >= 10
@@ -108,12 +118,12 @@ test "the made-up rigs call for swaps, distant moves and several moves at once" 
 
 test "moves are as safe with curves, filaments and three-phase fixtures" (seed: u32) {
   set_time_limit(120s)
-  _ = try_every_choice(random_varied_rig(seed))
+  _ = try_every_choice(random_varied_rig(seed), expect_safe_help)
 }
 
 test "moves are as safe on a rig that's miswired" (seed: u32) {
   set_time_limit(120s)
-  _ = try_every_choice(random_miswired_rig(seed))
+  _ = try_every_choice(random_miswired_rig(seed), expect_safe_help)
 }
 
 test "moves are as safe with weak outlets, spare cables and never-lit fixtures" {
@@ -121,7 +131,7 @@ test "moves are as safe with weak outlets, spare cables and never-lit fixtures" 
   var never_lit = 0
   for seed in 0..400 {
     (rig, venue) = random_branching_rig(u32(seed))
-    replugs = try_every_choice((rig, venue)).flat_map(move => move.replugs)
+    replugs = try_every_choice((rig, venue), expect_safe_help).flat_map(move => move.replugs)
     never_lit += replugs.count(replug => has_never_lit(Model { rig, venue }, replug))
   }
 
@@ -131,7 +141,7 @@ test "moves are as safe with weak outlets, spare cables and never-lit fixtures" 
 test "moves for a range help there, and do no harm in any cue of the show" (seed: u32) {
   set_time_limit(120s)
   (rig, venue) = random_rig(seed)
-  _ = try_every_choice((rig, venue), random_range(seed, rig))
+  _ = try_every_choice((rig, venue), expect_safe_help, random_range(seed, rig))
 }
 
 test "some made-up ranges get other moves than their whole shows, and those are as safe" {
@@ -141,19 +151,20 @@ test "some made-up ranges get other moves than their whole shows, and those are 
     (rig, venue) = random_rig(u32(seed))
     range = random_range(u32(seed), rig)
     if judge(rig, venue, range).advice?.moves == judge(rig, venue).advice?.moves { continue }
-    if not try_every_choice((rig, venue), range).is_empty() { different += 1 }
+    if not try_every_choice((rig, venue), expect_safe_help, range).is_empty() { different += 1 }
   }
 
   expect different >= 10
 }
 
 test "a circuit that has the wrong number of phases takes that fault with it" {
-  expect not try_every_choice(random_miswired_rig(4_294_967_295)).is_empty()
+  expect not try_every_choice(random_miswired_rig(4_294_967_295), expect_safe_help).is_empty()
 }
 
 test "the varied rigs call for moves of three-phase circuits, and several moves at once" {
   set_time_limit(120s)
-  plans = List.filled_by(100, seed => try_every_choice(random_varied_rig(u32(seed))))
+  plans =
+    List.filled_by(100, seed => try_every_choice(random_varied_rig(u32(seed)), expect_safe_help))
   expect plans.count(plan => plan.size > 1) >= 10
   expect plans.count(plan => plan.any(move => move.replugs[0].to.contains("/m"))) >= 10
 }
@@ -171,25 +182,22 @@ fn expect_dimmer_of_its_own(after: Model, replug: Replug) {
   }
 }
 
-fn try_every_choice_on_dimmers(made_up: (Rig, Venue)) -> List<Suggestion> {
-  (rig, venue) = made_up
-  advice = judge(rig, venue).advice else return []
-  for chosen in choices_among(advice.moves) {
-    after = Model { rig: apply(rig, chosen), venue }
-    for replug in chosen.flat_map(move => move.replugs) { expect_dimmer_of_its_own(after, replug) }
-    expect judge(after.rig, venue) succeeds
+fn expect_own_dimmers(choice: Choice) {
+  for replug in choice.chosen.flat_map(move => move.replugs) {
+    expect_dimmer_of_its_own(choice.after, replug)
   }
 
-  advice.moves
+  expect judge(choice.after.rig, choice.after.venue) succeeds
 }
 
 test "any choice of moves can be judged, and gives each dimmed circuit its own dimmer" (seed: u32) {
-  _ = try_every_choice_on_dimmers(random_dimmed_rig(seed))
+  _ = try_every_choice(random_dimmed_rig(seed), expect_own_dimmers)
 }
 
 test "the made-up dimmed rigs call for swaps, moves to packs and several moves at once" {
   set_time_limit(120s)
-  plans = List.filled_by(2000, seed => try_every_choice_on_dimmers(random_dimmed_rig(u32(seed))))
+  plans =
+    List.filled_by(2000, seed => try_every_choice(random_dimmed_rig(u32(seed)), expect_own_dimmers))
   expect plans.count(plan => plan.size > 1) >= 10
   expect plans.count(plan => plan.any(move => move.replugs.size == 2)) >= 10
   expect plans.count(plan => plan.any(move => move.replugs[0].to.starts_with("pack"))) >= 10
@@ -209,7 +217,7 @@ test "a circuit has its own dimmer even if its move empties a cable" {
   set_time_limit(120s)
   plans = List.filled_by(
     2000,
-    seed => try_every_choice_on_dimmers(with_weak_lead(random_dimmed_rig(u32(seed)))),
+    seed => try_every_choice(with_weak_lead(random_dimmed_rig(u32(seed))), expect_own_dimmers),
   )
   expect plans.count(plan => plan.any(move => move.replugs[0].from == "lead")) >= 10
 }
@@ -229,33 +237,37 @@ fn patches_for(move: Suggestion, before: Model, after: Model) -> List<Repatch> {
   patches
 }
 
-// Takes away one of a dimmed rig's channels, and checks the patches under every choice of moves.
-fn try_every_repatch(seed: u32) -> List<Suggestion> {
+fn expect_right_patches(choice: Choice) {
+  for move in choice.chosen {
+    expect move.patches == patches_for(move, choice.before, choice.after)
+  }
+}
+
+// A dimmed rig in which one dimmer's fixtures may have no channel.
+fn random_rig_with_one_at_full(seed: u32) -> (Rig, Venue) {
   (dimmed, venue) = random_dimmed_rig(seed)
   var rig = dimmed
-  unpatched = "pd/{seed % 5}"
+  channel = "pd/{seed % 5}"
   for edit fixture in rig.fixtures {
-    if fixture.channel == unpatched { fixture.channel = none }
+    if fixture.channel == channel { fixture.channel = none }
   }
 
-  for edit look in rig.show.cues { look.levels.retain((channel, _) => channel != unpatched) }
-
-  advice = judge(rig, venue).advice else return []
-  for chosen in choices_among(advice.moves) {
-    (before, after) = (Model { rig, venue }, Model { rig: apply(rig, chosen), venue })
-    for move in chosen { expect move.patches == patches_for(move, before, after) }
-  }
-
-  advice.moves
+  take_out_channel(edit rig.show, channel)
+  (rig, venue)
 }
 
 test "a move patches just the dimmers that newly feed its fixtures, supply first" (seed: u32) {
-  _ = try_every_repatch(seed)
+  _ = try_every_choice(random_rig_with_one_at_full(seed), expect_right_patches)
 }
 
 test "the made-up rigs call for no patch, one to full, and several for a plug or a swap" {
   set_time_limit(120s)
-  made = List.filled_by(2000, seed => try_every_repatch(u32(seed))).flat_map(plan => plan)
+  made = List
+    .filled_by(
+      2000,
+      seed => try_every_choice(random_rig_with_one_at_full(u32(seed)), expect_right_patches),
+    )
+    .flat_map(plan => plan)
   expect made.count(move => move.patches.is_empty()) >= 10
   expect made.count(move => move.patches.any(patch => patch.channel is none)) >= 10
   expect made.count(move => move.replugs.size == 1 and move.patches.size > 1) >= 10

@@ -5,7 +5,7 @@ import ./model { Model }
 import ./paperwork { Cable, DistributionBox, Outlet, Rig, Supply, Venue }
 import ./phase { Phases }
 import ./ranges { CueRange }
-import ./sample_rig { cable, lamp, led, outlet, sample_rig, sample_venue }
+import ./sample_rig { cable, lamp, led, outlet, sample_rig, sample_venue, take_out_channel }
 import ./units { Length, Percent, RatedAmps }
 
 const breakers: List<RatedAmps> = [20, 30, 40, 100]
@@ -180,8 +180,7 @@ pub fn random_branching_rig(seed: u32) -> (Rig, Venue) {
 
   write_show(edit rng, edit rig)
   for unlit in rig.fixtures.filter_map(fixture => fixture.channel) {
-    if rng.below(6) > 0 { continue }
-    for edit look in rig.show.cues { look.levels.retain((channel, _) => channel != unlit) }
+    if rng.below(6) == 0 { take_out_channel(edit rig.show, unlit) }
   }
 
   (rig, sample_venue(pick(edit rng, breakers)))

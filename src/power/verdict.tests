@@ -2,7 +2,7 @@ import ./mistake { Mistake }
 import ./model { Model }
 import ./paperwork { Fixture }
 import ./random_rig { random_dimmed_rig, random_range, random_rig }
-import ./sample_rig { cable, cue, lamp, led, sample_rig, sample_venue }
+import ./sample_rig { cable, cue, lamp, led, sample_rig, sample_venue, take_out_channel }
 import ./varied_rig { random_miswired_rig, random_varied_rig }
 
 test "the same rig fits one venue and not a smaller one" {
@@ -116,8 +116,7 @@ fn expect_agrees_with_model(made_up: (Rig, Venue), range: CueRange = CueRange {}
   expect found.faults.sorted_by(fault => fault.part) == faults.sorted_by(fault => fault.part)
   expect found.fits == (overloaded.is_empty() and faults.is_empty() and found.drops.is_empty())
 
-  looks = List.filled_by(rig.show.cues.size + 1, look => look)
-  unlit = rig.fixtures.filter(fixture => looks.all(look => plain.level(fixture, look) == 0))
+  unlit = rig.fixtures.filter(fixture => plain.is_never_lit(fixture))
   expect found.never_lit == unlit.map(fixture => fixture.name)
   found
 }
@@ -187,8 +186,9 @@ fn try_changing_a_channel(seed: u32) -> Bool {
   (dimmed, venue) = random_dimmed_rig(seed)
   var rig = dimmed
   rig.fixtures[0].channel = rig.fixtures.get(Int(seed) % (rig.fixtures.size + 1))?.channel
-  channels = rig.fixtures.filter_map(fixture => fixture.channel)
-  for edit look in rig.show.cues { look.levels.retain((channel, _) => channels.has(channel)) }
+  if dimmed.fixtures[0].channel is some(was) and rig.fixtures.all(each => each.channel != was) {
+    take_out_channel(edit rig.show, was)
+  }
 
   plain = Model { rig, venue }
   pairs = plain.dimmed_pairs()
