@@ -18,23 +18,25 @@ MAX_TRIM_CPU_SECONDS = 10
 PHASES = "A" * 12 + "B" * 7 + "C" * 6 + "BBCCC"
 USED = 25
 
-TABLES = {
-    "breaker_percent": 80,
-    "max_drop_percent": 5,
-    "connectors": {"cam": {"amps": 400, "phases": [3]}, "pin": {"amps": 20, "phases": [1]}},
-    "deratings": {
-        "none": {"ambient_c": [{"up_to": 30, "percent": 100}], "bundle": [{"up_to": 1, "percent": 100}]}
-    },
-    "cable_types": {
-        "feeder": {"amps": 400, "ohms_per_1000": 0.06, "derating": "none", "plug": "cam", "socket": "cam"},
-        "twofer": {"amps": 25, "ohms_per_1000": 2, "derating": "none", "plug": "pin", "socket": "pin",
-                   "sockets": 2},
-    },
-    "fixture_types": {
-        "led": {"plug": "pin", "watts": 600, "idle_watts": 60, "power_factor": 1,
-                "min_volts": 100, "max_volts": 240}
-    },
-}
+
+def make_tables():
+    return {
+        "breaker_percent": 80,
+        "max_drop_percent": 5,
+        "connectors": {"cam": {"amps": 400, "phases": [3]}, "pin": {"amps": 20, "phases": [1]}},
+        "deratings": {
+            "none": {"ambient_c": [{"up_to": 30, "percent": 100}], "bundle": [{"up_to": 1, "percent": 100}]}
+        },
+        "cable_types": {
+            "feeder": {"amps": 400, "ohms_per_1000": 0.06, "derating": "none", "plug": "cam", "socket": "cam"},
+            "twofer": {"amps": 25, "ohms_per_1000": 2, "derating": "none", "plug": "pin", "socket": "pin",
+                       "sockets": 2},
+        },
+        "fixture_types": {
+            "led": {"plug": "pin", "watts": 600, "idle_watts": 60, "power_factor": 1,
+                    "min_volts": 100, "max_volts": 240}
+        },
+    }
 
 
 def make_rig():
@@ -56,7 +58,7 @@ def make_rig():
 
     cues = [{"name": str(n), "levels": {f["channel"]: 100 for f in fixtures if rng.random() < 0.8}}
             for n in range(CUES)]
-    return {"name": "Arena tour", "tables": TABLES, "boxes": boxes, "cables": cables,
+    return {"name": "Arena tour", "tables": make_tables(), "boxes": boxes, "cables": cables,
             "fixtures": fixtures, "show": {"tracking": False, "cues": cues}}
 
 
@@ -117,62 +119,80 @@ def expected_trim(cue, channels_by_phase, limit):
     return {"cue": cue["name"], "percent": percent, "part": "main", "phase": overloaded_at(percent + 1)[0]}
 
 
-rig = make_rig()
-code, verdict = judge(rig)
-assert code == 1 and verdict["advice"]["then_fits"]
-check_supply(rig, verdict)
+def moves_cure_the_whole_show():
+    rig = make_rig()
+    code, before = judge(rig)
+    assert code == 1 and before["advice"]["then_fits"]
+    check_supply(rig, before)
 
-moved = make_moves(rig, verdict)
-code, verdict = judge(rig)
-assert code == 0 and verdict["fits"]
-check_supply(rig, verdict)
-print(f"{len(rig['fixtures'])} fixtures fit after moving {len(moved)} plugs")
+    moved = make_moves(rig, before)
+    code, after = judge(rig)
+    assert code == 0 and after["fits"]
+    check_supply(rig, after)
+    print(f"{len(rig['fixtures'])} fixtures fit after moving {len(moved)} plugs")
 
-# In a much smaller house, every cue is overloaded.
-plain_seconds, _ = cpu_seconds_for(lambda: judge(rig, amps_per_box=60))
-seconds, (code, verdict) = cpu_seconds_for(lambda: judge(rig, "--trim", amps_per_box=60))
-assert code == 1 and verdict["trimming"]["then_fits"]
-if "advice" in verdict:
-    make_moves(rig, verdict)
 
-channels_by_phase = {phase: channels_on(rig, phase) for phase in "ABC"}
-limit = 60 * BOXES * TABLES["breaker_percent"] / 100
-assert verdict["trimming"]["cues"] == [expected_trim(cue, channels_by_phase, limit)
-                                       for cue in rig["show"]["cues"]]
+def every_cue_is_trimmed_in_a_small_house():
+    """The rig arrives as it was replugged for the arena."""
+    rig = make_rig()
+    make_moves(rig, judge(rig)[1])
 
-extra = seconds - plain_seconds
-assert extra < MAX_TRIM_CPU_SECONDS, f"the trims took {extra:.0f} s more"
-print(f"trimming {CUES} cues took {extra:.1f} s more")
+    amps_per_box = 60
+    plain_seconds, _ = cpu_seconds_for(lambda: judge(rig, amps_per_box=amps_per_box))
+    seconds, (code, verdict) = cpu_seconds_for(lambda: judge(rig, "--trim", amps_per_box=amps_per_box))
+    assert code == 1 and verdict["trimming"]["then_fits"]
+    if "advice" in verdict:
+        make_moves(rig, verdict)
 
-# The moves for one act cure it, and make no overload worse in the rest of the show.
-rig = make_rig()
-act = rig["show"]["cues"][CUES // 3:CUES // 2]
-ends = {"from": act[0]["name"], "to": act[-1]["name"]}
-code, verdict = judge(rig, "--from", ends["from"], "--to", ends["to"])
-assert code == 1 and verdict["range"] == ends and verdict["advice"]["then_fits"]
-check_supply({**rig, "show": {"cues": act}}, verdict)
+    channels_by_phase = {phase: channels_on(rig, phase) for phase in "ABC"}
+    limit = amps_per_box * BOXES * rig["tables"]["breaker_percent"] / 100
+    assert verdict["trimming"]["cues"] == [expected_trim(cue, channels_by_phase, limit)
+                                           for cue in rig["show"]["cues"]]
 
-before = {(r["part"], r["phase"]): r["amps"] for r in judge(rig)[1]["overloads"]}
-moved = make_moves(rig, verdict)
-assert all(r["amps"] <= before[r["part"], r["phase"]] for r in judge(rig)[1]["overloads"])
-print(f"{len(act)} cues fit after moving {len(moved)} plugs")
+    extra = seconds - plain_seconds
+    assert extra < MAX_TRIM_CPU_SECONDS, f"the trims took {extra:.0f} s more"
+    print(f"trimming {CUES} cues took {extra:.1f} s more")
 
-# At each box, three runs are too much for their outlets, and two for their own cables.
-rig = make_rig()
-TABLES["cable_types"]["thin"] = {**TABLES["cable_types"]["twofer"], "amps": 8}
-weak = {f"{box['name']}/{n}" for box in rig["boxes"] for n in (0, 1, 2)}
-thin = {f"{box['name']} run {n}" for box in rig["boxes"] for n in (3, 4)}
-for box in rig["boxes"]:
-    box["breaker"] = 200
-    for outlet in box["outlets"][:3]:
-        outlet["breaker"] = 10
 
-for cable in rig["cables"]:
-    if cable["name"] in thin:
-        cable["type"] = "thin"
+def moves_cure_one_act_and_worsen_no_other():
+    rig = make_rig()
+    act = rig["show"]["cues"][CUES // 3:CUES // 2]
+    ends = {"from": act[0]["name"], "to": act[-1]["name"]}
+    code, verdict = judge(rig, "--from", ends["from"], "--to", ends["to"])
+    assert code == 1 and verdict["range"] == ends and verdict["advice"]["then_fits"]
+    check_supply({**rig, "show": {"cues": act}}, verdict)
 
-code, verdict = judge(rig, amps_per_box=200)
-assert code == 1 and verdict["advice"]["then_fits"]
-sources = [plug["from"] for move in verdict["advice"]["moves"] for plug in move["replugs"]]
-assert sorted(sources) == sorted(weak | thin), sources
-print(f"{len(weak)} runs move whole, and {len(thin)} are split")
+    before = {(r["part"], r["phase"]): r["amps"] for r in judge(rig)[1]["overloads"]}
+    moved = make_moves(rig, verdict)
+    assert all(r["amps"] <= before[r["part"], r["phase"]] for r in judge(rig)[1]["overloads"])
+    print(f"{len(act)} cues fit after moving {len(moved)} plugs")
+
+
+def some_runs_move_whole_and_others_are_split():
+    """At each box, three runs are too much for their outlets, and two for their own cables."""
+    rig = make_rig()
+    cable_types = rig["tables"]["cable_types"]
+    cable_types["thin"] = {**cable_types["twofer"], "amps": 8}
+    weak = {f"{box['name']}/{n}" for box in rig["boxes"] for n in (0, 1, 2)}
+    thin = {f"{box['name']} run {n}" for box in rig["boxes"] for n in (3, 4)}
+    for box in rig["boxes"]:
+        box["breaker"] = 200
+        for outlet in box["outlets"][:3]:
+            outlet["breaker"] = 10
+
+    for cable in rig["cables"]:
+        if cable["name"] in thin:
+            cable["type"] = "thin"
+
+    code, verdict = judge(rig, amps_per_box=200)
+    assert code == 1 and verdict["advice"]["then_fits"]
+    sources = [plug["from"] for move in verdict["advice"]["moves"] for plug in move["replugs"]]
+    assert sorted(sources) == sorted(weak | thin), sources
+    print(f"{len(weak)} runs move whole, and {len(thin)} are split")
+
+
+if __name__ == "__main__":
+    moves_cure_the_whole_show()
+    every_cue_is_trimmed_in_a_small_house()
+    moves_cure_one_act_and_worsen_no_other()
+    some_runs_move_whole_and_others_are_split()
