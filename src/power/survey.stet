@@ -146,7 +146,8 @@ fn Survey.would_get_power(self, wiring: Wiring, head: PartId, outlet: PartId) ->
   }
 
   needed = wiring.feed(outlet).phases
-  route = wiring.tree.route(outlet)
-  route.all(part => wiring.feed(part).phases.has_all(needed))
-    and route.all(part => @is_well_connected[part] or wiring.tree.reaches(part, head))
+  wiring.tree.route(outlet).all(
+    part => wiring.tree.parts[part].phases.has_all(needed)
+      and (@is_well_connected[part] or wiring.tree.reaches(part, head))
+  )
 }
