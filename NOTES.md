@@ -61,9 +61,9 @@ These are the ones that SPEC.md and README.md don't give.
 - A sound run isn't split to balance the phases, whatever empty cables or never-lit lamps hang on it, but
   its spare cable may take another run's plug. Whether a run is overfull, or a cable is spare, goes by the
   whole show.
-- Runs are split only if that does more good than moving them whole, and no piece is taken off a run that
-  could safely move or swap to that socket whole and do as much good. The whole run's move replaces every
-  move to or from that run, and has to be safe beside the rest.
+- Runs are split only if that does more good than moving them whole. When a whole run is tried at a piece's
+  socket, by a move or a swap, that replaces every move to or from the run, and has to be safe beside the
+  rest.
 - A move's good is the overload that it removes, added up over every part, phase and checked cue. Voltage
   drop doesn't weigh in it, so a run that's already past the drop limit may move whole, where splitting it
   would cure that too.

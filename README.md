@@ -1,26 +1,16 @@
 # Touring Rig Power Check
 
-Judges whether a touring lighting rig fits a venue's power. It adds up the load on every cable,
-breaker and phase in each cue, and checks connectors, reduced ratings and voltage drop. The verdict
-names the worst cue at each overload, and circuit moves that would help. Where moves aren't enough, it
-can say how far to trim each cue.
+Each theater on a tour offers a lighting crew different power. This program tells the crew whether their
+rig fits a venue before they plug it in. It adds up the load on every cable, breaker and phase in each cue,
+and checks connectors, reduced ratings and voltage drop. Its verdict names the worst cue at each overload,
+and suggests circuit moves that would help. Where moves aren't enough, it can say how far to trim each cue.
 
 The verdict is for the head electrician to review, and is only as good as the crew's tables. Those in
-examples/ are illustrations. The check has these limits:
-
-- **Fades aren't checked,** only finished looks. A fade in which one look is up before the last is down
-  can draw more than either, so list such a moment as a cue of its own.
-- **Neutrals aren't checked,** only the three phases. Dimmers can load a neutral more than any phase.
-- **Other kinds of supply aren't checked.** Each supply is taken to be some or all of a three-phase wye,
-  with √3 times the voltage between phases, and to be independent of the venue's other supplies. Split
-  phase, delta and transformers can't be described.
-- Currents and each fixture's voltage range are checked at the supply's stated voltage. An electronic
-  fixture at the end of a long run draws a little more than is counted, and may get less than its
-  `min_volts`.
-- It doesn't cover inrush, grounding, fault current, or whether a breaker is small enough to protect its
-  cable.
+examples/ are illustrations. Read [What it doesn't check](#what-it-doesnt-check) before you rely on it.
 
 ## Run it
+
+Build the command, and give it two files. The first describes the rig, and the second the venue.
 
     stet build
     tmp/main examples/rig.json examples/town-hall.json
@@ -39,29 +29,89 @@ Moves that would help, singly or together
 With every move made, the rig fits.
 ```
 
-The same rig fits examples/opera-house.json as it is. `--all` lists the load on every part, and
-`--json` prints the whole verdict as data. The exit code is 0 if the rig fits, 1 if it doesn't, and 2
-if it can't be judged.
+The same rig fits examples/opera-house.json as it is. Add `--all` to list the load on every part, or
+`--json` to print the whole verdict as data. The exit code is 0 if the rig fits, 1 if it doesn't, and 2
+if it can't be judged. To describe a rig of your own, see [The paperwork](#the-paperwork).
 
-A move may add to a voltage drop that's already past the limit, so that a drop can't block the cure for
-an overload. The advice lists the drops that would be left with every move made, as `drops_left`, and
-the report adds the old figure to each that has risen, as in `(up from 5.17%)`.
+## What it doesn't check
 
-A circuit that has a never-lit fixture moves or swaps only to where each part that newly feeds it could
-carry that circuit alone, with all of its fixtures at full, as at a focus call. Other circuits and voltage
-drop don't enter into that, and the verdict still counts such a fixture at idle.
+- **Fades aren't checked,** only finished looks. A fade in which one look is up before the last is down
+  can draw more than either, so list such a moment as a cue of its own.
+- **Neutrals aren't checked,** only the three phases. Dimmers can load a neutral more than any phase.
+- **Other kinds of supply aren't checked.** Each supply is taken to be some or all of a three-phase wye,
+  with √3 times the voltage between phases, and to be independent of the venue's other supplies. Split
+  phase, delta and transformers can't be described.
+- Currents and each fixture's voltage range are checked at the supply's stated voltage. An electronic
+  fixture at the end of a long run draws a little more than is counted, and may get less than its
+  `min_volts`.
+- It doesn't cover inrush, grounding, fault current, or whether a breaker is small enough to protect its
+  cable.
 
-A run is split only if it's too much for some part by itself, and no piece goes to a socket where the whole
-run could safely go and do as much good. The advice is safe, but isn't always the best. It may miss a lone
-swap that would cure the rig, as when a lamp is just under the drop limit, or list a move that the others
-make needless.
+## The words used here
+
+- A **part** is a supply, a cable, a distribution box, one of a box's outlets, or a fixture.
+- A **run** is a cable or a fixture that plugs into an outlet or a supply, with all the cables and fixtures
+  that it feeds. A cable that feeds a box isn't in any run, and a run may plug into its end too. In the
+  example, front run, its twofer and their two lamps are one run.
+- A **piece** is a cable or a fixture further down a run, with all that it feeds, such as one lamp on a
+  twofer. To **split** a run is to plug a piece of it in somewhere else.
+- A **circuit** is what moves with one plug, so it's either a whole run or a piece.
+- A run is **overfull** if one of its cables, in some cue, carries more than that cable or a part upstream
+  of it could carry with nothing else on. A run that has fixtures and isn't overfull is **sound**.
+- A **patch** tells a dimmer which channel to follow.
+- The **dark state** comes before the first cue, with every channel at 0. It's always checked, as the cue
+  `(dark)`, since some fixtures draw power while they're dark.
+- A fixture is **never lit** if no cue brings its channel above 0. It's listed and counted at idle, and
+  doesn't stop a rig from passing.
+- The **worst cue** is the one in which a phase of a part carries most, or a fixture loses most voltage. Of
+  cues that tie, the first is named.
+
+## The suggested moves
+
+Moves are suggested only for overloads. Each takes a circuit to a free socket, or swaps two circuits. Boxes
+and their feeds stay put. It's safe to make only some of the moves.
+
+- **A dimmed circuit moves only to a dimmer of its own,** and no other circuit moves to a dimmer. Under the
+  move, the report has a line for each dimmer that will feed the circuit and didn't before. It says
+  `Patch channel 1 to distro/5`, or `Set distro/5 to full` if the fixtures have no channel. The move is safe
+  only if you follow those lines. In the verdict they're the move's `patches`, each with a `dimmer`, and a
+  `channel` if there is one.
+- **A run is split only if it's overfull.** No piece goes to a socket where the whole run could safely go
+  and remove as much overload.
+- **A never-lit fixture may still be brought up,** as at a focus call. So its circuit moves or swaps only to
+  where each part that newly feeds it could carry that circuit alone, with all of its fixtures at full.
+  Other circuits and voltage drop don't enter into that, and the verdict still counts the fixture at idle.
+- **A move may add to a voltage drop that's already past the limit,** so that a drop can't block the cure for
+  an overload. The advice lists the drops that would be left with every move made, as `drops_left`. The
+  report adds the old figure to each that has risen, as in `(up from 5.17%)`.
+- **The advice is safe, but isn't always the best.** The search is greedy, so it can miss a cure. It may
+  even miss a lone swap that would cure the rig, as when a lamp is just under the drop limit. It may also
+  list a move that the others make needless.
 
 ## Trim the cues
 
-`--trim` lists each cue that's still overloaded with every move made, in show order. With a 25 A
-breaker at the Town Hall, it adds:
+`--trim` lists each cue that's still overloaded with every move made, in show order. The Village Hall has
+only a 25 A breaker, so moves aren't enough there.
+
+    tmp/main examples/rig.json examples/village-hall.json --trim
 
 ```text
+The Tempest at Village Hall: DOES NOT FIT
+
+Overloads
+  Part            Phase    Amps   Limit  Worst cue  Limited by
+  company switch  A      33.602  20.000  3 masque   25 A breaker at 80%
+  company switch  B      20.971  20.000  1 storm    25 A breaker at 80%
+
+Moves that would help, singly or together
+  Move front run from distro/1 to distro/5
+    Eases company switch phase A
+
+Overloads left with every move made
+  Part            Phase    Amps   Limit  Worst cue  Limited by
+  company switch  A      20.971  20.000  1 storm    25 A breaker at 80%
+  company switch  B      20.971  20.000  1 storm    25 A breaker at 80%
+
 Cues to trim with every move made
   1 storm: trim to 87%, for company switch phase A
 
@@ -106,7 +156,7 @@ The Tempest at Town Hall, cues 1 storm to 2 island: FITS
 
 ## Call it
 
-The library is src/power/, and does no input or output. From a module in src/:
+The library is src/power/, and does no input or output. A module in src/ can call it like this:
 
 ```stet
 import json
@@ -126,11 +176,12 @@ pub fn replugged(rig_json: Str, venue_json: Str) -> Rig {
 the fixture type at fault.
 
 `judge_with_trims` returns the same verdict with its `trimming`. `trims.apply(rig, chosen)` writes any
-list of `Trim { cue, percent }` into the rig's cues, ready to be judged again. So with every move and
-trim made, the rig is `trims.apply(verdict.with_moves_made(rig), trimming.trims())`.
+list of `Trim { cue, percent }` into the rig's cues, ready to be judged again. It refuses a trim for
+`(dark)` or any other cue that the show lacks, and two trims for one cue. With every move and trim made,
+the rig is `trims.apply(verdict.with_moves_made(rig), trimming.trims())`.
 
-Both take a range as a third argument, as in `judge(rig, venue, CueRange { to: "2 island" })`.
-`CueRange` is in power/ranges.
+`judge` and `judge_with_trims` take a range as a third argument, as in
+`judge(rig, venue, CueRange { to: "2 island" })`. `CueRange` is in power/ranges.
 
 ## The paperwork
 
@@ -178,14 +229,27 @@ own, and each `from` names a supply, a cable, or an outlet as `BOX/OUTLET`.
   Otherwise the paperwork is refused, and the message names the dimmer and two fixtures that disagree.
 - One channel may drive several dimmers, and fixtures on plain power may share an outlet under different
   channels.
-- A dimmed circuit moves only to a dimmer of its own. Under the move, the report has a line for each
-  dimmer that will feed the circuit and didn't before: `Patch channel 1 to distro/5`, or
-  `Set distro/5 to full` if its fixtures have no channel. The move is safe only if you follow them. In
-  the verdict they're the move's `patches`, each with a `dimmer`, and a `channel` if there is one.
+
+## How long it takes
+
+A rig of 1,000 fixtures in 500 cues takes about a second, and trimming all 500 takes about a second more.
+A range takes about as long as the whole show. Two overloaded daisy chains of 300 fixtures take a few
+seconds. test/arena.py and test/daisy_chains.py run those rigs.
+
+The search for moves tries every pair of circuits in every overloaded cue, so some rigs take much longer:
+
+- A rig in which 400 runs have to move whole and 100 have to be split takes about half a minute.
+- One of 4,000 circuits in 500 cues, or 2,000 in 1,500, can take a minute or two.
+- One overloaded chain of 1,000 fixtures in 500 cues can take a few minutes.
 
 ## What's proved, and what's only tested
 
-Proved of every verdict that `judge` returns, for any rig, venue and range:
+`stet prove` checks the proofs, which cover every rig, within the limits under "Where the proofs stop".
+What's only tested has been tried on examples and on made-up rigs, by `stet test --scripts`.
+
+### Proved of the verdict
+
+These hold of every verdict that `judge` returns, for any rig, venue and range.
 
 - **It checks just the dark state and the cues in the range,** or every cue if there's no range. Each has
   the levels that it has when the whole show is played. There's no verdict if an end of the range is
@@ -213,7 +277,9 @@ Proved of every verdict that `judge` returns, for any rig, venue and range:
 - **No rig gets a verdict if a fixture type has `lamp_volts` and no `curve`.** That check refuses no
   other rig.
 
-Proved of the suggested moves, whichever of them the crew makes. These assume that the crew follows each
+### Proved of the moves
+
+These hold whichever of the suggested moves the crew makes. They assume that the crew follows each
 move's patches, and that the rig can still be judged afterward, which is only tested.
 
 - **No move creates an overload or makes one worse.** In every cue of the whole show, each part is within
@@ -230,7 +296,9 @@ move's patches, and that the rig can still be judged afterward, which is only te
 - **The advice is right about the rig with every move made:** whether it fits, which overloads are
   left, and which fixtures still lose too much voltage, with the worst cue and the loss of each.
 
-Proved of trims, for any rig, venue and range. The cues to trim are for the rig with every move made. As
+### Proved of the trims
+
+These hold for any rig, venue and range. The cues to trim are for the rig with every move made. As
 with moves, it's only tested that the rig can still be judged after any choice of trims.
 
 - **Asking for trims changes nothing else in the verdict.**
@@ -247,7 +315,7 @@ with moves, it's only tested that the rig can still be judged after any choice o
 - **What's said to be left is right about the rig with every move and trim made:** whether it fits, which
   overloads are left, and which fixtures still lose too much voltage.
 
-Where the proofs stop:
+### Where the proofs stop
 
 - **They trust the paperwork's dimmer marks.** An outlet that isn't marked `dimmer` counts as plain power,
   so a move to or from it gets no patch and no dimmer of its own. A fixture there is still counted at its
@@ -257,29 +325,23 @@ Where the proofs stop:
   for at least its idle watts, and at full for all of its watts.
 - **They say nothing of a call that panics,** as one would if a sum overflowed.
 
-Only tested:
+### Only tested
 
-- Reading the command's options and the JSON, and refusing unknown or repeated fields and numbers that are
+- The command reads its options and the JSON, and refuses unknown or repeated fields and numbers that are
   out of range.
-- That sound paperwork gets a verdict, before or after any moves or trims, and what a refusal names.
-- That each of a part's faults is listed when it has several, that the first of two cues that tie is
-  named, the words under "Limited by", and the fixtures that are never lit.
-- That moves are found, help, and say what they ease and whether they stay at their box. That they go to
+- Valid paperwork gets a verdict, before or after any moves or trims, and a refusal names what's at fault.
+- Each of a part's faults is listed when it has several, and the first of two cues that tie is named. The
+  words under "Limited by" and the list of fixtures that are never lit are right.
+- Moves are found, they help, and they say what they ease and whether they stay at their box. They go to
   free sockets, take no fixture past the limit for voltage drop, and pass over a dimmer that has a second
   socket or an empty cable, including one that the move empties.
-- That a sound run is never split, and that no piece is moved where its whole run would do as well.
-- That moves are only for the overloads in the range, and the names in the verdict's `range`.
-- That a move has no patch that it doesn't need, and the order of its patches.
-- That the cues to trim are in show order, each once, that `(dark)` is listed alone, and that the part
-  and phase that are named come first in "All loads".
-- The report, including the old figure beside a drop that has risen, the JSON that's printed, and the
-  exit codes.
+- A sound run is never split, and no piece is moved where its whole run would do as well.
+- Moves are only for the overloads in the range, and the verdict's `range` names the right cues.
+- A move has no patch that it doesn't need, and its patches are in order.
+- The cues to trim are in show order, each once, and `(dark)` is listed alone. The part and phase that are
+  named come first in "All loads".
+- The report, the JSON that's printed and the exit codes match the verdict. That includes the old figure
+  beside a drop that has risen.
 
 The tests compare verdicts, trims and every choice of suggested moves with a plain model on made-up rigs.
 Those have dimmers, curves, filaments, three-phase fixtures and every kind of bad connection.
-test/arena.py runs the built command on 1,000 fixtures and 500 cues, which takes it about a second.
-Trimming all 500 takes under a second more. A range takes about as long as the whole show.
-test/daisy_chains.py runs it on two overloaded chains of 300 fixtures, which takes a few. The search for
-moves tries every pair of circuits in every overloaded cue, so 4,000 circuits in 500 cues, or 2,000 in
-1,500, can take a minute or two. One overloaded chain of 1,000 fixtures in 500 cues can take a few.
-Where 400 runs have to move whole and 100 have to be split, the search takes over half a minute.

@@ -49,6 +49,13 @@ test "the trims come after the advice, and are for the rig with every move made"
       + `"then_fits":true,"overloads_left":[],"drops_left":[]}`
 }
 
+const village_hall: Str = embed "../../examples/village-hall.json"
+
+test "the Village Hall is the Town Hall with a 25 A breaker" with scenarios {
+  expect run_on(tempest, village_hall, "--trim").stdout
+    == at_town_hall(breaker: 25).misfit_report("--trim").replace("Town Hall", "Village Hall")
+}
+
 const trims_for_20_amps = """
   No safe move was found that would help.
 
