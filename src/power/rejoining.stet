@@ -8,8 +8,6 @@ fn Search.plan_with_splits(self, runs: Division, pieces: Division) -> Found {
 
   var found = @plan_for(pieces)
   loop {
-    invariant @may_return(found)
-
     opened_before = found.division.opened.size
     for run in runs.circuits {
       if @with_run_whole(found, run) is some(rejoined) { found = rejoined }

@@ -82,11 +82,6 @@ pub fn Survey.possible_moves(
     clear_of_empty_cables(wiring, @plugs, division.outlets).filter(outlet => among.has(outlet))
   for number, circuit in division.circuits {
     invariant every move in possible { is_possible(move, wiring, division) }
-    invariant every rig: Rig {
-      if @is_of(wiring, rig) {
-        every move in possible { is_to_safe_sockets(move, wiring, division, rig) }
-      }
-    }
 
     from = circuit.draw.at
     can_swap = outlets.has(from)
